@@ -22,9 +22,14 @@ fn meetings(round: Round<Char>) -> Text {
   words.join(" ")
 }
 
-fn paired(ranking: Str, forbidden: Str = "") -> Text {
+// Rounds are separated by commas.
+fn parse_rounds(text: Str) -> List<Round<Char>> { text.split(',').map(round => parse_round(round)) }
+
+fn paired(ranking: Str, earlier: Str = "", forbidden: Str = "") -> Text {
   barred = parse_round(forbidden).pairs
-  meetings(next_round(ranking.char_list(), (first, second) => barred.has(Pair { first, second })))
+  meetings(next_round(ranking.char_list(), parse_rounds(earlier), (first, second) => {
+    barred.has(Pair { first, second })
+  }))
 }
 
 test "neighbors meet, and the last of an odd number sits out" {
@@ -46,3 +51,23 @@ test "a round that needs a forbidden pair is refused" {
 }
 
 test "an item that's listed twice is refused" { expect paired("abcb") fails :listed_twice(3) }
+
+test "earlier partners are passed over, whichever side they took" {
+  expect paired("abcd", earlier: each("ab cd", "ba dc")) == "ac bd"
+  expect paired("abcd", earlier: "ab cd, ac bd") == "ad bc"
+  expect paired("abcd", earlier: "ab cd, ac bd, ad bc") fails :impossible
+}
+
+test "the bye moves up from the bottom" {
+  expect paired("abc", earlier: "ab c") == "ac b"
+  expect paired("abc", earlier: "ab c, ac b") == "bc a"
+}
+
+test "items may join, leave and change places between rounds" {
+  expect paired("cxdb", earlier: "ab cd e") == "cx bd"
+  expect paired("dcxb", earlier: "ab cd e") == "dx bc"
+}
+
+test "an earlier round that pairs an item with itself is refused" {
+  expect paired("abc", earlier: "ab c, ac bb") fails :paired_with_itself(1)
+}
