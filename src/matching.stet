@@ -1,0 +1,302 @@
+// Finds a cheapest way to pair up all the nodes of a graph, by Edmonds's blossom algorithm. The
+// matching in `graph` won't do here, since it has no costs, needs every edge listed, and can
+// neither start from a nearly finished answer nor stop at a budget.
+//
+// Each node has a price, and an edge is *tight* if its two prices add up to its cost. Only tight
+// edges are ever matched, and no prices ever exceed a cost, which makes the answer a cheapest one.
+// For each single node, we grow a tree of tight edges that are unmatched and matched by turns. If
+// it reaches another single node, flipping that path pairs both. If it doesn't, we change the
+// prices until a new edge is tight, and grow it again.
+
+import ./budget { Budget }
+
+type Link { from: Size, to: Size }
+
+// A node, or a blossom: an odd ring of groups that acts as one node. Groups are numbered with the
+// nodes first.
+type Group {
+  // The only node in the group that isn't matched inside it.
+  base: Size,
+  // A node's price includes those of the blossoms around it.
+  price: Int = 0,
+  parent: Size? = none,
+  // A blossom's children, starting with the one that holds its base.
+  ring: List<Size> = [],
+  // links[i] leads from ring[i] to the next child. Those at odd indexes are matched.
+  links: List<Link> = [],
+  place: Place = :outside,
+}
+
+// Where a group is in the tree. Its link leads toward the root, by a matched edge if the group is
+// at an even depth.
+type Place = outside | root | even(Link) | odd(Link)
+
+type Matcher {
+  mates: List<Size?>,
+  singles: List<Size>,
+  groups: List<Group>,
+  // The outermost group that each node is in.
+  tops: List<Size>,
+  // The numbers of blossoms that have been dissolved, for new ones to reuse.
+  spare: List<Size> = [],
+  // The nodes of the tree's even groups, its root included.
+  evens: List<Size> = [],
+}
+
+// Returns each node's mate, or none if they can't all be paired. `cost` is the same in either
+// order, and is none for a pair that can't be made. The search starts by pairing 0 with 1, 2 with 3
+// and so on wherever that's free, so it's quick if most of those can stay.
+pub fn cheapest(count: Size, cost: fn(Size, Size) -> Size?, edit budget: Budget) -> List<Size>? {
+  require count % 2 == 0
+
+  budget.spend(count)
+  var matcher = Matcher {
+    mates: List.filled(count, none),
+    singles: [],
+    groups: List.filled_by(count, node => Group { base: node }),
+    tops: List.filled_by(count, node => node),
+  }
+
+  for node in 0..count by 2 {
+    if cost(node, node + 1) == 0 {
+      matcher.join(Link { from: node, to: node + 1 })
+    } else {
+      matcher.singles.extend([node, node + 1])
+    }
+  }
+
+  while matcher.singles.first() is some(root) {
+    if matcher.grow_tree(root, cost, edit budget) is some(link) {
+      matcher.flip_path(link)
+      matcher.singles.retain(node => node != root and node != link.to)
+    } else {
+      matcher.reprice(try matcher.price_step(cost, edit budget))
+    }
+
+    matcher.dissolve_unpriced()
+  }
+
+  matcher.mates.map(mate => mate else panic("no node is single"))
+}
+
+fn Link.reversed(self) -> Link { Link { from: @to, to: @from } }
+
+fn Place.link(self) -> Link? {
+  match self {
+    :even(link) | :odd(link) => link
+    :outside | :root => none
+  }
+}
+
+fn Matcher.join(edit self, link: Link) {
+  @mates[link.from] = link.to
+  @mates[link.to] = link.from
+}
+
+// How far an edge between two outermost groups is from being tight. Costs are doubled, so that
+// prices are always whole numbers.
+fn Matcher.slack(self, a: Size, b: Size, cost: fn(Size, Size) -> Size?) -> Int? {
+  2 * (try cost(a, b)) - @groups[a].price - @groups[b].price
+}
+
+fn Matcher.nodes_in(self, group: Size) -> List<Size> {
+  var nodes = List<Size>(), pending: List<Size> = [group]
+  while pending.pop() is some(next) {
+    if next < @mates.size { nodes.push(next) } else { pending.extend(@groups[next].ring) }
+  }
+
+  nodes
+}
+
+// Grows a new tree until it has a tight edge to another single node, and returns that edge.
+fn Matcher.grow_tree(
+  edit self,
+  root: Size,
+  cost: fn(Size, Size) -> Size?,
+  edit budget: Budget,
+) -> Link? {
+  budget.spend(@mates.size)
+  for top in @tops { @groups[top].place = :outside }
+  @groups[@tops[root]].place = :root
+  @evens = @nodes_in(@tops[root])
+
+  // Each even node is tried against the single ones before the tree grows any further. Most pairs
+  // are free as a rule, so this usually ends the search while the tree is tiny.
+  var tried = 0, scanned = 0, other = 0
+  while scanned < @evens.size {
+    if tried < @evens.size {
+      if @link_to_single(@evens[tried], root, cost, edit budget) is some(link) { return link }
+      tried += 1
+    } else if other < @mates.size {
+      budget.spend(1)
+      @follow(Link { from: @evens[scanned], to: other }, cost, edit budget)
+      other += 1
+    } else {
+      scanned += 1
+      other = 0
+    }
+  }
+
+  none
+}
+
+fn Matcher.link_to_single(
+  self,
+  from: Size,
+  root: Size,
+  cost: fn(Size, Size) -> Size?,
+  edit budget: Budget,
+) -> Link? {
+  for to in @singles {
+    budget.spend(1)
+    if to != root and @slack(from, to, cost) == 0 { return Link { from, to } }
+  }
+
+  none
+}
+
+// Adds an edge from an even node to the tree, if it's tight and leads anywhere new.
+fn Matcher.follow(edit self, link: Link, cost: fn(Size, Size) -> Size?, edit budget: Budget) {
+  target = @tops[link.to]
+  if target == @tops[link.from] or @groups[target].place is :odd(_) { return }
+  if @slack(link.from, link.to, cost) != 0 { return }
+
+  if @groups[target].place is :outside {
+    base = @groups[target].base
+    mate = @mates[base] else panic("tight edges to single nodes were tried first")
+    @groups[target].place = :odd(link.reversed())
+    @groups[@tops[mate]].place = :even(Link { from: mate, to: base })
+    @evens.append(@nodes_in(@tops[mate]))
+  } else {
+    budget.spend(@mates.size)
+    @shrink(link)
+  }
+}
+
+// The links from a node's group up to the root.
+fn Matcher.path_to_root(self, node: Size) -> List<Link> {
+  var path = List<Link>(), group = @tops[node]
+  while @groups[group].place.link() is some(link) {
+    path.push(link)
+    group = @tops[link.to]
+  }
+
+  path
+}
+
+// Makes a blossom of the ring that a link between two even groups closes.
+fn Matcher.shrink(edit self, closing: Link) {
+  var down = @path_to_root(closing.from), up = @path_to_root(closing.to)
+  while not down.is_empty() and down.last() == up.last() {
+    _ = down.pop()
+    _ = up.pop()
+  }
+
+  var links = down.reversed().map(link => link.reversed())
+  links.push(closing)
+  links.append(up)
+  ring = links.map(link => @tops[link.from])
+
+  id = @spare.pop() else @groups.size
+  for child in ring {
+    @groups[child].parent = id
+    if @groups[child].place is :odd(_) { @evens.append(@nodes_in(child)) }
+  }
+
+  blossom = Group { base: @groups[ring[0]].base, place: @groups[ring[0]].place, ring, links }
+  if id == @groups.size { @groups.push(blossom) } else { @groups[id] = blossom }
+  for edit top in @tops {
+    if @groups[top].parent is some(parent) { top = parent }
+  }
+}
+
+// Flips the path from the root to a single node, which `last` leads to.
+fn Matcher.flip_path(edit self, last: Link) {
+  var to_match: List<Link> = [last]
+  for link in @path_to_root(last.from) {
+    if @groups[@tops[link.from]].place is :odd(_) { to_match.push(link) }
+  }
+
+  for link in to_match {
+    @rebase(@tops[link.from], link.from)
+    @rebase(@tops[link.to], link.to)
+    @join(link)
+  }
+}
+
+// Makes a node the base of a group, and matches the group's other nodes among themselves.
+fn Matcher.rebase(edit self, group: Size, base: Size) {
+  var pending: List<(Size, Size)> = [(group, base)]
+  while pending.pop() is some((id, node)) {
+    if @groups[id].base == node { continue }
+    var child = node
+    while @groups[child].parent is some(parent) and parent != id { child = parent }
+
+    start = @groups[id].ring.find(child) else panic("a blossom holds its own nodes")
+    ring = rotated(@groups[id].ring, start)
+    links = rotated(@groups[id].links, start)
+    pending.push((child, node))
+    for i in 1..ring.size by 2 {
+      @join(links[i])
+      pending.extend([(ring[i], links[i].from), (ring[i + 1], links[i].to)])
+    }
+
+    @groups[id] = Group { ..@groups[id], base: node, ring, links }
+  }
+}
+
+fn rotated<T: Copy>(items: [T], start: Size) -> List<T> { items[start..] + items[..start] }
+
+// How far the prices of a fully grown tree can move before an edge becomes tight or a blossom's
+// price falls to 0. If nothing limits them, the nodes can't all be paired.
+fn Matcher.price_step(self, cost: fn(Size, Size) -> Size?, edit budget: Budget) -> Int? {
+  var step: Int? = none
+  for even in @evens {
+    budget.spend(@mates.size)
+    for other, top in @tops {
+      if top == @tops[even] { continue }
+      limit = match @groups[top].place {
+        :outside => @slack(even, other, cost) else continue
+        // Both ends rise. All the prices in a tree have the same parity, so this is exact.
+        :root | :even(_) => (@slack(even, other, cost) else continue) / 2
+        :odd(_) => if top == other { continue } else { @groups[top].price }
+      }
+
+      step = min(step else limit, limit)
+    }
+  }
+
+  step
+}
+
+// Raises the prices of the even groups, and lowers those of the odd ones.
+fn Matcher.reprice(edit self, step: Int) {
+  for node, top in @tops {
+    change = match @groups[top].place {
+      :root | :even(_) => step
+      :odd(_) => -step
+      :outside => 0
+    }
+
+    @groups[node].price += change
+    if top != node and @groups[top].base == node { @groups[top].price += change }
+  }
+}
+
+// Breaks up each outermost blossom whose price is 0, since that price can't go any lower.
+fn Matcher.dissolve_unpriced(edit self) {
+  var pending = List<Size>()
+  for node, top in @tops {
+    if top != node and @groups[top].base == node { pending.push(top) }
+  }
+
+  while pending.pop() is some(group) {
+    if group >= @mates.size and @groups[group].price == 0 {
+      pending.extend(@groups[group].ring)
+      @spare.push(group)
+    } else {
+      @groups[group].parent = none
+      for node in @nodes_in(group) { @tops[node] = group }
+    }
+  }
+}

@@ -1,0 +1,75 @@
+import random
+
+// costs[a][b] is what it costs to pair a with b.
+type Costs = List<List<Size?>>
+
+fn random_costs(edit rng: random.Rng, count: Size) -> Costs {
+  percent_allowed = 20 + rng.below(81)
+  cost_limit = [1, 2, 4, 30, 1000][rng.below(5)]
+  var costs: Costs = List.filled(count, List<Size?>.filled(count, none))
+  for a in 0..count {
+    for b in 0..a {
+      if rng.below(100) < percent_allowed {
+        costs[a][b] = rng.below(cost_limit)
+        costs[b][a] = costs[a][b]
+      }
+    }
+  }
+
+  costs
+}
+
+// Works out the least cost of pairing the nodes in a set of bits, by trying every mate for the
+// lowest of them.
+fn least_cost(costs: Costs, nodes: Int, edit known: Map<Int, Int?>) -> Int? {
+  if nodes == 0 { return 0 }
+  if known.has(nodes) { return known[nodes] }
+  var lowest = 0, best: Int? = none
+  while (nodes & (1 << lowest)) == 0 { lowest += 1 }
+  for mate in lowest + 1..costs.size {
+    if (nodes & (1 << mate)) == 0 { continue }
+    cost = costs[lowest][mate] else continue
+    rest = least_cost(costs, nodes - (1 << lowest) - (1 << mate), edit known) else continue
+    best = min(best else (cost + rest), cost + rest)
+  }
+
+  known[nodes] = best
+  best
+}
+
+fn found_cost(costs: Costs, steps: Size = 1_000_000) -> Int? {
+  var budget = Budget { left: steps }, twice_total = 0
+  mates = try cheapest(costs.size, (a, b) => costs[a][b], edit budget)
+  for node, mate in mates {
+    expect mates[mate] == node
+    twice_total += costs[node][mate] else panic("{node} can't be paired with {mate}")
+  }
+
+  twice_total / 2
+}
+
+test "it costs what trying every matching costs" {
+  count = each(0, 2, 4, 6, 8, 10, 12, 14, 16)
+  var rng = random.new(u64(count))
+  for _ in 0..500 {
+    costs = random_costs(edit rng, count)
+    var known = Map<Int, Int?>()
+    expect found_cost(costs) == least_cost(costs, (1 << count) - 1, edit known)
+  }
+}
+
+// These graphs are too large to try in full, and have blossoms many levels deep.
+test "the least cost doesn't depend on how the nodes are numbered" {
+  var rng = random.new(1)
+  for _ in 0..100 {
+    costs = random_costs(edit rng, 60)
+    var order = List.filled_by(60, node => node)
+    rng.shuffle(edit order)
+    expect found_cost(costs) == found_cost(order.map(a => order.map(b => costs[a][b])))
+  }
+}
+
+test "it stops when the budget is spent" {
+  var rng = random.new(1)
+  expect found_cost(random_costs(edit rng, 60), steps: 100) fails _
+}
