@@ -3,8 +3,9 @@
 
 pub module
 
+import ./src/budget { Budget, Exhausted }
 import ./src/history { History }
-import ./src/search
+import ./src/search { Choice }
 
 // Two items that meet.
 pub data Pair<T> { first: T, second: T }
@@ -12,10 +13,17 @@ pub data Pair<T> { first: T, second: T }
 // Who meets whom, and who sits out.
 pub data Round<T> { pairs: List<Pair<T>>, bye: T? = none }
 
+pub data Options {
+  // How many steps may go into backing up. A step is a look at one item or one possible pair. The
+  // first pass from the top down is free.
+  work_budget: Size = 1_000_000_000,
+}
+
 pub type Problem =
-  | listed_twice(Size)        // The item at this index of the ranking is also listed above it.
+  | listed_twice(Size)  // The item at this index of the ranking is also listed above it.
   | paired_with_itself(Size)  // The earlier round at this index pairs an item with itself.
-  | impossible                // No round keeps the rules.
+  | impossible  // No round keeps the rules.
+  | out_of_budget  // Backing up needed more steps than the work budget. A round may still exist.
 
 Problem is Shown {
   fn text(self) -> Text {
@@ -23,6 +31,7 @@ Problem is Shown {
       :listed_twice(index) => "the item at index {index} of the ranking is listed twice"
       :paired_with_itself(index) => "the earlier round at index {index} pairs an item with itself"
       :impossible => "every way to pair the items has a forbidden pair or a repeat"
+      :out_of_budget => "the search for a pairing needs a larger work_budget"
     }
   }
 }
@@ -33,14 +42,17 @@ pub fn next_round<T: Key + Copy + Owned>(
   ranking: [T],
   earlier: [Round<T>],
   is_forbidden: pure fn(T, T) -> Bool,
+  options: Options = Options {},
 ) -> Round<T> fails Problem {
   history = History.of(ranks_of(ranking), earlier)
-  choices = search.pair_up(ranking.size, (chooser, partner) => {
-    if chooser == search.bench { return history.extra_byes(partner) == 0 }
-    history.times_met(chooser, partner) == 0
-      and not is_forbidden(ranking[chooser], ranking[partner])
-      and not is_forbidden(ranking[partner], ranking[chooser])
-  }) else fail :impossible
+  var budget = Budget { left: options.work_budget }
+  found = search.pair_up(ranking.size, choice => {
+    cost_of(choice, history, (a, b) => is_forbidden(ranking[a], ranking[b]))
+  }, edit budget) catch Exhausted(_) {
+    fail :out_of_budget
+  }
+
+  choices = found else fail :impossible
 
   var round = Round<T> { pairs: [] }
   for choice in choices {
@@ -52,6 +64,14 @@ pub fn next_round<T: Key + Copy + Owned>(
   }
 
   round
+}
+
+// What a choice counts against a round, or none if it can't be made.
+fn cost_of(choice: Choice, history: History, is_forbidden: fn(Size, Size) -> Bool) -> Size? {
+  Choice { chooser, partner } = choice
+  if chooser == search.bench { return history.extra_byes(partner) }
+  if is_forbidden(chooser, partner) or is_forbidden(partner, chooser) { return none }
+  if history.times_met(chooser, partner) == 0 { 0 } else { none }
 }
 
 // Maps each item to its index in the ranking.

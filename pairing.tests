@@ -25,11 +25,18 @@ fn meetings(round: Round<Char>) -> Text {
 // Rounds are separated by commas.
 fn parse_rounds(text: Str) -> List<Round<Char>> { text.split(',').map(round => parse_round(round)) }
 
-fn paired(ranking: Str, earlier: Str = "", forbidden: Str = "") -> Text {
+fn paired(
+  ranking: Str,
+  earlier: Str = "",
+  forbidden: Str = "",
+  options: Options = Options {},
+) -> Text {
   barred = parse_round(forbidden).pairs
-  meetings(next_round(ranking.char_list(), parse_rounds(earlier), (first, second) => {
-    barred.has(Pair { first, second })
-  }))
+  meetings(
+    next_round(ranking.char_list(), parse_rounds(earlier), (first, second) => {
+      barred.has(Pair { first, second })
+    }, options)
+  )
 }
 
 test "neighbors meet, and the last of an odd number sits out" {
@@ -70,4 +77,48 @@ test "items may join, leave and change places between rounds" {
 
 test "an earlier round that pairs an item with itself is refused" {
   expect paired("abc", earlier: "ab c, ac bb") fails :paired_with_itself(1)
+}
+
+test "it backs up when the last two can't meet, and no further than it has to" {
+  expect paired("abcdef", earlier: "ef") == "ab ce df"
+  expect paired("abcdef", forbidden: "bf cf df ef") == "af bc de"
+}
+
+test "the bye moves up if the others can't be paired without the last" {
+  expect paired("abc", forbidden: "ab") == "ac b"
+  expect paired("abcde", forbidden: "ab ac ad ae") == "bc de a"
+}
+
+test "a second bye is only given when no first one completes the round" {
+  expect paired("abc", earlier: "c", forbidden: "ac") == "bc a"
+  expect paired("abc", earlier: "c", forbidden: "ac bc") == "ab c"
+}
+
+test "once everyone has sat out, the bye goes round again" {
+  expect paired("abc", earlier: "c, b, a") == "ab c"
+  expect paired("abc", earlier: "c, b, a, c") == "ac b"
+}
+
+test "only backing up uses the budget" {
+  options = Options { work_budget: 0 }
+  expect paired("abcdef", earlier: "ab", options: options) == "ac bd ef"
+  expect paired("abcdef", earlier: "ef", options: options) fails :out_of_budget
+}
+
+test "a budget decides whether there's an answer, and never which" {
+  var answers = List<Text>()
+  for work_budget in 0..1000 {
+    answers.push(paired("abcdefg", "ef", "bf cf df", Options { work_budget }) catch e { "{e}" })
+  }
+
+  answers.dedup()
+  expect answers == ["the search for a pairing needs a larger work_budget", "af bc de g"]
+}
+
+// Plain backtracking would try every pairing of the top half before it gave up on the first pair.
+test "a club that fills the bottom half is spread over the top half" {
+  ranking = List.filled_by(200, rank => rank)
+  round = next_round(ranking, [], (a, b) => a >= 100 and b >= 100)
+  expect round.pairs.all(pair => (pair.first - pair.second).abs() == 100)
+  expect next_round(ranking, [], (a, b) => a >= 99 and b >= 99) fails :impossible
 }

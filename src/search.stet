@@ -1,7 +1,16 @@
 // Decides who meets whom. It knows the items only by their ranks, which count from 0 at the top.
+//
+// The answer is the one that plain backtracking would find first among the cheapest. But that takes
+// exponential time to learn that a remainder can't be paired, so we ask `matching` instead.
+//
+// The work is done on a *line* of all the seats. Those at 0 and 1 are a pair, as are those at 2 and
+// 3, and so on. Each pair has its chooser first, and the pairs are in the order that they choose.
+
+import ./budget { Budget }
+import ./matching
 
 // A rank, or the bench.
-pub type Seat = Int where it >= -1
+pub type Seat = Int where it >= bench
 
 // With an odd number of items, the bench takes part as if it were one more, and its partner sits
 // out. It chooses before anyone else, and from the bottom up.
@@ -10,28 +19,43 @@ pub const bench = -1
 // A pair, of which the chooser is the bench or the one ranked higher.
 pub data Choice { chooser: Seat, partner: Size }
 
-// Gives each seat in turn the nearest partner that it may have. Returns none if one is left with
-// nobody.
-pub fn pair_up(count: Size, may_meet: fn(Seat, Size) -> Bool) -> List<Choice>? {
-  // The line holds every seat. Those at 0 and 1 are a pair, as are those at 2 and 3, and so on.
+// Pairs all the seats at the least total cost, and within that gives each in turn its nearest
+// partner. `cost` is none for a choice that can't be made. Returns none if there's no way to do it.
+pub fn pair_up(count: Size, cost: fn(Choice) -> Size?, edit budget: Budget) -> List<Choice>? {
   var line = List<Seat>()
   if count % 2 == 1 { line.push(bench) }
   for rank in 0..count { line.push(rank) }
 
-  if pair_greedily(edit line, may_meet) < line.size { return none }
+  paired = pair_greedily(edit line, cost)
+  if paired < line.size {
+    kept = try back_up(edit line, paired, cost, edit budget)
+    choose_nearest(edit line[kept..], count, cost, edit budget)
+  }
+
+  choices(line)
+}
+
+fn choices(line: [Seat]) -> List<Choice> {
   List.filled_by(line.size / 2, i => Choice { chooser: line[2 * i], partner: line[2 * i + 1] })
 }
 
-// Moves each chooser's nearest partner up beside it, and keeps the rest of the line in order. Stops
-// at a chooser who has nobody, and returns how many seats were paired.
-fn pair_greedily(edit line: [Seat], may_meet: fn(Seat, Size) -> Bool) -> Size {
+fn Choice.of(a: Seat, b: Seat) -> Choice { Choice { chooser: min(a, b), partner: max(a, b) } }
+
+// How many places apart a pair is, from 1 to `count`. The bench is just below the last rank.
+fn Choice.distance(self, count: Size) -> Size {
+  if @chooser == bench { count - @partner } else { @partner - @chooser }
+}
+
+// Moves each chooser's nearest partner that costs nothing up beside it, and keeps the rest of the
+// line in order. Stops at a chooser who has none, and returns how many seats were paired.
+fn pair_greedily(edit line: [Seat], cost: fn(Choice) -> Size?) -> Size {
   for at in 0..line.size by 2 {
     chooser = line[at]
     edit others = line[at + 1..]
     found = if chooser == bench {
-      others.find_last_where(other => may_meet(chooser, other))
+      others.find_last_where(partner => cost(Choice { chooser, partner }) == 0)
     } else {
-      others.find_where(other => may_meet(chooser, other))
+      others.find_where(partner => cost(Choice { chooser, partner }) == 0)
     }
 
     nearest = found else return at
@@ -39,4 +63,78 @@ fn pair_greedily(edit line: [Seat], may_meet: fn(Seat, Size) -> Bool) -> Size {
   }
 
   line.size
+}
+
+// Undoes the last pair, then two more, then four, until the remainder can be paired at no cost. If
+// it never can, the whole line is paired as cheaply as possible. Returns how many seats were left
+// as they were, or none if the line can't be paired at all.
+fn back_up(
+  edit line: [Seat],
+  paired: Size,
+  cost: fn(Choice) -> Size?,
+  edit budget: Budget,
+) -> Size? {
+  var kept: Size = paired, undone = 2
+  while kept > undone {
+    kept -= undone
+    undone *= 2
+    if rearrange(
+      edit line[kept..],
+      choice => if cost(choice) == 0 { 0 } else { none },
+      edit budget,
+    ) {
+      return kept
+    }
+  }
+
+  if rearrange(edit line, cost, edit budget) { 0 } else { none }
+}
+
+// Goes down a line that's already as cheap as it can be, and gives each chooser the nearest partner
+// that keeps it so.
+fn choose_nearest(edit line: [Seat], count: Size, cost: fn(Choice) -> Size?, edit budget: Budget) {
+  var cost_left = choices(line).sum(choice => cost(choice) else panic("the line is paired"))
+  for at in 0..line.size by 2 {
+    edit rest = line[at..]
+    current = Choice { chooser: rest[0], partner: rest[1] }
+    budget.spend(rest.size)
+    may_do_better = rest[2..].any(partner => {
+      choice = Choice { ..current, partner }
+      choice.distance(count) < current.distance(count)
+        and cost(choice) is some(amount)
+        and amount <= cost_left
+    })
+
+    if may_do_better {
+      // One unit of cost outweighs any distance, so the distance only breaks ties.
+      is_paired = rearrange(edit rest, choice => {
+        tie_break = if choice.chooser == current.chooser { choice.distance(count) } else { 0 }
+        (try cost(choice)) * count + tie_break
+      }, edit budget)
+
+      if not is_paired { panic("the rest was already paired one way") }
+    }
+
+    cost_left -= cost(Choice.of(rest[0], rest[1])) else panic("the line is paired")
+  }
+}
+
+// Pairs the seats of a line among themselves, as cheaply as possible. Returns false, and changes
+// nothing, if that can't be done.
+fn rearrange(edit line: [Seat], cost: fn(Choice) -> Size?, edit budget: Budget) -> Bool {
+  mates = matching.cheapest(line.size, (a, b) => cost(Choice.of(line[a], line[b])), edit budget)
+    else return false
+
+  var pairs = List<Choice>()
+  for at, mate in mates {
+    if at < mate { pairs.push(Choice.of(line[at], line[mate])) }
+  }
+
+  pairs.sort_by(pair => pair.chooser)
+  for i, pair in pairs {
+    line[2 * i] = pair.chooser
+    line[2 * i + 1] = pair.partner
+  }
+
+  true
 }

@@ -1,0 +1,110 @@
+// Compares the package with a model that lists every possible round, and picks one by the rules in
+// README.md. The model shares only its types with the package.
+
+import pairing { Pair, Round, next_round }
+import random
+
+data Event { ranking: List<Int>, earlier: List<Round<Int>>, forbidden: List<(Int, Int)> }
+
+// A round that the model is considering. Its pairs are ranks, from the top down.
+data Candidate { bye: Int?, pairs: List<(Int, Int)> }
+
+// Some of the earlier rounds' items have left, and some ranked items missed those rounds.
+fn random_event(edit rng: random.Rng, size: Size) -> Event {
+  var items = List.filled_by(size + 1, item => item)
+  var event = Event { ranking: [], earlier: [], forbidden: [] }
+  for _ in 0..rng.below(2 * size + 1) {
+    rng.shuffle(edit items)
+    pairs = List.filled_by(rng.below(size / 2 + 1), i => {
+      Pair { first: items[2 * i], second: items[2 * i + 1] }
+    })
+
+    event.earlier.push(Round { pairs, bye: items[size] })
+  }
+
+  percent_forbidden = rng.below(35)
+  for a in items {
+    for b in items {
+      if rng.below(100) < percent_forbidden { event.forbidden.push((a, b)) }
+    }
+  }
+
+  rng.shuffle(edit items)
+  event.ranking = items[..size]
+  event
+}
+
+fn Event.is_forbidden(self, a: Int, b: Int) -> Bool {
+  @forbidden.has((@ranking[a], @ranking[b])) or @forbidden.has((@ranking[b], @ranking[a]))
+}
+
+fn Event.times_met(self, a: Int, b: Int) -> Int {
+  @earlier.sum(round => round.pairs.count(pair => {
+    (pair.first, pair.second) == (@ranking[a], @ranking[b])
+      or (pair.first, pair.second) == (@ranking[b], @ranking[a])
+  }))
+}
+
+fn Event.byes(self, rank: Int) -> Int { @earlier.count(round => round.bye == @ranking[rank]) }
+
+// Every way to pair some ranks, in the order that backtracking from the top would find them.
+fn Event.pairings(self, ranks: [Int]) -> List<List<(Int, Int)>> {
+  top = ranks.first() else return [[]]
+  var found = List<List<(Int, Int)>>()
+  for other in ranks[1..] {
+    if @is_forbidden(top, other) or @times_met(top, other) > 0 { continue }
+    for rest in @pairings(ranks[1..].filter(rank => rank != other)) {
+      found.push([(top, other)] + rest)
+    }
+  }
+
+  found
+}
+
+// Every round that keeps the rules, with the lowest-ranked bye first.
+fn Event.candidates(self) -> List<Candidate> {
+  ranks = List.filled_by(@ranking.size, rank => rank)
+  if ranks.size % 2 == 0 {
+    return @pairings(ranks).map(pairs => Candidate { bye: none, pairs })
+  }
+
+  ranks.reversed().flat_map(bye => {
+    @pairings(ranks.filter(rank => rank != bye)).map(pairs => Candidate { bye, pairs })
+  })
+}
+
+fn Event.drawbacks(self, candidate: Candidate) -> Int {
+  candidate.bye.map(rank => @byes(rank)) else 0
+}
+
+fn Event.first_of_the_best(self, candidates: [Candidate]) -> Candidate? {
+  least = try candidates.map(candidate => @drawbacks(candidate)).min()
+  try candidates.first_where(candidate => @drawbacks(candidate) == least)
+}
+
+fn Event.rank(self, item: Int) -> Int { @ranking.find(item) else panic("{item} isn't ranked") }
+
+fn Event.as_candidate(self, round: Round<Int>) -> Candidate {
+  pairs = round.pairs.map(pair => {
+    (min(@rank(pair.first), @rank(pair.second)), max(@rank(pair.first), @rank(pair.second)))
+  })
+
+  Candidate { bye: round.bye.map(item => @rank(item)), pairs }
+}
+
+fn Event.actual(self) -> Round<Int> {
+  next_round(@ranking, @earlier, (a, b) => @forbidden.has((a, b)))
+}
+
+test "the round is the one that trying every round would pick" {
+  size = each(0..11)
+  var rng = random.new(u64(size))
+  for _ in 0..300 {
+    event = random_event(edit rng, size)
+    if event.first_of_the_best(event.candidates()) is some(best) {
+      expect event.as_candidate(event.actual()) == best
+    } else {
+      expect event.actual() fails :impossible
+    }
+  }
+}
