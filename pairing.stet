@@ -13,7 +13,12 @@ pub data Pair<T> { first: T, second: T }
 // Who meets whom, and who sits out.
 pub data Round<T> { pairs: List<Pair<T>>, bye: T? = none }
 
+// Whether earlier partners may meet again. With `if_needed` they only do when the round can't be
+// completed otherwise, or to spare someone an extra bye.
+pub type Repeats = refused | if_needed
+
 pub data Options {
+  repeats: Repeats = :refused,
   // How many steps may go into backing up. A step is a look at one item or one possible pair. The
   // first pass from the top down is free.
   work_budget: Size = 1_000_000_000,
@@ -30,7 +35,7 @@ Problem is Shown {
     match self {
       :listed_twice(index) => "the item at index {index} of the ranking is listed twice"
       :paired_with_itself(index) => "the earlier round at index {index} pairs an item with itself"
-      :impossible => "every way to pair the items has a forbidden pair or a repeat"
+      :impossible => "every way to pair the items has a forbidden pair or a refused repeat"
       :out_of_budget => "the search for a pairing needs a larger work_budget"
     }
   }
@@ -47,7 +52,7 @@ pub fn next_round<T: Key + Copy + Owned>(
   history = History.of(ranks_of(ranking), earlier)
   var budget = Budget { left: options.work_budget }
   found = search.pair_up(ranking.size, choice => {
-    cost_of(choice, history, (a, b) => is_forbidden(ranking[a], ranking[b]))
+    cost_of(choice, history, options.repeats, (a, b) => is_forbidden(ranking[a], ranking[b]))
   }, edit budget) catch Exhausted(_) {
     fail :out_of_budget
   }
@@ -67,11 +72,22 @@ pub fn next_round<T: Key + Copy + Owned>(
 }
 
 // What a choice counts against a round, or none if it can't be made.
-fn cost_of(choice: Choice, history: History, is_forbidden: fn(Size, Size) -> Bool) -> Size? {
+fn cost_of(
+  choice: Choice,
+  history: History,
+  repeats: Repeats,
+  is_forbidden: fn(Size, Size) -> Bool,
+) -> Size? {
   Choice { chooser, partner } = choice
-  if chooser == search.bench { return history.extra_byes(partner) }
+
+  // One extra bye outweighs all the repeats that a round could have.
+  if chooser == search.bench {
+    return history.extra_byes(partner) * (history.meeting_count + 1)
+  }
+
   if is_forbidden(chooser, partner) or is_forbidden(partner, chooser) { return none }
-  if history.times_met(chooser, partner) == 0 { 0 } else { none }
+  times_met = history.times_met(chooser, partner)
+  if times_met == 0 or repeats is :if_needed { times_met } else { none }
 }
 
 // Maps each item to its index in the ranking.

@@ -122,3 +122,33 @@ test "a club that fills the bottom half is spread over the top half" {
   expect round.pairs.all(pair => (pair.first - pair.second).abs() == 100)
   expect next_round(ranking, [], (a, b) => a >= 99 and b >= 99) fails :impossible
 }
+
+const repeating = Options { repeats: :if_needed }
+
+test "permitted repeats are still avoided" {
+  expect paired("abcd", earlier: "ab cd, ac bd", options: repeating) == "ad bc"
+}
+
+test "one item that has met everyone causes just one repeat" {
+  expect paired("abcdef", earlier: "ab, ac, ad, ae, af, ef", options: repeating) == "ab ce df"
+}
+
+test "permitting repeats doesn't permit forbidden pairs" {
+  expect paired("abcd", "ab cd, ac bd", forbidden: "ad", options: repeating) == "ab cd"
+  expect paired("abcd", forbidden: "ab ac ad", options: repeating) fails :impossible
+}
+
+test "repeats are made to spare someone a second bye, if they're permitted" {
+  expect paired("abc", "ac, bc, ac, bc, c", options: repeating) == "ac b"
+  expect paired("abc", "ac, bc, ac, bc, c") == "ab c"
+}
+
+test "a group in which everyone has met goes round again" {
+  ranking = "abcd".char_list()
+  var rounds = List<Round<Char>>()
+  for _ in 0..6 {
+    rounds.push(next_round(ranking, rounds, (_, _) => false, repeating))
+  }
+
+  expect rounds.map(meetings).join(", ") == "ab cd, ac bd, ad bc, ab cd, ac bd, ad bc"
+}

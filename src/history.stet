@@ -5,6 +5,8 @@ import ../pairing { Problem, Round }
 pub type History {
   // How often two ranks have met. The smaller number comes first in a key.
   meetings: Map<(Size, Size), Size>,
+  // The total of those.
+  pub readonly meeting_count: Size = 0,
   // How often each rank has sat out.
   byes: List<Size>,
   fewest_byes: Size = 0,
@@ -20,6 +22,7 @@ pub fn History.of<T: Key + Copy + Owned>(ranks: Map<T, Size>, earlier: [Round<T>
       if pair.first == pair.second { fail Problem.paired_with_itself(index) }
       if ranks.get(pair.first) is some(a) and ranks.get(pair.second) is some(b) {
         history.meetings.get_or_insert((min(a, b), max(a, b)), 0) += 1
+        history.meeting_count += 1
       }
     }
   }

@@ -1,18 +1,23 @@
 // Compares the package with a model that lists every possible round, and picks one by the rules in
 // README.md. The model shares only its types with the package.
 
-import pairing { Pair, Round, next_round }
+import pairing { Options, Pair, Repeats, Round, next_round }
 import random
 
-data Event { ranking: List<Int>, earlier: List<Round<Int>>, forbidden: List<(Int, Int)> }
+data Event {
+  ranking: List<Int>,
+  earlier: List<Round<Int>>,
+  forbidden: List<(Int, Int)>,
+  repeats: Repeats,
+}
 
 // A round that the model is considering. Its pairs are ranks, from the top down.
 data Candidate { bye: Int?, pairs: List<(Int, Int)> }
 
 // Some of the earlier rounds' items have left, and some ranked items missed those rounds.
-fn random_event(edit rng: random.Rng, size: Size) -> Event {
+fn random_event(edit rng: random.Rng, size: Size, repeats: Repeats) -> Event {
   var items = List.filled_by(size + 1, item => item)
-  var event = Event { ranking: [], earlier: [], forbidden: [] }
+  var event = Event { ranking: [], earlier: [], forbidden: [], repeats }
   for _ in 0..rng.below(2 * size + 1) {
     rng.shuffle(edit items)
     pairs = List.filled_by(rng.below(size / 2 + 1), i => {
@@ -52,7 +57,8 @@ fn Event.pairings(self, ranks: [Int]) -> List<List<(Int, Int)>> {
   top = ranks.first() else return [[]]
   var found = List<List<(Int, Int)>>()
   for other in ranks[1..] {
-    if @is_forbidden(top, other) or @times_met(top, other) > 0 { continue }
+    if @is_forbidden(top, other) { continue }
+    if @repeats is :refused and @times_met(top, other) > 0 { continue }
     for rest in @pairings(ranks[1..].filter(rank => rank != other)) {
       found.push([(top, other)] + rest)
     }
@@ -73,8 +79,9 @@ fn Event.candidates(self) -> List<Candidate> {
   })
 }
 
-fn Event.drawbacks(self, candidate: Candidate) -> Int {
-  candidate.bye.map(rank => @byes(rank)) else 0
+// How often the one who sits out already has, and then how often the pairs have already met.
+fn Event.drawbacks(self, candidate: Candidate) -> (Int, Int) {
+  (candidate.bye.map(rank => @byes(rank)) else 0, candidate.pairs.sum(((a, b)) => @times_met(a, b)))
 }
 
 fn Event.first_of_the_best(self, candidates: [Candidate]) -> Candidate? {
@@ -93,14 +100,15 @@ fn Event.as_candidate(self, round: Round<Int>) -> Candidate {
 }
 
 fn Event.actual(self) -> Round<Int> {
-  next_round(@ranking, @earlier, (a, b) => @forbidden.has((a, b)))
+  next_round(@ranking, @earlier, (a, b) => @forbidden.has((a, b)), Options { repeats: @repeats })
 }
 
 test "the round is the one that trying every round would pick" {
   size = each(0..11)
+  repeats = each(Repeats.all)
   var rng = random.new(u64(size))
   for _ in 0..300 {
-    event = random_event(edit rng, size)
+    event = random_event(edit rng, size, repeats)
     if event.first_of_the_best(event.candidates()) is some(best) {
       expect event.as_candidate(event.actual()) == best
     } else {
