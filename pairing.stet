@@ -1,13 +1,14 @@
 // Pairs each item in a ranked list with one close to it, avoiding earlier partners and forbidden
-// pairs, and rotating byes.
+// pairs, rotating byes and balancing sides.
 
 pub module
 
 import ./src/budget { Budget, Exhausted }
 import ./src/history { History }
 import ./src/search { Choice }
+import ./src/sides
 
-// Two items that meet.
+// Two items that meet, by the sides that they take, such as white and black, or host and guest.
 pub data Pair<T> { first: T, second: T }
 
 // Who meets whom, and who sits out.
@@ -41,8 +42,8 @@ Problem is Shown {
   }
 }
 
-// Pairs the items of `ranking`, whose best is first, given the `earlier` rounds. Two items are kept
-// apart if `is_forbidden` is true of them in either order.
+// Pairs the items of `ranking`, whose best is first, given the `earlier` rounds, oldest first. Two
+// items are kept apart if `is_forbidden` is true of them in either order.
 pub fn next_round<T: Key + Copy + Owned>(
   ranking: [T],
   earlier: [Round<T>],
@@ -57,15 +58,22 @@ pub fn next_round<T: Key + Copy + Owned>(
     fail :out_of_budget
   }
 
-  choices = found else fail :impossible
+  round_of(found else fail :impossible, ranking, history)
+}
 
+// Puts items in place of ranks, and gives each its side.
+fn round_of<T: Copy + Owned>(choices: [Choice], ranking: [T], history: History) -> Round<T> {
   var round = Round<T> { pairs: [] }
   for choice in choices {
-    if choice.chooser == search.bench {
-      round.bye = ranking[choice.partner]
-    } else {
-      round.pairs.push(Pair { first: ranking[choice.chooser], second: ranking[choice.partner] })
+    Choice { chooser, partner } = choice
+    if chooser == search.bench {
+      round.bye = ranking[partner]
+      continue
     }
+
+    side = sides.side_of_higher(history.sides[chooser], history.sides[partner], round.pairs.size)
+    (first, second) = if side is :first { (chooser, partner) } else { (partner, chooser) }
+    round.pairs.push(Pair { first: ranking[first], second: ranking[second] })
   }
 
   round

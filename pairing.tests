@@ -152,3 +152,29 @@ test "a group in which everyone has met goes round again" {
 
   expect rounds.map(meetings).join(", ") == "ab cd, ac bd, ad bc, ab cd, ac bd, ad bc"
 }
+
+// Writes each pair with its first side first.
+fn sided(ranking: Str, earlier: Str = "") -> Text {
+  round = next_round(ranking.char_list(), parse_rounds(earlier), (_, _) => false)
+  round.pairs.map(pair => "{pair.first}{pair.second}").join(" ")
+}
+
+test "in a first round, the higher rank goes first in every other pair" {
+  expect sided(each("abcdef", "abcdefg")) == "ab dc ef"
+}
+
+test "the first side goes to the one with the smaller lead, even against partners who left" {
+  expect sided("ab", earlier: "ax xb") == "ba"
+  expect sided("ab", earlier: "xa bx") == "ab"
+  expect sided("ab", earlier: "ax xb, ax bx, ax xb, xa bx") == "ba"
+}
+
+test "with equal leads, the latest sides decide, and a bye doesn't interrupt them" {
+  expect sided("ab", earlier: "xa bx, ax xb, a") == "ba"
+  expect sided("ab", earlier: "xa bx, ax xb, xa xb") == "ba"
+}
+
+test "with equal records, the higher rank changes sides" {
+  expect sided("ab", earlier: "ax bx") == "ba"
+  expect sided("ab", earlier: "xa xb") == "ab"
+}

@@ -1,6 +1,7 @@
 // What the earlier rounds say about the items that are ranked now.
 
 import ../pairing { Problem, Round }
+import ./sides { SideRecord }
 
 pub type History {
   // How often two ranks have met. The smaller number comes first in a key.
@@ -10,17 +11,27 @@ pub type History {
   // How often each rank has sat out.
   byes: List<Size>,
   fewest_byes: Size = 0,
+  pub readonly sides: List<SideRecord>,
 }
 
-// Items that have left the ranking are passed over.
+// Items that have left the ranking are passed over, but their partners' sides still count.
 pub fn History.of<T: Key + Copy + Owned>(ranks: Map<T, Size>, earlier: [Round<T>]) -> History {
-  var history = History { meetings: Map(), byes: List.filled(ranks.size, 0) }
+  var history = History {
+    meetings: Map(),
+    byes: List.filled(ranks.size, 0),
+    sides: List.filled(ranks.size, SideRecord {}),
+  }
+
   for index, round in earlier {
     if round.bye is some(item) and ranks.get(item) is some(rank) { history.byes[rank] += 1 }
     for pair in round.pairs {
       // Some programs write a bye this way, and ignoring it could make that item sit out again.
       if pair.first == pair.second { fail Problem.paired_with_itself(index) }
-      if ranks.get(pair.first) is some(a) and ranks.get(pair.second) is some(b) {
+      first = ranks.get(pair.first)
+      second = ranks.get(pair.second)
+      if first is some(rank) { history.sides[rank].add(:first) }
+      if second is some(rank) { history.sides[rank].add(:second) }
+      if first is some(a) and second is some(b) {
         history.meetings.get_or_insert((min(a, b), max(a, b)), 0) += 1
         history.meeting_count += 1
       }

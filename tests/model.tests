@@ -116,3 +116,25 @@ test "the round is the one that trying every round would pick" {
     }
   }
 }
+
+// The sides that an item has taken, oldest first: 1 for the first side, and -1 for the second.
+fn Event.sides(self, item: Int) -> List<Int> {
+  @earlier.flat_map(round => round.pairs.filter_map(pair => {
+    if pair.first == item { 1 } else if pair.second == item { -1 } else { none }
+  }))
+}
+
+fn lead_and_streak(sides: [Int]) -> (Int, Int) {
+  (sides.sum(), sides.chunks_by(side => side).last()?.sum() else 0)
+}
+
+test "the first side goes to whoever is owed it more" {
+  var rng = random.new(1)
+  for _ in 0..1000 {
+    event = random_event(edit rng, 9, :if_needed)
+    round = event.actual() catch :impossible { continue }
+    for pair in round.pairs {
+      expect lead_and_streak(event.sides(pair.first)) <= lead_and_streak(event.sides(pair.second))
+    }
+  }
+}

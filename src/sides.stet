@@ -1,0 +1,41 @@
+// Decides who takes which side, once the pairs are made.
+
+pub type Side = first | second
+
+// The sides that one item has taken. Both numbers are negative if they favor the second side.
+pub data SideRecord {
+  // How many more times it has gone first than second.
+  lead: Int = 0,
+  // How many of its latest pairs in a row were on the same side.
+  streak: Int = 0,
+}
+
+pub fn SideRecord.add(edit self, side: Side) {
+  match side {
+    :first => self = SideRecord { lead: @lead + 1, streak: max(@streak, 0) + 1 }
+    :second => self = SideRecord { lead: @lead - 1, streak: min(@streak, 0) - 1 }
+  }
+}
+
+// The side for the higher-ranked of a pair, which is at `pair_index` in its round.
+pub fn side_of_higher(higher: SideRecord, lower: SideRecord, pair_index: Size) -> Side {
+  // Whoever has the smaller lead goes first.
+  claim if higher.lead < lower.lead { result is :first }
+  claim if higher.lead > lower.lead { result is :second }
+
+  // Swapping the sides would never leave the more lopsided of the two better off.
+  spec step = if result is :first { 1 } else { -1 }
+  claim max((higher.lead + step).abs(), (lower.lead - step).abs())
+    <= max((higher.lead - step).abs(), (lower.lead + step).abs())
+
+  goes_first = if higher != lower {
+    (higher.lead, higher.streak) < (lower.lead, lower.streak)
+  } else if higher.streak != 0 {
+    higher.streak < 0
+  } else {
+    // Newcomers take turns down the list, so that rank doesn't decide the side.
+    pair_index % 2 == 0
+  }
+
+  if goes_first { :first } else { :second }
+}
