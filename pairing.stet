@@ -4,6 +4,7 @@
 pub module
 
 import ./src/budget { Budget, Exhausted }
+import ./src/detours
 import ./src/history { History }
 import ./src/search { Choice }
 import ./src/sides
@@ -14,12 +15,45 @@ pub data Pair<T> { first: T, second: T }
 // Who meets whom, and who sits out.
 pub data Round<T> { pairs: List<Pair<T>>, bye: T? = none }
 
+// A new round, whose pairs are listed from the top down, and the reasons for its far pairs.
+pub data Pairing<T> { round: Round<T>, detours: List<Detour<T>> }
+
+// Two items that were paired although they're far apart in rank.
+pub data Detour<T> {
+  higher: T,
+  lower: T,
+  distance: Distance,
+  // How many of the items between them `higher` went past for each reason.
+  passed_over: Map<Reason, Int>,
+}
+
+// Why an item went past one that was nearer. If several apply, the first of them is given.
+pub table Reason   | phrase: Str {
+  sitting_out      | "sitting out"
+  taken            | "taken by a higher rank"
+  forbidden        | "forbidden"
+  // They've met more often than the pair that was made.
+  met_before       | "met before"
+  // Without that item, the rest couldn't have been paired, or only with more repeats.
+  needed_elsewhere | "needed to pair the rest"
+}
+
+// Such as "2 met before, 1 forbidden".
+pub fn Detour.why(self) -> Text {
+  @passed_over.map((reason, count) => "{count} {reason.phrase}").join(", ")
+}
+
 // Whether earlier partners may meet again. With `if_needed` they only do when the round can't be
 // completed otherwise, or to spare someone an extra bye.
 pub type Repeats = refused | if_needed
 
+// A difference in rank, which is 1 for neighbors.
+pub type Distance = Size where it >= 1
+
 pub data Options {
   repeats: Repeats = :refused,
+  // A pair that's more than this many places apart gets a Detour. It doesn't affect who meets whom.
+  near: Distance = 2,
   // How many steps may go into backing up. A step is a look at one item or one possible pair. The
   // first pass from the top down is free.
   work_budget: Size = 1_000_000_000,
@@ -49,16 +83,32 @@ pub fn next_round<T: Key + Copy + Owned>(
   earlier: [Round<T>],
   is_forbidden: pure fn(T, T) -> Bool,
   options: Options = Options {},
-) -> Round<T> fails Problem {
+) -> Pairing<T> fails Problem {
   history = History.of(ranks_of(ranking), earlier)
+  plan(ranking, history, options, (a, b) => {
+    is_forbidden(ranking[a], ranking[b]) or is_forbidden(ranking[b], ranking[a])
+  })
+}
+
+// From here on, `is_forbidden` takes ranks, in either order.
+fn plan<T: Copy + Owned>(
+  ranking: [T],
+  history: History,
+  options: Options,
+  is_forbidden: fn(Size, Size) -> Bool,
+) -> Pairing<T> fails Problem {
   var budget = Budget { left: options.work_budget }
   found = search.pair_up(ranking.size, choice => {
-    cost_of(choice, history, options.repeats, (a, b) => is_forbidden(ranking[a], ranking[b]))
+    cost_of(choice, history, options.repeats, is_forbidden)
   }, edit budget) catch Exhausted(_) {
     fail :out_of_budget
   }
 
-  round_of(found else fail :impossible, ranking, history)
+  choices = found else fail :impossible
+  Pairing {
+    round: round_of(choices, ranking, history),
+    detours: detours.explain(choices, ranking, history, is_forbidden, options.near),
+  }
 }
 
 // Puts items in place of ranks, and gives each its side.
@@ -93,7 +143,7 @@ fn cost_of(
     return history.extra_byes(partner) * (history.meeting_count + 1)
   }
 
-  if is_forbidden(chooser, partner) or is_forbidden(partner, chooser) { return none }
+  if is_forbidden(chooser, partner) { return none }
   times_met = history.times_met(chooser, partner)
   if times_met == 0 or repeats is :if_needed { times_met } else { none }
 }

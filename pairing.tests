@@ -25,18 +25,20 @@ fn meetings(round: Round<Char>) -> Text {
 // Rounds are separated by commas.
 fn parse_rounds(text: Str) -> List<Round<Char>> { text.split(',').map(round => parse_round(round)) }
 
+fn pairing_of(ranking: Str, earlier: Str, forbidden: Str, options: Options) -> Pairing<Char> {
+  barred = parse_round(forbidden).pairs
+  next_round(ranking.char_list(), parse_rounds(earlier), (first, second) => {
+    barred.has(Pair { first, second })
+  }, options)
+}
+
 fn paired(
   ranking: Str,
   earlier: Str = "",
   forbidden: Str = "",
   options: Options = Options {},
 ) -> Text {
-  barred = parse_round(forbidden).pairs
-  meetings(
-    next_round(ranking.char_list(), parse_rounds(earlier), (first, second) => {
-      barred.has(Pair { first, second })
-    }, options)
-  )
+  meetings(pairing_of(ranking, earlier, forbidden, options).round)
 }
 
 test "neighbors meet, and the last of an odd number sits out" {
@@ -118,7 +120,7 @@ test "a budget decides whether there's an answer, and never which" {
 // Plain backtracking would try every pairing of the top half before it gave up on the first pair.
 test "a club that fills the bottom half is spread over the top half" {
   ranking = List.filled_by(200, rank => rank)
-  round = next_round(ranking, [], (a, b) => a >= 100 and b >= 100)
+  round = next_round(ranking, [], (a, b) => a >= 100 and b >= 100).round
   expect round.pairs.all(pair => (pair.first - pair.second).abs() == 100)
   expect next_round(ranking, [], (a, b) => a >= 99 and b >= 99) fails :impossible
 }
@@ -147,7 +149,7 @@ test "a group in which everyone has met goes round again" {
   ranking = "abcd".char_list()
   var rounds = List<Round<Char>>()
   for _ in 0..6 {
-    rounds.push(next_round(ranking, rounds, (_, _) => false, repeating))
+    rounds.push(next_round(ranking, rounds, (_, _) => false, repeating).round)
   }
 
   expect rounds.map(meetings).join(", ") == "ab cd, ac bd, ad bc, ab cd, ac bd, ad bc"
@@ -155,7 +157,7 @@ test "a group in which everyone has met goes round again" {
 
 // Writes each pair with its first side first.
 fn sided(ranking: Str, earlier: Str = "") -> Text {
-  round = next_round(ranking.char_list(), parse_rounds(earlier), (_, _) => false)
+  round = pairing_of(ranking, earlier, "", Options {}).round
   round.pairs.map(pair => "{pair.first}{pair.second}").join(" ")
 }
 
@@ -177,4 +179,35 @@ test "with equal leads, the latest sides decide, and a bye doesn't interrupt the
 test "with equal records, the higher rank changes sides" {
   expect sided("ab", earlier: "ax bx") == "ba"
   expect sided("ab", earlier: "xa xb") == "ab"
+}
+
+fn explained(
+  ranking: Str,
+  earlier: Str = "",
+  forbidden: Str = "",
+  options: Options = Options {},
+) -> List<Text> {
+  pairing_of(ranking, earlier, forbidden, options).detours.map(detour => {
+    "{detour.higher}{detour.lower} {detour.distance}: {detour.why()}"
+  })
+}
+
+test "only pairs that are more than `near` places apart are explained" {
+  expect explained("abcd", earlier: "ab") == []
+  expect explained("abcd", earlier: "ab", options: Options { near: 1 })
+    == ["ac 2: 1 met before", "bd 2: 1 taken by a higher rank"]
+}
+
+test "a detour counts the reasons for everyone that it passes" {
+  expect explained("abcdefg", earlier: "ab, ac, e, f, g", forbidden: "ea")
+    == ["af 5: 2 met before, 1 sitting out, 1 forbidden"]
+}
+
+test "a detour that was made for the sake of the rest says so" {
+  expect explained("abcd", forbidden: "bd cd") == ["ad 3: 2 needed to pair the rest"]
+}
+
+test "an earlier meeting isn't given as the reason when the partner is as much of a repeat" {
+  expect explained("abcd", "ab, ac, ac, ad", forbidden: "cd", options: repeating)
+    == ["ad 3: 1 needed to pair the rest, 1 met before"]
 }

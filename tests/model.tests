@@ -1,7 +1,7 @@
 // Compares the package with a model that lists every possible round, and picks one by the rules in
 // README.md. The model shares only its types with the package.
 
-import pairing { Options, Pair, Repeats, Round, next_round }
+import pairing { Detour, Options, Pair, Pairing, Reason, Repeats, Round, next_round }
 import random
 
 data Event {
@@ -99,7 +99,7 @@ fn Event.as_candidate(self, round: Round<Int>) -> Candidate {
   Candidate { bye: round.bye.map(item => @rank(item)), pairs }
 }
 
-fn Event.actual(self) -> Round<Int> {
+fn Event.actual(self) -> Pairing<Int> {
   next_round(@ranking, @earlier, (a, b) => @forbidden.has((a, b)), Options { repeats: @repeats })
 }
 
@@ -110,7 +110,7 @@ test "the round is the one that trying every round would pick" {
   for _ in 0..300 {
     event = random_event(edit rng, size, repeats)
     if event.first_of_the_best(event.candidates()) is some(best) {
-      expect event.as_candidate(event.actual()) == best
+      expect event.as_candidate(event.actual().round) == best
     } else {
       expect event.actual() fails :impossible
     }
@@ -132,9 +132,47 @@ test "the first side goes to whoever is owed it more" {
   var rng = random.new(1)
   for _ in 0..1000 {
     event = random_event(edit rng, 9, :if_needed)
-    round = event.actual() catch :impossible { continue }
+    round = event.actual().round catch :impossible { continue }
     for pair in round.pairs {
       expect lead_and_streak(event.sides(pair.first)) <= lead_and_streak(event.sides(pair.second))
     }
   }
+}
+
+// Why `higher` didn't get `other`, in the best round.
+fn Event.reason(self, best: Candidate, higher: Int, lower: Int, other: Int) -> Reason {
+  if best.bye == other { return :sitting_out }
+  above = best.pairs.filter(((a, _)) => a < higher)
+  if above.any(((_, b)) => b == other) { return :taken }
+  if @is_forbidden(higher, other) { return :forbidden }
+  if @times_met(higher, other) > @times_met(higher, lower) { return :met_before }
+
+  // Every round that pairs them, and keeps the bye and the pairs above, has to be a worse one.
+  for candidate in @candidates() {
+    if candidate.bye == best.bye
+        and (above + [(higher, other)]).all(pair => candidate.pairs.has(pair)) {
+      expect @drawbacks(candidate) > @drawbacks(best)
+    }
+  }
+
+  :needed_elsewhere
+}
+
+test "every far pair is explained, and its reasons are true" {
+  repeats = each(Repeats.all)
+  var rng = random.new(2), seen = Set<Reason>()
+  for _ in 0..500 {
+    event = random_event(edit rng, 6 + rng.below(4), repeats)
+    best = event.first_of_the_best(event.candidates()) else continue
+    expected = best.pairs.filter(((a, b)) => b - a > 2).map(((a, b)) => {
+      var passed_over = Map<Reason, Int>()
+      for other in a + 1..b { passed_over.increment(event.reason(best, a, b, other)) }
+      Detour { higher: event.ranking[a], lower: event.ranking[b], distance: b - a, passed_over }
+    })
+
+    expect event.actual().detours == expected
+    for detour in expected { seen.extend(detour.passed_over.keys()) }
+  }
+
+  expect seen == Set.of(Reason.all)
 }
