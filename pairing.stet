@@ -4,6 +4,7 @@
 pub module
 
 import ./src/budget { Budget, Exhausted }
+import ./src/check
 import ./src/detours
 import ./src/history { History }
 import ./src/search { Choice }
@@ -84,10 +85,39 @@ pub fn next_round<T: Key + Copy + Owned>(
   is_forbidden: pure fn(T, T) -> Bool,
   options: Options = Options {},
 ) -> Pairing<T> fails Problem {
+  // Each ranked item is in exactly one pair or has the bye, and nothing else is in the round.
+  claim if succeeds {
+    every item: T {
+      result.round.places_of(item) == if ranking.has(item) { 1 } else { 0 }
+    }
+  }
+
+  // No pair is forbidden.
+  claim if succeeds {
+    every pair in result.round.pairs {
+      not is_forbidden(pair.first, pair.second) and not is_forbidden(pair.second, pair.first)
+    }
+  }
+
+  // No pair has met before, unless the caller permits it.
+  claim if succeeds and options.repeats is :refused {
+    every past in earlier {
+      every pair in result.round.pairs { not past.has_met(pair.first, pair.second) }
+    }
+  }
+
   history = History.of(ranks_of(ranking), earlier)
-  plan(ranking, history, options, (a, b) => {
+  pairing = plan(ranking, history, options, (a, b) => {
     is_forbidden(ranking[a], ranking[b]) or is_forbidden(ranking[b], ranking[a])
   })
+
+  if not check.places_everyone(pairing.round, ranking) { panic("the search misplaced an item") }
+  if check.has_forbidden(pairing.round, is_forbidden) { panic("the search made a forbidden pair") }
+  if options.repeats is :refused and check.has_repeat(pairing.round, earlier) {
+    panic("the search repeated a pair")
+  }
+
+  pairing
 }
 
 // From here on, `is_forbidden` takes ranks, in either order.
@@ -156,4 +186,19 @@ fn ranks_of<T: Key + Copy + Owned>(ranking: [T]) -> Map<T, Size> fails Problem {
   }
 
   ranks
+}
+
+// The claims are written in terms of these definitions, which are never compiled.
+
+// How many times an item appears in a round, on either side of a pair or as its bye.
+pub spec fn Round.places_of<T: Equal>(self, item: T) -> Int {
+  @pairs.count(pair => pair.first == item)
+    + @pairs.count(pair => pair.second == item)
+    + if @bye == item { 1 } else { 0 }
+}
+
+pub spec fn Round.has_met<T: Equal>(self, a: T, b: T) -> Bool {
+  any pair in @pairs {
+    (pair.first == a and pair.second == b) or (pair.first == b and pair.second == a)
+  }
 }
