@@ -7,6 +7,7 @@ import ./src/budget { Budget, Exhausted }
 import ./src/check
 import ./src/detours
 import ./src/history { History }
+import ./src/matching { Cost }
 import ./src/search { Choice }
 import ./src/sides
 
@@ -165,12 +166,12 @@ fn cost_of(
   history: History,
   repeats: Repeats,
   is_forbidden: fn(Size, Size) -> Bool,
-) -> Size? {
+) -> Cost? {
   Choice { chooser, partner } = choice
 
   // One extra bye outweighs all the repeats that a round could have.
   if chooser == search.bench {
-    return history.extra_byes(partner) * (history.meeting_count + 1)
+    return i128(history.extra_byes(partner)) * (history.meeting_count + 1)
   }
 
   if is_forbidden(chooser, partner) { return none }

@@ -10,6 +10,9 @@
 
 import ./budget { Budget }
 
+// A cost can be the product of three counts (byes, meetings and items), which may not fit an Int.
+pub type Cost = i128 where it >= 0
+
 type Link { from: Size, to: Size }
 
 // A node, or a blossom: an odd ring of groups that acts as one node. Groups are numbered with the
@@ -18,7 +21,7 @@ type Group {
   // The only node in the group that isn't matched inside it.
   base: Size,
   // A node's price includes those of the blossoms around it.
-  price: Int = 0,
+  price: i128 = 0,
   parent: Size? = none,
   // A blossom's children, starting with the one that holds its base.
   ring: List<Size> = [],
@@ -46,7 +49,7 @@ type Matcher {
 // Returns each node's mate, or none if they can't all be paired. `cost` is the same in either
 // order, and is none for a pair that can't be made. The search starts by pairing 0 with 1, 2 with 3
 // and so on wherever that's free, so it's quick if most of those can stay.
-pub fn cheapest(count: Size, cost: fn(Size, Size) -> Size?, edit budget: Budget) -> List<Size>? {
+pub fn cheapest(count: Size, cost: fn(Size, Size) -> Cost?, edit budget: Budget) -> List<Size>? {
   require count % 2 == 0
 
   budget.spend(count)
@@ -95,7 +98,7 @@ fn Matcher.join(edit self, link: Link) {
 
 // How far an edge between two outermost groups is from being tight. Costs are doubled, so that
 // prices are always whole numbers.
-fn Matcher.slack(self, a: Size, b: Size, cost: fn(Size, Size) -> Size?) -> Int? {
+fn Matcher.slack(self, a: Size, b: Size, cost: fn(Size, Size) -> Cost?) -> i128? {
   2 * (try cost(a, b)) - @groups[a].price - @groups[b].price
 }
 
@@ -112,7 +115,7 @@ fn Matcher.nodes_in(self, group: Size) -> List<Size> {
 fn Matcher.grow_tree(
   edit self,
   root: Size,
-  cost: fn(Size, Size) -> Size?,
+  cost: fn(Size, Size) -> Cost?,
   edit budget: Budget,
 ) -> Link? {
   budget.spend(@mates.size)
@@ -144,7 +147,7 @@ fn Matcher.link_to_single(
   self,
   from: Size,
   root: Size,
-  cost: fn(Size, Size) -> Size?,
+  cost: fn(Size, Size) -> Cost?,
   edit budget: Budget,
 ) -> Link? {
   for to in @singles {
@@ -156,7 +159,7 @@ fn Matcher.link_to_single(
 }
 
 // Adds an edge from an even node to the tree, if it's tight and leads anywhere new.
-fn Matcher.follow(edit self, link: Link, cost: fn(Size, Size) -> Size?, edit budget: Budget) {
+fn Matcher.follow(edit self, link: Link, cost: fn(Size, Size) -> Cost?, edit budget: Budget) {
   target = @tops[link.to]
   if target == @tops[link.from] or @groups[target].place is :odd(_) { return }
   if @slack(link.from, link.to, cost) != 0 { return }
@@ -249,8 +252,8 @@ fn rotated<T: Copy>(items: [T], start: Size) -> List<T> { items[start..] + items
 
 // How far the prices of a fully grown tree can move before an edge becomes tight or a blossom's
 // price falls to 0. If nothing limits them, the nodes can't all be paired.
-fn Matcher.price_step(self, cost: fn(Size, Size) -> Size?, edit budget: Budget) -> Int? {
-  var step: Int? = none
+fn Matcher.price_step(self, cost: fn(Size, Size) -> Cost?, edit budget: Budget) -> i128? {
+  var step: i128? = none
   for even in @evens {
     budget.spend(@mates.size)
     for other, top in @tops {
@@ -270,7 +273,7 @@ fn Matcher.price_step(self, cost: fn(Size, Size) -> Size?, edit budget: Budget) 
 }
 
 // Raises the prices of the even groups, and lowers those of the odd ones.
-fn Matcher.reprice(edit self, step: Int) {
+fn Matcher.reprice(edit self, step: i128) {
   for node, top in @tops {
     change = match @groups[top].place {
       :root | :even(_) => step

@@ -7,7 +7,7 @@
 // 3, and so on. Each pair has its chooser first, and the pairs are in the order that they choose.
 
 import ./budget { Budget }
-import ./matching
+import ./matching { Cost }
 
 // A rank, or the bench.
 pub type Seat = Int where it >= bench
@@ -21,7 +21,7 @@ pub data Choice { chooser: Seat, partner: Size }
 
 // Pairs all the seats at the least total cost, and within that gives each in turn its nearest
 // partner. `cost` is none for a choice that can't be made. Returns none if there's no way to do it.
-pub fn pair_up(count: Size, cost: fn(Choice) -> Size?, edit budget: Budget) -> List<Choice>? {
+pub fn pair_up(count: Size, cost: fn(Choice) -> Cost?, edit budget: Budget) -> List<Choice>? {
   var line = List<Seat>()
   if count % 2 == 1 { line.push(bench) }
   for rank in 0..count { line.push(rank) }
@@ -48,7 +48,7 @@ fn Choice.distance(self, count: Size) -> Size {
 
 // Moves each chooser's nearest partner that costs nothing up beside it, and keeps the rest of the
 // line in order. Stops at a chooser who has none, and returns how many seats were paired.
-fn pair_greedily(edit line: [Seat], cost: fn(Choice) -> Size?) -> Size {
+fn pair_greedily(edit line: [Seat], cost: fn(Choice) -> Cost?) -> Size {
   for at in 0..line.size by 2 {
     chooser = line[at]
     edit others = line[at + 1..]
@@ -71,7 +71,7 @@ fn pair_greedily(edit line: [Seat], cost: fn(Choice) -> Size?) -> Size {
 fn back_up(
   edit line: [Seat],
   paired: Size,
-  cost: fn(Choice) -> Size?,
+  cost: fn(Choice) -> Cost?,
   edit budget: Budget,
 ) -> Size? {
   var kept: Size = paired, undone = 2
@@ -92,7 +92,7 @@ fn back_up(
 
 // Goes down a line that's already as cheap as it can be, and gives each chooser the nearest partner
 // that keeps it so.
-fn choose_nearest(edit line: [Seat], count: Size, cost: fn(Choice) -> Size?, edit budget: Budget) {
+fn choose_nearest(edit line: [Seat], count: Size, cost: fn(Choice) -> Cost?, edit budget: Budget) {
   var cost_left = choices(line).sum(choice => cost(choice) else panic("the line is paired"))
   for at in 0..line.size by 2 {
     edit rest = line[at..]
@@ -121,7 +121,7 @@ fn choose_nearest(edit line: [Seat], count: Size, cost: fn(Choice) -> Size?, edi
 
 // Pairs the seats of a line among themselves, as cheaply as possible. Returns false, and changes
 // nothing, if that can't be done.
-fn rearrange(edit line: [Seat], cost: fn(Choice) -> Size?, edit budget: Budget) -> Bool {
+fn rearrange(edit line: [Seat], cost: fn(Choice) -> Cost?, edit budget: Budget) -> Bool {
   mates = matching.cheapest(line.size, (a, b) => cost(Choice.of(line[a], line[b])), edit budget)
     else return false
 
