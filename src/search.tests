@@ -8,3 +8,15 @@ test "costs that a very long history would give don't overflow" {
   )
   expect found == [Choice { chooser: 0, partner: 3 }, Choice { chooser: 1, partner: 2 }]
 }
+
+test "backing up looks at no more pairs than its budget pays for" {
+  steps = each(0, 1000, 100_000)
+  var budget = Budget { left: steps }, looks = 0
+  expect pair_up(200, choice => {
+    looks += 1
+    if choice.chooser >= 100 { none } else { 0 }
+  }, edit budget) fails _
+
+  // The first pass is free. It pairs the top half, and then tries rank 100 with the 99 below it.
+  expect looks <= 50 + 99 + steps
+}

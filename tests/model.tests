@@ -1,6 +1,7 @@
 // Compares the package with a model that lists every possible round, and picks one by the rules in
 // README.md. The model shares only its types with the package.
 
+import graph
 import pairing { Detour, Options, Pair, Pairing, Reason, Repeats, Round, next_round }
 import random
 
@@ -103,18 +104,89 @@ fn Event.actual(self) -> Pairing<Int> {
   next_round(@ranking, @earlier, (a, b) => @forbidden.has((a, b)), Options { repeats: @repeats })
 }
 
+fn Event.expect_the_best(self) {
+  if @first_of_the_best(@candidates()) is some(best) {
+    expect @as_candidate(@actual().round) == best
+  } else {
+    expect @actual() fails :impossible
+  }
+}
+
 test "the round is the one that trying every round would pick" {
   size = each(0..11)
   repeats = each(Repeats.all)
   var rng = random.new(u64(size))
-  for _ in 0..300 {
-    event = random_event(edit rng, size, repeats)
-    if event.first_of_the_best(event.candidates()) is some(best) {
-      expect event.as_candidate(event.actual().round) == best
-    } else {
-      expect event.actual() fails :impossible
+  for _ in 0..300 { random_event(edit rng, size, repeats).expect_the_best() }
+}
+
+type Item = Int where 0 <= it < 7
+
+// These earlier rounds may have an item in several pairs, or in a pair and as the bye.
+test "any input is paired or refused" (
+  ranking: List<Item>,
+  earlier: List<(List<(Item, Item)>, Item?)>,
+  forbidden: List<(Item, Item)>,
+  repeats: Repeats,
+) {
+  var event = Event {
+    ranking: ranking.map(item => Int(item)),
+    earlier: earlier.map(((pairs, bye)) => Round<Int> {
+      pairs: pairs.map(((first, second)) => Pair<Int> { first, second }),
+      bye: bye.map(item => Int(item)),
+    }),
+    forbidden: forbidden.map(((a, b)) => (Int(a), Int(b))),
+    repeats,
+  }
+
+  distinct = Set.of(event.ranking).keys()
+  if distinct != event.ranking { expect event.actual() fails :listed_twice(_) }
+  event.ranking = distinct
+
+  if event.earlier.any(round => round.pairs.any(pair => pair.first == pair.second)) {
+    expect event.actual() fails :paired_with_itself(_)
+  }
+
+  for edit round in event.earlier { round.pairs.retain(pair => pair.first != pair.second) }
+  event.expect_the_best()
+}
+
+// Whether Stet's own matching can pair everyone with no repeats, and a bye from among
+// `may_sit_out`.
+fn Event.can_complete(self, may_sit_out: fn(Int) -> Bool) -> Bool {
+  size = @ranking.size
+  var edges = List<(Int, Int)>()
+  for a in 0..size {
+    if size % 2 == 1 and may_sit_out(a) { edges.push((a, size)) }
+    for b in 0..a {
+      if not @is_forbidden(a, b) and @times_met(a, b) == 0 { edges.push((a, b)) }
     }
   }
+
+  network = graph.Network.undirected(size + size % 2, edges) else panic("the edges join ranks")
+  network.maximum_matching().all(mate => mate is not none)
+}
+
+test "in events too large to try in full, no round or fairer bye is missed" {
+  var rng = random.new(3), refused = 0, second_byes = 0
+  for _ in 0..150 {
+    var event = random_event(edit rng, 30 + rng.below(4), :refused)
+    for a in event.ranking {
+      for b in 0..a {
+        if rng.below(4) > 0 { event.forbidden.push((a, b)) }
+      }
+    }
+
+    if not event.can_complete(_ => true) {
+      expect event.actual() fails :impossible
+      refused += 1
+    } else if event.actual().round.bye is some(item) {
+      byes = event.byes(event.rank(item))
+      expect not event.can_complete(rank => event.byes(rank) < byes)
+      if byes > 0 { second_byes += 1 }
+    }
+  }
+
+  expect 0 < refused < 140 and second_byes > 0
 }
 
 // The sides that an item has taken, oldest first: 1 for the first side, and -1 for the second.
