@@ -9,8 +9,18 @@
 ## Rules that must always hold
 1. Everyone in the ranking is in exactly one pair, or has the single bye. Nobody else is in the round.
 2. A forbidden pair never meets.
-3. Nobody meets an earlier partner, unless the caller permits repeats and the round can't do without them.
+3. Nobody meets an earlier partner, unless the caller permits repeats and they're needed to complete the round or to spare someone an extra bye.
 4. Nobody sits out twice if the round could be completed with a first-time bye.
 5. From the top down, everyone gets the nearest partner that these rules leave them, and the reasons given for a far one are true.
 6. In each pair, the first side goes to whoever is owed it more.
 7. A round is only called impossible if it is, and backing up stops when the budget is spent.
+
+## Other rules that a user would notice
+- With equal leads, the first side goes to whoever has the longer current run of second sides, or else the shorter run of firsts. If the runs are equal too, the higher rank changes sides. Two items that have never been paired take the sides by their pair's position: the higher rank goes first in the first pair, second in the next, and so on.
+- A bye or a missed round doesn't interrupt a run of sides.
+- A pair with an item that has since left still counts toward the other's sides.
+- A newcomer has had no byes, so it's due one as much as anyone.
+- An earlier round may have an item in several pairs, or in a pair and as the bye. Each counts.
+- If several reasons apply to an item that was passed over, only the first is counted, in the order that README.md lists them.
+- `:met_before` is only given for an item that was met more often than the partner that was chosen.
+- The first pass from the top down costs no budget, so a round that needs no backing up is returned even with a budget of 0. Giving an extra bye or a repeat counts as backing up.
