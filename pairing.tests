@@ -145,6 +145,20 @@ test "repeats are made to spare someone a second bye, if they're permitted" {
   expect paired("abc", "ac, bc, ac, bc, c") == "ab c"
 }
 
+test "a first bye is given however often the other two have met" {
+  earlier = "ac bc, ".repeat(each(1, 19, 20, 21, 300, 70_000)) + "c"
+  expect paired("abc", earlier, options: repeating) == "ac b"
+}
+
+test "it backs up past any number of pairs to avoid a repeat" {
+  // The last item has met everyone but the first.
+  size = each(4, 10, 12, 20, 100)
+  ranking = List.filled_by(size, rank => rank)
+  earlier = ranking[1..size - 1].map(first => Round { pairs: [Pair { first, second: size - 1 }] })
+  round = next_round(ranking, earlier, (_, _) => false, repeating).round
+  expect round.pairs[0] == Pair { first: size - 1, second: 0 }
+}
+
 test "a group in which everyone has met goes round again" {
   ranking = "abcd".char_list()
   var rounds = List<Round<Char>>()

@@ -104,13 +104,15 @@ fn Event.actual(self) -> Pairing<Int> {
   next_round(@ranking, @earlier, (a, b) => @forbidden.has((a, b)), Options { repeats: @repeats })
 }
 
-fn Event.expect_the_best(self) {
-  if @first_of_the_best(@candidates()) is some(best) {
+fn Event.expect_round(self, expected: Candidate?) {
+  if expected is some(best) {
     expect @as_candidate(@actual().round) == best
   } else {
     expect @actual() fails :impossible
   }
 }
+
+fn Event.expect_the_best(self) { @expect_round(@first_of_the_best(@candidates())) }
 
 test "the round is the one that trying every round would pick" {
   size = each(0..11)
@@ -247,4 +249,144 @@ test "every far pair is explained, and its reasons are true" {
   }
 
   expect seen == Set.of(Reason.all)
+}
+
+// The tests from here on are of events with too many items or earlier rounds to try every round.
+
+// For two ranks, how often they've met, or none if they may not meet now.
+type Meetings = List<List<Int?>>
+
+fn Event.meetings(self) -> Meetings {
+  List.filled_by(@ranking.size, a => List<Int?>.filled_by(a, b => {
+    times = @times_met(a, b)
+    if @is_forbidden(a, b) or (times > 0 and @repeats is :refused) { none } else { times }
+  }))
+}
+
+// The first way to pair some ranks that has the fewest earlier meetings, and how many that is. This
+// is backtracking that remembers the answer for each remainder.
+fn best_pairs(
+  ranks: List<Int>,
+  meetings: Meetings,
+  edit known: Map<List<Int>, (Int, List<(Int, Int)>)?>,
+) -> (Int, List<(Int, Int)>)? {
+  top = ranks.first() else return (0, [])
+  if known.has(ranks) { return known[ranks] }
+  var best: (Int, List<(Int, Int)>)? = none
+  for other in ranks[1..] {
+    times = meetings[other][top] else continue
+    remainder = ranks[1..].filter(rank => rank != other)
+    (total, pairs) = best_pairs(remainder, meetings, edit known) else continue
+    if best is some((least, _)) and least <= times + total { continue }
+    best = (times + total, [(top, other)] + pairs)
+  }
+
+  known[ranks] = best
+  best
+}
+
+fn Event.best(self) -> Candidate? {
+  ranks = List.filled_by(@ranking.size, rank => rank)
+  meetings = @meetings()
+  var known = Map<List<Int>, (Int, List<(Int, Int)>)?>()
+  if ranks.size % 2 == 0 {
+    return Candidate { bye: none, pairs: (try best_pairs(ranks, meetings, edit known)).1 }
+  }
+
+  var candidates = List<Candidate>()
+  for bye in ranks.reversed() {
+    (_, pairs) = best_pairs(ranks.filter(rank => rank != bye), meetings, edit known) else continue
+    candidates.push(Candidate { bye, pairs })
+  }
+
+  @first_of_the_best(candidates)
+}
+
+// Makes the lower ranks hard to pair, as if they had been practicing among themselves.
+fn Event.crowd_the_bottom(edit self, edit rng: random.Rng) {
+  crowd = copy @ranking[rng.below(@ranking.size)..]
+  for at, first in crowd {
+    for second in crowd[..at] {
+      if rng.below(10) > 0 { @earlier.push(Round { pairs: [Pair { first, second }] }) }
+    }
+  }
+}
+
+test "with 11 to 18 items, the round is the one that backtracking would pick" {
+  size = each(11..19)
+  repeats = each(Repeats.all)
+  var rng = random.new(u64(size))
+  for _ in 0..20 {
+    var event = random_event(edit rng, size, repeats)
+    if rng.below(2) == 0 { event.crowd_the_bottom(edit rng) }
+    event.expect_round(event.best())
+  }
+}
+
+test "after thousands of rounds, one bye still outweighs any number of repeats" {
+  size = each(3, 5, 7)
+  var rng = random.new(u64(size))
+  for _ in 0..25 {
+    var event = random_event(edit rng, size, :if_needed)
+
+    // The pairs meet again and again, and the byes stay close.
+    for round in copy event.earlier {
+      event.earlier.grow_by([0, 30, 1000][rng.below(3)], Round { pairs: round.pairs })
+    }
+
+    event.expect_round(event.best())
+  }
+}
+
+// Leagues that may not meet each other can be paired one at a time, however their ranks are mixed.
+// Here an item is its own rank.
+test "in an event of many leagues, each is paired as it would be alone" {
+  league_count = each(3, 6, 15)
+  repeats = each(Repeats.all)
+  var rng = random.new(u64(league_count))
+  for _ in 0..8 {
+    // Only the first league may be odd, since there's a single bye.
+    sizes = List.filled_by(league_count, i => 4 + 2 * rng.below(3) + rng.below(max(2 - i, 1)))
+    var league_of = List.filled_by(league_count, i => List.filled(sizes[i], i)).flat_map(l => l)
+    rng.shuffle(edit league_of)
+    ranking = List.filled_by(league_of.size, rank => rank)
+
+    var whole = Event { ranking, earlier: [], forbidden: [], repeats }
+    var expected = Candidate { bye: none, pairs: [] }
+    for league, size in sizes {
+      members = ranking.filter(rank => league_of[rank] == league)
+      (event, best) = pairable_event(edit rng, size, repeats)
+      whole.include(event, members)
+      expected.pairs.extend(best.pairs.map(((a, b)) => (members[a], members[b])))
+      if best.bye is some(bye) { expected.bye = members[bye] }
+    }
+
+    expected.pairs.sort()
+    round = next_round(
+      ranking,
+      whole.earlier,
+      (a, b) => { league_of[a] != league_of[b] or whole.forbidden.has((a, b)) },
+      Options { repeats },
+    ).round
+
+    expect whole.as_candidate(round) == expected
+  }
+}
+
+fn pairable_event(edit rng: random.Rng, size: Size, repeats: Repeats) -> (Event, Candidate) {
+  loop {
+    event = random_event(edit rng, size, repeats)
+    if event.first_of_the_best(event.candidates()) is some(best) { return (event, best) }
+  }
+}
+
+// Adds a league's history and forbidden pairs, with `members` in place of its ranked items.
+fn Event.include(edit self, league: Event, members: [Int]) {
+  for a, first in members {
+    @earlier.grow_by(league.byes(a), Round { pairs: [], bye: first })
+    for b, second in members[..a] {
+      @earlier.grow_by(league.times_met(a, b), Round { pairs: [Pair { first, second }] })
+      if league.is_forbidden(a, b) { @forbidden.push((first, second)) }
+    }
+  }
 }
