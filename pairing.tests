@@ -107,6 +107,19 @@ test "only backing up uses the budget" {
   expect paired("abcdef", earlier: "ef", options: options) fails :out_of_budget
 }
 
+test "a bye costs no budget, however often everyone has sat out" {
+  earlier = "a, b, c, ".repeat(each(1, 2, 100))
+  options = Options { work_budget: 0 }
+  expect paired("abc", earlier, options: options) == "ab c"
+  expect paired("abc", earlier + "c", options: options) == "ac b"
+}
+
+test "the whole budget can be spent, and no more" {
+  // It takes five passes over the two items to find that they can't be paired.
+  expect paired("ab", forbidden: "ab", options: Options { work_budget: 10 }) fails :impossible
+  expect paired("ab", forbidden: "ab", options: Options { work_budget: 9 }) fails :out_of_budget
+}
+
 test "a budget decides whether there's an answer, and never which" {
   var answers = List<Text>()
   for work_budget in 0..1000 {

@@ -1,4 +1,5 @@
 import random
+import ./budget { Exhausted }
 
 // costs[a][b] is what it costs to pair a with b.
 type Costs = List<List<Size?>>
@@ -72,4 +73,47 @@ test "the least cost doesn't depend on how the nodes are numbered" {
 test "it stops when the budget is spent" {
   var rng = random.new(1)
   expect found_cost(random_costs(edit rng, 60), steps: 100) fails _
+}
+
+fn steps_to_give_up(count: Size, cost: fn(Size, Size) -> Cost?) -> Size {
+  var budget = Budget { left: 1_000_000 }
+  expect cheapest(count, cost, edit budget) is none
+  1_000_000 - budget.left
+}
+
+test "each pass over the nodes is paid for" {
+  count = each(2, 10, 100)
+
+  // There's a pass to set up, and one to clear the tree. Then the root is tried against the single
+  // nodes, against all the nodes, and against them all again for a change of prices.
+  expect steps_to_give_up(count, (_, _) => none) == 5 * count
+}
+
+test "a blossom and each even node in it are paid for" {
+  count = each(4, 10, 100)
+
+  // Node 1 has no edges, node 0 makes a triangle with 2 and 3, and the rest are in pairs.
+  steps = steps_to_give_up(count, (a, b) => {
+    (low, high) = (min(a, b), max(a, b))
+    if low != 1 and high != 1 and (high <= 3 or low / 2 == high / 2) { 0 } else { none }
+  })
+
+  // Setting up, clearing the tree and making the blossom take a pass each. Each of the triangle's
+  // nodes is tried against the two single ones, and then twice against them all.
+  expect steps == 3 * count + 3 * (2 + 2 * count)
+}
+
+test "wherever the budget runs out, it has paid for each pair that was looked at" (seed: u64) {
+  var rng = random.new(seed)
+  costs = random_costs(edit rng, 2 * rng.below(10))
+  steps = rng.below(3000)
+  var budget = Budget { left: steps }, looks = 0
+  _ = cheapest(costs.size, (a, b) => {
+    looks += 1
+    costs[a][b]
+  }, edit budget) catch Exhausted(_) {
+    none
+  }
+
+  expect looks <= steps - budget.left
 }

@@ -20,3 +20,12 @@ test "backing up looks at no more pairs than its budget pays for" {
   // The first pass is free. It pairs the top half, and then tries rank 100 with the 99 below it.
   expect looks <= 50 + 99 + steps
 }
+
+test "each look for a nearer partner is paid for" {
+  count = each(2, 10, 100)
+  var line = List<Seat>.filled_by(count, rank => rank), budget = Budget { left: 1_000_000 }
+  choose_nearest(edit line, count, _ => 0, edit budget)
+
+  // Each chooser looks at all the seats that are left: count + (count - 2) + … + 2.
+  expect 1_000_000 - budget.left == (count / 2) * (count / 2 + 1)
+}
