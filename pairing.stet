@@ -86,6 +86,8 @@ pub fn next_round<T: Key + Copy + Owned>(
   is_forbidden: pure fn(T, T) -> Bool,
   options: Options = Options {},
 ) -> Pairing<T> fails Problem {
+  claim terminates
+
   // Each ranked item is in exactly one pair or has the bye, and nothing else is in the round.
   claim if succeeds {
     every item: T {

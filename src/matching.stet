@@ -69,6 +69,8 @@ pub fn cheapest(count: Size, cost: fn(Size, Size) -> Cost?, edit budget: Budget)
   }
 
   while matcher.singles.first() is some(root) {
+    decreases budget.left
+
     if matcher.grow_tree(root, cost, edit budget) is some(link) {
       matcher.flip_path(link)
       matcher.singles.retain(node => node != root and node != link.to)
@@ -102,9 +104,19 @@ fn Matcher.slack(self, a: Size, b: Size, cost: fn(Size, Size) -> Cost?) -> i128?
   2 * (try cost(a, b)) - @groups[a].price - @groups[b].price
 }
 
+// A walk through the tree or a blossom comes to each group at most once. Counting its visits makes
+// it panic, and not hang, if a bug ever ties the groups in a circle.
+fn visit(edit unvisited: Size) {
+  claim unvisited < old unvisited
+
+  if unvisited == 0 { panic("a walk came to a group twice") }
+  unvisited -= 1
+}
+
 fn Matcher.nodes_in(self, group: Size) -> List<Size> {
-  var nodes = List<Size>(), pending: List<Size> = [group]
+  var nodes = List<Size>(), pending: List<Size> = [group], unvisited: Size = @groups.size
   while pending.pop() is some(next) {
+    visit(edit unvisited)
     if next < @mates.size { nodes.push(next) } else { pending.extend(@groups[next].ring) }
   }
 
@@ -118,6 +130,9 @@ fn Matcher.grow_tree(
   cost: fn(Size, Size) -> Cost?,
   edit budget: Budget,
 ) -> Link? {
+  require root < @mates.size
+  claim if succeeds { budget.left < old budget.left }
+
   budget.spend(@mates.size)
   for top in @tops { @groups[top].place = :outside }
   @groups[@tops[root]].place = :root
@@ -127,6 +142,8 @@ fn Matcher.grow_tree(
   // are free as a rule, so this usually ends the search while the tree is tiny.
   var tried = 0, scanned = 0, other = 0
   while scanned < @evens.size {
+    decreases (budget.left, @evens.size - tried, @evens.size - scanned)
+
     if tried < @evens.size {
       if @link_to_single(@evens[tried], root, cost, edit budget) is some(link) { return link }
       tried += 1
@@ -150,6 +167,8 @@ fn Matcher.link_to_single(
   cost: fn(Size, Size) -> Cost?,
   edit budget: Budget,
 ) -> Link? {
+  claim budget.left <= old budget.left
+
   for to in @singles {
     budget.spend(1)
     if to != root and @slack(from, to, cost) == 0 { return Link { from, to } }
@@ -160,6 +179,8 @@ fn Matcher.link_to_single(
 
 // Adds an edge from an even node to the tree, if it's tight and leads anywhere new.
 fn Matcher.follow(edit self, link: Link, cost: fn(Size, Size) -> Cost?, edit budget: Budget) {
+  claim budget.left <= old budget.left
+
   target = @tops[link.to]
   if target == @tops[link.from] or @groups[target].place is :odd(_) { return }
   if @slack(link.from, link.to, cost) != 0 { return }
@@ -178,8 +199,9 @@ fn Matcher.follow(edit self, link: Link, cost: fn(Size, Size) -> Cost?, edit bud
 
 // The links from a node's group up to the root.
 fn Matcher.path_to_root(self, node: Size) -> List<Link> {
-  var path = List<Link>(), group = @tops[node]
+  var path = List<Link>(), group = @tops[node], unvisited: Size = @groups.size
   while @groups[group].place.link() is some(link) {
+    visit(edit unvisited)
     path.push(link)
     group = @tops[link.to]
   }
@@ -229,12 +251,11 @@ fn Matcher.flip_path(edit self, last: Link) {
 
 // Makes a node the base of a group, and matches the group's other nodes among themselves.
 fn Matcher.rebase(edit self, group: Size, base: Size) {
-  var pending: List<(Size, Size)> = [(group, base)]
+  var pending: List<(Size, Size)> = [(group, base)], unvisited: Size = @groups.size
   while pending.pop() is some((id, node)) {
+    visit(edit unvisited)
     if @groups[id].base == node { continue }
-    var child = node
-    while @groups[child].parent is some(parent) and parent != id { child = parent }
-
+    child = @child_holding(id, node)
     start = @groups[id].ring.find(child) else panic("a blossom holds its own nodes")
     ring = rotated(@groups[id].ring, start)
     links = rotated(@groups[id].links, start)
@@ -248,11 +269,24 @@ fn Matcher.rebase(edit self, group: Size, base: Size) {
   }
 }
 
+// Which of a blossom's children a node is in.
+fn Matcher.child_holding(self, blossom: Size, node: Size) -> Size {
+  var child = node, unvisited: Size = @groups.size
+  while @groups[child].parent is some(parent) and parent != blossom {
+    visit(edit unvisited)
+    child = parent
+  }
+
+  child
+}
+
 fn rotated<T: Copy>(items: [T], start: Size) -> List<T> { items[start..] + items[..start] }
 
 // How far the prices of a fully grown tree can move before an edge becomes tight or a blossom's
 // price falls to 0. If nothing limits them, the nodes can't all be paired.
 fn Matcher.price_step(self, cost: fn(Size, Size) -> Cost?, edit budget: Budget) -> i128? {
+  claim budget.left <= old budget.left
+
   var step: i128? = none
   for even in @evens {
     budget.spend(@mates.size)
@@ -293,7 +327,9 @@ fn Matcher.dissolve_unpriced(edit self) {
     if top != node and @groups[top].base == node { pending.push(top) }
   }
 
+  var unvisited: Size = @groups.size
   while pending.pop() is some(group) {
+    visit(edit unvisited)
     if group >= @mates.size and @groups[group].price == 0 {
       pending.extend(@groups[group].ring)
       @spare.push(group)
