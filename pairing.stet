@@ -7,7 +7,7 @@ import ./src/budget { Budget, Exhausted }
 import ./src/check
 import ./src/detours
 import ./src/history { History }
-import ./src/matching { Cost }
+import ./src/amounts { Cost }
 import ./src/search { Choice }
 import ./src/sides
 

@@ -8,10 +8,10 @@
 // it reaches another single node, flipping that path pairs both. If it doesn't, we change the
 // prices until a new edge is tight, and grow it again.
 
-import ./budget { Budget }
+must only panic explicitly
 
-// A cost can be the product of three counts (byes, meetings and items), which may not fit an Int.
-pub type Cost = i128 where it >= 0
+import ./amounts { Amount, Cost, checked }
+import ./budget { Budget }
 
 type Link { from: Size, to: Size }
 
@@ -21,7 +21,7 @@ type Group {
   // The only node in the group that isn't matched inside it.
   base: Size,
   // A node's price includes those of the blossoms around it.
-  price: i128 = 0,
+  price: Amount = 0,
   parent: Size? = none,
   // A blossom's children, starting with the one that holds its base.
   ring: List<Size> = [],
@@ -45,12 +45,37 @@ type Matcher {
   // The nodes of the tree's even groups, its root included.
   evens: List<Size> = [],
 }
+  // Every node and group that's named exists.
+  claim @tops.size == @mates.size <= @groups.size
+  claim every mate in @mates {
+    if mate is some(node) { node < @mates.size }
+  }
+  claim every node in @singles { node < @mates.size }
+  claim every node in @evens { node < @mates.size }
+  claim every group in @tops { group < @groups.size }
+  claim every group in @spare { group < @groups.size }
+  claim every group in @groups { group.is_within(@mates.size, @groups.size) }
+  claim every method { @mates.size == (old self).mates.size }
+
+spec fn Link.is_within(self, node_count: Int) -> Bool { @from < node_count and @to < node_count }
+
+spec fn Group.is_within(self, node_count: Int, group_count: Int) -> Bool {
+  @base < node_count
+    and (if @parent is some(parent) { parent < group_count })
+    and (if @place is :even(link) | :odd(link) { link.is_within(node_count) })
+    and @ring.size == @links.size
+    and @ring.all(child => child < group_count)
+    and @links.all(link => link.is_within(node_count))
+}
 
 // Returns each node's mate, or none if they can't all be paired. `cost` is the same in either
 // order, and is none for a pair that can't be made. The search starts by pairing 0 with 1, 2 with 3
 // and so on wherever that's free, so it's quick if most of those can stay.
 pub fn cheapest(count: Size, cost: fn(Size, Size) -> Cost?, edit budget: Budget) -> List<Size>? {
   require count % 2 == 0
+  claim if succeeds and result is some(mates) {
+    mates.size == count and mates.all(mate => mate < count)
+  }
 
   budget.spend(count)
   var matcher = Matcher {
@@ -60,22 +85,26 @@ pub fn cheapest(count: Size, cost: fn(Size, Size) -> Cost?, edit budget: Budget)
     tops: List.filled_by(count, node => node),
   }
 
-  for node in 0..count by 2 {
-    if cost(node, node + 1) == 0 {
-      matcher.join(Link { from: node, to: node + 1 })
+  for to in 1..count by 2 {
+    invariant matcher.mates.size == count
+
+    from = to - 1
+    if cost(from, to) == 0 {
+      matcher.join(Link { from, to })
     } else {
-      matcher.singles.extend([node, node + 1])
+      matcher.singles.extend([from, to])
     }
   }
 
   while matcher.singles.first() is some(root) {
+    invariant matcher.mates.size == count
     decreases budget.left
 
     if matcher.grow_tree(root, cost, edit budget) is some(link) {
       matcher.flip_path(link)
       matcher.singles.retain(node => node != root and node != link.to)
     } else {
-      matcher.reprice(try matcher.price_step(cost, edit budget))
+      matcher.reprice(checked(try matcher.price_step(cost, edit budget)))
     }
 
     matcher.dissolve_unpriced()
@@ -93,7 +122,23 @@ fn Place.link(self) -> Link? {
   }
 }
 
+// A function that takes `cost` is compiled again for each importer, where claims can't prove its
+// indexes. So it looks things up through these two.
+fn Matcher.group(self, id: Size) -> read Group {
+  proved require id < @groups.size
+
+  @groups[id]
+}
+
+fn Matcher.top(self, node: Size) -> Size {
+  proved require node < @mates.size
+
+  @tops[node]
+}
+
 fn Matcher.join(edit self, link: Link) {
+  proved require link.is_within(@mates.size)
+
   @mates[link.from] = link.to
   @mates[link.to] = link.from
 }
@@ -101,7 +146,9 @@ fn Matcher.join(edit self, link: Link) {
 // How far an edge between two outermost groups is from being tight. Costs are doubled, so that
 // prices are always whole numbers.
 fn Matcher.slack(self, a: Size, b: Size, cost: fn(Size, Size) -> Cost?) -> i128? {
-  2 * (try cost(a, b)) - @groups[a].price - @groups[b].price
+  proved require a < @mates.size and b < @mates.size
+
+  2 * (try cost(a, b)) - @group(a).price - @group(b).price
 }
 
 // A walk through the tree or a blossom comes to each group at most once. Counting its visits makes
@@ -114,6 +161,9 @@ fn visit(edit unvisited: Size) {
 }
 
 fn Matcher.nodes_in(self, group: Size) -> List<Size> {
+  proved require group < @groups.size
+  claim result.all(node => node < @mates.size)
+
   var nodes = List<Size>(), pending: List<Size> = [group], unvisited: Size = @groups.size
   while pending.pop() is some(next) {
     visit(edit unvisited)
@@ -132,11 +182,10 @@ fn Matcher.grow_tree(
 ) -> Link? {
   require root < @mates.size
   claim if succeeds { budget.left < old budget.left }
+  claim if succeeds and result is some(link) { link.is_within(@mates.size) }
 
   budget.spend(@mates.size)
-  for top in @tops { @groups[top].place = :outside }
-  @groups[@tops[root]].place = :root
-  @evens = @nodes_in(@tops[root])
+  @plant_tree(root)
 
   // Each even node is tried against the single ones before the tree grows any further. Most pairs
   // are free as a rule, so this usually ends the search while the tree is tiny.
@@ -160,6 +209,14 @@ fn Matcher.grow_tree(
   none
 }
 
+fn Matcher.plant_tree(edit self, root: Size) {
+  proved require root < @mates.size
+
+  for top in @tops { @groups[top].place = :outside }
+  @groups[@tops[root]].place = :root
+  @evens = @nodes_in(@tops[root])
+}
+
 fn Matcher.link_to_single(
   self,
   from: Size,
@@ -167,7 +224,9 @@ fn Matcher.link_to_single(
   cost: fn(Size, Size) -> Cost?,
   edit budget: Budget,
 ) -> Link? {
+  proved require from < @mates.size
   claim budget.left <= old budget.left
+  claim if succeeds and result is some(link) { link.is_within(@mates.size) }
 
   for to in @singles {
     budget.spend(1)
@@ -179,26 +238,38 @@ fn Matcher.link_to_single(
 
 // Adds an edge from an even node to the tree, if it's tight and leads anywhere new.
 fn Matcher.follow(edit self, link: Link, cost: fn(Size, Size) -> Cost?, edit budget: Budget) {
+  proved require link.is_within(@mates.size)
   claim budget.left <= old budget.left
 
-  target = @tops[link.to]
-  if target == @tops[link.from] or @groups[target].place is :odd(_) { return }
+  target = @top(link.to)
+  if target == @top(link.from) or @group(target).place is :odd(_) { return }
   if @slack(link.from, link.to, cost) != 0 { return }
 
-  if @groups[target].place is :outside {
-    base = @groups[target].base
-    mate = @mates[base] else panic("tight edges to single nodes were tried first")
-    @groups[target].place = :odd(link.reversed())
-    @groups[@tops[mate]].place = :even(Link { from: mate, to: base })
-    @evens.append(@nodes_in(@tops[mate]))
+  if @group(target).place is :outside {
+    @add_branch(link)
   } else {
     budget.spend(@mates.size)
     @shrink(link)
   }
 }
 
+// Adds the group that a link leads to as an odd one, and its mate's as an even one.
+fn Matcher.add_branch(edit self, link: Link) {
+  proved require link.is_within(@mates.size)
+
+  target = @tops[link.to]
+  base = @groups[target].base
+  mate = @mates[base] else panic("tight edges to single nodes were tried first")
+  @groups[target].place = :odd(link.reversed())
+  @groups[@tops[mate]].place = :even(Link { from: mate, to: base })
+  @evens.append(@nodes_in(@tops[mate]))
+}
+
 // The links from a node's group up to the root.
 fn Matcher.path_to_root(self, node: Size) -> List<Link> {
+  proved require node < @mates.size
+  claim result.all(link => link.is_within(@mates.size))
+
   var path = List<Link>(), group = @tops[node], unvisited: Size = @groups.size
   while @groups[group].place.link() is some(link) {
     visit(edit unvisited)
@@ -211,8 +282,13 @@ fn Matcher.path_to_root(self, node: Size) -> List<Link> {
 
 // Makes a blossom of the ring that a link between two even groups closes.
 fn Matcher.shrink(edit self, closing: Link) {
+  proved require closing.is_within(@mates.size)
+
   var down = @path_to_root(closing.from), up = @path_to_root(closing.to)
   while not down.is_empty() and down.last() == up.last() {
+    invariant down.all(link => link.is_within(@mates.size))
+    invariant up.all(link => link.is_within(@mates.size))
+
     _ = down.pop()
     _ = up.pop()
   }
@@ -220,16 +296,18 @@ fn Matcher.shrink(edit self, closing: Link) {
   var links = down.reversed().map(link => link.reversed())
   links.push(closing)
   links.append(up)
+  prove links.all(link => link.is_within(@mates.size))
   ring = links.map(link => @tops[link.from])
+  prove ring.all(child => child < @groups.size)
 
   id = @spare.pop() else @groups.size
+  blossom = Group { base: @groups[ring[0]].base, place: @groups[ring[0]].place, ring, links }
+  if id == @groups.size { @groups.push(blossom) } else { @groups[id] = blossom }
   for child in ring {
     @groups[child].parent = id
     if @groups[child].place is :odd(_) { @evens.append(@nodes_in(child)) }
   }
 
-  blossom = Group { base: @groups[ring[0]].base, place: @groups[ring[0]].place, ring, links }
-  if id == @groups.size { @groups.push(blossom) } else { @groups[id] = blossom }
   for edit top in @tops {
     if @groups[top].parent is some(parent) { top = parent }
   }
@@ -237,8 +315,12 @@ fn Matcher.shrink(edit self, closing: Link) {
 
 // Flips the path from the root to a single node, which `last` leads to.
 fn Matcher.flip_path(edit self, last: Link) {
+  proved require last.is_within(@mates.size)
+
   var to_match: List<Link> = [last]
   for link in @path_to_root(last.from) {
+    invariant to_match.all(each => each.is_within(@mates.size))
+
     if @groups[@tops[link.from]].place is :odd(_) { to_match.push(link) }
   }
 
@@ -251,18 +333,26 @@ fn Matcher.flip_path(edit self, last: Link) {
 
 // Makes a node the base of a group, and matches the group's other nodes among themselves.
 fn Matcher.rebase(edit self, group: Size, base: Size) {
+  proved require group < @groups.size and base < @mates.size
+
   var pending: List<(Size, Size)> = [(group, base)], unvisited: Size = @groups.size
   while pending.pop() is some((id, node)) {
+    invariant pending.all(next => next.0 < @groups.size and next.1 < @mates.size)
+
     visit(edit unvisited)
     if @groups[id].base == node { continue }
     child = @child_holding(id, node)
     start = @groups[id].ring.find(child) else panic("a blossom holds its own nodes")
     ring = rotated(@groups[id].ring, start)
     links = rotated(@groups[id].links, start)
+    prove ring.all(each => each < @groups.size) and links.all(each => each.is_within(@mates.size))
     pending.push((child, node))
-    for i in 1..ring.size by 2 {
-      @join(links[i])
-      pending.extend([(ring[i], links[i].from), (ring[i + 1], links[i].to)])
+    for i in 2..ring.size by 2 {
+      invariant pending.all(next => next.0 < @groups.size and next.1 < @mates.size)
+
+      link = links[i - 1]
+      @join(link)
+      pending.extend([(ring[i - 1], link.from), (ring[i], link.to)])
     }
 
     @groups[id] = Group { ..@groups[id], base: node, ring, links }
@@ -271,6 +361,9 @@ fn Matcher.rebase(edit self, group: Size, base: Size) {
 
 // Which of a blossom's children a node is in.
 fn Matcher.child_holding(self, blossom: Size, node: Size) -> Size {
+  proved require node < @groups.size
+  claim result < @groups.size
+
   var child = node, unvisited: Size = @groups.size
   while @groups[child].parent is some(parent) and parent != blossom {
     visit(edit unvisited)
@@ -280,7 +373,11 @@ fn Matcher.child_holding(self, blossom: Size, node: Size) -> Size {
   child
 }
 
-fn rotated<T: Copy>(items: [T], start: Size) -> List<T> { items[start..] + items[..start] }
+fn rotated<T: Copy>(items: [T], start: Size) -> List<T> {
+  proved require start <= items.size
+
+  items[start..] + items[..start]
+}
 
 // How far the prices of a fully grown tree can move before an edge becomes tight or a blossom's
 // price falls to 0. If nothing limits them, the nodes can't all be paired.
@@ -291,12 +388,12 @@ fn Matcher.price_step(self, cost: fn(Size, Size) -> Cost?, edit budget: Budget) 
   for even in @evens {
     budget.spend(@mates.size)
     for other, top in @tops {
-      if top == @tops[even] { continue }
-      limit = match @groups[top].place {
+      if top == @top(even) { continue }
+      limit = match @group(top).place {
         :outside => @slack(even, other, cost) else continue
         // Both ends rise. All the prices in a tree have the same parity, so this is exact.
         :root | :even(_) => (@slack(even, other, cost) else continue) / 2
-        :odd(_) => if top == other { continue } else { @groups[top].price }
+        :odd(_) => if top == other { continue } else { @group(top).price }
       }
 
       step = min(step else limit, limit)
@@ -307,7 +404,7 @@ fn Matcher.price_step(self, cost: fn(Size, Size) -> Cost?, edit budget: Budget) 
 }
 
 // Raises the prices of the even groups, and lowers those of the odd ones.
-fn Matcher.reprice(edit self, step: i128) {
+fn Matcher.reprice(edit self, step: Amount) {
   for node, top in @tops {
     change = match @groups[top].place {
       :root | :even(_) => step
@@ -315,8 +412,10 @@ fn Matcher.reprice(edit self, step: i128) {
       :outside => 0
     }
 
-    @groups[node].price += change
-    if top != node and @groups[top].base == node { @groups[top].price += change }
+    @groups[node].price = checked(@groups[node].price + change)
+    if top != node and @groups[top].base == node {
+      @groups[top].price = checked(@groups[top].price + change)
+    }
   }
 }
 

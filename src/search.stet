@@ -7,7 +7,8 @@
 // 3, and so on. Each pair has its chooser first, and the pairs are in the order that they choose.
 
 import ./budget { Budget }
-import ./matching { Cost }
+import ./amounts { Cost }
+import ./matching
 
 // A rank, or the bench.
 pub type Seat = Int where it >= bench

@@ -1,0 +1,15 @@
+// The numbers that the search weighs rounds by. A cost can be the product of three counts (byes,
+// meetings and items), which may not fit an Int.
+
+// This leaves room in an i128 to add up a few amounts.
+const limit: i128 = i128(1) << 124
+
+pub type Amount = i128 where -limit <= it <= limit
+pub type Cost = Amount where it >= 0
+
+pub fn checked(number: i128?) -> Amount {
+  claim result == number
+
+  if number is some(amount) and -limit <= amount <= limit { return amount }
+  panic("no history that fits in memory costs this much")
+}
