@@ -3,6 +3,8 @@
 
 pub module
 
+part terms
+
 import ./src/budget { Budget, Exhausted }
 import ./src/check
 import ./src/detours
@@ -88,6 +90,12 @@ pub fn next_round<T: Key + Copy + Owned>(
 ) -> Pairing<T> fails Problem {
   claim terminates
 
+  // Malformed input is always refused, and good input is never refused as malformed.
+  claim (fails :listed_twice(_) | :paired_with_itself(_)) == not is_well_formed(ranking, earlier)
+  claim if fails problem and problem is :listed_twice(_) | :paired_with_itself(_) {
+    problem.is_fault_in(ranking, earlier)
+  }
+
   // Each ranked item is in exactly one pair or has the bye, and nothing else is in the round.
   claim if succeeds {
     every item: T {
@@ -109,7 +117,7 @@ pub fn next_round<T: Key + Copy + Owned>(
     }
   }
 
-  history = History.of(ranks_of(ranking), earlier)
+  history = History.of(ranking, earlier)
   pairing = plan(ranking, history, options, (a, b) => {
     is_forbidden(ranking[a], ranking[b]) or is_forbidden(ranking[b], ranking[a])
   })
@@ -179,29 +187,4 @@ fn cost_of(
   if is_forbidden(chooser, partner) { return none }
   times_met = history.times_met(chooser, partner)
   if times_met == 0 or repeats is :if_needed { times_met } else { none }
-}
-
-// Maps each item to its index in the ranking.
-fn ranks_of<T: Key + Copy + Owned>(ranking: [T]) -> Map<T, Size> fails Problem {
-  var ranks = Map<T, Size>()
-  for rank, item in ranking {
-    if ranks.put(item, rank) is not none { fail :listed_twice(rank) }
-  }
-
-  ranks
-}
-
-// The claims are written in terms of these definitions, which are never compiled.
-
-// How many times an item appears in a round, on either side of a pair or as its bye.
-pub spec fn Round.places_of<T: Equal>(self, item: T) -> Int {
-  @pairs.count(pair => pair.first == item)
-    + @pairs.count(pair => pair.second == item)
-    + if @bye == item { 1 } else { 0 }
-}
-
-pub spec fn Round.has_met<T: Equal>(self, a: T, b: T) -> Bool {
-  any pair in @pairs {
-    (pair.first == a and pair.second == b) or (pair.first == b and pair.second == a)
-  }
 }

@@ -1,6 +1,6 @@
 // What the earlier rounds say about the items that are ranked now.
 
-import ../pairing { Problem, Round }
+import ../pairing { Pair, Problem, Round, byes_of, is_well_formed, lead_of, pairs_in, times_met }
 import ./sides { SideRecord }
 
 pub type History {
@@ -9,37 +9,153 @@ pub type History {
   // The total of those.
   pub readonly meeting_count: Size = 0,
   // How often each rank has sat out.
-  byes: List<Size>,
-  fewest_byes: Size = 0,
+  pub readonly byes: List<Size>,
+  pub readonly fewest_byes: Size = 0,
   pub readonly sides: List<SideRecord>,
 }
+  claim @sides.size == @byes.size
+  claim every count in @byes { @fewest_byes <= count }
 
 // Items that have left the ranking are passed over, but their partners' sides still count.
-pub fn History.of<T: Key + Copy + Owned>(ranks: Map<T, Size>, earlier: [Round<T>]) -> History {
+pub fn History.of<T: Key + Copy + Owned>(ranking: [T], earlier: [Round<T>]) -> History
+    fails Problem {
+  claim if succeeds { result.describes(ranking, earlier) }
+  claim if succeeds and not ranking.is_empty() { result.byes.has(result.fewest_byes) }
+  claim succeeds == is_well_formed(ranking, earlier)
+  claim if fails problem { problem.is_fault_in(ranking, earlier) }
+
+  ranks = ranks_of(ranking)
   var history = History {
     meetings: Map(),
-    byes: List.filled(ranks.size, 0),
-    sides: List.filled(ranks.size, SideRecord {}),
+    byes: List.filled(ranking.size, 0),
+    sides: List.filled(ranking.size, SideRecord {}),
   }
 
   for index, round in earlier {
-    if round.bye is some(item) and ranks.get(item) is some(rank) { history.byes[rank] += 1 }
-    for pair in round.pairs {
+    invariant history.counts_byes(ranking, earlier[..index])
+    invariant history.counts_pairs(ranking, pairs_in(earlier[..index]))
+    invariant every past in earlier[..index] { not past.pairs_an_item_with_itself() }
+
+    for at, pair in round.pairs {
+      invariant history.counts_byes(ranking, earlier[..index])
+      invariant history.counts_pairs(ranking, pairs_in(earlier[..index]) + round.pairs[..at])
+      invariant every done in round.pairs[..at] { done.first != done.second }
+
       // Some programs write a bye this way, and ignoring it could make that item sit out again.
-      if pair.first == pair.second { fail Problem.paired_with_itself(index) }
-      first = ranks.get(pair.first)
-      second = ranks.get(pair.second)
-      if first is some(rank) { history.sides[rank].add(:first) }
-      if second is some(rank) { history.sides[rank].add(:second) }
-      if first is some(a) and second is some(b) {
-        history.meetings.get_or_insert((min(a, b), max(a, b)), 0) += 1
-        history.meeting_count += 1
-      }
+      if pair.first == pair.second { fail :paired_with_itself(index) }
+      spec before = history
+      history.add_pair(ranks.get(pair.first), ranks.get(pair.second))
+      proof counts_one_more(
+        before,
+        history,
+        ranks,
+        ranking,
+        pairs_in(earlier[..index]) + round.pairs[..at],
+        pair,
+      )
     }
+
+    if round.bye is some(item) and ranks.get(item) is some(rank) { history.add_bye(rank) }
   }
 
   history.fewest_byes = history.byes.min() else 0
   history
+}
+
+// Whether each count is that of the item at its rank.
+pub spec fn History.describes<T: Equal>(self, ranking: [T], earlier: [Round<T>]) -> Bool {
+  @counts_byes(ranking, earlier) and @counts_pairs(ranking, pairs_in(earlier))
+}
+
+spec fn History.counts_byes<T: Equal>(self, ranking: [T], earlier: [Round<T>]) -> Bool {
+  @byes.size == ranking.size
+    and every rank, item in ranking { @byes[rank] == byes_of(item, earlier) }
+}
+
+spec fn History.counts_pairs<T: Equal>(self, ranking: [T], pairs: [Pair<T>]) -> Bool {
+  @sides.size == ranking.size
+    and (every rank, item in ranking { @sides[rank].lead == lead_of(item, pairs) })
+    and (every a in 0..ranking.size, b in 0..ranking.size {
+      @times_met(a, b) == times_met(ranking[a], ranking[b], pairs)
+    })
+    and @meeting_count == pairs.count(pair => ranking.has(pair.first) and ranking.has(pair.second))
+}
+
+// Maps each item to its index in the ranking.
+fn ranks_of<T: Key + Copy + Owned>(ranking: [T]) -> Map<T, Size> fails Problem {
+  claim if succeeds { is_index_of(result, ranking) }
+  claim if fails problem {
+    problem is :listed_twice(at) and at < ranking.size and ranking[..at].has(ranking[at])
+  }
+
+  var ranks = Map<T, Size>()
+  for rank, item in ranking {
+    invariant is_index_of(ranks, ranking[..rank])
+
+    if ranks.put(item, rank) is not none { fail :listed_twice(rank) }
+  }
+
+  ranks
+}
+
+spec fn is_index_of<T: Key>(ranks: Map<T, Size>, ranking: [T]) -> Bool {
+  (every rank, item in ranking { ranks.get(item) == rank }) and every item: T {
+    if ranks.get(item) is some(rank) { rank < ranking.size and ranking[rank] == item }
+  }
+}
+
+fn History.add_bye(edit self, rank: Size) {
+  proved require rank < @byes.size
+
+  @byes[rank] += 1
+}
+
+// A side is none if its item has left.
+fn History.add_pair(edit self, first: Size?, second: Size?) {
+  proved require if first is some(rank) { rank < @sides.size }
+  proved require if second is some(rank) { rank < @sides.size }
+  claim @is_one_pair_after(old self, first, second)
+
+  if first is some(rank) { @sides[rank].add(:first) }
+  if second is some(rank) { @sides[rank].add(:second) }
+  if first is some(a) and second is some(b) {
+    @meetings.get_or_insert((min(a, b), max(a, b)), 0) += 1
+    @meeting_count += 1
+  }
+}
+
+spec fn History.is_one_pair_after(self, before: History, first: Size?, second: Size?) -> Bool {
+  @byes == before.byes
+    and @sides.size == before.sides.size
+    and (every rank, record in @sides {
+      record.lead
+        == before.sides[rank].lead
+          + (if first == rank { 1 } else { 0 })
+          - (if second == rank { 1 } else { 0 })
+    })
+    and (every a in 0..@sides.size, b in 0..@sides.size {
+      @times_met(a, b)
+        == before.times_met(a, b)
+          + if (first == a and second == b) or (first == b and second == a) { 1 } else { 0 }
+    })
+    and @meeting_count
+      == before.meeting_count + if first is not none and second is not none { 1 } else { 0 }
+}
+
+proof fn counts_one_more<T: Key>(
+  before: History,
+  after: History,
+  ranks: Map<T, Size>,
+  ranking: [T],
+  pairs: [Pair<T>],
+  pair: Pair<T>,
+) {
+  require is_index_of(ranks, ranking) and before.counts_pairs(ranking, pairs)
+  require after.is_one_pair_after(before, ranks.get(pair.first), ranks.get(pair.second))
+  claim after.counts_pairs(ranking, pairs + [pair])
+
+  prove every rank, item in ranking { (ranks.get(pair.first) == rank) == (pair.first == item) }
+  prove every rank, item in ranking { (ranks.get(pair.second) == rank) == (pair.second == item) }
 }
 
 pub fn History.times_met(self, a: Size, b: Size) -> Size {

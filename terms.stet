@@ -1,0 +1,54 @@
+// The claims in pairing.stet are written in these terms, which are never compiled.
+
+part of pairing
+
+// How many times an item appears in a round, on either side of a pair or as its bye.
+pub spec fn Round.places_of<T: Equal>(self, item: T) -> Int {
+  @pairs.count(pair => pair.first == item)
+    + @pairs.count(pair => pair.second == item)
+    + if @bye == item { 1 } else { 0 }
+}
+
+pub spec fn Round.has_met<T: Equal>(self, a: T, b: T) -> Bool {
+  any pair in @pairs {
+    (pair.first == a and pair.second == b) or (pair.first == b and pair.second == a)
+  }
+}
+
+// Whether no item is listed twice, and none was paired with itself.
+pub spec fn is_well_formed<T: Equal>(ranking: [T], earlier: [Round<T>]) -> Bool {
+  (every b in 0..ranking.size, a in 0..b { ranking[a] != ranking[b] })
+    and every past in earlier { not past.pairs_an_item_with_itself() }
+}
+
+pub spec fn Round.pairs_an_item_with_itself<T: Equal>(self) -> Bool {
+  any pair in @pairs { pair.first == pair.second }
+}
+
+// Whether a problem points to something that's really wrong with the input.
+pub spec fn Problem.is_fault_in<T: Equal>(self, ranking: [T], earlier: [Round<T>]) -> Bool {
+  match self {
+    :listed_twice(at) => at < ranking.size and ranking[..at].has(ranking[at])
+    :paired_with_itself(at) => at < earlier.size and earlier[at].pairs_an_item_with_itself()
+    :impossible | :out_of_budget => false
+  }
+}
+
+pub spec fn Pair.is_between<T: Equal>(self, a: T, b: T) -> Bool {
+  (@first == a and @second == b) or (@first == b and @second == a)
+}
+
+pub spec fn pairs_in<T>(rounds: [Round<T>]) -> [Pair<T>] { rounds.flat_map(round => round.pairs) }
+
+pub spec fn times_met<T: Equal>(a: T, b: T, pairs: [Pair<T>]) -> Int {
+  pairs.count(pair => pair.is_between(a, b))
+}
+
+pub spec fn byes_of<T: Equal>(item: T, rounds: [Round<T>]) -> Int {
+  rounds.count(round => round.bye == item)
+}
+
+// How many more times an item has gone first than second.
+pub spec fn lead_of<T: Equal>(item: T, pairs: [Pair<T>]) -> Int {
+  pairs.count(pair => pair.first == item) - pairs.count(pair => pair.second == item)
+}
