@@ -117,6 +117,13 @@ pub fn next_round<T: Key + Copy + Owned>(
     }
   }
 
+  // In each pair, the first side goes to the smaller lead of firsts over seconds.
+  claim if succeeds {
+    every pair in result.round.pairs {
+      lead_of(pair.first, pairs_in(earlier)) <= lead_of(pair.second, pairs_in(earlier))
+    }
+  }
+
   history = History.of(ranking, earlier)
   pairing = plan(ranking, history, options, (a, b) => {
     is_forbidden(ranking[a], ranking[b]) or is_forbidden(ranking[b], ranking[a])
@@ -147,27 +154,44 @@ fn plan<T: Copy + Owned>(
 
   choices = found else fail :impossible
   Pairing {
-    round: round_of(choices, ranking, history),
+    round: with_items(with_sides(choices, history), ranking),
     detours: detours.explain(choices, ranking, history, is_forbidden, options.near),
   }
 }
 
-// Puts items in place of ranks, and gives each its side.
-fn round_of<T: Copy + Owned>(choices: [Choice], ranking: [T], history: History) -> Round<T> {
-  var round = Round<T> { pairs: [] }
+// Makes a round of ranks, and gives each its side.
+fn with_sides(choices: [Choice], history: History) -> Round<Size> {
+  claim every pair in result.pairs {
+    pair.first < history.sides.size
+      and pair.second < history.sides.size
+      and history.sides[pair.first].lead <= history.sides[pair.second].lead
+  }
+
+  var round = Round<Size> { pairs: [] }
   for choice in choices {
     Choice { chooser, partner } = choice
     if chooser == search.bench {
-      round.bye = ranking[partner]
+      round.bye = partner
       continue
     }
 
     side = sides.side_of_higher(history.sides[chooser], history.sides[partner], round.pairs.size)
     (first, second) = if side is :first { (chooser, partner) } else { (partner, chooser) }
-    round.pairs.push(Pair { first: ranking[first], second: ranking[second] })
+    round.pairs.push(Pair { first, second })
   }
 
   round
+}
+
+// Puts items in place of ranks.
+fn with_items<T: Copy + Owned>(round: Round<Size>, ranking: [T]) -> Round<T> {
+  Round {
+    pairs: round.pairs.map(pair => Pair {
+      first: ranking[pair.first],
+      second: ranking[pair.second],
+    }),
+    bye: round.bye.map(rank => ranking[rank]),
+  }
 }
 
 // What a choice counts against a round, or none if it can't be made.
