@@ -3,13 +3,16 @@
 
 pub module
 
+must only panic explicitly
+
 part terms
 
 import ./src/budget { Budget, Exhausted }
 import ./src/check
 import ./src/detours
 import ./src/history { History }
-import ./src/amounts { Cost }
+import ./src/amounts { Cost, checked }
+import ./src/lists { lookup }
 import ./src/search { Choice }
 import ./src/sides
 
@@ -126,7 +129,8 @@ pub fn next_round<T: Key + Copy + Owned>(
 
   history = History.of(ranking, earlier)
   pairing = plan(ranking, history, options, (a, b) => {
-    is_forbidden(ranking[a], ranking[b]) or is_forbidden(ranking[b], ranking[a])
+    is_forbidden(lookup(ranking, a), lookup(ranking, b))
+      or is_forbidden(lookup(ranking, b), lookup(ranking, a))
   })
 
   if not check.places_everyone(pairing.round, ranking) { panic("the search misplaced an item") }
@@ -175,7 +179,11 @@ fn with_sides(choices: [Choice], history: History) -> Round<Size> {
       continue
     }
 
-    side = sides.side_of_higher(history.sides[chooser], history.sides[partner], round.pairs.size)
+    side = sides.side_of_higher(
+      lookup(history.sides, chooser),
+      lookup(history.sides, partner),
+      round.pairs.size,
+    )
     (first, second) = if side is :first { (chooser, partner) } else { (partner, chooser) }
     round.pairs.push(Pair { first, second })
   }
@@ -187,10 +195,10 @@ fn with_sides(choices: [Choice], history: History) -> Round<Size> {
 fn with_items<T: Copy + Owned>(round: Round<Size>, ranking: [T]) -> Round<T> {
   Round {
     pairs: round.pairs.map(pair => Pair {
-      first: ranking[pair.first],
-      second: ranking[pair.second],
+      first: lookup(ranking, pair.first),
+      second: lookup(ranking, pair.second),
     }),
-    bye: round.bye.map(rank => ranking[rank]),
+    bye: round.bye.map(rank => lookup(ranking, rank)),
   }
 }
 

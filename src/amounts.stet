@@ -13,3 +13,9 @@ pub fn checked(number: i128?) -> Amount {
   if number is some(amount) and -limit <= amount <= limit { return amount }
   panic("no history that fits in memory costs this much")
 }
+
+pub fn total<T>(items: [T], amount_of: fn(T) -> Amount) -> Amount {
+  var sum: Amount = 0
+  for item in items { sum = checked(sum + amount_of(item)) }
+  sum
+}

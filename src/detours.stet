@@ -2,6 +2,7 @@
 
 import ../pairing { Detour, Reason }
 import ./history { History }
+import ./lists { lookup }
 import ./search { Choice, Seat }
 
 // Returns a Detour for each pair that's more than `near` places apart, from the top down.
@@ -18,18 +19,18 @@ pub fn explain<T: Copy + Owned>(
     if chooser != search.bench and partner - chooser > near {
       var passed_over = Map<Reason, Int>()
       for other in chooser + 1..partner {
-        passed_over.increment(reason(choice, other, taken_by[other], history, is_forbidden))
+        passed_over.increment(reason(choice, other, lookup(taken_by, other), history, is_forbidden))
       }
 
       detours.push(Detour {
-        higher: ranking[chooser],
-        lower: ranking[partner],
+        higher: lookup(ranking, chooser),
+        lower: lookup(ranking, partner),
         distance: partner - chooser,
         passed_over,
       })
     }
 
-    taken_by[partner] = chooser
+    lookup(edit taken_by, partner) = chooser
   }
 
   detours
@@ -43,6 +44,8 @@ fn reason(
   history: History,
   is_forbidden: fn(Size, Size) -> Bool,
 ) -> Reason {
+  require choice.chooser != search.bench
+
   Choice { chooser, partner } = choice
   if taken_by is some(seat) {
     return if seat == search.bench { :sitting_out } else { :taken }

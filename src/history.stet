@@ -1,6 +1,7 @@
 // What the earlier rounds say about the items that are ranked now.
 
 import ../pairing { Pair, Problem, Round, byes_of, is_well_formed, lead_of, pairs_in, times_met }
+import ./lists { lookup }
 import ./sides { SideRecord }
 
 pub type History {
@@ -163,4 +164,4 @@ pub fn History.times_met(self, a: Size, b: Size) -> Size {
 }
 
 // How many more times a rank has sat out than whoever has sat out least.
-pub fn History.extra_byes(self, rank: Size) -> Size { @byes[rank] - @fewest_byes }
+pub fn History.extra_byes(self, rank: Size) -> Size { lookup(@byes, rank) - @fewest_byes }

@@ -8,8 +8,6 @@
 // it reaches another single node, flipping that path pairs both. If it doesn't, we change the
 // prices until a new edge is tight, and grow it again.
 
-must only panic explicitly
-
 import ./amounts { Amount, Cost, checked }
 import ./budget { Budget }
 

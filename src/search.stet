@@ -7,25 +7,30 @@
 // 3, and so on. Each pair has its chooser first, and the pairs are in the order that they choose.
 
 import ./budget { Budget }
-import ./amounts { Cost }
+import ./amounts { Amount, Cost, checked, total }
+import ./lists { lookup }
 import ./matching
 
 // A rank, or the bench.
-pub type Seat = Int where it >= bench
+pub type Seat = Int where bench <= it <= Size.largest()
 
 // With an odd number of items, the bench takes part as if it were one more, and its partner sits
 // out. It chooses before anyone else, and from the bottom up.
 pub const bench = -1
 
 // A pair, of which the chooser is the bench or the one ranked higher.
-pub data Choice { chooser: Seat, partner: Size }
+pub data Choice { chooser: Seat, partner: Size } where chooser < partner
 
 // Pairs all the seats at the least total cost, and within that gives each in turn its nearest
 // partner. `cost` is none for a choice that can't be made. Returns none if there's no way to do it.
 pub fn pair_up(count: Size, cost: fn(Choice) -> Cost?, edit budget: Budget) -> List<Choice>? {
   var line = List<Seat>()
   if count % 2 == 1 { line.push(bench) }
-  for rank in 0..count { line.push(rank) }
+  for rank in 0..count {
+    invariant line.size == count % 2 + rank
+
+    line.push(rank)
+  }
 
   paired = pair_greedily(edit line, cost)
   if paired < line.size {
@@ -37,26 +42,37 @@ pub fn pair_up(count: Size, cost: fn(Choice) -> Cost?, edit budget: Budget) -> L
 }
 
 fn choices(line: [Seat]) -> List<Choice> {
-  List.filled_by(line.size / 2, i => Choice { chooser: line[2 * i], partner: line[2 * i + 1] })
+  List.filled_by(line.size / 2, i => Choice.of(line[2 * i], line[2 * i + 1]))
 }
 
-fn Choice.of(a: Seat, b: Seat) -> Choice { Choice { chooser: min(a, b), partner: max(a, b) } }
+fn Choice.of(a: Seat, b: Seat) -> Choice {
+  if a < b { return Choice { chooser: a, partner: b } }
+  if b < a { return Choice { chooser: b, partner: a } }
+  panic("a line has each seat once")
+}
 
 // How many places apart a pair is, from 1 to `count`. The bench is just below the last rank.
 fn Choice.distance(self, count: Size) -> Size {
-  if @chooser == bench { count - @partner } else { @partner - @chooser }
+  if @chooser == bench {
+    Size.of(count - @partner) else panic("a partner is a rank")
+  } else {
+    @partner - @chooser
+  }
 }
 
 // Moves each chooser's nearest partner that costs nothing up beside it, and keeps the rest of the
 // line in order. Stops at a chooser who has none, and returns how many seats were paired.
 fn pair_greedily(edit line: [Seat], cost: fn(Choice) -> Cost?) -> Size {
+  require line.size % 2 == 0
+  claim result % 2 == 0 and result <= line.size
+
   for at in 0..line.size by 2 {
     chooser = line[at]
     edit others = line[at + 1..]
     found = if chooser == bench {
-      others.find_last_where(partner => cost(Choice { chooser, partner }) == 0)
+      others.find_last_where(partner => cost(Choice.of(chooser, partner)) == 0)
     } else {
-      others.find_where(partner => cost(Choice { chooser, partner }) == 0)
+      others.find_where(partner => cost(Choice.of(chooser, partner)) == 0)
     }
 
     nearest = found else return at
@@ -75,8 +91,13 @@ fn back_up(
   cost: fn(Choice) -> Cost?,
   edit budget: Budget,
 ) -> Size? {
+  require line.size % 2 == 0 and paired % 2 == 0 and paired <= line.size
+  claim if succeeds and result is some(kept) { kept % 2 == 0 and kept <= line.size }
+
   var kept: Size = paired, undone = 2
   while kept > undone {
+    invariant kept <= paired and kept % 2 == 0 and undone % 2 == 0
+
     kept -= undone
     undone *= 2
     if rearrange(
@@ -94,13 +115,15 @@ fn back_up(
 // Goes down a line that's already as cheap as it can be, and gives each chooser the nearest partner
 // that keeps it so.
 fn choose_nearest(edit line: [Seat], count: Size, cost: fn(Choice) -> Cost?, edit budget: Budget) {
-  var cost_left = choices(line).sum(choice => cost(choice) else panic("the line is paired"))
+  require line.size % 2 == 0
+
+  var cost_left: Amount = total(choices(line), choice => cost_of_made(choice, cost))
   for at in 0..line.size by 2 {
     edit rest = line[at..]
-    current = Choice { chooser: rest[0], partner: rest[1] }
+    current = Choice.of(rest[0], rest[1])
     budget.spend(rest.size)
     may_do_better = rest[2..].any(partner => {
-      choice = Choice { ..current, partner }
+      choice = Choice.of(current.chooser, partner)
       choice.distance(count) < current.distance(count)
         and cost(choice) is some(amount)
         and amount <= cost_left
@@ -110,32 +133,48 @@ fn choose_nearest(edit line: [Seat], count: Size, cost: fn(Choice) -> Cost?, edi
       // One unit of cost outweighs any distance, so the distance only breaks ties.
       is_paired = rearrange(edit rest, choice => {
         tie_break = if choice.chooser == current.chooser { choice.distance(count) } else { 0 }
-        (try cost(choice)) * count + tie_break
+        checked((try cost(choice)).checked_mul(count)?.checked_add(tie_break))
       }, edit budget)
 
       if not is_paired { panic("the rest was already paired one way") }
     }
 
-    cost_left -= cost(Choice.of(rest[0], rest[1])) else panic("the line is paired")
+    cost_left = checked(cost_left - cost_of_made(Choice.of(rest[0], rest[1]), cost))
   }
+}
+
+fn cost_of_made(choice: Choice, cost: fn(Choice) -> Cost?) -> Cost {
+  cost(choice) else panic("the line is paired")
 }
 
 // Pairs the seats of a line among themselves, as cheaply as possible. Returns false, and changes
 // nothing, if that can't be done.
 fn rearrange(edit line: [Seat], cost: fn(Choice) -> Cost?, edit budget: Budget) -> Bool {
-  mates = matching.cheapest(line.size, (a, b) => cost(Choice.of(line[a], line[b])), edit budget)
-    else return false
+  require line.size % 2 == 0
+
+  mates = matching.cheapest(
+    line.size,
+    (a, b) => cost(Choice.of(lookup(line, a), lookup(line, b))),
+    edit budget,
+  ) else return false
+
+  seat_mates(edit line, mates)
+  true
+}
+
+// Puts each seat beside its mate, given as a position in the line.
+fn seat_mates(edit line: [Seat], mates: [Size]) {
+  proved require mates.size == line.size and mates.all(mate => mate < line.size)
 
   var pairs = List<Choice>()
   for at, mate in mates {
     if at < mate { pairs.push(Choice.of(line[at], line[mate])) }
   }
 
+  if 2 * pairs.size != line.size { panic("each seat is its mate's mate") }
   pairs.sort_by(pair => pair.chooser)
   for i, pair in pairs {
     line[2 * i] = pair.chooser
     line[2 * i + 1] = pair.partner
   }
-
-  true
 }

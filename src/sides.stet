@@ -12,8 +12,16 @@ pub data SideRecord {
 
 pub fn SideRecord.add(edit self, side: Side) {
   match side {
-    :first => self = SideRecord { lead: @lead + 1, streak: max(@streak, 0) + 1 }
-    :second => self = SideRecord { lead: @lead - 1, streak: min(@streak, 0) - 1 }
+    :first => {
+      @lead += 1
+      @streak = max(@streak, 0)
+      @streak += 1
+    }
+    :second => {
+      @lead -= 1
+      @streak = min(@streak, 0)
+      @streak -= 1
+    }
   }
 }
 

@@ -1,0 +1,32 @@
+#!/bin/sh
+# Adds the package to a new program, as a user would, and checks what that user is warned of.
+set -eu
+
+package=$(pwd)
+program=$(mktemp -d)
+trap 'rm -rf "$program"' EXIT
+cd "$program"
+stet new . tool empty > /dev/null
+
+report=$(stet add "$package" local/pairing 2>&1) || { echo "$report"; exit 1; }
+echo "$report"
+
+# The seven are counters of earlier pairs and byes. Nothing follows them about loops.
+echo "$report" | grep -q 'calls of `panic` and 7 unproved guards that could panic\.'
+
+# The package's proofs mustn't get in the way of a program that has its own type of item.
+rm -f src/*.tests
+cat > src/main.stet <<'END'
+import local/pairing { next_round }
+
+data Player { name: Text, club: Int }
+
+fn main() {
+  ranking = List.filled_by(5, i => Player { name: "p{i}", club: i / 2 })
+  round = next_round(ranking, [], (a, b) => a.club == b.club).round
+  Console.print(round.pairs.map(pair => "{pair.first.name}-{pair.second.name}").join(" "))
+}
+END
+
+stet prove
+test "$(stet run src/main.stet)" = "p0-p2 p3-p1"
