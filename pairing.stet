@@ -9,9 +9,9 @@ part terms
 
 import ./src/budget { Budget, Exhausted }
 import ./src/check
+import ./src/costs
 import ./src/detours
 import ./src/history { History }
-import ./src/amounts { Cost, checked }
 import ./src/lists { lookup }
 import ./src/search { Choice }
 import ./src/sides
@@ -128,39 +128,38 @@ pub fn next_round<T: Key + Copy + Owned>(
   }
 
   history = History.of(ranking, earlier)
-  pairing = plan(ranking, history, options, (a, b) => {
-    is_forbidden(lookup(ranking, a), lookup(ranking, b))
-      or is_forbidden(lookup(ranking, b), lookup(ranking, a))
-  })
-
-  if not check.places_everyone(pairing.round, ranking) { panic("the search misplaced an item") }
-  if check.has_forbidden(pairing.round, is_forbidden) { panic("the search made a forbidden pair") }
-  if options.repeats is :refused and check.has_repeat(pairing.round, earlier) {
-    panic("the search repeated a pair")
-  }
-
-  pairing
-}
-
-// From here on, `is_forbidden` takes ranks, in either order.
-fn plan<T: Copy + Owned>(
-  ranking: [T],
-  history: History,
-  options: Options,
-  is_forbidden: fn(Size, Size) -> Bool,
-) -> Pairing<T> fails Problem {
   var budget = Budget { left: options.work_budget }
   found = search.pair_up(ranking.size, choice => {
-    cost_of(choice, history, options.repeats, is_forbidden)
+    costs.of_choice(choice, ranking, history, options.repeats, is_forbidden)
   }, edit budget) catch Exhausted(_) {
     fail :out_of_budget
   }
 
-  choices = found else fail :impossible
-  Pairing {
-    round: with_items(with_sides(choices, history), ranking),
-    detours: detours.explain(choices, ranking, history, is_forbidden, options.near),
+  choices = found.choices else {
+    if not costs.rule_out_every_round(
+      found.prices, ranking, history, options.repeats, is_forbidden,
+    ) {
+      panic("the search gave up too soon")
+    }
+
+    fail :impossible
   }
+
+  round_of_ranks = with_sides(choices, history)
+  round = with_items(round_of_ranks, ranking)
+  if not check.places_everyone(round, ranking) { panic("the search misplaced an item") }
+  if check.has_forbidden(round, is_forbidden) { panic("the search made a forbidden pair") }
+  if options.repeats is :refused and check.has_repeat(round, earlier) {
+    panic("the search repeated a pair")
+  }
+
+  if not costs.is_cheapest(
+    round_of_ranks, found.prices, ranking, history, options.repeats, is_forbidden,
+  ) {
+    panic("the search gave a needless extra bye or repeat")
+  }
+
+  Pairing { round, detours: detours.explain(choices, ranking, history, is_forbidden, options.near) }
 }
 
 // Makes a round of ranks, and gives each its side.
@@ -200,23 +199,4 @@ fn with_items<T: Copy + Owned>(round: Round<Size>, ranking: [T]) -> Round<T> {
     }),
     bye: round.bye.map(rank => lookup(ranking, rank)),
   }
-}
-
-// What a choice counts against a round, or none if it can't be made.
-fn cost_of(
-  choice: Choice,
-  history: History,
-  repeats: Repeats,
-  is_forbidden: fn(Size, Size) -> Bool,
-) -> Cost? {
-  Choice { chooser, partner } = choice
-
-  // One extra bye outweighs all the repeats that a round could have.
-  if chooser == search.bench {
-    return i128(history.extra_byes(partner)) * (history.meeting_count + 1)
-  }
-
-  if is_forbidden(chooser, partner) { return none }
-  times_met = history.times_met(chooser, partner)
-  if times_met == 0 or repeats is :if_needed { times_met } else { none }
 }

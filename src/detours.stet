@@ -1,6 +1,7 @@
 // Explains the pairs that are far apart in rank.
 
 import ../pairing { Detour, Reason }
+import ./costs
 import ./history { History }
 import ./lists { lookup }
 import ./search { Choice, Seat }
@@ -10,7 +11,7 @@ pub fn explain<T: Copy + Owned>(
   choices: [Choice],
   ranking: [T],
   history: History,
-  is_forbidden: fn(Size, Size) -> Bool,
+  is_forbidden: pure fn(T, T) -> Bool,
   near: Size,
 ) -> List<Detour<T>> {
   var detours = List<Detour<T>>(), taken_by = List<Seat?>.filled(ranking.size, none)
@@ -19,7 +20,9 @@ pub fn explain<T: Copy + Owned>(
     if chooser != search.bench and partner - chooser > near {
       var passed_over = Map<Reason, Int>()
       for other in chooser + 1..partner {
-        passed_over.increment(reason(choice, other, lookup(taken_by, other), history, is_forbidden))
+        passed_over.increment(reason(choice, other, lookup(taken_by, other), history, (a, b) => {
+          costs.are_kept_apart(lookup(ranking, a), lookup(ranking, b), is_forbidden)
+        }))
       }
 
       detours.push(Detour {

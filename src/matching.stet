@@ -10,6 +10,15 @@
 
 import ./amounts { Amount, Cost, checked }
 import ./budget { Budget }
+import ./prices { Blossom, Prices }
+
+pub data Matching {
+  // Each node's mate, or none if they can't all be paired.
+  mates: List<Size>?,
+  // These fit the costs, and their floor is what the mates cost. If there are no mates, they'd fit
+  // even if every pair that can be made were free, and yet their floor is above 0.
+  prices: Prices,
+}
 
 type Link { from: Size, to: Size }
 
@@ -66,12 +75,12 @@ spec fn Group.is_within(self, node_count: Int, group_count: Int) -> Bool {
     and @links.all(link => link.is_within(node_count))
 }
 
-// Returns each node's mate, or none if they can't all be paired. `cost` is the same in either
-// order, and is none for a pair that can't be made. The search starts by pairing 0 with 1, 2 with 3
-// and so on wherever that's free, so it's quick if most of those can stay.
-pub fn cheapest(count: Size, cost: fn(Size, Size) -> Cost?, edit budget: Budget) -> List<Size>? {
+// `cost` is the same in either order, and is none for a pair that can't be made. The search starts
+// by pairing 0 with 1, 2 with 3 and so on wherever that's free, so it's quick if most of those can
+// stay.
+pub fn cheapest(count: Size, cost: fn(Size, Size) -> Cost?, edit budget: Budget) -> Matching {
   require count % 2 == 0
-  claim if succeeds and result is some(mates) {
+  claim if succeeds and result.mates is some(mates) {
     mates.size == count and mates.all(mate => mate < count)
   }
 
@@ -101,14 +110,20 @@ pub fn cheapest(count: Size, cost: fn(Size, Size) -> Cost?, edit budget: Budget)
     if matcher.grow_tree(root, cost, edit budget) is some(link) {
       matcher.flip_path(link)
       matcher.singles.retain(node => node != root and node != link.to)
+    } else if matcher.price_step(cost, edit budget) is some(step) {
+      matcher.reprice(checked(step))
     } else {
-      matcher.reprice(checked(try matcher.price_step(cost, edit budget)))
+      // The prices could move this way forever, so the move itself shows that there's no answer.
+      matcher.clear_prices()
+      matcher.reprice(1)
+      return Matching { mates: none, prices: matcher.prices() }
     }
 
     matcher.dissolve_unpriced()
   }
 
-  matcher.mates.map(mate => mate else panic("no node is single"))
+  mates = matcher.mates.map(mate => mate else panic("no node is single"))
+  Matching { mates, prices: matcher.prices() }
 }
 
 fn Link.reversed(self) -> Link { Link { from: @to, to: @from } }
@@ -415,6 +430,24 @@ fn Matcher.reprice(edit self, step: Amount) {
       @groups[top].price = checked(@groups[top].price + change)
     }
   }
+}
+
+fn Matcher.clear_prices(edit self) {
+  for edit group in @groups { group.price = 0 }
+}
+
+fn Matcher.prices(self) -> Prices {
+  var found = Prices {}
+  for id, group in @groups {
+    if id < @mates.size {
+      if group.price != 0 { found.nodes[id] = group.price }
+    } else if group.price > 0 {
+      nodes = Set.of(@nodes_in(id).map(node => Int(node)))
+      found.blossoms.push(Frozen.of(Blossom { nodes, price: group.price }))
+    }
+  }
+
+  found
 }
 
 // Breaks up each outermost blossom whose price is 0, since that price can't go any lower.

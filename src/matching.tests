@@ -40,7 +40,7 @@ fn least_cost(costs: Costs, nodes: Int, edit known: Map<Int, Int?>) -> Int? {
 
 fn found_cost(costs: Costs, steps: Size = 1_000_000) -> Int? {
   var budget = Budget { left: steps }, twice_total = 0
-  mates = try cheapest(costs.size, (a, b) => costs[a][b], edit budget)
+  mates = try cheapest(costs.size, (a, b) => costs[a][b], edit budget).mates
   for node, mate in mates {
     expect mates[mate] == node
     twice_total += costs[node][mate] else panic("{node} can't be paired with {mate}")
@@ -70,6 +70,30 @@ test "the least cost doesn't depend on how the nodes are numbered" {
   }
 }
 
+test "its prices show that nothing is cheaper, or that there's no way at all" (seed: u64) {
+  var rng = random.new(seed), budget = Budget { left: 100_000_000 }
+  var costs = random_costs(edit rng, 2 * rng.below(30))
+
+  // Without most of its edges, a graph often can't be paired.
+  gap = 1 + rng.below(8)
+  for a in 0..costs.size {
+    for b in 0..costs.size {
+      if (a + b) % gap != 0 and (a * b) % gap != 1 { costs[a][b] = none }
+    }
+  }
+
+  nodes = List.filled_by(costs.size, node => node)
+  found = cheapest(costs.size, (a, b) => costs[a][b], edit budget)
+  if found.mates is some(mates) {
+    expect found.prices.fit(nodes, (a, b) => costs[a][b])
+    expect found.prices.floor(nodes)
+      == nodes.sum(node => costs[node][mates[node]] else panic("it can't be made"))
+  } else {
+    expect found.prices.fit(nodes, (a, b) => if costs[a][b] is none { none } else { 0 })
+    expect found.prices.floor(nodes) > 0
+  }
+}
+
 test "it stops when the budget is spent" {
   var rng = random.new(1)
   expect found_cost(random_costs(edit rng, 60), steps: 100) fails _
@@ -77,7 +101,7 @@ test "it stops when the budget is spent" {
 
 fn steps_to_give_up(count: Size, cost: fn(Size, Size) -> Cost?) -> Size {
   var budget = Budget { left: 1_000_000 }
-  expect cheapest(count, cost, edit budget) is none
+  expect cheapest(count, cost, edit budget).mates is none
   1_000_000 - budget.left
 }
 
@@ -111,7 +135,7 @@ test "wherever the budget runs out, it has paid for each pair that was looked at
   _ = cheapest(costs.size, (a, b) => {
     looks += 1
     costs[a][b]
-  }, edit budget) catch Exhausted(_) {
+  }, edit budget).mates catch Exhausted(_) {
     none
   }
 

@@ -10,6 +10,7 @@ import ./budget { Budget }
 import ./amounts { Amount, Cost, checked, total }
 import ./lists { lookup }
 import ./matching
+import ./prices { Prices }
 
 // A rank, or the bench.
 pub type Seat = Int where bench <= it <= Size.largest()
@@ -21,9 +22,14 @@ pub const bench = -1
 // A pair, of which the chooser is the bench or the one ranked higher.
 pub data Choice { chooser: Seat, partner: Size } where chooser < partner
 
-// Pairs all the seats at the least total cost, and within that gives each in turn its nearest
-// partner. `cost` is none for a choice that can't be made. Returns none if there's no way to do it.
-pub fn pair_up(count: Size, cost: fn(Choice) -> Cost?, edit budget: Budget) -> List<Choice>? {
+// The choices are none if the seats can't all be paired. The prices show that there are no cheaper
+// choices, or none at all, as a Matching's do.
+pub data Found { choices: List<Choice>?, prices: Prices = Prices {} }
+
+// All the seats, in the order that they choose.
+pub fn seats(count: Size) -> List<Seat> {
+  claim result.size == count % 2 + count
+
   var line = List<Seat>()
   if count % 2 == 1 { line.push(bench) }
   for rank in 0..count {
@@ -32,20 +38,35 @@ pub fn pair_up(count: Size, cost: fn(Choice) -> Cost?, edit budget: Budget) -> L
     line.push(rank)
   }
 
+  line
+}
+
+// Pairs all the seats at the least total cost, and within that gives each in turn its nearest
+// partner. `cost` is none for a choice that can't be made.
+pub fn pair_up(count: Size, cost: fn(Choice) -> Cost?, edit budget: Budget) -> Found {
+  var line = seats(count), prices = Prices {}
   paired = pair_greedily(edit line, cost)
   if paired < line.size {
-    kept = try back_up(edit line, paired, cost, edit budget)
+    kept = back_up(edit line, paired, cost, edit budget)
+
+    // If no remainder can be paired at no cost, the whole line is paired as cheaply as possible.
+    if kept == 0 {
+      (is_paired, whole_prices) = rearrange(edit line, cost, edit budget)
+      if not is_paired { return Found { choices: none, prices: whole_prices } }
+      prices = whole_prices
+    }
+
     choose_nearest(edit line[kept..], count, cost, edit budget)
   }
 
-  choices(line)
+  Found { choices: choices(line), prices }
 }
 
 fn choices(line: [Seat]) -> List<Choice> {
   List.filled_by(line.size / 2, i => Choice.of(line[2 * i], line[2 * i + 1]))
 }
 
-fn Choice.of(a: Seat, b: Seat) -> Choice {
+pub fn Choice.of(a: Seat, b: Seat) -> Choice {
   if a < b { return Choice { chooser: a, partner: b } }
   if b < a { return Choice { chooser: b, partner: a } }
   panic("a line has each seat once")
@@ -82,17 +103,16 @@ fn pair_greedily(edit line: [Seat], cost: fn(Choice) -> Cost?) -> Size {
   line.size
 }
 
-// Undoes the last pair, then two more, then four, until the remainder can be paired at no cost. If
-// it never can, the whole line is paired as cheaply as possible. Returns how many seats were left
-// as they were, or none if the line can't be paired at all.
+// Undoes the last pair, then two more, then four, until the remainder can be paired at no cost.
+// Returns how many seats were left as they were, or 0 if it backed up to the top without that.
 fn back_up(
   edit line: [Seat],
   paired: Size,
   cost: fn(Choice) -> Cost?,
   edit budget: Budget,
-) -> Size? {
+) -> Size {
   require line.size % 2 == 0 and paired % 2 == 0 and paired <= line.size
-  claim if succeeds and result is some(kept) { kept % 2 == 0 and kept <= line.size }
+  claim if succeeds { result % 2 == 0 and result <= line.size }
 
   var kept: Size = paired, undone = 2
   while kept > undone {
@@ -100,16 +120,14 @@ fn back_up(
 
     kept -= undone
     undone *= 2
-    if rearrange(
-      edit line[kept..],
-      choice => if cost(choice) == 0 { 0 } else { none },
-      edit budget,
-    ) {
-      return kept
-    }
+    (is_paired, _) = rearrange(edit line[kept..], choice => {
+      if cost(choice) == 0 { 0 } else { none }
+    }, edit budget)
+
+    if is_paired { return kept }
   }
 
-  if rearrange(edit line, cost, edit budget) { 0 } else { none }
+  0
 }
 
 // Goes down a line that's already as cheap as it can be, and gives each chooser the nearest partner
@@ -131,7 +149,7 @@ fn choose_nearest(edit line: [Seat], count: Size, cost: fn(Choice) -> Cost?, edi
 
     if may_do_better {
       // One unit of cost outweighs any distance, so the distance only breaks ties.
-      is_paired = rearrange(edit rest, choice => {
+      (is_paired, _) = rearrange(edit rest, choice => {
         tie_break = if choice.chooser == current.chooser { choice.distance(count) } else { 0 }
         checked((try cost(choice)).checked_mul(count)?.checked_add(tie_break))
       }, edit budget)
@@ -147,19 +165,18 @@ fn cost_of_made(choice: Choice, cost: fn(Choice) -> Cost?) -> Cost {
   cost(choice) else panic("the line is paired")
 }
 
-// Pairs the seats of a line among themselves, as cheaply as possible. Returns false, and changes
-// nothing, if that can't be done.
-fn rearrange(edit line: [Seat], cost: fn(Choice) -> Cost?, edit budget: Budget) -> Bool {
+// Pairs the seats of a line among themselves, as cheaply as possible. Returns whether that could be
+// done, and the seats' prices. If it couldn't, the line is unchanged.
+fn rearrange(edit line: [Seat], cost: fn(Choice) -> Cost?, edit budget: Budget) -> (Bool, Prices) {
   require line.size % 2 == 0
 
-  mates = matching.cheapest(
-    line.size,
-    (a, b) => cost(Choice.of(lookup(line, a), lookup(line, b))),
-    edit budget,
-  ) else return false
+  found = matching.cheapest(line.size, (a, b) => {
+    cost(Choice.of(lookup(line, a), lookup(line, b)))
+  }, edit budget)
 
-  seat_mates(edit line, mates)
-  true
+  prices = found.prices.renamed(line)
+  if found.mates is some(mates) { seat_mates(edit line, mates) }
+  (found.mates is not none, prices)
 }
 
 // Puts each seat beside its mate, given as a position in the line.

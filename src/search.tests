@@ -6,7 +6,7 @@ test "costs that a very long history would give don't overflow" {
     choice => if choice.partner == 3 { huge + choice.chooser } else { huge },
     edit budget,
   )
-  expect found == [Choice { chooser: 0, partner: 3 }, Choice { chooser: 1, partner: 2 }]
+  expect found.choices == [Choice { chooser: 0, partner: 3 }, Choice { chooser: 1, partner: 2 }]
 }
 
 test "backing up looks at no more pairs than its budget pays for" {

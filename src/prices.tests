@@ -1,0 +1,27 @@
+// Two triangles, 0 1 2 and 3 4 5. Pairs within one are free, and any pair across costs 5.
+fn across(a: Int, b: Int) -> Cost? {
+  if a / 3 == b / 3 { 0 } else { 5 }
+}
+
+const all = [0, 1, 2, 3, 4, 5]
+
+fn first_triangle(node_price: Amount, blossom_price: Cost) -> Prices {
+  Prices {
+    nodes: Map.of([0, 1, 2], node => (node, node_price)),
+    blossoms: [Frozen.of(Blossom { nodes: Set.of([0, 1, 2]), price: blossom_price })],
+  }
+}
+
+test "a blossom shows that one pair has to leave a triangle" {
+  expect first_triangle(10, 10).fit(all, across)
+  expect first_triangle(10, 10).floor(all) == 2 * 5
+}
+
+test "prices that are above a pair's cost don't fit, inside a blossom or out of it" {
+  expect not first_triangle(10, 9).fit(all, across)
+  expect not first_triangle(11, 11).fit(all, across)
+}
+
+test "a pair that can't be made doesn't limit the prices" {
+  expect first_triangle(99, 99).fit(all, (a, b) => if across(a, b) == 0 { 0 } else { none })
+}
