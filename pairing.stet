@@ -120,6 +120,39 @@ pub fn next_round<T: Key + Copy + Owned>(
     }
   }
 
+  // The next claims compare it with every round that those three rules allow, as they allow this
+  // one.
+  claim if succeeds {
+    result.round.is_allowed(ranking, earlier, is_forbidden, options.repeats)
+  }
+
+  // It's only called impossible if no round is allowed.
+  claim if fails :impossible {
+    every other: Round<T> {
+      not other.is_allowed(ranking, earlier, is_forbidden, options.repeats)
+    }
+  }
+
+  // No allowed round gives the bye to someone who has sat out less often. So nobody sits
+  // out twice if the round could be completed with a first-time bye.
+  claim if succeeds {
+    every other: Round<T> {
+      if other.is_allowed(ranking, earlier, is_forbidden, options.repeats) {
+        result.round.earlier_byes(earlier) <= other.earlier_byes(earlier)
+      }
+    }
+  }
+
+  // And none that has as fair a bye has fewer repeats.
+  claim if succeeds {
+    every other: Round<T> {
+      if other.is_allowed(ranking, earlier, is_forbidden, options.repeats)
+          and other.earlier_byes(earlier) == result.round.earlier_byes(earlier) {
+        result.round.earlier_meetings(earlier) <= other.earlier_meetings(earlier)
+      }
+    }
+  }
+
   // In each pair, the first side goes to the smaller lead of firsts over seconds.
   claim if succeeds {
     every pair in result.round.pairs {
@@ -142,6 +175,14 @@ pub fn next_round<T: Key + Copy + Owned>(
       panic("the search gave up too soon")
     }
 
+    prove every other: Round<T> {
+      not other.is_allowed(ranking, earlier, is_forbidden, options.repeats)
+    } by {
+      costs.none_is_allowed(
+        other, found.prices, ranking, earlier, history, options.repeats, is_forbidden,
+      )
+    }
+
     fail :impossible
   }
 
@@ -157,6 +198,25 @@ pub fn next_round<T: Key + Copy + Owned>(
     round_of_ranks, found.prices, ranking, history, options.repeats, is_forbidden,
   ) {
     panic("the search gave a needless extra bye or repeat")
+  }
+
+  prove every pair in round.pairs {
+    if options.repeats is :refused { times_met(pair.first, pair.second, pairs_in(earlier)) == 0 }
+  } by {
+    check.never_met(pair.first, pair.second, earlier)
+  }
+
+  prove costs.cost_of_round(round, earlier, history) == costs.cost_of_ranks(round_of_ranks, history)
+  prove every other: Round<T> {
+    if other.is_allowed(ranking, earlier, is_forbidden, options.repeats) {
+      round.earlier_byes(earlier) <= other.earlier_byes(earlier)
+        and (round.earlier_byes(earlier) < other.earlier_byes(earlier)
+          or round.earlier_meetings(earlier) <= other.earlier_meetings(earlier))
+    }
+  } by {
+    costs.none_is_better(
+      other, round, found.prices, ranking, earlier, history, options.repeats, is_forbidden,
+    )
   }
 
   Pairing { round, detours: detours.explain(choices, ranking, history, is_forbidden, options.near) }

@@ -9,6 +9,38 @@ pub spec fn Round.places_of<T: Equal>(self, item: T) -> Int {
     + if @bye == item { 1 } else { 0 }
 }
 
+// Whether each ranked item has one place in a round, and nothing else has any.
+pub spec fn Round.places_exactly<T: Equal>(self, ranking: [T]) -> Bool {
+  every item: T {
+    @places_of(item) == if ranking.has(item) { 1 } else { 0 }
+  }
+}
+
+// Whether a round places everyone, with no forbidden pair and no refused repeat.
+pub spec fn Round.is_allowed<T: Equal>(
+  self,
+  ranking: [T],
+  earlier: [Round<T>],
+  is_forbidden: pure fn(T, T) -> Bool,
+  repeats: Repeats,
+) -> Bool {
+  @places_exactly(ranking) and every pair in @pairs {
+    not is_forbidden(pair.first, pair.second)
+      and not is_forbidden(pair.second, pair.first)
+      and (repeats is :if_needed or times_met(pair.first, pair.second, pairs_in(earlier)) == 0)
+  }
+}
+
+// How often the item that has a round's bye has sat out before.
+pub spec fn Round.earlier_byes<T: Equal>(self, earlier: [Round<T>]) -> Int {
+  if @bye is some(item) { byes_of(item, earlier) } else { 0 }
+}
+
+// How often a round's pairs have met before, in total.
+pub spec fn Round.earlier_meetings<T: Equal>(self, earlier: [Round<T>]) -> Int {
+  @pairs.sum(pair => times_met(pair.first, pair.second, pairs_in(earlier)))
+}
+
 pub spec fn Round.has_met<T: Equal>(self, a: T, b: T) -> Bool {
   any pair in @pairs {
     (pair.first == a and pair.second == b) or (pair.first == b and pair.second == a)
@@ -17,8 +49,11 @@ pub spec fn Round.has_met<T: Equal>(self, a: T, b: T) -> Bool {
 
 // Whether no item is listed twice, and none was paired with itself.
 pub spec fn is_well_formed<T: Equal>(ranking: [T], earlier: [Round<T>]) -> Bool {
-  (every b in 0..ranking.size, a in 0..b { ranking[a] != ranking[b] })
-    and every past in earlier { not past.pairs_an_item_with_itself() }
+  is_distinct(ranking) and every past in earlier { not past.pairs_an_item_with_itself() }
+}
+
+pub spec fn is_distinct<T: Equal>(items: [T]) -> Bool {
+  every b in 0..items.size, a in 0..b { items[a] != items[b] }
 }
 
 pub spec fn Round.pairs_an_item_with_itself<T: Equal>(self) -> Bool {

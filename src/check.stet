@@ -1,7 +1,7 @@
 // Checks a finished round against the caller's own input. It shares nothing with the search, so a
 // mistake there can't get out as a round that breaks these rules.
 
-import ../pairing { Pair, Round }
+import ../pairing { Pair, Round, pairs_in, times_met }
 
 // Whether the round has each ranked item once, and nothing else.
 pub fn places_everyone<T: Key + Copy + Owned>(round: Round<T>, ranking: [T]) -> Bool {
@@ -43,4 +43,12 @@ pub fn has_repeat<T: Key + Copy + Owned>(round: Round<T>, earlier: [Round<T>]) -
   earlier.any(past => past.pairs.any(pair => {
     made.has(pair) or made.has(Pair { first: pair.second, second: pair.first })
   }))
+}
+
+pub proof fn never_met<T: Equal>(a: T, b: T, earlier: [Round<T>]) {
+  require every past in earlier { not past.has_met(a, b) }
+  claim times_met(a, b, pairs_in(earlier)) == 0
+  decreases earlier.size
+
+  if earlier.size > 0 { never_met(a, b, earlier[..earlier.size - 1]) }
 }

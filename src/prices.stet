@@ -7,6 +7,8 @@
 // above its cost, then no way to pair them costs less than that floor. Prices count in halves of a
 // cost.
 
+part proofs/prices
+
 import ./amounts { Amount, Cost, checked, total }
 import ./lists { lookup }
 
@@ -33,9 +35,16 @@ pub fn Prices.renamed(self, names: [Int]) -> Prices {
 fn Prices.of(self, node: Int) -> Amount { @nodes.get(node) else 0 }
 
 pub fn Prices.floor(self, nodes: [Int]) -> i128 {
-  discounts = total(@blossoms, blossom => {
-    checked(blossom.price.checked_mul(nodes.count(node => blossom.nodes.has(node)) / 2))
-  })
+  claim result == @exact_floor(nodes)
+
+  var discounts: Amount = 0
+  for at, blossom in @blossoms {
+    invariant discounts == most_discounts(@blossoms[..at], nodes)
+
+    room = nodes.count(node => blossom.nodes.has(node)) / 2
+    prove room == nodes.count(node => blossom.holds(node)) / 2
+    discounts = checked(discounts + checked(blossom.price.checked_mul(room)))
+  }
 
   total(nodes, node => @of(node)) - 2 * discounts
 }
@@ -43,6 +52,14 @@ pub fn Prices.floor(self, nodes: [Int]) -> i128 {
 // Whether no pair's price is above its cost. Only a pair with a node whose price is above 0 can be,
 // and the search has already paid to look at each of those.
 pub fn Prices.fit(self, nodes: [Int], cost: pure fn(Int, Int) -> Cost?) -> Bool {
+  claim if result {
+    every a in nodes, b in nodes {
+      if a != b and @exact_of(a) > 0 {
+        ask(cost, a, b) returns _ and @is_within(ask(cost, a, b), a, b)
+      }
+    }
+  }
+
   for a in nodes {
     if @of(a) > 0 and not @fit_at(a, nodes, cost) { return false }
   }
@@ -51,14 +68,78 @@ pub fn Prices.fit(self, nodes: [Int], cost: pure fn(Int, Int) -> Cost?) -> Bool 
 }
 
 fn Prices.fit_at(self, a: Int, nodes: [Int], cost: pure fn(Int, Int) -> Cost?) -> Bool {
+  claim if result {
+    every b in nodes {
+      if a != b {
+        ask(cost, a, b) returns _ and @is_within(ask(cost, a, b), a, b)
+      }
+    }
+  }
+
   price = @of(a)
   around = @blossoms.filter(blossom => blossom.nodes.has(a))
-  for b in nodes {
+  for at, b in nodes {
+    invariant every done in nodes[..at] {
+      if a != done {
+        ask(cost, a, done) returns _ and @is_within(ask(cost, a, done), a, done)
+      }
+    }
+
     if b == a { continue }
-    amount = cost(a, b) else continue
-    discount = total(around, blossom => if blossom.nodes.has(b) { blossom.price } else { 0 })
-    if price + @of(b) - 2 * discount > 2 * amount { return false }
+    amount = ask(cost, a, b) else continue
+    off = total(around, blossom => if blossom.nodes.has(b) { blossom.price } else { 0 })
+    prove off == discount(@blossoms, a, b)
+    if price + @of(b) - 2 * off > 2 * amount { return false }
   }
 
   true
+}
+
+// A claim can say that a call returned only if it's of a named function.
+fn ask(cost: pure fn(Int, Int) -> Cost?, a: Int, b: Int) -> Cost? { cost(a, b) }
+
+// The claims are written in these terms.
+
+pub spec fn pairs_up(pairs: [(Int, Int)], nodes: [Int]) -> Bool {
+  is_permutation(ends_of(pairs), nodes)
+}
+
+pub spec fn ends_of(pairs: [(Int, Int)]) -> [Int] {
+  pairs.map(pair => pair.0) + pairs.map(pair => pair.1)
+}
+
+pub spec fn Prices.exact_of(self, node: Int) -> Int {
+  if Int.min_value() <= node <= Int.max_value() { @nodes.get(node) else 0 } else { 0 }
+}
+
+pub spec fn Prices.of_pair(self, a: Int, b: Int) -> Int {
+  @exact_of(a) + @exact_of(b) - 2 * discount(@blossoms, a, b)
+}
+
+spec fn Prices.is_within(self, cost: Cost?, a: Int, b: Int) -> Bool {
+  if cost is some(amount) { @of_pair(a, b) <= 2 * amount } else { true }
+}
+
+pub spec fn Prices.exact_floor(self, nodes: [Int]) -> Int {
+  nodes.sum(node => @exact_of(node)) - 2 * most_discounts(@blossoms, nodes)
+}
+
+spec fn discount(blossoms: [Frozen<Blossom>], a: Int, b: Int) -> Int {
+  blossoms.sum(blossom => blossom.discount(a, b))
+}
+
+spec fn most_discounts(blossoms: [Frozen<Blossom>], nodes: [Int]) -> Int {
+  blossoms.sum(blossom => blossom.most_discounts(nodes))
+}
+
+spec fn Blossom.holds(self, node: Int) -> Bool {
+  Int.min_value() <= node <= Int.max_value() and @nodes.has(node)
+}
+
+spec fn Blossom.discount(self, a: Int, b: Int) -> Int {
+  if @holds(a) and @holds(b) { @price } else { 0 }
+}
+
+spec fn Blossom.most_discounts(self, nodes: [Int]) -> Int {
+  @price * (nodes.count(node => @holds(node)) / 2)
 }

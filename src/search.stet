@@ -7,7 +7,7 @@
 // 3, and so on. Each pair has its chooser first, and the pairs are in the order that they choose.
 
 import ./budget { Budget }
-import ./amounts { Amount, Cost, checked, total }
+import ./amounts { Amount, Cost, checked }
 import ./lists { lookup }
 import ./matching
 import ./prices { Prices }
@@ -29,17 +29,21 @@ pub data Found { choices: List<Choice>?, prices: Prices = Prices {} }
 // All the seats, in the order that they choose.
 pub fn seats(count: Size) -> List<Seat> {
   claim result.size == count % 2 + count
+  claim result == all_seats(count)
 
   var line = List<Seat>()
   if count % 2 == 1 { line.push(bench) }
   for rank in 0..count {
     invariant line.size == count % 2 + rank
+    invariant line == range_list(-(count % 2), rank)
 
     line.push(rank)
   }
 
   line
 }
+
+pub spec fn all_seats(count: Int) -> [Int] { range_list(-(count % 2), count) }
 
 // Pairs all the seats at the least total cost, and within that gives each in turn its nearest
 // partner. `cost` is none for a choice that can't be made.
@@ -135,7 +139,8 @@ fn back_up(
 fn choose_nearest(edit line: [Seat], count: Size, cost: fn(Choice) -> Cost?, edit budget: Budget) {
   require line.size % 2 == 0
 
-  var cost_left: Amount = total(choices(line), choice => cost_of_made(choice, cost))
+  var cost_left: Amount = 0
+  for choice in choices(line) { cost_left = checked(cost_left + cost_of_made(choice, cost)) }
   for at in 0..line.size by 2 {
     edit rest = line[at..]
     current = Choice.of(rest[0], rest[1])
