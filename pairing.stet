@@ -7,13 +7,14 @@ must only panic explicitly
 
 part terms
 
+import ./src/amounts { Cost }
 import ./src/budget { Budget, Exhausted }
 import ./src/check
 import ./src/costs
 import ./src/detours
 import ./src/history { History }
 import ./src/lists { lookup }
-import ./src/search { Choice }
+import ./src/search { Choice, Found }
 import ./src/sides
 
 // Two items that meet, by the sides that they take, such as white and black, or host and guest.
@@ -99,6 +100,9 @@ pub fn next_round<T: Key + Copy + Owned>(
     problem.is_fault_in(ranking, earlier)
   }
 
+  // A round that needs no backing up is always returned, whatever the budget.
+  claim if fails :out_of_budget { needs_backing_up(ranking, earlier, is_forbidden) }
+
   // Each ranked item is in exactly one pair or has the bye, and nothing else is in the round.
   claim if succeeds {
     every item: T {
@@ -161,12 +165,9 @@ pub fn next_round<T: Key + Copy + Owned>(
   }
 
   history = History.of(ranking, earlier)
-  var budget = Budget { left: options.work_budget }
-  found = search.pair_up(ranking.size, choice => {
+  found = search_within_budget(ranking, earlier, is_forbidden, options, history, choice => {
     costs.of_choice(choice, ranking, history, options.repeats, is_forbidden)
-  }, edit budget) catch Exhausted(_) {
-    fail :out_of_budget
-  }
+  })
 
   choices = found.choices else {
     if not costs.rule_out_every_round(
@@ -220,6 +221,29 @@ pub fn next_round<T: Key + Copy + Owned>(
   }
 
   Pairing { round, detours: detours.explain(choices, ranking, history, is_forbidden, options.near) }
+}
+
+// `earlier`, `is_forbidden` and `history` are only here for the claim.
+fn search_within_budget<T: Equal>(
+  ranking: [T],
+  earlier: [Round<T>],
+  is_forbidden: pure fn(T, T) -> Bool,
+  options: Options,
+  history: History,
+  cost: fn(Choice) -> Cost?,
+) -> Found fails Problem {
+  claim if fails problem { problem is :out_of_budget }
+  claim if fails
+      and history.describes(ranking, earlier)
+      and (ranking.is_empty() or history.byes.has(history.fewest_byes))
+      and costs.knows_what_is_free(cost, ranking, earlier, history, is_forbidden) {
+    needs_backing_up(ranking, earlier, is_forbidden)
+  } by {
+    costs.is_stuck_too(cost, ranking, earlier, history, is_forbidden)
+  }
+
+  var budget = Budget { left: options.work_budget }
+  search.pair_up(ranking.size, cost, edit budget) catch Exhausted(_) { fail :out_of_budget }
 }
 
 // Makes a round of ranks, and gives each its side.

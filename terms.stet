@@ -87,3 +87,60 @@ pub spec fn byes_of<T: Equal>(item: T, rounds: [Round<T>]) -> Int {
 pub spec fn lead_of<T: Equal>(item: T, pairs: [Pair<T>]) -> Int {
   pairs.count(pair => pair.first == item) - pairs.count(pair => pair.second == item)
 }
+
+// Whether the first pass gets stuck. It gives any bye to the lowest of those who have sat out
+// least, and then pairs the rest from the top down.
+pub spec fn needs_backing_up<T: Equal>(
+  ranking: [T],
+  earlier: [Round<T>],
+  is_forbidden: pure fn(T, T) -> Bool,
+) -> Bool {
+  ranks = range_list(0, ranking.size)
+  if ranking.size % 2 == 0 {
+    return runs_out_of_partners(ranks, ranking, earlier, is_forbidden)
+  }
+
+  any bye in 0..ranking.size {
+    is_next_to_sit_out(bye, ranking, earlier)
+      and runs_out_of_partners(ranks.without(bye), ranking, earlier, is_forbidden)
+  }
+}
+
+pub spec fn is_next_to_sit_out<T: Equal>(bye: Int, ranking: [T], earlier: [Round<T>]) -> Bool {
+  0 <= bye < ranking.size and every rank, item in ranking {
+    byes_of(ranking[bye], earlier) < byes_of(item, earlier)
+      or (byes_of(ranking[bye], earlier) == byes_of(item, earlier) and bye >= rank)
+  }
+}
+
+// Whether someone is left without a partner, if each of these ranks in turn takes the nearest one
+// that's new to it.
+pub spec fn runs_out_of_partners<T: Equal>(
+  ranks: [Int],
+  ranking: [T],
+  earlier: [Round<T>],
+  is_forbidden: pure fn(T, T) -> Bool,
+) -> Bool {
+  decreases ranks.size
+
+  top = ranks.first() else return false
+  others = ranks[1..]
+  nearest = others.find_where(other => may_meet_anew(top, other, ranking, earlier, is_forbidden))
+    else return true
+  runs_out_of_partners(others.without(nearest), ranking, earlier, is_forbidden)
+}
+
+// Whether the items at two ranks have never met, and aren't forbidden to.
+pub spec fn may_meet_anew<T: Equal>(
+  a: Int,
+  b: Int,
+  ranking: [T],
+  earlier: [Round<T>],
+  is_forbidden: pure fn(T, T) -> Bool,
+) -> Bool {
+  0 <= a < ranking.size
+    and 0 <= b < ranking.size
+    and not is_forbidden(ranking[a], ranking[b])
+    and not is_forbidden(ranking[b], ranking[a])
+    and times_met(ranking[a], ranking[b], pairs_in(earlier)) == 0
+}

@@ -18,7 +18,7 @@ fn main() {
   var rounds = List<Round<Text>>()
   for number in 1..=4 {
     ranking = players.keys().sorted_by(name => (-players[name].points, -players[name].rating))
-    next = next_round(ranking, rounds, (a, b) => players[a].club == players[b].club)
+    next = next_round(ranking, rounds, (a, b) => players.get(a)?.club == players.get(b)?.club)
 
     Console.print("Round {number}: {ranking.join(", ")}")
     for pair in next.round.pairs {

@@ -1,13 +1,16 @@
 // What counts against a round, and the checks that the search missed no round that costs less.
 
-part proofs/costs
+part proofs/costs, proofs/first_pass
 
-import ../pairing { Pair, Repeats, Round, is_distinct, is_well_formed, pairs_in, times_met }
+import ../pairing {
+  Pair, Repeats, Round, is_distinct, is_next_to_sit_out, is_well_formed, may_meet_anew,
+  needs_backing_up, pairs_in, runs_out_of_partners, times_met,
+}
 import ./amounts { Cost, total }
 import ./history { History }
 import ./lists { lookup }
 import ./prices { Prices, ends_of, no_way_is_below_the_floor, pair_price_basics, pairs_up }
-import ./search { Choice, all_seats }
+import ./search { Choice, all_seats, gets_stuck, is_free, takes }
 
 // What a choice counts against a round, or none if it can't be made.
 pub fn of_choice<T>(

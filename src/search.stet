@@ -48,6 +48,8 @@ pub spec fn all_seats(count: Int) -> [Int] { range_list(-(count % 2), count) }
 // Pairs all the seats at the least total cost, and within that gives each in turn its nearest
 // partner. `cost` is none for a choice that can't be made.
 pub fn pair_up(count: Size, cost: fn(Choice) -> Cost?, edit budget: Budget) -> Found {
+  claim if fails or result.choices is none { gets_stuck(all_seats(count), cost) }
+
   var line = seats(count), prices = Prices {}
   paired = pair_greedily(edit line, cost)
   if paired < line.size {
@@ -90,21 +92,60 @@ fn Choice.distance(self, count: Size) -> Size {
 fn pair_greedily(edit line: [Seat], cost: fn(Choice) -> Cost?) -> Size {
   require line.size % 2 == 0
   claim result % 2 == 0 and result <= line.size
+  claim if result < line.size { gets_stuck(old line, cost) }
 
   for at in 0..line.size by 2 {
+    invariant if gets_stuck(line[at..], cost) { gets_stuck(old line, cost) }
+
+    spec rest = line[at..]
     chooser = line[at]
     edit others = line[at + 1..]
     found = if chooser == bench {
-      others.find_last_where(partner => cost(Choice.of(chooser, partner)) == 0)
+      others.find_last_where(partner => is_free(chooser, partner, cost))
     } else {
-      others.find_where(partner => cost(Choice.of(chooser, partner)) == 0)
+      others.find_where(partner => is_free(chooser, partner, cost))
     }
 
     nearest = found else return at
-    for i in reverse 0..nearest { others.swap(i, i + 1) }
+    prove takes(chooser, rest[1..], nearest, cost)
+    for i in reverse 0..nearest {
+      invariant others
+        == rest[1..i + 1] + [rest[nearest + 1]] + rest[i + 1..nearest + 1] + rest[nearest + 2..]
+
+      others.swap(i, i + 1)
+    }
+
+    prove line[at + 2..] == rest[1..].without(nearest)
   }
 
   line.size
+}
+
+pub fn is_free(a: Seat, b: Seat, cost: fn(Choice) -> Cost?) -> Bool { cost(Choice.of(a, b)) == 0 }
+
+// Whether the first pass comes to a chooser who has no free partner left.
+pub spec fn gets_stuck(line: [Seat], cost: fn(Choice) -> Cost?) -> Bool {
+  decreases line.size
+
+  chooser = line.first() else return false
+  others = line[1..]
+  (every partner in others {
+    is_free(chooser, partner, cost) returns _ and not is_free(chooser, partner, cost)
+  })
+    or any at in 0..others.size {
+      takes(chooser, others, at, cost) and gets_stuck(others.without(at), cost)
+    }
+}
+
+pub spec fn takes(chooser: Seat, others: [Seat], at: Int, cost: fn(Choice) -> Cost?) -> Bool {
+  0 <= at < others.size
+    and is_free(chooser, others[at], cost) returns _
+    and is_free(chooser, others[at], cost)
+    and every i, partner in others {
+      if (if chooser == bench { i > at } else { i < at }) {
+        is_free(chooser, partner, cost) returns _ and not is_free(chooser, partner, cost)
+      }
+    }
 }
 
 // Undoes the last pair, then two more, then four, until the remainder can be paired at no cost.
