@@ -7,14 +7,12 @@ must only panic explicitly
 
 part terms
 
-import ./src/amounts { Cost }
-import ./src/budget { Budget, Exhausted }
 import ./src/check
-import ./src/costs
 import ./src/detours
+import ./src/event { Event, none_is_better }
 import ./src/history { History }
 import ./src/lists { lookup }
-import ./src/search { Choice, Found }
+import ./src/search { Choice }
 import ./src/sides
 
 // Two items that meet, by the sides that they take, such as white and black, or host and guest.
@@ -164,30 +162,14 @@ pub fn next_round<T: Key + Copy + Owned>(
     }
   }
 
-  history = History.of(ranking, earlier)
-  found = search_within_budget(ranking, earlier, is_forbidden, options, history, choice => {
-    costs.of_choice(choice, ranking, history, options.repeats, is_forbidden)
-  })
-
+  event = Event.new(ranking, earlier, options.repeats)
+  found = event.pair_up(is_forbidden, options.work_budget)
   choices = found.choices else {
-    if not costs.rule_out_every_round(
-      found.prices, ranking, history, options.repeats, is_forbidden,
-    ) {
-      panic("the search gave up too soon")
-    }
-
-    prove every other: Round<T> {
-      not other.is_allowed(ranking, earlier, is_forbidden, options.repeats)
-    } by {
-      costs.none_is_allowed(
-        other, found.prices, ranking, earlier, history, options.repeats, is_forbidden,
-      )
-    }
-
+    if not event.is_impossible(found.prices, is_forbidden) { panic("the search gave up too soon") }
     fail :impossible
   }
 
-  round_of_ranks = with_sides(choices, history)
+  round_of_ranks = with_sides(choices, event.history)
   round = with_items(round_of_ranks, ranking)
   if not check.places_everyone(round, ranking) { panic("the search misplaced an item") }
   if check.has_forbidden(round, is_forbidden) { panic("the search made a forbidden pair") }
@@ -195,55 +177,20 @@ pub fn next_round<T: Key + Copy + Owned>(
     panic("the search repeated a pair")
   }
 
-  if not costs.is_cheapest(
-    round_of_ranks, found.prices, ranking, history, options.repeats, is_forbidden,
-  ) {
+  if not event.is_cheapest(round_of_ranks, found.prices, is_forbidden) {
     panic("the search gave a needless extra bye or repeat")
   }
 
-  prove every pair in round.pairs {
-    if options.repeats is :refused { times_met(pair.first, pair.second, pairs_in(earlier)) == 0 }
-  } by {
-    check.never_met(pair.first, pair.second, earlier)
+  proof check.repeats_nothing(round, earlier)
+  prove event.cost_of_round(round) == event.cost_of_ranks(round_of_ranks)
+  proof none_is_better(event, round, found.prices, is_forbidden)
+
+  Pairing {
+    round,
+    detours: detours.explain(choices, ranking, event.history, (a, b) => {
+      event.keeps_apart(a, b, is_forbidden)
+    }, options.near),
   }
-
-  prove costs.cost_of_round(round, earlier, history) == costs.cost_of_ranks(round_of_ranks, history)
-  prove every other: Round<T> {
-    if other.is_allowed(ranking, earlier, is_forbidden, options.repeats) {
-      round.earlier_byes(earlier) <= other.earlier_byes(earlier)
-        and (round.earlier_byes(earlier) < other.earlier_byes(earlier)
-          or round.earlier_meetings(earlier) <= other.earlier_meetings(earlier))
-    }
-  } by {
-    costs.none_is_better(
-      other, round, found.prices, ranking, earlier, history, options.repeats, is_forbidden,
-    )
-  }
-
-  Pairing { round, detours: detours.explain(choices, ranking, history, is_forbidden, options.near) }
-}
-
-// `earlier`, `is_forbidden` and `history` are only here for the claim.
-fn search_within_budget<T: Equal>(
-  ranking: [T],
-  earlier: [Round<T>],
-  is_forbidden: pure fn(T, T) -> Bool,
-  options: Options,
-  history: History,
-  cost: fn(Choice) -> Cost?,
-) -> Found fails Problem {
-  claim if fails problem { problem is :out_of_budget }
-  claim if fails
-      and history.describes(ranking, earlier)
-      and (ranking.is_empty() or history.byes.has(history.fewest_byes))
-      and costs.knows_what_is_free(cost, ranking, earlier, history, is_forbidden) {
-    needs_backing_up(ranking, earlier, is_forbidden)
-  } by {
-    costs.is_stuck_too(cost, ranking, earlier, history, is_forbidden)
-  }
-
-  var budget = Budget { left: options.work_budget }
-  search.pair_up(ranking.size, cost, edit budget) catch Exhausted(_) { fail :out_of_budget }
 }
 
 // Makes a round of ranks, and gives each its side.

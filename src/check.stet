@@ -45,7 +45,18 @@ pub fn has_repeat<T: Key + Copy + Owned>(round: Round<T>, earlier: [Round<T>]) -
   }))
 }
 
-pub proof fn never_met<T: Equal>(a: T, b: T, earlier: [Round<T>]) {
+// A round that has no repeat has no earlier meetings to count.
+pub proof fn repeats_nothing<T: Equal>(round: Round<T>, earlier: [Round<T>]) {
+  claim every pair in round.pairs {
+    if every past in earlier { not past.has_met(pair.first, pair.second) } {
+      times_met(pair.first, pair.second, pairs_in(earlier)) == 0
+    }
+  } by {
+    never_met(pair.first, pair.second, earlier)
+  }
+}
+
+proof fn never_met<T: Equal>(a: T, b: T, earlier: [Round<T>]) {
   require every past in earlier { not past.has_met(a, b) }
   claim times_met(a, b, pairs_in(earlier)) == 0
   decreases earlier.size

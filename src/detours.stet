@@ -1,7 +1,6 @@
 // Explains the pairs that are far apart in rank.
 
 import ../pairing { Detour, Reason }
-import ./costs
 import ./history { History }
 import ./lists { lookup }
 import ./search { Choice, Seat }
@@ -11,7 +10,7 @@ pub fn explain<T: Copy + Owned>(
   choices: [Choice],
   ranking: [T],
   history: History,
-  is_forbidden: pure fn(T, T) -> Bool,
+  is_forbidden: fn(Size, Size) -> Bool,
   near: Size,
 ) -> List<Detour<T>> {
   var detours = List<Detour<T>>(), taken_by = List<Seat?>.filled(ranking.size, none)
@@ -20,9 +19,7 @@ pub fn explain<T: Copy + Owned>(
     if chooser != search.bench and partner - chooser > near {
       var passed_over = Map<Reason, Int>()
       for other in chooser + 1..partner {
-        passed_over.increment(reason(choice, other, lookup(taken_by, other), history, (a, b) => {
-          costs.are_kept_apart(lookup(ranking, a), lookup(ranking, b), is_forbidden)
-        }))
+        passed_over.increment(reason(choice, other, lookup(taken_by, other), history, is_forbidden))
       }
 
       detours.push(Detour {

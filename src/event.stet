@@ -1,0 +1,218 @@
+// Puts the caller's rules to the search as costs, and checks that it missed no better round.
+
+part proofs/first_pass, proofs/rounds
+
+import ../pairing {
+  Pair, Problem, Repeats, Round, is_distinct, is_next_to_sit_out, is_well_formed, may_meet_anew,
+  needs_backing_up, pairs_in, runs_out_of_partners, times_met,
+}
+import ./amounts { Cost, total }
+import ./budget { Budget, Exhausted }
+import ./history { History }
+import ./lists { lookup }
+import ./prices { Prices, ends_of, no_way_is_below_the_floor, pair_price_basics, pairs_up }
+import ./search { Choice, Found, all_seats, gets_stuck, is_free, takes }
+
+// The caller's input, with its history counted up. The test for forbidden pairs is a closure, so
+// it's passed separately.
+pub type Event<T: Key + Copy + Owned> {
+  pub readonly ranking: [T],
+  pub readonly earlier: [Round<T>],
+  pub readonly repeats: Repeats,
+  pub readonly history: History,
+}
+  claim is_well_formed(@ranking, @earlier) and @history.describes(@ranking, @earlier)
+  claim @ranking.is_empty() or @history.byes.has(@history.fewest_byes)
+
+pub fn Event.new(ranking: [T], earlier: [Round<T>], repeats: Repeats) -> Event<T> fails Problem {
+  Event { ranking, earlier, repeats, history: History.of(ranking, earlier) }
+}
+
+pub fn Event.keeps_apart(self, a: Int, b: Int, is_forbidden: pure fn(T, T) -> Bool) -> Bool {
+  is_forbidden(lookup(@ranking, a), lookup(@ranking, b))
+    or is_forbidden(lookup(@ranking, b), lookup(@ranking, a))
+}
+
+// What a choice counts against a round, or none if it can't be made.
+fn Event.cost(self, choice: Choice, is_forbidden: pure fn(T, T) -> Bool) -> Cost? {
+  claim if choice.partner < @ranking.size {
+    if choice.chooser == search.bench {
+      result is some(cost) and cost == @cost_of_byes(@history.byes[choice.partner])
+    } else if @may_meet(choice.chooser, choice.partner, is_forbidden) {
+      result is some(cost) and cost == @history.times_met(choice.chooser, choice.partner)
+    } else {
+      result is none
+    }
+  }
+
+  Choice { chooser, partner } = choice
+  if chooser == search.bench { return @bye_cost(partner) }
+  if @keeps_apart(chooser, partner, is_forbidden) { return none }
+  meetings = @history.times_met(chooser, partner)
+  if meetings == 0 or @repeats is :if_needed { meetings } else { none }
+}
+
+// One extra bye outweighs all the repeats that a round could have.
+fn Event.bye_cost(self, rank: Size) -> Cost {
+  i128(@history.extra_byes(rank)) * (@history.meeting_count + 1)
+}
+
+pub fn Event.pair_up(self, is_forbidden: pure fn(T, T) -> Bool, work_budget: Size) -> Found
+    fails Problem {
+  claim if fails problem {
+    problem is :out_of_budget and needs_backing_up(@ranking, @earlier, is_forbidden)
+  }
+
+  @pair_up_by(choice => @cost(choice, is_forbidden), is_forbidden, work_budget)
+}
+
+// This is a function of its own so that the proof has a name for `cost`.
+fn Event.pair_up_by(
+  self,
+  cost: fn(Choice) -> Cost?,
+  is_forbidden: pure fn(T, T) -> Bool,
+  work_budget: Size,
+) -> Found fails Problem {
+  claim if fails problem { problem is :out_of_budget }
+  claim if fails and @knows_what_is_free(cost, is_forbidden) {
+    needs_backing_up(@ranking, @earlier, is_forbidden)
+  } by {
+    is_stuck_too(self, cost, is_forbidden)
+  }
+
+  var budget = Budget { left: work_budget }
+  search.pair_up(@ranking.size, cost, edit budget) catch Exhausted(_) { fail :out_of_budget }
+}
+
+// Whether the prices show that no round costs less than this round of ranks.
+pub fn Event.is_cheapest(
+  self,
+  round: Round<Size>,
+  prices: Prices,
+  is_forbidden: pure fn(T, T) -> Bool,
+) -> Bool {
+  claim if result {
+    @prices_fit(prices, :as_they_are, is_forbidden) and 2 * @cost_of_ranks(round) <= @floor(prices)
+  }
+
+  bye_cost = if round.bye is some(rank) { @bye_cost(rank) } else { 0 }
+  cost = bye_cost + total(round.pairs, pair => @history.times_met(pair.first, pair.second))
+  2 * cost <= prices.floor(search.seats(@ranking.size)) and @fit(prices, :as_they_are, is_forbidden)
+}
+
+// Whether the prices show that there's no round. If each choice that can be made were free, any
+// round would cost 0, so none can exist if the floor is above that.
+pub fn Event.is_impossible(self, prices: Prices, is_forbidden: pure fn(T, T) -> Bool) -> Bool {
+  claim every other: Round<T> {
+    if result {
+      not other.is_allowed(@ranking, @earlier, is_forbidden, @repeats)
+    }
+  } by {
+    if other.is_allowed(@ranking, @earlier, is_forbidden, @repeats) {
+      costs_at_least_the_floor(self, other, prices, :as_if_free, is_forbidden)
+    }
+  }
+
+  prices.floor(search.seats(@ranking.size)) > 0 and @fit(prices, :as_if_free, is_forbidden)
+}
+
+// How the choices that can be made are counted.
+pub type Counting = as_they_are | as_if_free
+
+fn Event.fit(
+  self,
+  prices: Prices,
+  counting: Counting,
+  is_forbidden: pure fn(T, T) -> Bool,
+) -> Bool {
+  claim if result { @prices_fit(prices, counting, is_forbidden) }
+
+  seats = search.seats(@ranking.size)
+  is_fit = prices.fit(seats, (a, b) => {
+    cost = try @cost(Choice.of(a, b), is_forbidden)
+    if counting is :as_if_free { 0 } else { cost }
+  })
+
+  prove every a in 0..@ranking.size, b in 0..@ranking.size {
+    if is_fit { @pair_fits(a, b, prices, counting, is_forbidden) }
+  } by {
+    pair_price_basics(prices, a, b)
+    prove seats[a + @ranking.size % 2] == a and seats[b + @ranking.size % 2] == b
+  }
+
+  prove every rank in 0..@ranking.size {
+    if is_fit { @bye_fits(rank, prices, counting) }
+  } by {
+    pair_price_basics(prices, search.bench, rank)
+    if @ranking.size % 2 == 1 { prove seats[0] == search.bench and seats[rank + 1] == rank }
+    prove @cost_of_byes(@history.byes[rank]) >= 0
+  }
+
+  is_fit
+}
+
+// The claims are written in these terms.
+
+// Whether no choice that can be made has a price above its cost.
+pub spec fn Event.prices_fit(
+  self,
+  prices: Prices,
+  counting: Counting,
+  is_forbidden: pure fn(T, T) -> Bool,
+) -> Bool {
+  (every a in 0..@ranking.size, b in 0..@ranking.size {
+    @pair_fits(a, b, prices, counting, is_forbidden)
+  }) and every rank in 0..@ranking.size { @bye_fits(rank, prices, counting) }
+}
+
+spec fn Event.pair_fits(
+  self,
+  a: Size,
+  b: Size,
+  prices: Prices,
+  counting: Counting,
+  is_forbidden: pure fn(T, T) -> Bool,
+) -> Bool {
+  a == b
+    or prices.of_pair(a, b) <= counting.in_halves(@history.times_met(a, b))
+    or not @may_meet(a, b, is_forbidden)
+}
+
+spec fn Event.bye_fits(self, rank: Size, prices: Prices, counting: Counting) -> Bool {
+  @ranking.size % 2 == 0
+    or prices.of_pair(search.bench, rank) <= counting.in_halves(@cost_of_byes(@history.byes[rank]))
+}
+
+spec fn Counting.in_halves(self, cost: Int) -> Int {
+  if self is :as_if_free { 0 } else { 2 * cost }
+}
+
+pub spec fn Event.floor(self, prices: Prices) -> Int {
+  prices.exact_floor(all_seats(@ranking.size))
+}
+
+spec fn Event.may_meet(self, a: Size, b: Size, is_forbidden: pure fn(T, T) -> Bool) -> Bool {
+  a < @ranking.size
+    and b < @ranking.size
+    and not is_forbidden(@ranking[a], @ranking[b])
+    and not is_forbidden(@ranking[b], @ranking[a])
+    and (@repeats is :if_needed or @history.times_met(a, b) == 0)
+}
+
+spec fn Event.cost_of_byes(self, byes: Int) -> Int {
+  (byes - @history.fewest_byes) * (@history.meeting_count + 1)
+}
+
+pub spec fn Event.cost_of_ranks(self, round: Round<Size>) -> Int {
+  round.pairs.sum(pair => @history.times_met(pair.first, pair.second))
+    + if round.bye is some(rank) and rank < @history.byes.size {
+      @cost_of_byes(@history.byes[rank])
+    } else {
+      0
+    }
+}
+
+pub spec fn Event.cost_of_round(self, round: Round<T>) -> Int {
+  round.earlier_meetings(@earlier)
+    + if round.bye is none { 0 } else { @cost_of_byes(round.earlier_byes(@earlier)) }
+}

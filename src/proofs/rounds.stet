@@ -1,0 +1,187 @@
+// From the prices of seats to the rounds of items that next_round's claims are about.
+
+part of event
+
+// If a round costs no more than the floor, no other has a fairer bye, or as fair a one and fewer
+// repeats.
+pub proof fn none_is_better<T: Key + Copy + Owned>(
+  event: Event<T>,
+  round: Round<T>,
+  prices: Prices,
+  is_forbidden: pure fn(T, T) -> Bool,
+) {
+  require round.places_exactly(event.ranking)
+    and event.prices_fit(prices, :as_they_are, is_forbidden)
+  require 2 * event.cost_of_round(round) <= event.floor(prices)
+  claim every other: Round<T> {
+    if other.is_allowed(event.ranking, event.earlier, is_forbidden, event.repeats) {
+      is_no_worse(round, other, event.earlier)
+    }
+  } by {
+    costs_at_least_the_floor(event, other, prices, :as_they_are, is_forbidden)
+    byes_outweigh_repeats(event, round, other)
+  }
+}
+
+pub spec fn is_no_worse<T: Equal>(round: Round<T>, other: Round<T>, earlier: [Round<T>]) -> Bool {
+  round.earlier_byes(earlier) < other.earlier_byes(earlier)
+    or (round.earlier_byes(earlier) == other.earlier_byes(earlier)
+      and round.earlier_meetings(earlier) <= other.earlier_meetings(earlier))
+}
+
+proof fn byes_outweigh_repeats<T: Key + Copy + Owned>(
+  event: Event<T>,
+  round: Round<T>,
+  other: Round<T>,
+) {
+  require round.places_exactly(event.ranking) and other.places_exactly(event.ranking)
+  require event.cost_of_round(round) <= event.cost_of_round(other)
+  claim is_no_worse(round, other, event.earlier)
+
+  has_each_rank_once(round, event.ranking)
+  has_each_rank_once(other, event.ranking)
+  each_meeting_counts_once(other, event.ranking, pairs_in(event.earlier))
+  prove other.earlier_meetings(event.earlier) <= event.history.meeting_count
+  prove round.earlier_meetings(event.earlier) >= 0
+  prove (round.bye is none) == (other.bye is none)
+}
+
+proof fn costs_at_least_the_floor<T: Key + Copy + Owned>(
+  event: Event<T>,
+  round: Round<T>,
+  prices: Prices,
+  counting: Counting,
+  is_forbidden: pure fn(T, T) -> Bool,
+) {
+  require round.is_allowed(event.ranking, event.earlier, is_forbidden, event.repeats)
+  claim if event.prices_fit(prices, counting, is_forbidden) {
+    event.floor(prices) <= counting.in_halves(event.cost_of_round(round))
+  }
+
+  ranking = event.ranking
+  past = pairs_in(event.earlier)
+  if not event.prices_fit(prices, counting, is_forbidden) { return }
+  has_each_rank_once(round, ranking)
+  pairs_up_the_seats(round, ranking)
+  no_way_is_below_the_floor(
+    prices,
+    all_seats(ranking.size),
+    rank_pairs(round, ranking) + bye_pair(round, ranking),
+  )
+  prove every pair in round.pairs {
+    prices.of_pair(rank_of(pair.first, ranking), rank_of(pair.second, ranking))
+      <= counting.in_halves(times_met(pair.first, pair.second, past))
+  } by {
+    a = rank_of(pair.first, ranking)
+    b = rank_of(pair.second, ranking)
+    prove ranking[a] == pair.first and ranking[b] == pair.second and a != b
+    prove event.history.times_met(a, b) == times_met(pair.first, pair.second, past)
+    prove event.may_meet(a, b, is_forbidden)
+      and event.pair_fits(a, b, prices, counting, is_forbidden)
+  }
+
+  if round.bye is some(item) {
+    prove event.bye_fits(rank_of(item, ranking), prices, counting)
+  }
+
+  prove rank_pairs(round, ranking).sum(pair => prices.of_pair(pair.0, pair.1))
+      <= counting.in_halves(round.earlier_meetings(event.earlier)) by {
+    cases counting
+  }
+}
+
+proof fn pairs_up_the_seats<T: Equal>(round: Round<T>, ranking: [T]) {
+  require is_permutation(ranks_in(round, ranking), range_list(0, ranking.size))
+  require (round.bye is none) == (ranking.size % 2 == 0)
+  claim pairs_up(rank_pairs(round, ranking) + bye_pair(round, ranking), all_seats(ranking.size))
+
+  ends = ends_of(rank_pairs(round, ranking) + bye_pair(round, ranking))
+  ranks = range_list(0, ranking.size)
+  extra = if round.bye is none { [] } else { [-1] }
+  prove all_seats(ranking.size) == extra + ranks
+  prove every seat in ends + all_seats(ranking.size) {
+    ends.count_of(seat) == all_seats(ranking.size).count_of(seat)
+  } by {
+    permutation_count_of(ranks_in(round, ranking), ranks, seat)
+    prove ends.count_of(seat) == extra.count_of(seat) + ranks_in(round, ranking).count_of(seat)
+  }
+}
+
+proof fn has_each_rank_once<T: Equal>(round: Round<T>, ranking: [T]) {
+  require is_distinct(ranking) and round.places_exactly(ranking)
+  claim every pair in round.pairs {
+    ranking.has(pair.first) and ranking.has(pair.second) and pair.first != pair.second
+  }
+
+  claim if round.bye is some(item) { ranking.has(item) }
+  claim is_permutation(ranks_in(round, ranking), range_list(0, ranking.size))
+  claim (round.bye is none) == (ranking.size % 2 == 0)
+
+  prove every pair in round.pairs {
+    ranking.has(pair.first) and ranking.has(pair.second) and pair.first != pair.second
+  } by {
+    prove round.places_of(pair.first) >= 1 and round.places_of(pair.second) >= 1
+    prove if pair.first == pair.second { round.places_of(pair.first) >= 2 }
+  }
+
+  if round.bye is some(item) { prove round.places_of(item) >= 1 }
+  ranks = ranks_in(round, ranking)
+  prove every rank in ranks { 0 <= rank < ranking.size }
+  prove every rank in 0..ranking.size {
+    ranks.count_of(rank) == 1 and range_list(0, ranking.size).count_of(rank) == 1
+  } by {
+    item = ranking[rank]
+    prove round.places_of(item) == 1
+    prove round.pairs.count(pair => rank_of(pair.first, ranking) == rank)
+      == round.pairs.count(pair => pair.first == item)
+    prove round.pairs.count(pair => rank_of(pair.second, ranking) == rank)
+      == round.pairs.count(pair => pair.second == item)
+
+    pairs = rank_pairs(round, ranking)
+    prove pairs.map(pair => pair.0).count_of(rank) == round.pairs.count(pair => pair.first == item)
+    prove pairs.map(pair => pair.1).count_of(rank) == round.pairs.count(pair => pair.second == item)
+    prove bye_pair(round, ranking).map(pair => pair.1).count_of(rank)
+      == if round.bye == item { 1 } else { 0 }
+  }
+
+  prove is_permutation(ranks, range_list(0, ranking.size))
+  permutation_size(ranks, range_list(0, ranking.size))
+}
+
+// An earlier pair is repeated by at most one of a round's pairs.
+proof fn each_meeting_counts_once<T: Equal>(round: Round<T>, ranking: [T], past: [Pair<T>]) {
+  require round.places_exactly(ranking)
+  claim round.pairs.sum(pair => times_met(pair.first, pair.second, past))
+    <= past.count(pair => ranking.has(pair.first) and ranking.has(pair.second))
+  decreases past.size
+
+  if past.last() is some(last) {
+    rest = past[..past.size - 1]
+    each_meeting_counts_once(round, ranking, rest)
+    repeats = round.pairs.count(pair => last.is_between(pair.first, pair.second))
+    prove every pair in round.pairs {
+      times_met(pair.first, pair.second, past)
+        == times_met(pair.first, pair.second, rest)
+          + if last.is_between(pair.first, pair.second) { 1 } else { 0 }
+    }
+
+    prove round.pairs.sum(pair => times_met(pair.first, pair.second, past))
+      == round.pairs.sum(pair => times_met(pair.first, pair.second, rest)) + repeats
+    prove repeats <= round.places_of(last.first)
+    prove repeats <= round.places_of(last.second)
+  }
+}
+
+spec fn rank_of<T: Equal>(item: T, ranking: [T]) -> Int { ranking.find(item) else 0 }
+
+spec fn rank_pairs<T: Equal>(round: Round<T>, ranking: [T]) -> [(Int, Int)] {
+  round.pairs.map(pair => (rank_of(pair.first, ranking), rank_of(pair.second, ranking)))
+}
+
+spec fn bye_pair<T: Equal>(round: Round<T>, ranking: [T]) -> [(Int, Int)] {
+  if round.bye is some(item) { [(search.bench, rank_of(item, ranking))] } else { [] }
+}
+
+spec fn ranks_in<T: Equal>(round: Round<T>, ranking: [T]) -> [Int] {
+  ends_of(rank_pairs(round, ranking)) + bye_pair(round, ranking).map(pair => pair.1)
+}
