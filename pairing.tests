@@ -46,6 +46,10 @@ test "neighbors meet, and the last of an odd number sits out" {
   expect paired("edcba") == "de bc a"
 }
 
+test "the options' defaults are those in README.md" {
+  expect Options {} == Options { repeats: :refused, near: 2, work_budget: 1_000_000_000 }
+}
+
 test "no items make an empty round, and a single one sits out" {
   expect paired("") == ""
   expect paired("a") == "a"
@@ -190,6 +194,7 @@ fn sided(ranking: Str, earlier: Str = "") -> Text {
 
 test "in a first round, the higher rank goes first in every other pair" {
   expect sided(each("abcdef", "abcdefg")) == "ab dc ef"
+  expect sided("abcdefghijklmnopqrstuvwxyz") == "ab dc ef hg ij lk mn po qr ts uv xw yz"
 }
 
 test "the first side goes to the one with the smaller lead, even against partners who left" {

@@ -84,6 +84,9 @@ test "its prices show that nothing is cheaper, or that there's no way at all" (s
 
   nodes = List.filled_by(costs.size, node => node)
   found = cheapest(costs.size, (a, b) => costs[a][b], edit budget)
+
+  // Checking the prices takes a pass for each one above 0, which is no more than was paid for.
+  expect found.prices.nodes.count((_, price) => price > 0) * costs.size <= 100_000_000 - budget.left
   if found.mates is some(mates) {
     expect found.prices.fit(nodes, (a, b) => costs[a][b])
     expect found.prices.floor(nodes)

@@ -213,15 +213,19 @@ test "the first side goes to whoever is owed it more" {
   }
 }
 
-// Why `higher` didn't get `other`, in the best round.
-fn Event.reason(self, best: Candidate, higher: Int, lower: Int, other: Int) -> Reason {
+// The first reason that's plain to see for which `higher` didn't get `other`, in the best round.
+fn Event.plain_reason(self, best: Candidate, higher: Int, lower: Int, other: Int) -> Reason? {
   if best.bye == other { return :sitting_out }
-  above = best.pairs.filter(((a, _)) => a < higher)
-  if above.any(((_, b)) => b == other) { return :taken }
+  if best.pairs.any(((a, b)) => a < higher and b == other) { return :taken }
   if @is_forbidden(higher, other) { return :forbidden }
-  if @times_met(higher, other) > @times_met(higher, lower) { return :met_before }
+  if @times_met(higher, other) > @times_met(higher, lower) { :met_before } else { none }
+}
+
+fn Event.reason(self, best: Candidate, higher: Int, lower: Int, other: Int) -> Reason {
+  if @plain_reason(best, higher, lower, other) is some(reason) { return reason }
 
   // Every round that pairs them, and keeps the bye and the pairs above, has to be a worse one.
+  above = best.pairs.filter(((a, _)) => a < higher)
   for candidate in @candidates() {
     if candidate.bye == best.bye
         and (above + [(higher, other)]).all(pair => candidate.pairs.has(pair)) {
@@ -335,6 +339,77 @@ test "after thousands of rounds, one bye still outweighs any number of repeats" 
     }
 
     event.expect_round(event.best())
+  }
+}
+
+test "the round is the same if everyone has met everyone many more times" {
+  extra = each(1, 50, 2000)
+  var rng = random.new(u64(extra))
+  for _ in 0..10 {
+    var event = random_event(edit rng, 8 + rng.below(4), :if_needed)
+    best = event.best() else continue
+    for at, first in event.ranking {
+      pairs = event.ranking[..at].map(second => Pair { first, second })
+      event.earlier.grow_by(extra, Round { pairs })
+    }
+
+    event.expect_round(best)
+  }
+}
+
+test "in a large event, just the pairs that are more than `near` apart are explained" {
+  near = each(1, 2, 5, 20)
+  var rng = random.new(u64(near)), explained = 0
+  for _ in 0..3 {
+    var event = random_event(edit rng, 41, :if_needed)
+    event.crowd_the_bottom(edit rng)
+
+    // The best item has to go a long way down.
+    for other in event.ranking[1..25] { event.forbidden.push((event.ranking[0], other)) }
+    actual = next_round(
+      event.ranking,
+      event.earlier,
+      (a, b) => { event.forbidden.has((a, b)) },
+      Options { repeats: :if_needed, near },
+    )
+
+    best = event.as_candidate(actual.round)
+    expected = best.pairs.filter(((a, b)) => b - a > near).map(((a, b)) => {
+      var passed_over = Map<Reason, Int>()
+      for other in a + 1..b {
+        passed_over.increment(event.plain_reason(best, a, b, other) else :needed_elsewhere)
+      }
+
+      Detour { higher: event.ranking[a], lower: event.ranking[b], distance: b - a, passed_over }
+    })
+
+    expect actual.detours == expected
+    explained += expected.size
+  }
+
+  expect explained > 0
+}
+
+test "with equal leads, the runs decide however long they are" {
+  // Each ranked item has gone first 100 times and second 100 times, against someone who has left.
+  var rng = random.new(1)
+  var event = Event { ranking: [], earlier: [], forbidden: [], repeats: :refused }
+  for item in 0..200 {
+    event.ranking.push(item)
+    (last, other) = (Pair { first: item, second: -1 }, Pair { first: -1, second: item })
+    run = 1 + rng.below(99)
+    pairs = List.filled(100 - run, last) + List.filled(100, other) + List.filled(run, last)
+    event.earlier.push(Round {
+      pairs: if item % 4 < 2 {
+        pairs
+      } else {
+        pairs.map(pair => Pair { first: pair.second, second: pair.first })
+      },
+    })
+  }
+
+  for pair in event.actual().round.pairs {
+    expect lead_and_streak(event.sides(pair.first)) <= lead_and_streak(event.sides(pair.second))
   }
 }
 
