@@ -14,7 +14,8 @@ echo "$report"
 # The seven are counters of earlier pairs and byes. Nothing follows them about loops.
 echo "$report" | grep -q 'calls of `panic` and 7 unproved guards that could panic\.'
 
-# The package's proofs mustn't get in the way of a program that has its own type of item.
+# The package's proofs mustn't get in the way of a program that has its own type of item, or whose
+# test for forbidden pairs could panic.
 rm -f src/*.tests
 cat > src/main.stet <<'END'
 import local/pairing { next_round }
@@ -22,11 +23,12 @@ import local/pairing { next_round }
 data Player { name: Text, club: Int }
 
 fn main() {
+  clubs: List<Text> = ["North", "South", "East"]
   ranking = List.filled_by(5, i => Player { name: "p{i}", club: i / 2 })
-  round = next_round(ranking, [], (a, b) => a.club == b.club).round
+  round = next_round(ranking, [], (a, b) => clubs[a.club] == clubs[b.club]).round
   Console.print(round.pairs.map(pair => "{pair.first.name}-{pair.second.name}").join(" "))
 }
 END
 
-stet prove
-test "$(stet run src/main.stet)" = "p0-p2 p3-p1"
+stet release
+test "$(out/main)" = "p0-p2 p3-p1"
