@@ -14,6 +14,10 @@ pub fn checked(number: i128?) -> Amount {
   panic("no history that fits in memory costs this much")
 }
 
+pub fn checked_cost(number: i128?) -> Cost {
+  Cost.of(checked(number)) else panic("no cost is negative")
+}
+
 pub fn total<T>(items: [T], amount_of: fn(T) -> Amount) -> Amount {
   claim result == items.sum(amount_of)
 

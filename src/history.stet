@@ -105,20 +105,14 @@ spec fn is_index_of<T: Key>(ranks: Map<T, Size>, ranking: [T]) -> Bool {
   }
 }
 
-fn History.add_bye(edit self, rank: Size) {
-  proved require rank < @byes.size
-
-  @byes[rank] += 1
-}
+fn History.add_bye(edit self, rank: Size) { lookup(edit @byes, rank) += 1 }
 
 // A side is none if its item has left.
 fn History.add_pair(edit self, first: Size?, second: Size?) {
-  proved require if first is some(rank) { rank < @sides.size }
-  proved require if second is some(rank) { rank < @sides.size }
   claim @is_one_pair_after(old self, first, second)
 
-  if first is some(rank) { @sides[rank].add(:first) }
-  if second is some(rank) { @sides[rank].add(:second) }
+  if first is some(rank) { lookup(edit @sides, rank).add(:first) }
+  if second is some(rank) { lookup(edit @sides, rank).add(:second) }
   if first is some(a) and second is some(b) {
     @meetings.get_or_insert((min(a, b), max(a, b)), 0) += 1
     @meeting_count += 1
@@ -164,4 +158,6 @@ pub fn History.times_met(self, a: Size, b: Size) -> Size {
 }
 
 // How many more times a rank has sat out than whoever has sat out least.
-pub fn History.extra_byes(self, rank: Size) -> Size { lookup(@byes, rank) - @fewest_byes }
+pub fn History.extra_byes(self, rank: Size) -> Size {
+  Size.of(lookup(@byes, rank) - @fewest_byes) else panic("nobody has fewer than the fewest")
+}

@@ -1,5 +1,5 @@
-// Finds a rank's entry in a list that has one for each rank, or a position's seat in a line. These
-// indexes have been through the search and its closures, so they're checked and not proved.
+// Finds the entry for a rank, a seat's position or a node. Most of these indexes have been through
+// the search and its closures, so they're checked and not proved.
 pub fn lookup<T>(entries: [T], at: Int) -> edit T {
   entries.get(at) else panic("the search only names what it was given")
 }

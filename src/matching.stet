@@ -10,6 +10,7 @@
 
 import ./amounts { Amount, Cost, checked }
 import ./budget { Budget }
+import ./lists { lookup }
 import ./prices { Blossom, Prices }
 
 pub data Matching {
@@ -35,7 +36,7 @@ type Group {
   // links[i] leads from ring[i] to the next child. Those at odd indexes are matched.
   links: List<Link> = [],
   place: Place = :outside,
-}
+} where ring.size == links.size
 
 // Where a group is in the tree. Its link leads toward the root, by a matched edge if the group is
 // at an even depth.
@@ -70,7 +71,6 @@ spec fn Group.is_within(self, node_count: Int, group_count: Int) -> Bool {
   @base < node_count
     and (if @parent is some(parent) { parent < group_count })
     and (if @place is :even(link) | :odd(link) { link.is_within(node_count) })
-    and @ring.size == @links.size
     and @ring.all(child => child < group_count)
     and @links.all(link => link.is_within(node_count))
 }
@@ -135,25 +135,25 @@ fn Place.link(self) -> Link? {
   }
 }
 
-// A function that takes `cost` is compiled again for each importer, where claims can't prove its
-// indexes. So it looks things up through these two.
+// The claims prove that these two never panic. With a plain index in place of `lookup`, every
+// program that imports the package would have to prove those claims again for its release.
 fn Matcher.group(self, id: Size) -> read Group {
   proved require id < @groups.size
 
-  @groups[id]
+  lookup(@groups, id)
 }
 
 fn Matcher.top(self, node: Size) -> Size {
-  proved require node < @mates.size
+  proved require node < @tops.size
 
-  @tops[node]
+  lookup(@tops, node)
 }
 
 fn Matcher.join(edit self, link: Link) {
   proved require link.is_within(@mates.size)
 
-  @mates[link.from] = link.to
-  @mates[link.to] = link.from
+  lookup(edit @mates, link.from) = link.to
+  lookup(edit @mates, link.to) = link.from
 }
 
 // How far an edge between two outermost groups is from being tight. Costs are doubled, so that
@@ -180,7 +180,7 @@ fn Matcher.nodes_in(self, group: Size) -> List<Size> {
   var nodes = List<Size>(), pending: List<Size> = [group], unvisited: Size = @groups.size
   while pending.pop() is some(next) {
     visit(edit unvisited)
-    if next < @mates.size { nodes.push(next) } else { pending.extend(@groups[next].ring) }
+    if next < @mates.size { nodes.push(next) } else { pending.extend(@group(next).ring) }
   }
 
   nodes
@@ -225,9 +225,9 @@ fn Matcher.grow_tree(
 fn Matcher.plant_tree(edit self, root: Size) {
   proved require root < @mates.size
 
-  for top in @tops { @groups[top].place = :outside }
-  @groups[@tops[root]].place = :root
-  @evens = @nodes_in(@tops[root])
+  for top in @tops { lookup(edit @groups, top).place = :outside }
+  lookup(edit @groups, @top(root)).place = :root
+  @evens = @nodes_in(@top(root))
 }
 
 fn Matcher.link_to_single(
@@ -270,12 +270,12 @@ fn Matcher.follow(edit self, link: Link, cost: fn(Size, Size) -> Cost?, edit bud
 fn Matcher.add_branch(edit self, link: Link) {
   proved require link.is_within(@mates.size)
 
-  target = @tops[link.to]
-  base = @groups[target].base
-  mate = @mates[base] else panic("tight edges to single nodes were tried first")
-  @groups[target].place = :odd(link.reversed())
-  @groups[@tops[mate]].place = :even(Link { from: mate, to: base })
-  @evens.append(@nodes_in(@tops[mate]))
+  target = @top(link.to)
+  base = @group(target).base
+  mate = lookup(@mates, base) else panic("tight edges to single nodes were tried first")
+  lookup(edit @groups, target).place = :odd(link.reversed())
+  lookup(edit @groups, @top(mate)).place = :even(Link { from: mate, to: base })
+  @evens.append(@nodes_in(@top(mate)))
 }
 
 // The links from a node's group up to the root.
@@ -283,11 +283,11 @@ fn Matcher.path_to_root(self, node: Size) -> List<Link> {
   proved require node < @mates.size
   claim result.all(link => link.is_within(@mates.size))
 
-  var path = List<Link>(), group = @tops[node], unvisited: Size = @groups.size
-  while @groups[group].place.link() is some(link) {
+  var path = List<Link>(), group = @top(node), unvisited: Size = @groups.size
+  while @group(group).place.link() is some(link) {
     visit(edit unvisited)
     path.push(link)
-    group = @tops[link.to]
+    group = @top(link.to)
   }
 
   path
@@ -310,19 +310,25 @@ fn Matcher.shrink(edit self, closing: Link) {
   links.push(closing)
   links.append(up)
   prove links.all(link => link.is_within(@mates.size))
-  ring = links.map(link => @tops[link.from])
+  ring = links.map(link => @top(link.from))
   prove ring.all(child => child < @groups.size)
 
   id = @spare.pop() else @groups.size
-  blossom = Group { base: @groups[ring[0]].base, place: @groups[ring[0]].place, ring, links }
-  if id == @groups.size { @groups.push(blossom) } else { @groups[id] = blossom }
+  blossom = Group {
+    base: @group(lookup(ring, 0)).base,
+    place: @group(lookup(ring, 0)).place,
+    ring,
+    links,
+  }
+
+  if id == @groups.size { @groups.push(blossom) } else { lookup(edit @groups, id) = blossom }
   for child in ring {
-    @groups[child].parent = id
-    if @groups[child].place is :odd(_) { @evens.append(@nodes_in(child)) }
+    lookup(edit @groups, child).parent = id
+    if @group(child).place is :odd(_) { @evens.append(@nodes_in(child)) }
   }
 
   for edit top in @tops {
-    if @groups[top].parent is some(parent) { top = parent }
+    if lookup(@groups, top).parent is some(parent) { top = parent }
   }
 }
 
@@ -334,12 +340,12 @@ fn Matcher.flip_path(edit self, last: Link) {
   for link in @path_to_root(last.from) {
     invariant to_match.all(each => each.is_within(@mates.size))
 
-    if @groups[@tops[link.from]].place is :odd(_) { to_match.push(link) }
+    if @group(@top(link.from)).place is :odd(_) { to_match.push(link) }
   }
 
   for link in to_match {
-    @rebase(@tops[link.from], link.from)
-    @rebase(@tops[link.to], link.to)
+    @rebase(@top(link.from), link.from)
+    @rebase(@top(link.to), link.to)
     @join(link)
   }
 }
@@ -353,11 +359,12 @@ fn Matcher.rebase(edit self, group: Size, base: Size) {
     invariant pending.all(next => next.0 < @groups.size and next.1 < @mates.size)
 
     visit(edit unvisited)
-    if @groups[id].base == node { continue }
+    if @group(id).base == node { continue }
     child = @child_holding(id, node)
-    start = @groups[id].ring.find(child) else panic("a blossom holds its own nodes")
-    ring = rotated(@groups[id].ring, start)
-    links = rotated(@groups[id].links, start)
+    blossom = @group(id)
+    start = blossom.ring.find(child) else panic("a blossom holds its own nodes")
+    ring = rotated(blossom.ring, start)
+    links = rotated(blossom.links, start)
     prove ring.all(each => each < @groups.size) and links.all(each => each.is_within(@mates.size))
     pending.push((child, node))
     for i in 2..ring.size by 2 {
@@ -368,7 +375,7 @@ fn Matcher.rebase(edit self, group: Size, base: Size) {
       pending.extend([(ring[i - 1], link.from), (ring[i], link.to)])
     }
 
-    @groups[id] = Group { ..@groups[id], base: node, ring, links }
+    lookup(edit @groups, id) = Group { ..@group(id), base: node, ring, links }
   }
 }
 
@@ -378,7 +385,7 @@ fn Matcher.child_holding(self, blossom: Size, node: Size) -> Size {
   claim result < @groups.size
 
   var child = node, unvisited: Size = @groups.size
-  while @groups[child].parent is some(parent) and parent != blossom {
+  while @group(child).parent is some(parent) and parent != blossom {
     visit(edit unvisited)
     child = parent
   }
@@ -387,7 +394,8 @@ fn Matcher.child_holding(self, blossom: Size, node: Size) -> Size {
 }
 
 fn rotated<T: Copy>(items: [T], start: Size) -> List<T> {
-  proved require start <= items.size
+  require start <= items.size
+  claim result.size == items.size
 
   items[start..] + items[..start]
 }
@@ -419,15 +427,15 @@ fn Matcher.price_step(self, cost: fn(Size, Size) -> Cost?, edit budget: Budget) 
 // Raises the prices of the even groups, and lowers those of the odd ones.
 fn Matcher.reprice(edit self, step: Amount) {
   for node, top in @tops {
-    change = match @groups[top].place {
+    change = match @group(top).place {
       :root | :even(_) => step
       :odd(_) => -step
       :outside => 0
     }
 
-    @groups[node].price = checked(@groups[node].price + change)
-    if top != node and @groups[top].base == node {
-      @groups[top].price = checked(@groups[top].price + change)
+    lookup(edit @groups, node).price = checked(@group(node).price + change)
+    if top != node and @group(top).base == node {
+      lookup(edit @groups, top).price = checked(@group(top).price + change)
     }
   }
 }
@@ -454,18 +462,18 @@ fn Matcher.prices(self) -> Prices {
 fn Matcher.dissolve_unpriced(edit self) {
   var pending = List<Size>()
   for node, top in @tops {
-    if top != node and @groups[top].base == node { pending.push(top) }
+    if top != node and @group(top).base == node { pending.push(top) }
   }
 
   var unvisited: Size = @groups.size
   while pending.pop() is some(group) {
     visit(edit unvisited)
-    if group >= @mates.size and @groups[group].price == 0 {
-      pending.extend(@groups[group].ring)
+    if group >= @mates.size and @group(group).price == 0 {
+      pending.extend(@group(group).ring)
       @spare.push(group)
     } else {
-      @groups[group].parent = none
-      for node in @nodes_in(group) { @tops[node] = group }
+      lookup(edit @groups, group).parent = none
+      for node in @nodes_in(group) { lookup(edit @tops, node) = group }
     }
   }
 }

@@ -7,7 +7,7 @@
 // 3, and so on. Each pair has its chooser first, and the pairs are in the order that they choose.
 
 import ./budget { Budget }
-import ./amounts { Amount, Cost, checked }
+import ./amounts { Amount, Cost, checked, checked_cost }
 import ./lists { lookup }
 import ./matching
 import ./prices { Prices }
@@ -197,7 +197,7 @@ fn choose_nearest(edit line: [Seat], count: Size, cost: fn(Choice) -> Cost?, edi
       // One unit of cost outweighs any distance, so the distance only breaks ties.
       (is_paired, _) = rearrange(edit rest, choice => {
         tie_break = if choice.chooser == current.chooser { choice.distance(count) } else { 0 }
-        checked((try cost(choice)).checked_mul(count)?.checked_add(tie_break))
+        checked_cost((try cost(choice)).checked_mul(count)?.checked_add(tie_break))
       }, edit budget)
 
       if not is_paired { panic("the rest was already paired one way") }
@@ -227,11 +227,9 @@ fn rearrange(edit line: [Seat], cost: fn(Choice) -> Cost?, edit budget: Budget) 
 
 // Puts each seat beside its mate, given as a position in the line.
 fn seat_mates(edit line: [Seat], mates: [Size]) {
-  proved require mates.size == line.size and mates.all(mate => mate < line.size)
-
   var pairs = List<Choice>()
   for at, mate in mates {
-    if at < mate { pairs.push(Choice.of(line[at], line[mate])) }
+    if at < mate { pairs.push(Choice.of(lookup(line, at), lookup(line, mate))) }
   }
 
   if 2 * pairs.size != line.size { panic("each seat is its mate's mate") }

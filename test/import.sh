@@ -2,6 +2,9 @@
 # Adds the package to a new program, as a user would, and checks what that user is warned of.
 set -eu
 
+# If a guard's proof needed the claims, each user's release would have to prove them again.
+if stet check -v pairing.stet 2>&1 | grep 'left to the prover of claims'; then exit 1; fi
+
 package=$(pwd)
 program=$(mktemp -d)
 trap 'rm -rf "$program"' EXIT
