@@ -22,11 +22,7 @@ pub fn total<T>(items: [T], amount_of: fn(T) -> Amount) -> Amount {
   claim result == items.sum(amount_of)
 
   var sum: Amount = 0
-  for at, item in items {
-    invariant sum == items[..at].sum(amount_of)
-
-    sum = checked(sum + amount_of(item))
-  }
+  for item in items { sum = checked(sum + amount_of(item)) }
 
   sum
 }

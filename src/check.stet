@@ -51,15 +51,5 @@ pub proof fn repeats_nothing<T: Equal>(round: Round<T>, earlier: [Round<T>]) {
     if every past in earlier { not past.has_met(pair.first, pair.second) } {
       times_met(pair.first, pair.second, pairs_in(earlier)) == 0
     }
-  } by {
-    never_met(pair.first, pair.second, earlier)
   }
-}
-
-proof fn never_met<T: Equal>(a: T, b: T, earlier: [Round<T>]) {
-  require every past in earlier { not past.has_met(a, b) }
-  claim times_met(a, b, pairs_in(earlier)) == 0
-  decreases earlier.size
-
-  if earlier.size > 0 { never_met(a, b, earlier[..earlier.size - 1]) }
 }

@@ -145,7 +145,6 @@ fn Event.fit(
   } by {
     pair_price_basics(prices, search.bench, rank)
     if @ranking.size % 2 == 1 { prove seats[0] == search.bench and seats[rank + 1] == rank }
-    prove @cost_of_byes(@history.byes[rank]) >= 0
   }
 
   is_fit

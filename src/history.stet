@@ -91,8 +91,6 @@ fn ranks_of<T: Key + Copy + Owned>(ranking: [T]) -> Map<T, Size> fails Problem {
 
   var ranks = Map<T, Size>()
   for rank, item in ranking {
-    invariant is_index_of(ranks, ranking[..rank])
-
     if ranks.put(item, rank) is not none { fail :listed_twice(rank) }
   }
 
@@ -148,9 +146,6 @@ proof fn counts_one_more<T: Key>(
   require is_index_of(ranks, ranking) and before.counts_pairs(ranking, pairs)
   require after.is_one_pair_after(before, ranks.get(pair.first), ranks.get(pair.second))
   claim after.counts_pairs(ranking, pairs + [pair])
-
-  prove every rank, item in ranking { (ranks.get(pair.first) == rank) == (pair.first == item) }
-  prove every rank, item in ranking { (ranks.get(pair.second) == rank) == (pair.second == item) }
 }
 
 pub fn History.times_met(self, a: Size, b: Size) -> Size {

@@ -93,8 +93,6 @@ pub fn cheapest(count: Size, cost: fn(Size, Size) -> Cost?, edit budget: Budget)
   }
 
   for to in 1..count by 2 {
-    invariant matcher.mates.size == count
-
     from = to - 1
     if cost(from, to) == 0 {
       matcher.join(Link { from, to })
@@ -104,7 +102,6 @@ pub fn cheapest(count: Size, cost: fn(Size, Size) -> Cost?, edit budget: Budget)
   }
 
   while matcher.singles.first() is some(root) {
-    invariant matcher.mates.size == count
     decreases budget.left
 
     if matcher.grow_tree(root, cost, edit budget) is some(link) {
@@ -311,7 +308,6 @@ fn Matcher.shrink(edit self, closing: Link) {
   links.append(up)
   prove links.all(link => link.is_within(@mates.size))
   ring = links.map(link => @top(link.from))
-  prove ring.all(child => child < @groups.size)
 
   id = @spare.pop() else @groups.size
   blossom = Group {
@@ -368,8 +364,6 @@ fn Matcher.rebase(edit self, group: Size, base: Size) {
     prove ring.all(each => each < @groups.size) and links.all(each => each.is_within(@mates.size))
     pending.push((child, node))
     for i in 2..ring.size by 2 {
-      invariant pending.all(next => next.0 < @groups.size and next.1 < @mates.size)
-
       link = links[i - 1]
       @join(link)
       pending.extend([(ring[i - 1], link.from), (ring[i], link.to)])

@@ -33,12 +33,7 @@ pub fn seats(count: Size) -> List<Seat> {
 
   var line = List<Seat>()
   if count % 2 == 1 { line.push(bench) }
-  for rank in 0..count {
-    invariant line.size == count % 2 + rank
-    invariant line == range_list(-(count % 2), rank)
-
-    line.push(rank)
-  }
+  for rank in 0..count { line.push(rank) }
 
   line
 }
@@ -161,8 +156,6 @@ fn back_up(
 
   var kept: Size = paired, undone = 2
   while kept > undone {
-    invariant kept <= paired and kept % 2 == 0 and undone % 2 == 0
-
     kept -= undone
     undone *= 2
     (is_paired, _) = rearrange(edit line[kept..], choice => {

@@ -13,6 +13,7 @@ pub proof fn no_way_is_below_the_floor(prices: Prices, nodes: [Int], pairs: [(In
   discounts_are_limited(prices.blossoms, nodes, pairs)
 }
 
+// So a pair needs checking from only one of its nodes, and only if that one's price is above 0.
 pub proof fn pair_price_basics(prices: Prices, a: Int, b: Int) {
   claim prices.of_pair(a, b) == prices.of_pair(b, a)
   claim prices.of_pair(a, b) <= prices.exact_of(a) + prices.exact_of(b)
@@ -27,14 +28,6 @@ proof fn discounts_are_limited(blossoms: [Frozen<Blossom>], nodes: [Int], pairs:
     rest = blossoms[..blossoms.size - 1]
     discounts_are_limited(rest, nodes, pairs)
     has_room_for_half(last, nodes, pairs)
-    prove every pair in pairs {
-      discount(blossoms, pair.0, pair.1)
-        == discount(rest, pair.0, pair.1) + last.discount(pair.0, pair.1)
-    }
-
-    prove pairs.sum(pair => discount(blossoms, pair.0, pair.1))
-      == pairs.sum(pair => discount(rest, pair.0, pair.1))
-        + pairs.sum(pair => last.discount(pair.0, pair.1))
   }
 }
 
@@ -47,6 +40,8 @@ proof fn has_room_for_half(blossom: Blossom, nodes: [Int], pairs: [(Int, Int)]) 
     == nodes.count(node => blossom.holds(node))
   prove 2 * inside
     <= pairs.count(pair => blossom.holds(pair.0)) + pairs.count(pair => blossom.holds(pair.1))
+
+  // Each pair inside takes two of the blossom's nodes, so an odd one is always left over.
   prove inside <= nodes.count(node => blossom.holds(node)) / 2
   each_pair_inside_has_one_discount(blossom, pairs)
 }

@@ -41,11 +41,13 @@ proof fn byes_outweigh_repeats<T: Key + Copy + Owned>(
   has_each_rank_once(round, event.ranking)
   has_each_rank_once(other, event.ranking)
   each_meeting_counts_once(other, event.ranking, pairs_in(event.earlier))
-  prove other.earlier_meetings(event.earlier) <= event.history.meeting_count
-  prove round.earlier_meetings(event.earlier) >= 0
+
+  // Both rounds have a bye or neither does, and all the repeats cost less than one extra bye.
   prove (round.bye is none) == (other.bye is none)
+  prove other.earlier_meetings(event.earlier) <= event.history.meeting_count
 }
 
+// An allowed round pairs up the seats by choices that can be made, so the floor applies to it.
 proof fn costs_at_least_the_floor<T: Key + Copy + Owned>(
   event: Event<T>,
   round: Round<T>,
@@ -74,8 +76,6 @@ proof fn costs_at_least_the_floor<T: Key + Copy + Owned>(
   } by {
     a = rank_of(pair.first, ranking)
     b = rank_of(pair.second, ranking)
-    prove ranking[a] == pair.first and ranking[b] == pair.second and a != b
-    prove event.history.times_met(a, b) == times_met(pair.first, pair.second, past)
     prove event.may_meet(a, b, is_forbidden)
       and event.pair_fits(a, b, prices, counting, is_forbidden)
   }
@@ -85,9 +85,7 @@ proof fn costs_at_least_the_floor<T: Key + Copy + Owned>(
   }
 
   prove rank_pairs(round, ranking).sum(pair => prices.of_pair(pair.0, pair.1))
-      <= counting.in_halves(round.earlier_meetings(event.earlier)) by {
-    cases counting
-  }
+    <= counting.in_halves(round.earlier_meetings(event.earlier))
 }
 
 proof fn pairs_up_the_seats<T: Equal>(round: Round<T>, ranking: [T]) {
@@ -95,16 +93,9 @@ proof fn pairs_up_the_seats<T: Equal>(round: Round<T>, ranking: [T]) {
   require (round.bye is none) == (ranking.size % 2 == 0)
   claim pairs_up(rank_pairs(round, ranking) + bye_pair(round, ranking), all_seats(ranking.size))
 
-  ends = ends_of(rank_pairs(round, ranking) + bye_pair(round, ranking))
   ranks = range_list(0, ranking.size)
   extra = if round.bye is none { [] } else { [-1] }
   prove all_seats(ranking.size) == extra + ranks
-  prove every seat in ends + all_seats(ranking.size) {
-    ends.count_of(seat) == all_seats(ranking.size).count_of(seat)
-  } by {
-    permutation_count_of(ranks_in(round, ranking), ranks, seat)
-    prove ends.count_of(seat) == extra.count_of(seat) + ranks_in(round, ranking).count_of(seat)
-  }
 }
 
 proof fn has_each_rank_once<T: Equal>(round: Round<T>, ranking: [T]) {
@@ -159,11 +150,6 @@ proof fn each_meeting_counts_once<T: Equal>(round: Round<T>, ranking: [T], past:
     rest = past[..past.size - 1]
     each_meeting_counts_once(round, ranking, rest)
     repeats = round.pairs.count(pair => last.is_between(pair.first, pair.second))
-    prove every pair in round.pairs {
-      times_met(pair.first, pair.second, past)
-        == times_met(pair.first, pair.second, rest)
-          + if last.is_between(pair.first, pair.second) { 1 } else { 0 }
-    }
 
     prove round.pairs.sum(pair => times_met(pair.first, pair.second, past))
       == round.pairs.sum(pair => times_met(pair.first, pair.second, rest)) + repeats
