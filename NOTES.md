@@ -24,3 +24,4 @@
 - If several reasons apply to an item that was passed over, only the first is counted, in the order that README.md lists them.
 - `:met_before` is only given for an item that was met more often than the partner that was chosen.
 - The first pass from the top down costs no budget, so a round that needs no backing up is returned even with a budget of 0. Giving an extra bye or a repeat counts as backing up.
+- Checking an answer before it's returned costs no budget.

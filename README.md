@@ -61,13 +61,29 @@ Then the first side of each pair goes to whichever has the smaller lead of first
 It pairs from the top down, and backs up when the remainder can't be paired. Backing up uses a matching algorithm in place of trial and error, so it never takes exponential time. In bench/main.stet, a round of 100,001 entrants takes about 25 ms. Backing up all the way to the top costs far more: with the weakest 40% of 1,001 entrants in one club, a round takes half a second, and with the weakest half of 2,000, it needs more than the default budget.
 
 ## What's proved, and what's tested
-These rules are **checked on every call**, against your own input, and it's proved that a round that breaks one is never returned. A bug in the search would be a panic. The proofs are for items that are Int or Text.
+The claims are on `next_round` in pairing.stet, and terms.stet defines their words. They're proved for items that are Int or Text, with a test that forbids any set of pairs. An *allowed* round is one that places everyone, with no forbidden pair and no refused repeat.
+
+These are **proved**:
+- Every call ends, if your `is_forbidden` does.
+- A call fails with `:listed_twice` or `:paired_with_itself` just when the input has one of those faults, and the index points to it.
+- A round that needs no backing up never fails with `:out_of_budget`, whatever the budget.
+- In each pair of the returned round, the first side's lead is no greater than the second's, counted from your own `earlier`.
+
+These are **checked on every call**, and it's proved that an answer that breaks one is never given. A bug in the search would be a panic.
 - Every ranked item is in exactly one pair or has the single bye, and nothing else is in the round.
 - No pair is forbidden.
 - No pair has met before, unless you permit repeats.
+- No allowed round gives the bye to someone who has sat out less often. So nobody sits out twice if that can be avoided.
+- No allowed round with as fair a bye has fewer earlier meetings.
+- A call only fails with `:impossible` if no round is allowed.
 
-It's **proved** that the rule for sides gives the first side to the smaller lead, and that swapping the sides would never leave the more lopsided of the two better off. Counting the earlier sides and applying that rule's answer are only tested.
+The last three need no second search. The matching returns evidence that nothing is better, and checking that looks at no more pairs than the search did (src/prices.stet).
 
 The rest is **only tested**:
-- That a round is found whenever one exists and the budget allows, that it follows the four rules above (so nobody sits out twice if that can be avoided), and that the reasons are true. These are compared with a model that tries every round, for up to 10 items. Whether a round exists, and who may have the bye, are also compared with another matching algorithm, for about 30.
-- That backing up keeps to its budget.
+- That the search passes those checks, and that backing up finds a round when the budget is enough.
+- That the bye is as low and the partners as near as possible (rules 3 and 4), that the reasons are true, and who goes first when the leads are equal.
+- That backing up keeps to its budget. Each charge is compared with a count that was made by hand.
+
+The rounds are compared with a model that tries every round, for up to 10 items, and with backtracking for up to 18, or after thousands of earlier rounds. Events of about 90 are made of leagues whose answers are known. Whether a round exists, and who may have the bye, are also compared with another matching algorithm, for about 30.
+
+**It isn't proved that a call never panics.** `stet add` reports 18 calls of `panic` and 7 unproved guards. The guards are on counts of earlier pairs and byes, which would need a history of 2^56 pairs or rounds. The panics are the checks above, and others that only a bug in the package could reach, or a cost above 2^124. One of those checks the indexes that pass through the search. Another stops a walk over the matching's tables if it goes in a circle, which is why those walks are known to end.

@@ -98,7 +98,7 @@ pub fn next_round<T: Key + Copy + Owned>(
     problem.is_fault_in(ranking, earlier)
   }
 
-  // A round that needs no backing up is always returned, whatever the budget.
+  // A round that needs no backing up never runs out of budget, however small that is.
   claim if fails :out_of_budget { needs_backing_up(ranking, earlier, is_forbidden) }
 
   // Each ranked item is in exactly one pair or has the bye, and nothing else is in the round.
@@ -135,8 +135,8 @@ pub fn next_round<T: Key + Copy + Owned>(
     }
   }
 
-  // No allowed round gives the bye to someone who has sat out less often. So nobody sits
-  // out twice if the round could be completed with a first-time bye.
+  // No allowed round gives the bye to someone who has sat out less often. So nobody sits out twice
+  // if the round could be completed with a first-time bye.
   claim if succeeds {
     every other: Round<T> {
       if other.is_allowed(ranking, earlier, is_forbidden, options.repeats) {

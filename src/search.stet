@@ -34,7 +34,6 @@ pub fn seats(count: Size) -> List<Seat> {
   var line = List<Seat>()
   if count % 2 == 1 { line.push(bench) }
   for rank in 0..count { line.push(rank) }
-
   line
 }
 
@@ -132,6 +131,7 @@ pub spec fn gets_stuck(line: [Seat], cost: fn(Choice) -> Cost?) -> Bool {
     }
 }
 
+// Whether others[at] is the nearest of them that's free for the chooser.
 pub spec fn takes(chooser: Seat, others: [Seat], at: Int, cost: fn(Choice) -> Cost?) -> Bool {
   0 <= at < others.size
     and is_free(chooser, others[at], cost) returns _
