@@ -77,7 +77,7 @@ These are **checked on every call**, and it's proved that an answer that breaks 
 - No allowed round with as fair a bye has fewer earlier meetings.
 - A call only fails with `:impossible` if no round is allowed.
 
-The last three need no second search. The matching returns evidence that nothing is better, and checking that looks at no more pairs than the search did (src/prices.stet).
+The last three need no second search. The matching returns evidence that nothing is better, and checking that looks at no more pairs than the search was charged for (src/prices.stet).
 
 The rest is **only tested**:
 - That the search passes those checks, and that backing up finds a round when the budget is enough.
