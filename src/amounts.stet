@@ -14,8 +14,11 @@ pub fn checked(number: i128?) -> Amount {
   panic("no history that fits in memory costs this much")
 }
 
-pub fn checked_cost(number: i128?) -> Cost {
-  Cost.of(checked(number)) else panic("no cost is negative")
+// Returns cost * factor + extra. This is in the search's inner loop, so the usual cost skips the
+// checks.
+pub fn scaled(cost: Cost, factor: Size, extra: Size) -> Cost {
+  if Size.of(cost) is some(small) { return i128(small) * factor + extra }
+  Cost.of(checked(cost.checked_mul(factor)?.checked_add(extra))) else panic("no cost is negative")
 }
 
 pub fn total<T>(items: [T], amount_of: fn(T) -> Amount) -> Amount {

@@ -7,7 +7,7 @@
 // 3, and so on. Each pair has its chooser first, and the pairs are in the order that they choose.
 
 import ./budget { Budget }
-import ./amounts { Amount, Cost, checked, checked_cost }
+import ./amounts { Amount, Cost, checked, scaled }
 import ./lists { lookup }
 import ./matching
 import ./prices { Prices }
@@ -190,7 +190,7 @@ fn choose_nearest(edit line: [Seat], count: Size, cost: fn(Choice) -> Cost?, edi
       // One unit of cost outweighs any distance, so the distance only breaks ties.
       (is_paired, _) = rearrange(edit rest, choice => {
         tie_break = if choice.chooser == current.chooser { choice.distance(count) } else { 0 }
-        checked_cost((try cost(choice)).checked_mul(count)?.checked_add(tie_break))
+        scaled(try cost(choice), count, tie_break)
       }, edit budget)
 
       if not is_paired { panic("the rest was already paired one way") }
