@@ -186,6 +186,24 @@ test "a group in which everyone has met goes round again" {
   expect rounds.map(meetings).join(", ") == "ab cd, ac bd, ad bc, ab cd, ac bd, ad bc"
 }
 
+// Plays a round for each of these rankings, which are separated by spaces, and lists the byes.
+fn byes_in(rankings: Str) -> Text {
+  var rounds = List<Round<Char>>()
+  for ranking in rankings.words() {
+    rounds.push(next_round(ranking.char_list(), rounds, (_, _) => false, repeating).round)
+  }
+
+  rounds.filter_map(round => round.bye).map(item => "{item}").join("")
+}
+
+test "a newcomer to an old group sits out once, and then waits for its turn" {
+  expect byes_in("abc ".repeat(30) + "xab ".repeat(7)) == "cba".repeat(10) + "xbaxbax"
+}
+
+test "a visitor who sat out last time gets to play" {
+  expect byes_in(("abc ".repeat(9) + "xab ").repeat(2)).count("x") == 1
+}
+
 // Writes each pair with its first side first.
 fn sided(ranking: Str, earlier: Str = "") -> Text {
   round = pairing_of(ranking, earlier, "", Options {}).round
