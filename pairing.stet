@@ -155,6 +155,17 @@ pub fn next_round<T: Key + Copy + Owned>(
     }
   }
 
+  // Nobody sits out two rounds running if someone who played in the last could sit out instead.
+  claim if succeeds and result.round.bye is some(item) and earlier.last() is some(last) {
+    every other: Round<T> {
+      if other.is_allowed(ranking, earlier, is_forbidden, options.repeats)
+          and other.bye is some(instead)
+          and instead != item {
+        not (last.bye == item and last.has_paired(instead))
+      }
+    }
+  }
+
   // In each pair, the first side goes to the smaller lead of firsts over seconds.
   claim if succeeds {
     every pair in result.round.pairs {

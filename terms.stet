@@ -41,6 +41,10 @@ pub spec fn Round.earlier_meetings<T: Equal>(self, earlier: [Round<T>]) -> Int {
   @pairs.sum(pair => times_met(pair.first, pair.second, pairs_in(earlier)))
 }
 
+pub spec fn Round.has_paired<T: Equal>(self, item: T) -> Bool {
+  any pair in @pairs { pair.first == item or pair.second == item }
+}
+
 pub spec fn Round.has_met<T: Equal>(self, a: T, b: T) -> Bool {
   any pair in @pairs {
     (pair.first == a and pair.second == b) or (pair.first == b and pair.second == a)

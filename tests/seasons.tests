@@ -1,0 +1,59 @@
+// Plays whole seasons, in which items come and go, and looks at them as an entrant would. These
+// tests know nothing of how a round is chosen.
+
+import pairing { Options, Round, next_round }
+import random
+
+const item_count = 12
+
+// Plays a round among these items, in a random order of rank, and returns its bye.
+fn play(edit rng: random.Rng, present: [Int], edit rounds: List<Round<Int>>) -> Int? {
+  var ranking = copy present
+  rng.shuffle(edit ranking)
+  round = next_round(ranking, rounds, (_, _) => false, Options { repeats: :if_needed }).round
+  rounds.push(round)
+  round.bye
+}
+
+// How likely each item is to come to a round, in percent. Some never do, and some always do.
+fn random_habits(edit rng: random.Rng) -> List<Int> {
+  List.filled_by(item_count, _ => [0, 10, 50, 100][rng.below(4)])
+}
+
+fn who_comes(edit rng: random.Rng, habits: [Int]) -> List<Int> {
+  var present = List<Int>()
+  for item, percent in habits {
+    if rng.below(100) < percent { present.push(item) }
+  }
+
+  present
+}
+
+test "whatever went before, a group that stays together takes the bye in turns" (seed: u64) {
+  var rng = random.new(seed), rounds = List<Round<Int>>()
+  habits = random_habits(edit rng)
+  for _ in 0..rng.below(60) { _ = play(edit rng, who_comes(edit rng, habits), edit rounds) }
+
+  group = List.filled_by(1 + 2 * rng.below(item_count / 2), item => item)
+  var byes = List<Int>()
+  for _ in 0..3 * group.size {
+    byes.push(play(edit rng, group, edit rounds) else panic("the group is odd"))
+  }
+
+  for from in 0..=byes.size - group.size { expect byes[from..from + group.size].sorted() == group }
+}
+
+test "however rarely someone comes, they get to play between one bye and the next" (seed: u64) {
+  var rng = random.new(seed), rounds = List<Round<Int>>(), owed_a_game = Set<Int>()
+  habits = random_habits(edit rng)
+  for _ in 0..60 {
+    present = who_comes(edit rng, habits)
+    bye = play(edit rng, present, edit rounds)
+    if bye is some(item) and owed_a_game.has(item) {
+      expect present.all(other => owed_a_game.has(other))
+    }
+
+    owed_a_game.retain(item => not present.has(item))
+    if bye is some(item) { owed_a_game.add(item) }
+  }
+}
