@@ -51,10 +51,12 @@ The result's `round` has the `pairs`, from the top down, each with its `first` a
 
 ## How a round is chosen
 Of all the rounds with no forbidden pair and no refused repeat, it picks by these rules, in order:
-1. The bye goes to someone who has sat out as few times as possible.
+1. The bye goes to someone who has waited as long as possible for one.
 2. The pairs have as few earlier meetings as possible, in total.
 3. The bye goes as low in the ranking as possible.
 4. From the top down, each item gets the nearest partner possible.
+
+Those who have never sat out have waited the longest. Next is whoever has played the most rounds since their last bye, and among equals, whoever's was longer ago. So a group that stays together takes the bye in turns, and a newcomer sits out once and goes to the back of the queue.
 
 Then the first side of each pair goes to whichever has the smaller lead of firsts over seconds.
 
@@ -73,17 +75,18 @@ These are **checked on every call**, and it's proved that an answer that breaks 
 - Every ranked item is in exactly one pair or has the single bye, and nothing else is in the round.
 - No pair is forbidden.
 - No pair has met before, unless you permit repeats.
-- No allowed round gives the bye to someone who has sat out less often. So nobody sits out twice if that can be avoided.
+- No allowed round gives the bye to someone who has waited longer.
+- Nobody sits out twice if an allowed round has a first-time bye, or two rounds running if one gives the bye to anyone else.
 - No allowed round with as fair a bye has fewer earlier meetings.
 - A call only fails with `:impossible` if no round is allowed.
 
-The last three need no second search. The matching returns evidence that nothing is better, and checking that looks at no more pairs than the search was charged for (src/prices.stet).
+The last four need no second search. The matching returns evidence that nothing is better, and checking that looks at no more pairs than the search was charged for (src/prices.stet).
 
 The rest is **only tested**:
 - That the search passes those checks, and that backing up finds a round when the budget is enough.
 - That the bye is as low and the partners as near as possible (rules 3 and 4), that the reasons are true, and who goes first when the leads are equal.
 - That backing up keeps to its budget. Each charge is compared with a count that was made by hand.
 
-The rounds are compared with a model that tries every round, for up to 10 items, and with backtracking for up to 18, or after thousands of earlier rounds. Events of about 90 are made of leagues whose answers are known. Whether a round exists, and who may have the bye, are also compared with another matching algorithm, for about 30.
+The rounds are compared with a model that tries every round, for up to 10 items, and with backtracking for up to 18, or after thousands of earlier rounds. Seasons in which items come and go test that the bye rotates. Events of about 90 are made of leagues whose answers are known. Whether a round exists, and who may have the bye, are also compared with another matching algorithm, for about 30.
 
-**It isn't proved that a call never panics.** `stet add` reports 18 calls of `panic` and 7 unproved guards. The guards are on counts of earlier pairs and byes, which would need a history of 2^56 pairs or rounds. The panics are the checks above, and others that only a bug in the package could reach, or a cost above 2^124. One of those checks the indexes that pass through the search. Another stops a walk over the matching's tables if it goes in a circle, which is why those walks are known to end.
+**It isn't proved that a call never panics.** `stet add` reports 18 calls of `panic` and 7 unproved guards. The guards are on counts of earlier pairs and rounds, which would need a history of 2^56 pairs or rounds. The panics are the checks above, and others that only a bug in the package could reach, or a cost above 2^124. One of those checks the indexes that pass through the search. Another stops a walk over the matching's tables if it goes in a circle, which is why those walks are known to end.

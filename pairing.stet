@@ -50,7 +50,7 @@ pub fn Detour.why(self) -> Text {
 }
 
 // Whether earlier partners may meet again. With `if_needed` they only do when the round can't be
-// completed otherwise, or to spare someone an extra bye.
+// completed otherwise, or to spare someone a bye out of turn.
 pub type Repeats = refused | if_needed
 
 // A difference in rank, which is 1 for neighbors.
@@ -135,12 +135,11 @@ pub fn next_round<T: Key + Copy + Owned>(
     }
   }
 
-  // No allowed round gives the bye to someone who has sat out less often. So nobody sits out twice
-  // if the round could be completed with a first-time bye.
+  // No allowed round gives the bye to someone who has waited longer for it.
   claim if succeeds {
     every other: Round<T> {
       if other.is_allowed(ranking, earlier, is_forbidden, options.repeats) {
-        result.round.earlier_byes(earlier) <= other.earlier_byes(earlier)
+        result.round.bye_wait(earlier) >= other.bye_wait(earlier)
       }
     }
   }
@@ -149,19 +148,28 @@ pub fn next_round<T: Key + Copy + Owned>(
   claim if succeeds {
     every other: Round<T> {
       if other.is_allowed(ranking, earlier, is_forbidden, options.repeats)
-          and other.earlier_byes(earlier) == result.round.earlier_byes(earlier) {
+          and other.bye_wait(earlier) == result.round.bye_wait(earlier) {
         result.round.earlier_meetings(earlier) <= other.earlier_meetings(earlier)
       }
     }
   }
 
-  // Nobody sits out two rounds running if someone who played in the last could sit out instead.
-  claim if succeeds and result.round.bye is some(item) and earlier.last() is some(last) {
+  // Nobody sits out twice if the round could be completed with a first-time bye.
+  claim if succeeds and result.round.bye is some(item) and has_sat_out(item, earlier) {
     every other: Round<T> {
       if other.is_allowed(ranking, earlier, is_forbidden, options.repeats)
-          and other.bye is some(instead)
-          and instead != item {
-        not (last.bye == item and last.has_paired(instead))
+          and other.bye is some(instead) {
+        has_sat_out(instead, earlier)
+      }
+    }
+  }
+
+  // Nobody sits out two rounds running if anyone else could sit out instead.
+  claim if succeeds and result.round.bye is some(item) and earlier.last()?.bye == item {
+    every other: Round<T> {
+      if other.is_allowed(ranking, earlier, is_forbidden, options.repeats)
+          and other.bye is some(instead) {
+        instead == item
       }
     }
   }
@@ -189,7 +197,7 @@ pub fn next_round<T: Key + Copy + Owned>(
   }
 
   if not event.is_cheapest(round_of_ranks, found.prices, is_forbidden) {
-    panic("the search gave a needless extra bye or repeat")
+    panic("the search gave a needless repeat, or a bye out of turn")
   }
 
   proof check.repeats_nothing(round, earlier)

@@ -114,8 +114,8 @@ test "only backing up uses the budget" {
 test "a bye costs no budget, however often everyone has sat out" {
   earlier = "a, b, c, ".repeat(each(1, 2, 100))
   options = Options { work_budget: 0 }
-  expect paired("abc", earlier, options: options) == "ab c"
-  expect paired("abc", earlier + "c", options: options) == "ac b"
+  expect paired("abc", earlier, options: options) == "bc a"
+  expect paired("abc", earlier + "a", options: options) == "ac b"
 }
 
 test "the whole budget can be spent, and no more" {

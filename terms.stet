@@ -31,9 +31,9 @@ pub spec fn Round.is_allowed<T: Equal>(
   }
 }
 
-// How often the item that has a round's bye has sat out before.
-pub spec fn Round.earlier_byes<T: Equal>(self, earlier: [Round<T>]) -> Int {
-  if @bye is some(item) { byes_of(item, earlier) } else { 0 }
+// The wait of the item that has a round's bye.
+pub spec fn Round.bye_wait<T: Equal>(self, earlier: [Round<T>]) -> Int {
+  if @bye is some(item) { wait_of(item, earlier) } else { 0 }
 }
 
 // How often a round's pairs have met before, in total.
@@ -83,8 +83,24 @@ pub spec fn times_met<T: Equal>(a: T, b: T, pairs: [Pair<T>]) -> Int {
   pairs.count(pair => pair.is_between(a, b))
 }
 
-pub spec fn byes_of<T: Equal>(item: T, rounds: [Round<T>]) -> Int {
-  rounds.count(round => round.bye == item)
+pub spec fn has_sat_out<T: Equal>(item: T, rounds: [Round<T>]) -> Bool {
+  any round in rounds { round.bye == item }
+}
+
+// How long an item has waited for a bye. What counts most is the rounds that it has played since
+// its last, and then the rounds that have gone by. Those who have never had one wait the longest.
+pub spec fn wait_of<T: Equal>(item: T, rounds: [Round<T>]) -> Int {
+  at = last_bye_of(item, rounds) else return rounds.size * rounds.size
+  since = rounds[at + 1..]
+  rounds_played(item, since) * rounds.size + since.size
+}
+
+pub spec fn last_bye_of<T: Equal>(item: T, rounds: [Round<T>]) -> Int? {
+  rounds.find_last_where(round => round.bye == item)
+}
+
+pub spec fn rounds_played<T: Equal>(item: T, rounds: [Round<T>]) -> Int {
+  rounds.count(round => round.has_paired(item))
 }
 
 // How many more times an item has gone first than second.
@@ -92,8 +108,8 @@ pub spec fn lead_of<T: Equal>(item: T, pairs: [Pair<T>]) -> Int {
   pairs.count(pair => pair.first == item) - pairs.count(pair => pair.second == item)
 }
 
-// Whether the first pass gets stuck. It gives any bye to the lowest of those who have sat out
-// least, and then pairs the rest from the top down.
+// Whether the first pass gets stuck. It gives any bye to the lowest of those who have waited
+// longest, and then pairs the rest from the top down.
 pub spec fn needs_backing_up<T: Equal>(
   ranking: [T],
   earlier: [Round<T>],
@@ -112,8 +128,8 @@ pub spec fn needs_backing_up<T: Equal>(
 
 pub spec fn is_next_to_sit_out<T: Equal>(bye: Int, ranking: [T], earlier: [Round<T>]) -> Bool {
   0 <= bye < ranking.size and every rank, item in ranking {
-    byes_of(ranking[bye], earlier) < byes_of(item, earlier)
-      or (byes_of(ranking[bye], earlier) == byes_of(item, earlier) and bye >= rank)
+    wait_of(ranking[bye], earlier) > wait_of(item, earlier)
+      or (wait_of(ranking[bye], earlier) == wait_of(item, earlier) and bye >= rank)
   }
 }
 

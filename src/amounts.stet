@@ -1,5 +1,5 @@
-// The numbers that the search weighs rounds by. A cost can be the product of three counts (byes,
-// meetings and items), which may not fit an Int.
+// The numbers that the search weighs rounds by. A cost can be the product of four counts (rounds
+// twice, meetings and items), which may not fit an Int.
 
 // This leaves room in an i128 to add up a few amounts.
 const limit: i128 = i128(1) << 124
@@ -14,11 +14,17 @@ pub fn checked(number: i128?) -> Amount {
   panic("no history that fits in memory costs this much")
 }
 
+pub fn checked_cost(number: i128?) -> Cost {
+  claim result == number
+
+  Cost.of(checked(number)) else panic("no cost is negative")
+}
+
 // Returns cost * factor + extra. This is in the search's inner loop, so the usual cost skips the
 // checks.
 pub fn scaled(cost: Cost, factor: Size, extra: Size) -> Cost {
   if Size.of(cost) is some(small) { return i128(small) * factor + extra }
-  Cost.of(checked(cost.checked_mul(factor)?.checked_add(extra))) else panic("no cost is negative")
+  checked_cost(cost.checked_mul(factor)?.checked_add(extra))
 }
 
 pub fn total<T>(items: [T], amount_of: fn(T) -> Amount) -> Amount {

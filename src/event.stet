@@ -6,7 +6,7 @@ import ../pairing {
   Pair, Problem, Repeats, Round, is_distinct, is_next_to_sit_out, is_well_formed, may_meet_anew,
   needs_backing_up, pairs_in, runs_out_of_partners, times_met,
 }
-import ./amounts { Cost, total }
+import ./amounts { Cost, checked_cost, total }
 import ./budget { Budget, Exhausted }
 import ./history { History }
 import ./lists { lookup }
@@ -22,7 +22,7 @@ pub type Event<T: Key + Copy + Owned> {
   pub readonly history: History,
 }
   claim is_well_formed(@ranking, @earlier) and @history.describes(@ranking, @earlier)
-  claim @ranking.is_empty() or @history.byes.has(@history.fewest_byes)
+  claim @ranking.is_empty() or @history.waits.has(@history.longest_wait)
 
 pub fn Event.new(ranking: [T], earlier: [Round<T>], repeats: Repeats) -> Event<T> fails Problem {
   Event { ranking, earlier, repeats, history: History.of(ranking, earlier) }
@@ -37,7 +37,7 @@ pub fn Event.keeps_apart(self, a: Int, b: Int, is_forbidden: pure fn(T, T) -> Bo
 fn Event.cost(self, choice: Choice, is_forbidden: pure fn(T, T) -> Bool) -> Cost? {
   claim if choice.partner < @ranking.size {
     if choice.chooser == search.bench {
-      result is some(cost) and cost == @cost_of_byes(@history.byes[choice.partner])
+      result is some(cost) and cost == @cost_of_bye(@history.waits[choice.partner])
     } else if @may_meet(choice.chooser, choice.partner, is_forbidden) {
       result is some(cost) and cost == @history.times_met(choice.chooser, choice.partner)
     } else {
@@ -52,9 +52,9 @@ fn Event.cost(self, choice: Choice, is_forbidden: pure fn(T, T) -> Bool) -> Cost
   if meetings == 0 or @repeats is :if_needed { meetings } else { none }
 }
 
-// One extra bye outweighs all the repeats that a round could have.
+// A bye that's at all early outweighs all the repeats that a round could have.
 fn Event.bye_cost(self, rank: Size) -> Cost {
-  i128(@history.extra_byes(rank)) * (@history.meeting_count + 1)
+  checked_cost(@history.earliness(rank).checked_mul(@history.meeting_count + 1))
 }
 
 pub fn Event.pair_up(self, is_forbidden: pure fn(T, T) -> Bool, work_budget: Size) -> Found
@@ -179,7 +179,7 @@ spec fn Event.pair_fits(
 
 spec fn Event.bye_fits(self, rank: Size, prices: Prices, counting: Counting) -> Bool {
   @ranking.size % 2 == 0
-    or prices.of_pair(search.bench, rank) <= counting.in_halves(@cost_of_byes(@history.byes[rank]))
+    or prices.of_pair(search.bench, rank) <= counting.in_halves(@cost_of_bye(@history.waits[rank]))
 }
 
 spec fn Counting.in_halves(self, cost: Int) -> Int {
@@ -198,14 +198,14 @@ spec fn Event.may_meet(self, a: Size, b: Size, is_forbidden: pure fn(T, T) -> Bo
     and (@repeats is :if_needed or @history.times_met(a, b) == 0)
 }
 
-spec fn Event.cost_of_byes(self, byes: Int) -> Int {
-  (byes - @history.fewest_byes) * (@history.meeting_count + 1)
+spec fn Event.cost_of_bye(self, wait: Int) -> Int {
+  (@history.longest_wait - wait) * (@history.meeting_count + 1)
 }
 
 pub spec fn Event.cost_of_ranks(self, round: Round<Size>) -> Int {
   round.pairs.sum(pair => @history.times_met(pair.first, pair.second))
-    + if round.bye is some(rank) and rank < @history.byes.size {
-      @cost_of_byes(@history.byes[rank])
+    + if round.bye is some(rank) and rank < @history.waits.size {
+      @cost_of_bye(@history.waits[rank])
     } else {
       0
     }
@@ -213,5 +213,5 @@ pub spec fn Event.cost_of_ranks(self, round: Round<Size>) -> Int {
 
 pub spec fn Event.cost_of_round(self, round: Round<T>) -> Int {
   round.earlier_meetings(@earlier)
-    + if round.bye is none { 0 } else { @cost_of_byes(round.earlier_byes(@earlier)) }
+    + if round.bye is none { 0 } else { @cost_of_bye(round.bye_wait(@earlier)) }
 }

@@ -1,6 +1,8 @@
 // What the earlier rounds say about the items that are ranked now.
 
-import ../pairing { Pair, Problem, Round, byes_of, is_well_formed, lead_of, pairs_in, times_met }
+import ../pairing { Pair, Problem, Round, is_well_formed, lead_of, pairs_in, times_met, wait_of }
+import ./amounts { Cost }
+import ./byes
 import ./lists { lookup }
 import ./sides { SideRecord }
 
@@ -9,36 +11,38 @@ pub type History {
   meetings: Map<(Size, Size), Size>,
   // The total of those.
   pub readonly meeting_count: Size = 0,
-  // How often each rank has sat out.
-  pub readonly byes: List<Size>,
-  pub readonly fewest_byes: Size = 0,
+  // How long each rank has waited for a bye.
+  pub readonly waits: List<Cost>,
+  pub readonly longest_wait: Cost,
   pub readonly sides: List<SideRecord>,
 }
-  claim @sides.size == @byes.size
-  claim every count in @byes { @fewest_byes <= count }
+  claim @sides.size == @waits.size
+  claim every wait in @waits { wait <= @longest_wait }
 
 // Items that have left the ranking are passed over, but their partners' sides still count.
 pub fn History.of<T: Key + Copy + Owned>(ranking: [T], earlier: [Round<T>]) -> History
     fails Problem {
   claim if succeeds { result.describes(ranking, earlier) }
-  claim if succeeds and not ranking.is_empty() { result.byes.has(result.fewest_byes) }
+  claim if succeeds and not ranking.is_empty() { result.waits.has(result.longest_wait) }
   claim succeeds == is_well_formed(ranking, earlier)
   claim if fails problem { problem.is_fault_in(ranking, earlier) }
 
   ranks = ranks_of(ranking)
+  waits = byes.waits(ranking, earlier)
   var history = History {
     meetings: Map(),
-    byes: List.filled(ranking.size, 0),
+    longest_wait: waits.max() else 0,
+    waits,
     sides: List.filled(ranking.size, SideRecord {}),
   }
 
   for index, round in earlier {
-    invariant history.counts_byes(ranking, earlier[..index])
+    invariant history.has_waits(ranking, earlier)
     invariant history.counts_pairs(ranking, pairs_in(earlier[..index]))
     invariant every past in earlier[..index] { not past.pairs_an_item_with_itself() }
 
     for at, pair in round.pairs {
-      invariant history.counts_byes(ranking, earlier[..index])
+      invariant history.has_waits(ranking, earlier)
       invariant history.counts_pairs(ranking, pairs_in(earlier[..index]) + round.pairs[..at])
       invariant every done in round.pairs[..at] { done.first != done.second }
 
@@ -55,22 +59,19 @@ pub fn History.of<T: Key + Copy + Owned>(ranking: [T], earlier: [Round<T>]) -> H
         pair,
       )
     }
-
-    if round.bye is some(item) and ranks.get(item) is some(rank) { history.add_bye(rank) }
   }
 
-  history.fewest_byes = history.byes.min() else 0
   history
 }
 
 // Whether each count is that of the item at its rank.
 pub spec fn History.describes<T: Equal>(self, ranking: [T], earlier: [Round<T>]) -> Bool {
-  @counts_byes(ranking, earlier) and @counts_pairs(ranking, pairs_in(earlier))
+  @has_waits(ranking, earlier) and @counts_pairs(ranking, pairs_in(earlier))
 }
 
-spec fn History.counts_byes<T: Equal>(self, ranking: [T], earlier: [Round<T>]) -> Bool {
-  @byes.size == ranking.size
-    and every rank, item in ranking { @byes[rank] == byes_of(item, earlier) }
+spec fn History.has_waits<T: Equal>(self, ranking: [T], earlier: [Round<T>]) -> Bool {
+  @waits.size == ranking.size
+    and every rank, item in ranking { @waits[rank] == wait_of(item, earlier) }
 }
 
 spec fn History.counts_pairs<T: Equal>(self, ranking: [T], pairs: [Pair<T>]) -> Bool {
@@ -103,8 +104,6 @@ spec fn is_index_of<T: Key>(ranks: Map<T, Size>, ranking: [T]) -> Bool {
   }
 }
 
-fn History.add_bye(edit self, rank: Size) { lookup(edit @byes, rank) += 1 }
-
 // A side is none if its item has left.
 fn History.add_pair(edit self, first: Size?, second: Size?) {
   claim @is_one_pair_after(old self, first, second)
@@ -118,7 +117,7 @@ fn History.add_pair(edit self, first: Size?, second: Size?) {
 }
 
 spec fn History.is_one_pair_after(self, before: History, first: Size?, second: Size?) -> Bool {
-  @byes == before.byes
+  @waits == before.waits
     and @sides.size == before.sides.size
     and (every rank, record in @sides {
       record.lead
@@ -152,7 +151,7 @@ pub fn History.times_met(self, a: Size, b: Size) -> Size {
   @meetings.get((min(a, b), max(a, b))) else 0
 }
 
-// How many more times a rank has sat out than whoever has sat out least.
-pub fn History.extra_byes(self, rank: Size) -> Size {
-  Size.of(lookup(@byes, rank) - @fewest_byes) else panic("nobody has fewer than the fewest")
+// How much less a rank has waited for a bye than whoever has waited longest.
+pub fn History.earliness(self, rank: Size) -> Cost {
+  Cost.of(@longest_wait - lookup(@waits, rank)) else panic("no wait is longer than the longest")
 }

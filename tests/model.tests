@@ -51,7 +51,22 @@ fn Event.times_met(self, a: Int, b: Int) -> Int {
   }))
 }
 
-fn Event.byes(self, rank: Int) -> Int { @earlier.count(round => round.bye == @ranking[rank]) }
+// A rank's place in the queue for the bye, where the least is next. Those who have never sat out
+// come first. The rest go by the most rounds played since, and then by the oldest bye.
+type Turn = (Bool, Int, Int)
+
+const first_bye: Turn = (false, 0, 0)
+
+fn Event.turn(self, rank: Int) -> Turn {
+  item = @ranking[rank]
+  var played = 0
+  for index, round in reverse @earlier {
+    if round.bye == item { return (true, -played, index) }
+    if round.pairs.any(pair => pair.first == item or pair.second == item) { played += 1 }
+  }
+
+  first_bye
+}
 
 // Every way to pair some ranks, in the order that backtracking from the top would find them.
 fn Event.pairings(self, ranks: [Int]) -> List<List<(Int, Int)>> {
@@ -80,9 +95,12 @@ fn Event.candidates(self) -> List<Candidate> {
   })
 }
 
-// How often the one who sits out already has, and then how often the pairs have already met.
-fn Event.drawbacks(self, candidate: Candidate) -> (Int, Int) {
-  (candidate.bye.map(rank => @byes(rank)) else 0, candidate.pairs.sum(((a, b)) => @times_met(a, b)))
+// The turn of the one who sits out, and then how often the pairs have already met.
+fn Event.drawbacks(self, candidate: Candidate) -> (Turn, Int) {
+  (
+    candidate.bye.map(rank => @turn(rank)) else first_bye,
+    candidate.pairs.sum(((a, b)) => @times_met(a, b)),
+  )
 }
 
 fn Event.first_of_the_best(self, candidates: [Candidate]) -> Candidate? {
@@ -182,9 +200,9 @@ test "in events too large to try in full, no round or fairer bye is missed" {
       expect event.actual() fails :impossible
       refused += 1
     } else if event.actual().round.bye is some(item) {
-      byes = event.byes(event.rank(item))
-      expect not event.can_complete(rank => event.byes(rank) < byes)
-      if byes > 0 { second_byes += 1 }
+      turn = event.turn(event.rank(item))
+      expect not event.can_complete(rank => event.turn(rank) < turn)
+      if turn != first_bye { second_byes += 1 }
     }
   }
 
@@ -457,11 +475,23 @@ fn pairable_event(edit rng: random.Rng, size: Size, repeats: Repeats) -> (Event,
 
 // Adds a league's history and forbidden pairs, with `members` in place of its ranked items.
 fn Event.include(edit self, league: Event, members: [Int]) {
+  for round in league.earlier {
+    pairs = round.pairs.map(pair => Pair {
+      first: league.renamed(pair.first, members),
+      second: league.renamed(pair.second, members),
+    })
+
+    @earlier.push(Round { pairs, bye: round.bye.map(item => league.renamed(item, members)) })
+  }
+
   for a, first in members {
-    @earlier.grow_by(league.byes(a), Round { pairs: [], bye: first })
     for b, second in members[..a] {
-      @earlier.grow_by(league.times_met(a, b), Round { pairs: [Pair { first, second }] })
       if league.is_forbidden(a, b) { @forbidden.push((first, second)) }
     }
   }
+}
+
+// A league has just one item that has left, which is given a number that's no rank.
+fn Event.renamed(self, item: Int, members: [Int]) -> Int {
+  if @ranking.find(item) is some(rank) { members[rank] } else { -1 }
 }

@@ -13,8 +13,8 @@ spec fn Event.knows_what_is_free(
       free == may_meet_anew(a, b, @ranking, @earlier, is_forbidden)
     }
   })
-    and every rank, byes in @history.byes {
-      if is_free(search.bench, rank, cost) returns free { free == (byes == @history.fewest_byes) }
+    and every rank, wait in @history.waits {
+      if is_free(search.bench, rank, cost) returns free { free == (wait == @history.longest_wait) }
     }
 }
 
@@ -33,8 +33,8 @@ proof fn is_stuck_too<T: Key + Copy + Owned>(
     runs_out_too(event, ranks, cost, is_forbidden)
   } else {
     prove all_seats(ranking.size)[1..] == ranks
-    due = history.byes.find(history.fewest_byes) else 0
-    prove ranks[due] == due and history.byes[due] == history.fewest_byes
+    due = history.waits.find(history.longest_wait) else 0
+    prove ranks[due] == due and history.waits[due] == history.longest_wait
     prove every bye in 0..ranking.size {
       if takes(search.bench, ranks, bye, cost) and gets_stuck(ranks.without(bye), cost) {
         is_next_to_sit_out(bye, ranking, earlier)
@@ -42,8 +42,8 @@ proof fn is_stuck_too<T: Key + Copy + Owned>(
       }
     } by {
       prove every rank in 0..ranking.size { ranks[rank] == rank }
-      prove history.byes[bye] == history.fewest_byes
-      prove every rank in bye + 1..ranking.size { history.byes[rank] > history.fewest_byes }
+      prove history.waits[bye] == history.longest_wait
+      prove every rank in bye + 1..ranking.size { history.waits[rank] < history.longest_wait }
       runs_out_too(event, ranks.without(bye), cost, is_forbidden)
     }
   }

@@ -24,8 +24,8 @@ pub proof fn none_is_better<T: Key + Copy + Owned>(
 }
 
 pub spec fn is_no_worse<T: Equal>(round: Round<T>, other: Round<T>, earlier: [Round<T>]) -> Bool {
-  round.earlier_byes(earlier) < other.earlier_byes(earlier)
-    or (round.earlier_byes(earlier) == other.earlier_byes(earlier)
+  round.bye_wait(earlier) > other.bye_wait(earlier)
+    or (round.bye_wait(earlier) == other.bye_wait(earlier)
       and round.earlier_meetings(earlier) <= other.earlier_meetings(earlier))
 }
 
@@ -42,7 +42,7 @@ proof fn byes_outweigh_repeats<T: Key + Copy + Owned>(
   has_each_rank_once(other, event.ranking)
   each_meeting_counts_once(other, event.ranking, pairs_in(event.earlier))
 
-  // Both rounds have a bye or neither does, and all the repeats cost less than one extra bye.
+  // Both rounds have a bye or neither does, and all the repeats cost less than an early bye.
   prove (round.bye is none) == (other.bye is none)
   prove other.earlier_meetings(event.earlier) <= event.history.meeting_count
 }
