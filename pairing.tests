@@ -186,6 +186,19 @@ test "a group in which everyone has met goes round again" {
   expect rounds.map(meetings).join(", ") == "ab cd, ac bd, ad bc, ab cd, ac bd, ad bc"
 }
 
+test "100 items that have all met go round again on a hundredth of the default budget" {
+  ranking = List.filled_by(100, rank => rank)
+  var earlier = ranking.map(first => {
+    Round { pairs: ranking[..first].map(second => Pair { first, second }) }
+  })
+
+  // One round into the second lap, each item has met the one 50 places away twice.
+  earlier.push(Round { pairs: ranking[..50].map(first => Pair { first, second: first + 50 }) })
+  options = Options { repeats: :if_needed, work_budget: 10_000_000 }
+  round = next_round(ranking, earlier, (_, _) => false, options).round
+  expect round.pairs.all(pair => (pair.first - pair.second).abs() == 1)
+}
+
 // Plays a round for each of these rankings, which are separated by spaces, and lists the byes.
 fn byes_in(rankings: Str) -> Text {
   var rounds = List<Round<Char>>()
