@@ -1,0 +1,29 @@
+// The claims allow any round that needs backing up to run out of budget. This says how much is
+// enough.
+
+import pairing { Options, Pair, Round, next_round }
+import random
+
+test "a round of repeats needs steps in proportion to the cube of its size" {
+  size = each(20, 21, 50, 51, 100, 101)
+  var rng = random.new(u64(size))
+  for _ in 0..6 {
+    // Everyone has met for some laps, and some pairs have met in the next lap too.
+    laps = 1 + rng.below(3)
+    percent_ahead = rng.below(100)
+    percent_forbidden = rng.below(15)
+    var pairs = List<Pair<Int>>(), forbidden = Set<(Int, Int)>()
+    for first in 0..size {
+      for second in 0..first {
+        times = if rng.below(100) < percent_ahead { laps + 1 } else { laps }
+        pairs.grow_by(times, Pair { first, second })
+        if rng.below(100) < percent_forbidden { forbidden.add((first, second)) }
+      }
+    }
+
+    ranking = List.filled_by(size, rank => rank)
+    options = Options { repeats: :if_needed, work_budget: 8 * size.pow(3) }
+    next = next_round(ranking, [Round { pairs }], (a, b) => forbidden.has((a, b)), options)
+    expect next.round.pairs.size == size / 2
+  }
+}
