@@ -9,11 +9,12 @@ pub spec fn Round.places_of<T: Equal>(self, item: T) -> Int {
     + if @bye == item { 1 } else { 0 }
 }
 
-// Whether each ranked item has one place in a round, and nothing else has any.
+// Whether each ranked item has one place in a round, and nothing else has any. This goes through
+// the lists, and not through every T, so that a search for counterexamples can work it out exactly.
 pub spec fn Round.places_exactly<T: Equal>(self, ranking: [T]) -> Bool {
-  every item: T {
-    @places_of(item) == if ranking.has(item) { 1 } else { 0 }
-  }
+  (every item in ranking { @places_of(item) == 1 })
+    and (every pair in @pairs { ranking.has(pair.first) and ranking.has(pair.second) })
+    and if @bye is some(item) { ranking.has(item) }
 }
 
 // Whether a round places everyone, with no forbidden pair and no refused repeat.
