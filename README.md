@@ -60,7 +60,7 @@ Those who have never sat out have waited the longest. Next is whoever has played
 
 Then the first side of each pair goes to whichever has the smaller lead of firsts over seconds.
 
-It pairs from the top down, and backs up when the remainder can't be paired. Backing up uses a matching algorithm in place of trial and error, so it never takes exponential time. In bench/main.stet, a round of 100,001 entrants takes about 25 ms. Backing up all the way to the top costs far more: with the weakest 40% of 1,001 entrants in one club, a round takes half a second, and with the weakest half of 2,000, it needs more than the default budget.
+It pairs from the top down, and backs up when the remainder can't be paired. Backing up uses a matching algorithm in place of trial and error, so it never takes exponential time. In bench/main.stet, a round of 100,001 entrants takes about 25 ms. Backing up all the way to the top costs far more: with the weakest 40% of 1,001 entrants in one club, a round takes half a second, and with the weakest half of 2,000, it needs more than the default budget. A round that needs repeats takes work in proportion to about the cube of its size: 1,000 partners in offices of 10 take two seconds, and that's near the most that the default budget covers.
 
 ## What's proved, and what's tested
 The claims are on `next_round` in pairing.stet, and terms.stet defines their words. They're proved for items that are Int or Text, with a test that forbids any set of pairs. An *allowed* round is one that places everyone, with no forbidden pair and no refused repeat.
@@ -83,7 +83,7 @@ These are **checked on every call**, and it's proved that an answer that breaks 
 The last four need no second search. The matching returns evidence that nothing is better, and checking that looks at no more pairs than the search was charged for (src/prices.stet).
 
 The rest is **only tested**:
-- That the search passes those checks, and that backing up finds a round when the budget is enough.
+- That the search passes those checks, and that backing up finds a round when the budget is enough. The claims would allow it to run out every time, so how much is enough is tested for rounds of repeats.
 - That the bye is as low and the partners as near as possible (rules 3 and 4), that the reasons are true, and who goes first when the leads are equal.
 - That backing up keeps to its budget. Each charge is compared with a count that was made by hand.
 

@@ -56,6 +56,10 @@ fn main() {
     play(101, 250, repeating, (a, b) => a / 3 == b / 3)
   })
 
+  timed("1,000 practice partners in offices of 10, 12 rounds with repeats", () => {
+    play(1000, 12, repeating, (a, b) => a % 100 != b % 100)
+  })
+
   timed("10,000 entrants, of whom the last may only meet the first", () => {
     play(10_000, 1, Options {}, (a, b) => a == 9999 and b != 0)
   })

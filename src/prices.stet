@@ -34,6 +34,13 @@ pub fn Prices.renamed(self, names: [Int]) -> Prices {
 
 fn Prices.of(self, node: Int) -> Amount { @nodes.get(node) else 0 }
 
+// A node's price, less those of the blossoms that hold it. If the prices fit, no pair's two shares
+// add up to more than its cost.
+pub fn Prices.share_of(self, node: Int) -> Amount {
+  off = total(@blossoms, blossom => if blossom.nodes.has(node) { blossom.price } else { 0 })
+  checked(@of(node) - off)
+}
+
 pub fn Prices.floor(self, nodes: [Int]) -> i128 {
   claim result == @exact_floor(nodes)
 

@@ -7,7 +7,7 @@
 // 3, and so on. Each pair has its chooser first, and the pairs are in the order that they choose.
 
 import ./budget { Budget }
-import ./amounts { Amount, Cost, checked, scaled }
+import ./amounts { Amount, Cost, checked, checked_cost, scaled }
 import ./lists { lookup }
 import ./matching
 import ./prices { Prices }
@@ -56,7 +56,14 @@ pub fn pair_up(count: Size, cost: fn(Choice) -> Cost?, edit budget: Budget) -> F
       prices = whole_prices
     }
 
-    choose_nearest(edit line[kept..], count, cost, edit budget)
+    // Every way to pair the seats pays each one's share once, so taking the shares off the costs
+    // leaves the same ways cheapest. But it makes most of the line's pairs free, so the matching
+    // can keep them, and needn't start afresh for each chooser.
+    shares = List.filled_by(count + 1, at => prices.share_of(bench + at))
+    choose_nearest(edit line[kept..], count, choice => {
+      paid = lookup(shares, choice.chooser - bench) + lookup(shares, choice.partner - bench)
+      checked_cost(2 * (try cost(choice)) - paid)
+    }, edit budget)
   }
 
   Found { choices: choices(line), prices }
