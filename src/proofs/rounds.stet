@@ -42,8 +42,10 @@ proof fn byes_outweigh_repeats<T: Key + Copy + Owned>(
   has_each_rank_once(other, event.ranking)
   each_meeting_counts_once(other, event.ranking, pairs_in(event.earlier))
 
-  // Both rounds have a bye or neither does, and all the repeats cost less than an early bye.
+  // Both rounds have a bye or neither does.
   prove (round.bye is none) == (other.bye is none)
+
+  // All the repeats cost less than an early bye.
   prove other.earlier_meetings(event.earlier) <= event.history.meeting_count
 }
 
@@ -154,7 +156,6 @@ proof fn each_meeting_counts_once<T: Equal>(round: Round<T>, ranking: [T], past:
     prove round.pairs.sum(pair => times_met(pair.first, pair.second, past))
       == round.pairs.sum(pair => times_met(pair.first, pair.second, rest)) + repeats
     prove repeats <= round.places_of(last.first)
-    prove repeats <= round.places_of(last.second)
   }
 }
 
