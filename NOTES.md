@@ -3,9 +3,10 @@
 ## Open questions about the spec
 - **Is a second bye worse than a repeat?** If repeats are permitted, a round may have to have one or the other. We take "nobody sits out twice" as the stronger rule, and repeat a pair. We do the same to keep later byes in turn.
 - **Who sits out once everyone has?** Whoever has played the most rounds since their last bye. The totals aren't evened out, so someone who was forced into extra byes isn't let off later ones. Going by the totals would bench a newcomer until it had caught up.
-- **What should happen when the work budget runs out?** The call fails, and says so. It never settles for a worse round, so the budget decides whether there's an answer, and never which.
+- **What should happen when the work budget runs out?** The call fails, and says so. It never settles for a worse round, so the budget decides whether there's an answer, and never which. So it can fail after it has found an allowed round, while it looks for nearer partners. The alternative is to return that round, marked as not the best.
 - **How far is "far"?** More than two places, unless the caller chooses another number.
-- **May balancing sides change who meets whom?** We say no. Sides are given out after the pairs are made, so two items that are both due the same side may meet.
+- **May balancing sides change who meets whom?** We say no. Sides are given out after the pairs are made, so two items that are both due the same side may meet. In simulated events a lead reached 4, where chess allows 2.
+- **Which repeats are best?** Those with the fewest earlier meetings in total, however recent. So if two members of an old group have never met, say because they were forbidden to, they may meet many rounds running until they've caught up. The alternative is to prefer those who met longest ago.
 
 ## Rules that must always hold
 1. Everyone in the ranking is in exactly one pair, or has the single bye. Nobody else is in the round.

@@ -30,7 +30,7 @@ demo/main.stet is a tournament whose ranking changes between rounds.
 ## The call
 `next_round(ranking, earlier, is_forbidden, options)` keeps no state, and the same input always gives the same round.
 
-- `ranking` has the best item first. An item is anything that can be a Map's key, such as a name or an id. Items may join and leave between rounds.
+- `ranking` has the best item first. An item is anything that can be a Map's key and borrows nothing, such as a Text or an id, but not a Str. Items may join and leave between rounds.
 - `earlier` has the rounds so far, oldest first.
 - `is_forbidden(a, b)` keeps two items apart if it's true in either order. It may be asked about a pair many times, so keep it quick.
 
@@ -60,10 +60,10 @@ Those who have never sat out have waited the longest. Next is whoever has played
 
 Then the first side of each pair goes to whichever has the smaller lead of firsts over seconds.
 
-It pairs from the top down, and backs up when the remainder can't be paired. Backing up uses a matching algorithm in place of trial and error, so it never takes exponential time. In bench/main.stet, a round of 100,001 entrants takes about 25 ms. Backing up all the way to the top costs far more: with the weakest 40% of 1,001 entrants in one club, a round takes half a second, and with the weakest half of 2,000, it needs more than the default budget. A round that needs repeats takes work in proportion to about the cube of its size: 1,000 partners in offices of 10 take two seconds, and that's near the most that the default budget covers.
+It pairs from the top down, and backs up when the remainder can't be paired. Backing up uses a matching algorithm in place of trial and error, so it never takes exponential time. In bench/main.stet, a round of 100,001 entrants takes about 25 ms. Backing up all the way to the top costs far more: with the weakest 40% of 1,001 entrants in one club, a round takes half a second, and with the weakest half of 2,000, it needs more than the default budget. A round that needs repeats takes work in proportion to about the cube of its size: 1,000 partners in offices of 10 take two seconds, and 1,400 need more than the default budget. The budget doesn't limit the first pass, which can look at every pair: with the strongest half of 100,000 in one club, a round takes ten seconds.
 
 ## What's proved, and what's tested
-The claims are on `next_round` in pairing.stet, and terms.stet defines their words. They're proved for items that are Int or Text, with a test that forbids any set of pairs. An *allowed* round is one that places everyone, with no forbidden pair and no refused repeat.
+The claims are on `next_round` in pairing.stet, and terms.stet defines their words. They're proved for items that are Int or Text, with a test that forbids any set of pairs. An *allowed* round is one that places everyone, with no forbidden pair and no refused repeat. The proofs assume that the first pass's test of a pair (`is_free`) returns.
 
 These are **proved**:
 - Every call ends, if your `is_forbidden` does.
