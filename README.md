@@ -52,9 +52,12 @@ The result's `round` has the `pairs`, from the top down, each with its `first` a
 ## How a round is chosen
 Of all the rounds with no forbidden pair and no refused repeat, it picks by these rules, in order:
 1. The bye goes to someone who has waited as long as possible for one.
-2. The pairs have as few earlier meetings as possible, in total.
-3. The bye goes as low in the ranking as possible.
-4. From the top down, each item gets the nearest partner possible.
+2. As few pairs as possible are *back to back*, which means that the two met in the last of the earlier rounds.
+3. The pairs have as few earlier meetings as possible, in total.
+4. The bye goes as low in the ranking as possible.
+5. From the top down, each item gets the nearest partner possible.
+
+So several older repeats are better than one back-to-back pair, but nobody sits out before their turn to avoid one.
 
 Those who have never sat out have waited the longest. Next is whoever has played the most rounds since their last bye, and among equals, whoever's was longer ago. So a group that stays together takes the bye in turns, and a newcomer sits out once and goes to the back of the queue.
 
@@ -84,7 +87,7 @@ The last four need no second search. The matching returns evidence that nothing 
 
 The rest is **only tested**:
 - That the search passes those checks, and that backing up finds a round when the budget is enough. The claims would allow it to run out every time, so how much is enough is tested for rounds of repeats.
-- That the bye is as low and the partners as near as possible (rules 3 and 4), that the reasons are true, and who goes first when the leads are equal.
+- That the bye is as low and the partners as near as possible (rules 4 and 5), that the reasons are true, and who goes first when the leads are equal.
 - That backing up keeps to its budget. Each charge is compared with a count that was made by hand.
 
 The rounds are compared with a model that tries every round, for up to 10 items, and with backtracking for up to 18, or after thousands of earlier rounds. Seasons in which items come and go test that the bye rotates. Events of about 90 are made of leagues whose answers are known. Whether a round exists, and who may have the bye, are also compared with another matching algorithm, for about 30.

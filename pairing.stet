@@ -50,7 +50,8 @@ pub fn Detour.why(self) -> Text {
 }
 
 // Whether earlier partners may meet again. With `if_needed` they only do when the round can't be
-// completed otherwise, or to spare someone a bye out of turn.
+// completed otherwise, or to spare someone a bye out of turn. Then as few pairs as possible are
+// back to back, which means that they met in the last of the earlier rounds.
 pub type Repeats = refused | if_needed
 
 // A difference in rank, which is 1 for neighbors.

@@ -218,8 +218,13 @@ test "a visitor who sat out last time gets to play" {
 }
 
 // Writes each pair with its first side first.
-fn sided(ranking: Str, earlier: Str = "") -> Text {
-  round = pairing_of(ranking, earlier, "", Options {}).round
+fn sided(
+  ranking: Str,
+  earlier: Str = "",
+  forbidden: Str = "",
+  options: Options = Options {},
+) -> Text {
+  round = pairing_of(ranking, earlier, forbidden, options).round
   round.pairs.map(pair => "{pair.first}{pair.second}").join(" ")
 }
 
@@ -242,6 +247,52 @@ test "with equal leads, the latest sides decide, and a bye doesn't interrupt the
 test "with equal records, the higher rank changes sides" {
   expect sided("ab", earlier: "ax bx") == "ba"
   expect sided("ab", earlier: "xa xb") == "ab"
+}
+
+// Everyone has met once, and a and b did so last.
+const one_lap = "ad cb, ca bd, ab dc"
+
+test "of equal repeats, those that aren't back to back are made" {
+  expect sided("abcd", one_lap, options: repeating) == "ca bd"
+}
+
+test "only the last round makes a pair back to back, even if it's empty or they missed it" {
+  expect sided("abcd", one_lap + each(",", ", xy", ", xy z"), options: repeating) == "ba dc"
+}
+
+test "repeats that are refused aren't made, even if they wouldn't be back to back" {
+  expect sided("abcd", one_lap) fails :impossible
+}
+
+test "any number of older repeats is better than one back-to-back pair" {
+  expect sided("abcd", "ac db, ab", forbidden: "ad", options: repeating) == "ca bd"
+
+  earlier = "ac db, ".repeat(each(2, 1000)) + each("ab", "ba")
+  expect paired("abcd", earlier, forbidden: "ad", options: repeating) == "ac bd"
+}
+
+test "back-to-back pairs that can't be avoided are made" {
+  expect sided("abcd", "ab cd", forbidden: "ac ad", options: repeating) == "ba dc"
+}
+
+test "a pair that the last round lists several times is one back-to-back pair" {
+  expect paired("abcd", "ab ba ab ac bd", forbidden: "ad", options: repeating) == "ab cd"
+}
+
+test "nobody sits out before their turn to avoid back-to-back pairs" {
+  earlier = "bc a, ca b, ab c, cb"
+  expect paired("abc", earlier, options: repeating) == "bc a"
+  expect sided("abc", earlier, options: repeating) == "bc"
+
+  // a has waited only a little longer than b, and without a, every pair has to be back to back.
+  expect paired("abcdefg", "a, b, c, d, e, f, g, ax bc de fg", "bd be bf bg df dg", repeating)
+    == "bc de fg a"
+}
+
+test "among those who are due the bye, it moves up to avoid a back-to-back pair" {
+  earlier = "bc da, ca eb, ae db, ec, ab dc"
+  expect paired("abcde", earlier, options: repeating) == "ac de b"
+  expect sided("abcde", earlier, options: repeating) == "ca ed"
 }
 
 fn explained(
@@ -271,6 +322,6 @@ test "a detour that was made for the sake of the rest says so" {
 }
 
 test "an earlier meeting isn't given as the reason when the partner is as much of a repeat" {
-  expect explained("abcd", "ab, ac, ac, ad", forbidden: "cd", options: repeating)
+  expect explained("abcd", "ab, ac, ac, ad, xy", forbidden: "cd", options: repeating)
     == ["ad 3: 1 needed to pair the rest, 1 met before"]
 }

@@ -1,5 +1,5 @@
-// The numbers that the search weighs rounds by. A cost can be the product of four counts (rounds
-// twice, meetings and items), which may not fit an Int.
+// The numbers that the search weighs rounds by. A cost can be the product of five counts (rounds
+// twice, meetings, pairs and items), which may not fit an Int.
 
 // This leaves room in an i128 to add up a few amounts.
 const limit: i128 = i128(1) << 124

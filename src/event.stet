@@ -39,7 +39,7 @@ fn Event.cost(self, choice: Choice, is_forbidden: pure fn(T, T) -> Bool) -> Cost
     if choice.chooser == search.bench {
       result is some(cost) and cost == @cost_of_bye(@history.waits[choice.partner])
     } else if @may_meet(choice.chooser, choice.partner, is_forbidden) {
-      result is some(cost) and cost == @history.times_met(choice.chooser, choice.partner)
+      result is some(cost) and cost == @history.repeat_cost(choice.chooser, choice.partner)
     } else {
       result is none
     }
@@ -48,14 +48,17 @@ fn Event.cost(self, choice: Choice, is_forbidden: pure fn(T, T) -> Bool) -> Cost
   Choice { chooser, partner } = choice
   if chooser == search.bench { return @bye_cost(partner) }
   if @keeps_apart(chooser, partner, is_forbidden) { return none }
-  meetings = @history.times_met(chooser, partner)
-  if meetings == 0 or @repeats is :if_needed { meetings } else { none }
+  repeat_cost = @history.repeat_cost(chooser, partner)
+  if repeat_cost == 0 or @repeats is :if_needed { repeat_cost } else { none }
 }
 
 // A bye that's at all early outweighs all the repeats that a round could have.
 fn Event.bye_cost(self, rank: Size) -> Cost {
-  checked_cost(@history.earliness(rank).checked_mul(@history.meeting_count + 1))
+  checked_cost(@history.earliness(rank).checked_mul(@above_all_repeats()))
 }
+
+// This is more than a round's pairs can cost, even if they're all back to back.
+fn Event.above_all_repeats(self) -> i128 { (@ranking.size / 2 + 1) * @history.back_to_back_cost() }
 
 pub fn Event.pair_up(self, is_forbidden: pure fn(T, T) -> Bool, work_budget: Size) -> Found
     fails Problem {
@@ -96,7 +99,7 @@ pub fn Event.is_cheapest(
   }
 
   bye_cost = if round.bye is some(rank) { @bye_cost(rank) } else { 0 }
-  cost = bye_cost + total(round.pairs, pair => @history.times_met(pair.first, pair.second))
+  cost = bye_cost + total(round.pairs, pair => @history.repeat_cost(pair.first, pair.second))
   2 * cost <= prices.floor(search.seats(@ranking.size)) and @fit(prices, :as_they_are, is_forbidden)
 }
 
@@ -173,7 +176,7 @@ spec fn Event.pair_fits(
   is_forbidden: pure fn(T, T) -> Bool,
 ) -> Bool {
   a == b
-    or prices.of_pair(a, b) <= counting.in_halves(@history.times_met(a, b))
+    or prices.of_pair(a, b) <= counting.in_halves(@history.repeat_cost(a, b))
     or not @may_meet(a, b, is_forbidden)
 }
 
@@ -199,11 +202,11 @@ spec fn Event.may_meet(self, a: Size, b: Size, is_forbidden: pure fn(T, T) -> Bo
 }
 
 spec fn Event.cost_of_bye(self, wait: Int) -> Int {
-  (@history.longest_wait - wait) * (@history.meeting_count + 1)
+  (@history.longest_wait - wait) * @above_all_repeats()
 }
 
 pub spec fn Event.cost_of_ranks(self, round: Round<Size>) -> Int {
-  round.pairs.sum(pair => @history.times_met(pair.first, pair.second))
+  round.pairs.sum(pair => @history.repeat_cost(pair.first, pair.second))
     + if round.bye is some(rank) and rank < @history.waits.size {
       @cost_of_bye(@history.waits[rank])
     } else {

@@ -6,10 +6,13 @@ import ./byes
 import ./lists { lookup }
 import ./sides { SideRecord }
 
+// How often two items have met, and whether they did in the last round.
+data Meetings { count: Size = 0, is_back_to_back: Bool = false }
+
 pub type History {
-  // How often two ranks have met. The smaller number comes first in a key.
-  meetings: Map<(Size, Size), Size>,
-  // The total of those.
+  // The key is two ranks, with the smaller number first.
+  meetings: Map<(Size, Size), Meetings>,
+  // The total of their counts.
   pub readonly meeting_count: Size = 0,
   // How long each rank has waited for a bye.
   pub readonly waits: List<Cost>,
@@ -41,6 +44,7 @@ pub fn History.of<T: Key + Copy + Owned>(ranking: [T], earlier: [Round<T>]) -> H
     invariant history.counts_pairs(ranking, pairs_in(earlier[..index]))
     invariant every past in earlier[..index] { not past.pairs_an_item_with_itself() }
 
+    is_last_round = index == earlier.size - 1
     for at, pair in round.pairs {
       invariant history.has_waits(ranking, earlier)
       invariant history.counts_pairs(ranking, pairs_in(earlier[..index]) + round.pairs[..at])
@@ -49,7 +53,7 @@ pub fn History.of<T: Key + Copy + Owned>(ranking: [T], earlier: [Round<T>]) -> H
       // Some programs write a bye this way, and ignoring it could make that item sit out again.
       if pair.first == pair.second { fail :paired_with_itself(index) }
       spec before = history
-      history.add_pair(ranks.get(pair.first), ranks.get(pair.second))
+      history.add_pair(ranks.get(pair.first), ranks.get(pair.second), is_last_round)
       proof counts_one_more(
         before,
         history,
@@ -105,13 +109,15 @@ spec fn is_index_of<T: Key>(ranks: Map<T, Size>, ranking: [T]) -> Bool {
 }
 
 // A side is none if its item has left.
-fn History.add_pair(edit self, first: Size?, second: Size?) {
+fn History.add_pair(edit self, first: Size?, second: Size?, is_last_round: Bool) {
   claim @is_one_pair_after(old self, first, second)
 
   if first is some(rank) { lookup(edit @sides, rank).add(:first) }
   if second is some(rank) { lookup(edit @sides, rank).add(:second) }
   if first is some(a) and second is some(b) {
-    @meetings.get_or_insert((min(a, b), max(a, b)), 0) += 1
+    edit met = @meetings.get_or_insert((min(a, b), max(a, b)), Meetings {})
+    met.count += 1
+    if is_last_round { met.is_back_to_back = true }
     @meeting_count += 1
   }
 }
@@ -147,9 +153,20 @@ proof fn counts_one_more<T: Key>(
   claim after.counts_pairs(ranking, pairs + [pair])
 }
 
-pub fn History.times_met(self, a: Size, b: Size) -> Size {
-  @meetings.get((min(a, b), max(a, b))) else 0
+fn History.meetings_of(self, a: Size, b: Size) -> Meetings {
+  @meetings.get((min(a, b), max(a, b))) else Meetings {}
 }
+
+pub fn History.times_met(self, a: Size, b: Size) -> Size { @meetings_of(a, b).count }
+
+// What it counts against a round if two ranks meet, which is 0 if they never have. Each earlier
+// meeting counts 1, and being back to back outweighs all the meetings that a round could have.
+pub fn History.repeat_cost(self, a: Size, b: Size) -> Cost {
+  met = @meetings_of(a, b)
+  if met.is_back_to_back { @back_to_back_cost() + met.count } else { met.count }
+}
+
+pub fn History.back_to_back_cost(self) -> Cost { i128(@meeting_count) + 1 }
 
 // How much less a rank has waited for a bye than whoever has waited longest.
 pub fn History.earliness(self, rank: Size) -> Cost {

@@ -44,11 +44,19 @@ fn Event.is_forbidden(self, a: Int, b: Int) -> Bool {
   @forbidden.has((@ranking[a], @ranking[b])) or @forbidden.has((@ranking[b], @ranking[a]))
 }
 
-fn Event.times_met(self, a: Int, b: Int) -> Int {
-  @earlier.sum(round => round.pairs.count(pair => {
+fn Event.times_met_in(self, round: Round<Int>, a: Int, b: Int) -> Int {
+  round.pairs.count(pair => {
     (pair.first, pair.second) == (@ranking[a], @ranking[b])
       or (pair.first, pair.second) == (@ranking[b], @ranking[a])
-  }))
+  })
+}
+
+fn Event.times_met(self, a: Int, b: Int) -> Int {
+  @earlier.sum(round => @times_met_in(round, a, b))
+}
+
+fn Event.is_back_to_back(self, a: Int, b: Int) -> Bool {
+  @earlier.last() is some(last) and @times_met_in(last, a, b) > 0
 }
 
 // A rank's place in the queue for the bye, where the least is next. Those who have never sat out
@@ -95,10 +103,12 @@ fn Event.candidates(self) -> List<Candidate> {
   })
 }
 
-// The turn of the one who sits out, and then how often the pairs have already met.
-fn Event.drawbacks(self, candidate: Candidate) -> (Turn, Int) {
+// The turn of the one who sits out, then how many pairs are back to back, and then how often the
+// pairs have already met.
+fn Event.drawbacks(self, candidate: Candidate) -> (Turn, Int, Int) {
   (
     candidate.bye.map(rank => @turn(rank)) else first_bye,
+    candidate.pairs.count(((a, b)) => @is_back_to_back(a, b)),
     candidate.pairs.sum(((a, b)) => @times_met(a, b)),
   )
 }
@@ -275,32 +285,37 @@ test "every far pair is explained, and its reasons are true" {
 
 // The tests from here on are of events with too many items or earlier rounds to try every round.
 
-// For two ranks, how often they've met, or none if they may not meet now.
-type Meetings = List<List<Int?>>
+// How many of some pairs are back to back, and how often they've met.
+type Tally = (Int, Int)
+
+// For two ranks, their tally, or none if they may not meet now.
+type Meetings = List<List<Tally?>>
 
 fn Event.meetings(self) -> Meetings {
-  List.filled_by(@ranking.size, a => List<Int?>.filled_by(a, b => {
+  List.filled_by(@ranking.size, a => List<Tally?>.filled_by(a, b => {
     times = @times_met(a, b)
-    if @is_forbidden(a, b) or (times > 0 and @repeats is :refused) { none } else { times }
+    if @is_forbidden(a, b) or (times > 0 and @repeats is :refused) { return none }
+    (if @is_back_to_back(a, b) { 1 } else { 0 }, times)
   }))
 }
 
-// The first way to pair some ranks that has the fewest earlier meetings, and how many that is. This
-// is backtracking that remembers the answer for each remainder.
+// The first way to pair some ranks that has the least tally, and what that is. This is backtracking
+// that remembers the answer for each remainder.
 fn best_pairs(
   ranks: List<Int>,
   meetings: Meetings,
-  edit known: Map<List<Int>, (Int, List<(Int, Int)>)?>,
-) -> (Int, List<(Int, Int)>)? {
-  top = ranks.first() else return (0, [])
+  edit known: Map<List<Int>, (Tally, List<(Int, Int)>)?>,
+) -> (Tally, List<(Int, Int)>)? {
+  top = ranks.first() else return ((0, 0), [])
   if known.has(ranks) { return known[ranks] }
-  var best: (Int, List<(Int, Int)>)? = none
+  var best: (Tally, List<(Int, Int)>)? = none
   for other in ranks[1..] {
-    times = meetings[other][top] else continue
+    tally = meetings[other][top] else continue
     remainder = ranks[1..].filter(rank => rank != other)
-    (total, pairs) = best_pairs(remainder, meetings, edit known) else continue
-    if best is some((least, _)) and least <= times + total { continue }
-    best = (times + total, [(top, other)] + pairs)
+    (rest, pairs) = best_pairs(remainder, meetings, edit known) else continue
+    total = (tally.0 + rest.0, tally.1 + rest.1)
+    if best is some((least, _)) and least <= total { continue }
+    best = (total, [(top, other)] + pairs)
   }
 
   known[ranks] = best
@@ -310,7 +325,7 @@ fn best_pairs(
 fn Event.best(self) -> Candidate? {
   ranks = List.filled_by(@ranking.size, rank => rank)
   meetings = @meetings()
-  var known = Map<List<Int>, (Int, List<(Int, Int)>)?>()
+  var known = Map<List<Int>, (Tally, List<(Int, Int)>)?>()
   if ranks.size % 2 == 0 {
     return Candidate { bye: none, pairs: (try best_pairs(ranks, meetings, edit known)).1 }
   }
@@ -360,17 +375,46 @@ test "after thousands of rounds, one bye still outweighs any number of repeats" 
   }
 }
 
-test "the round is the same if everyone has met everyone many more times" {
+// Adds a last round in which many of the ranked items' pairs met, some of them twice.
+fn Event.crowd_the_last_round(edit self, edit rng: random.Rng) {
+  percent = rng.below(101)
+  var pairs = List<Pair<Int>>()
+  for at, first in @ranking {
+    for second in @ranking[..at] {
+      if rng.below(100) < percent { pairs.grow_by(1 + rng.below(2), Pair { first, second }) }
+    }
+  }
+
+  @earlier.push(Round { pairs })
+}
+
+test "back-to-back pairs outweigh any number of older meetings, and one bye outweighs them all" {
+  size = each(3..14)
+  var rng = random.new(u64(size))
+  for _ in 0..30 {
+    var event = random_event(edit rng, size, :if_needed)
+    for round in copy event.earlier {
+      event.earlier.grow_by([0, 0, 30][rng.below(3)], Round { pairs: round.pairs })
+    }
+
+    event.crowd_the_last_round(edit rng)
+    event.expect_round(event.best())
+  }
+}
+
+test "the round is the same if everyone has met everyone many more times, before the last round" {
   extra = each(1, 50, 2000)
   var rng = random.new(u64(extra))
   for _ in 0..10 {
     var event = random_event(edit rng, 8 + rng.below(4), :if_needed)
     best = event.best() else continue
+    last = event.earlier.pop() else Round<Int> { pairs: [] }
     for at, first in event.ranking {
       pairs = event.ranking[..at].map(second => Pair { first, second })
       event.earlier.grow_by(extra, Round { pairs })
     }
 
+    event.earlier.push(last)
     event.expect_round(best)
   }
 }
@@ -444,7 +488,7 @@ test "in an event of many leagues, each is paired as it would be alone" {
     rng.shuffle(edit league_of)
     ranking = List.filled_by(league_of.size, rank => rank)
 
-    var whole = Event { ranking, earlier: [], forbidden: [], repeats }
+    var whole = Event { ranking, earlier: [Round { pairs: [] }], forbidden: [], repeats }
     var expected = Candidate { bye: none, pairs: [] }
     for league, size in sizes {
       members = ranking.filter(rank => league_of[rank] == league)
@@ -473,17 +517,27 @@ fn pairable_event(edit rng: random.Rng, size: Size, repeats: Repeats) -> (Event,
   }
 }
 
-// Adds a league's history and forbidden pairs, with `members` in place of its ranked items.
+// Adds a league's history and forbidden pairs, with `members` in place of its ranked items. All the
+// leagues' last pairs go in the event's last round.
 fn Event.include(edit self, league: Event, members: [Int]) {
-  for round in league.earlier {
+  var last = @earlier.pop() else panic("the event starts with an empty round")
+  for index, round in league.earlier {
     pairs = round.pairs.map(pair => Pair {
       first: league.renamed(pair.first, members),
       second: league.renamed(pair.second, members),
     })
 
-    @earlier.push(Round { pairs, bye: round.bye.map(item => league.renamed(item, members)) })
+    bye = round.bye.map(item => league.renamed(item, members))
+    if index < league.earlier.size - 1 {
+      @earlier.push(Round { pairs, bye })
+    } else {
+      // A round has just one bye, and only an odd league's matters.
+      last.pairs.extend(pairs)
+      if members.size % 2 == 1 { last.bye = bye }
+    }
   }
 
+  @earlier.push(last)
   for a, first in members {
     for b, second in members[..a] {
       if league.is_forbidden(a, b) { @forbidden.push((first, second)) }

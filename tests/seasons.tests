@@ -1,7 +1,7 @@
 // Plays whole seasons, in which items come and go, and looks at them as an entrant would. These
 // tests know nothing of how a round is chosen.
 
-import pairing { Options, Round, next_round }
+import pairing { Options, Pair, Round, next_round }
 import random
 
 const item_count = 12
@@ -56,4 +56,45 @@ test "however rarely someone comes, they get to play between one bye and the nex
     owed_a_game.retain(item => not present.has(item))
     if bye is some(item) { owed_a_game.add(item) }
   }
+}
+
+fn have_met(round: Round<Int>, a: Int, b: Int) -> Bool {
+  round.pairs.has(Pair { first: a, second: b }) or round.pairs.has(Pair { first: b, second: a })
+}
+
+fn expect_new_partners_each_round(rounds: [Round<Int>]) {
+  for at in 1..rounds.size {
+    for pair in rounds[at].pairs { expect not have_met(rounds[at - 1], pair.first, pair.second) }
+  }
+}
+
+test "in a year of weekly practice, nobody gets last week's partner" (seed: u64) {
+  var rng = random.new(seed), rounds = List<Round<Int>>()
+  var ranking = List.filled_by(3 + rng.below(item_count - 2), item => item)
+  for _ in 0..52 {
+    rounds.push(next_round(ranking, rounds, (_, _) => false, Options { repeats: :if_needed }).round)
+
+    // The ranking drifts.
+    at = rng.below(ranking.size - 1)
+    ranking.swap(at, at + 1)
+  }
+
+  expect_new_partners_each_round(rounds)
+}
+
+test "two whose ban is lifted meet at once, but never two rounds running" {
+  var rounds = List<Round<Int>>()
+  for number in 1..=60 {
+    next = next_round(
+      [0, 1, 2, 3, 4, 5],
+      rounds,
+      (a, b) => { number <= 40 and a == 0 and b == 1 },
+      Options { repeats: :if_needed },
+    )
+
+    rounds.push(next.round)
+  }
+
+  expect rounds.find_where(round => have_met(round, 0, 1)) == 40
+  expect_new_partners_each_round(rounds)
 }
