@@ -40,7 +40,7 @@ demo/main.stet is a tournament whose ranking changes between rounds.
 | `near` | 2 | A pair that's more than this many places apart is explained. |
 | `work_budget` | 1,000,000,000 | The steps that backing up may take. A step is a look at one item or one possible pair. The default is some seconds' work. |
 
-The result's `round` has the `pairs`, from the top down, each with its `first` and `second` side, and the `bye`. Its `detours` explain the far pairs. Each counts the items that the higher one went past, by reason: `:sitting_out`, `:taken` by a higher rank, `:forbidden`, `:met_before`, or `:needed_elsewhere` to pair the rest.
+The result's `round` has the `pairs`, from the top down, each with its `first` and `second` side, and the `bye`. Its `detours` explain the far pairs. Each counts the items that the higher one went past, by reason: `:sitting_out`, `:taken` by a higher rank, `:forbidden`, `:met_before`, or `:needed_elsewhere` to pair the rest. An item is `:met_before` if it would be a worse repeat than the chosen partner, by rules 2 and 3 below.
 
 | It fails with | When |
 |-|-|

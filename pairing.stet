@@ -38,9 +38,10 @@ pub table Reason   | phrase: Str {
   sitting_out      | "sitting out"
   taken            | "taken by a higher rank"
   forbidden        | "forbidden"
-  // They've met more often than the pair that was made.
+  // They'd be back to back, and the pair that was made isn't. Or that's true of both or neither,
+  // and they've met more often.
   met_before       | "met before"
-  // Without that item, the rest couldn't have been paired, or only with more repeats.
+  // Without that item, the rest couldn't have been paired, or only with worse repeats.
   needed_elsewhere | "needed to pair the rest"
 }
 

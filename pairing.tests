@@ -325,3 +325,23 @@ test "an earlier meeting isn't given as the reason when the partner is as much o
   expect explained("abcd", "ab, ac, ac, ad, xy", forbidden: "cd", options: repeating)
     == ["ad 3: 1 needed to pair the rest, 1 met before"]
 }
+
+const repeating_near = Options { repeats: :if_needed, near: 1 }
+
+test "last round's partner is passed over as met before, however often the chosen one was met" {
+  expected: List<Text> = ["ac 2: 1 met before", "bd 2: 1 taken by a higher rank"]
+  expect explained("abcd", one_lap, options: repeating_near) == expected
+  expect explained("abcd", "ac, ac, ab", forbidden: "ad", options: repeating_near) == expected
+}
+
+test "if the chosen partner is back to back, an older one was needed elsewhere" {
+  expect explained("abcd", "ab, ab, ac", forbidden: "ad cd", options: repeating_near)[0]
+    == "ac 2: 1 needed to pair the rest"
+}
+
+test "if both are back to back, the one that was met more often is met before" {
+  expect explained("abcd", "ab, ab ac", forbidden: "ad", options: repeating_near)[0]
+    == "ac 2: 1 met before"
+  expect explained("abcd", "ab ac", forbidden: "ad cd", options: repeating_near)[0]
+    == "ac 2: 1 needed to pair the rest"
+}

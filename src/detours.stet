@@ -52,7 +52,9 @@ fn reason(
   }
 
   if is_forbidden(chooser, other) { return :forbidden }
-  if history.times_met(chooser, other) > history.times_met(chooser, partner) { return :met_before }
+  if history.repeat_cost(chooser, other) > history.repeat_cost(chooser, partner) {
+    return :met_before
+  }
 
   // The search takes the nearest partner that does no harm to the rest, so this one would have.
   :needed_elsewhere

@@ -246,6 +246,10 @@ fn Event.plain_reason(self, best: Candidate, higher: Int, lower: Int, other: Int
   if best.bye == other { return :sitting_out }
   if best.pairs.any(((a, b)) => a < higher and b == other) { return :taken }
   if @is_forbidden(higher, other) { return :forbidden }
+  if @is_back_to_back(higher, other) != @is_back_to_back(higher, lower) {
+    return if @is_back_to_back(higher, other) { :met_before } else { none }
+  }
+
   if @times_met(higher, other) > @times_met(higher, lower) { :met_before } else { none }
 }
 
