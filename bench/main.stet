@@ -1,4 +1,5 @@
 // Times the package on large events, and on ones that are built to make it back up a long way.
+// Given an argument, it runs just the events that have that in their names.
 
 import pairing { Options, Round, next_round }
 import random
@@ -6,6 +7,8 @@ import random
 const repeating = Options { repeats: :if_needed }
 
 fn timed(name: Str, work: fn() -> Text) {
+  if Env.args() is [wanted] and not name.contains(wanted) { return }
+
   start = Clock.monotonic()
   outcome = work()
   Console.print("{(Clock.monotonic() - start).ms().text().pad_start(6)} ms  {name}: {outcome}")

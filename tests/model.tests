@@ -406,6 +406,35 @@ test "back-to-back pairs outweigh any number of older meetings, and one bye outw
   }
 }
 
+test "whatever the budget, the answer is the same or there's none" (seed: u64, repeats: Repeats) {
+  var rng = random.new(seed)
+  var event = random_event(edit rng, rng.below(12), repeats)
+  if rng.below(2) == 0 { event.crowd_the_last_round(edit rng) }
+  expected: Pairing<Int>? = event.actual() catch :impossible { none }
+
+  // The budget grows until it's enough.
+  var work_budget: Size = 0
+  loop {
+    answer: Pairing<Int>? = next_round(
+      event.ranking,
+      event.earlier,
+      (a, b) => { event.forbidden.has((a, b)) },
+      Options { repeats, work_budget },
+    ) catch e {
+      if e is :out_of_budget {
+        work_budget += 1 + work_budget / 10
+        continue
+      }
+
+      expect e is :impossible
+      none
+    }
+
+    expect answer == expected
+    return
+  }
+}
+
 test "the round is the same if everyone has met everyone many more times, before the last round" {
   extra = each(1, 50, 2000)
   var rng = random.new(u64(extra))

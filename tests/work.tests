@@ -23,7 +23,13 @@ test "a round of repeats needs steps in proportion to the cube of its size" {
 
     ranking = List.filled_by(size, rank => rank)
     options = Options { repeats: :if_needed, work_budget: 8 * size.pow(3) }
-    next = next_round(ranking, [Round { pairs }], (a, b) => forbidden.has((a, b)), options)
-    expect next.round.pairs.size == size / 2
+
+    // At first every pair is back to back, then none is, and then those that were just chosen are.
+    var earlier: List<Round<Int>> = [Round { pairs }]
+    for step in 0..3 {
+      round = next_round(ranking, earlier, (a, b) => forbidden.has((a, b)), options).round
+      expect round.pairs.size == size / 2
+      earlier.push(if step == 0 { Round { pairs: [] } } else { round })
+    }
   }
 }
