@@ -80,10 +80,11 @@ These are **checked on every call**, and it's proved that an answer that breaks 
 - No pair has met before, unless you permit repeats.
 - No allowed round gives the bye to someone who has waited longer.
 - Nobody sits out twice if an allowed round has a first-time bye, or two rounds running if one gives the bye to anyone else.
-- No allowed round with as fair a bye has fewer earlier meetings.
+- No allowed round with as fair a bye has fewer back-to-back pairs, or as few and fewer earlier meetings.
+- Nobody has the same partner two rounds running if an allowed round with as fair a bye has no such pair, and nobody meets an earlier partner if one has no repeat.
 - A call only fails with `:impossible` if no round is allowed.
 
-The last four need no second search. The matching returns evidence that nothing is better, and checking that looks at no more pairs than the search was charged for (src/prices.stet).
+The last five need no second search. The matching returns evidence that nothing is better, and checking that looks at no more pairs than the search was charged for (src/prices.stet).
 
 The rest is **only tested**:
 - That the search passes those checks, and that backing up finds a round when the budget is enough. The claims would allow it to run out every time, so how much is enough is tested for rounds of repeats.

@@ -146,12 +146,43 @@ pub fn next_round<T: Key + Copy + Owned>(
     }
   }
 
-  // And none that has as fair a bye has fewer repeats.
+  // None that has as fair a bye has fewer back-to-back pairs.
   claim if succeeds {
     every other: Round<T> {
       if other.is_allowed(ranking, earlier, is_forbidden, options.repeats)
           and other.bye_wait(earlier) == result.round.bye_wait(earlier) {
+        result.round.back_to_back_count(earlier) <= other.back_to_back_count(earlier)
+      }
+    }
+  }
+
+  // And none that's as good in both those ways has fewer earlier meetings.
+  claim if succeeds {
+    every other: Round<T> {
+      if other.is_allowed(ranking, earlier, is_forbidden, options.repeats)
+          and other.bye_wait(earlier) == result.round.bye_wait(earlier)
+          and other.back_to_back_count(earlier) == result.round.back_to_back_count(earlier) {
         result.round.earlier_meetings(earlier) <= other.earlier_meetings(earlier)
+      }
+    }
+  }
+
+  // Nobody meets an earlier partner if a round with as fair a bye has no repeat.
+  claim if succeeds and result.round.earlier_meetings(earlier) > 0 {
+    every other: Round<T> {
+      if other.is_allowed(ranking, earlier, is_forbidden, options.repeats)
+          and other.bye_wait(earlier) >= result.round.bye_wait(earlier) {
+        other.earlier_meetings(earlier) > 0
+      }
+    }
+  }
+
+  // Nobody has the same partner two rounds running if a round with as fair a bye has no such pair.
+  claim if succeeds and earlier.last() is some(last) and result.round.shares_a_pair_with(last) {
+    every other: Round<T> {
+      if other.is_allowed(ranking, earlier, is_forbidden, options.repeats)
+          and other.bye_wait(earlier) >= result.round.bye_wait(earlier) {
+        other.shares_a_pair_with(last)
       }
     }
   }

@@ -42,6 +42,15 @@ pub spec fn Round.earlier_meetings<T: Equal>(self, earlier: [Round<T>]) -> Int {
   @pairs.sum(pair => times_met(pair.first, pair.second, pairs_in(earlier)))
 }
 
+// How many of a round's pairs met in the last of the earlier rounds.
+pub spec fn Round.back_to_back_count<T: Equal>(self, earlier: [Round<T>]) -> Int {
+  @pairs.count(pair => is_back_to_back(pair.first, pair.second, earlier))
+}
+
+pub spec fn is_back_to_back<T: Equal>(a: T, b: T, earlier: [Round<T>]) -> Bool {
+  earlier.last() is some(last) and last.has_met(a, b)
+}
+
 pub spec fn Round.has_paired<T: Equal>(self, item: T) -> Bool {
   any pair in @pairs { pair.first == item or pair.second == item }
 }
@@ -50,6 +59,10 @@ pub spec fn Round.has_met<T: Equal>(self, a: T, b: T) -> Bool {
   any pair in @pairs {
     (pair.first == a and pair.second == b) or (pair.first == b and pair.second == a)
   }
+}
+
+pub spec fn Round.shares_a_pair_with<T: Equal>(self, other: Round<T>) -> Bool {
+  any pair in @pairs { times_met(pair.first, pair.second, other.pairs) > 0 }
 }
 
 // Whether no item is listed twice, and none was paired with itself.

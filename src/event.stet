@@ -3,12 +3,12 @@
 part proofs/first_pass, proofs/rounds
 
 import ../pairing {
-  Pair, Problem, Repeats, Round, is_distinct, is_next_to_sit_out, is_well_formed, may_meet_anew,
-  needs_backing_up, pairs_in, runs_out_of_partners, times_met,
+  Pair, Problem, Repeats, Round, is_back_to_back, is_distinct, is_next_to_sit_out, is_well_formed,
+  may_meet_anew, needs_backing_up, pairs_in, runs_out_of_partners, times_met,
 }
 import ./amounts { Cost, checked_cost, total }
 import ./budget { Budget, Exhausted }
-import ./history { History }
+import ./history { History, back_to_back_is_a_repeat }
 import ./lists { lookup }
 import ./prices { Prices, ends_of, no_way_is_below_the_floor, pair_price_basics, pairs_up }
 import ./search { Choice, Found, all_seats, gets_stuck, is_free, takes }
@@ -215,6 +215,10 @@ pub spec fn Event.cost_of_ranks(self, round: Round<Size>) -> Int {
 }
 
 pub spec fn Event.cost_of_round(self, round: Round<T>) -> Int {
-  round.earlier_meetings(@earlier)
+  @cost_of_pairs(round.pairs)
     + if round.bye is none { 0 } else { @cost_of_bye(round.bye_wait(@earlier)) }
+}
+
+spec fn Event.cost_of_pairs(self, pairs: [Pair<T>]) -> Int {
+  pairs.sum(pair => @history.repeat_cost_of(pair.first, pair.second, @earlier))
 }

@@ -24,6 +24,14 @@ test "a needless second bye or repeat is noticed" {
   expect not event.is_cheapest(round(1, 2, bye: 0), prices, none_forbidden)
 }
 
+test "a needless back-to-back pair is noticed, although it has no more meetings" {
+  earlier = crowded() + [Round { pairs: [Pair { first: 1, second: 0 }] }]
+  event = Event.new(ranking, earlier, :if_needed)
+  prices = event.pair_up(none_forbidden, 1000).prices
+  expect event.is_cheapest(round(1, 2, bye: 0), prices, none_forbidden)
+  expect not event.is_cheapest(round(0, 1, bye: 2), prices, none_forbidden)
+}
+
 test "a round is only ruled out if there's none" {
   earlier = crowded()
   event = Event.new(ranking, earlier, :refused)

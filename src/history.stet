@@ -1,6 +1,8 @@
 // What the earlier rounds say about the items that are ranked now.
 
-import ../pairing { Pair, Problem, Round, is_well_formed, lead_of, pairs_in, times_met, wait_of }
+import ../pairing {
+  Pair, Problem, Round, is_back_to_back, is_well_formed, lead_of, pairs_in, times_met, wait_of,
+}
 import ./amounts { Cost }
 import ./byes
 import ./lists { lookup }
@@ -42,12 +44,17 @@ pub fn History.of<T: Key + Copy + Owned>(ranking: [T], earlier: [Round<T>]) -> H
   for index, round in earlier {
     invariant history.has_waits(ranking, earlier)
     invariant history.counts_pairs(ranking, pairs_in(earlier[..index]))
+    invariant history.marks_pairs(
+      ranking,
+      if index == earlier.size { last_pairs(earlier) } else { [] },
+    )
     invariant every past in earlier[..index] { not past.pairs_an_item_with_itself() }
 
     is_last_round = index == earlier.size - 1
     for at, pair in round.pairs {
       invariant history.has_waits(ranking, earlier)
       invariant history.counts_pairs(ranking, pairs_in(earlier[..index]) + round.pairs[..at])
+      invariant history.marks_pairs(ranking, if is_last_round { round.pairs[..at] } else { [] })
       invariant every done in round.pairs[..at] { done.first != done.second }
 
       // Some programs write a bye this way, and ignoring it could make that item sit out again.
@@ -61,16 +68,44 @@ pub fn History.of<T: Key + Copy + Owned>(ranking: [T], earlier: [Round<T>]) -> H
         ranking,
         pairs_in(earlier[..index]) + round.pairs[..at],
         pair,
+        is_last_round,
       )
+      proof marks_one_more(before, history, ranks, ranking, round.pairs[..at], pair, is_last_round)
     }
   }
 
+  proof marks_give_the_costs(history, ranking, earlier)
   history
 }
 
 // Whether each count is that of the item at its rank.
 pub spec fn History.describes<T: Equal>(self, ranking: [T], earlier: [Round<T>]) -> Bool {
-  @has_waits(ranking, earlier) and @counts_pairs(ranking, pairs_in(earlier))
+  @has_waits(ranking, earlier)
+    and @counts_pairs(ranking, pairs_in(earlier))
+    and @has_costs(ranking, earlier)
+}
+
+spec fn History.has_costs<T: Equal>(self, ranking: [T], earlier: [Round<T>]) -> Bool {
+  every a in 0..ranking.size, b in 0..ranking.size {
+    @repeat_cost(a, b) == @repeat_cost_of(ranking[a], ranking[b], earlier)
+      and (@repeat_cost(a, b) == 0) == (@times_met(a, b) == 0)
+  }
+}
+
+pub spec fn History.repeat_cost_of<T: Equal>(self, a: T, b: T, earlier: [Round<T>]) -> Int {
+  times_met(a, b, pairs_in(earlier))
+    + if is_back_to_back(a, b, earlier) { @back_to_back_cost() } else { 0 }
+}
+
+spec fn last_pairs<T>(rounds: [Round<T>]) -> [Pair<T>] {
+  if rounds.last() is some(last) { last.pairs } else { [] }
+}
+
+// Whether just these pairs are marked as back to back.
+spec fn History.marks_pairs<T: Equal>(self, ranking: [T], pairs: [Pair<T>]) -> Bool {
+  every a in 0..ranking.size, b in 0..ranking.size {
+    @meetings_of(a, b).is_back_to_back == (times_met(ranking[a], ranking[b], pairs) > 0)
+  }
 }
 
 spec fn History.has_waits<T: Equal>(self, ranking: [T], earlier: [Round<T>]) -> Bool {
@@ -110,7 +145,7 @@ spec fn is_index_of<T: Key>(ranks: Map<T, Size>, ranking: [T]) -> Bool {
 
 // A side is none if its item has left.
 fn History.add_pair(edit self, first: Size?, second: Size?, is_last_round: Bool) {
-  claim @is_one_pair_after(old self, first, second)
+  claim @is_one_pair_after(old self, first, second, is_last_round)
 
   if first is some(rank) { lookup(edit @sides, rank).add(:first) }
   if second is some(rank) { lookup(edit @sides, rank).add(:second) }
@@ -122,7 +157,13 @@ fn History.add_pair(edit self, first: Size?, second: Size?, is_last_round: Bool)
   }
 }
 
-spec fn History.is_one_pair_after(self, before: History, first: Size?, second: Size?) -> Bool {
+spec fn History.is_one_pair_after(
+  self,
+  before: History,
+  first: Size?,
+  second: Size?,
+  is_last_round: Bool,
+) -> Bool {
   @waits == before.waits
     and @sides.size == before.sides.size
     and (every rank, record in @sides {
@@ -136,6 +177,11 @@ spec fn History.is_one_pair_after(self, before: History, first: Size?, second: S
         == before.times_met(a, b)
           + if (first == a and second == b) or (first == b and second == a) { 1 } else { 0 }
     })
+    and (every a in 0..@sides.size, b in 0..@sides.size {
+      @meetings_of(a, b).is_back_to_back
+        == (before.meetings_of(a, b).is_back_to_back
+          or (is_last_round and ((first == a and second == b) or (first == b and second == a))))
+    })
     and @meeting_count
       == before.meeting_count + if first is not none and second is not none { 1 } else { 0 }
 }
@@ -147,10 +193,55 @@ proof fn counts_one_more<T: Key>(
   ranking: [T],
   pairs: [Pair<T>],
   pair: Pair<T>,
+  is_last_round: Bool,
 ) {
   require is_index_of(ranks, ranking) and before.counts_pairs(ranking, pairs)
-  require after.is_one_pair_after(before, ranks.get(pair.first), ranks.get(pair.second))
+  require after.is_one_pair_after(
+    before,
+    ranks.get(pair.first),
+    ranks.get(pair.second),
+    is_last_round,
+  )
   claim after.counts_pairs(ranking, pairs + [pair])
+}
+
+proof fn marks_one_more<T: Key>(
+  before: History,
+  after: History,
+  ranks: Map<T, Size>,
+  ranking: [T],
+  pairs: [Pair<T>],
+  pair: Pair<T>,
+  is_last_round: Bool,
+) {
+  require is_index_of(ranks, ranking) and before.sides.size == ranking.size
+  require before.marks_pairs(ranking, if is_last_round { pairs } else { [] })
+  require after.is_one_pair_after(
+    before,
+    ranks.get(pair.first),
+    ranks.get(pair.second),
+    is_last_round,
+  )
+  claim after.marks_pairs(ranking, if is_last_round { pairs + [pair] } else { [] })
+}
+
+proof fn marks_give_the_costs<T: Equal>(history: History, ranking: [T], earlier: [Round<T>]) {
+  require history.counts_pairs(ranking, pairs_in(earlier))
+    and history.marks_pairs(ranking, last_pairs(earlier))
+  claim history.has_costs(ranking, earlier)
+
+  prove every a in 0..ranking.size, b in 0..ranking.size {
+    history.meetings_of(a, b).is_back_to_back == is_back_to_back(ranking[a], ranking[b], earlier)
+      and if history.meetings_of(a, b).is_back_to_back { history.times_met(a, b) > 0 }
+  } by {
+    back_to_back_is_a_repeat(ranking[a], ranking[b], earlier)
+  }
+}
+
+pub proof fn back_to_back_is_a_repeat<T: Equal>(a: T, b: T, earlier: [Round<T>]) {
+  claim is_back_to_back(a, b, earlier)
+    == (earlier.last() is some(last) and times_met(a, b, last.pairs) > 0)
+  claim if is_back_to_back(a, b, earlier) { times_met(a, b, pairs_in(earlier)) > 0 }
 }
 
 fn History.meetings_of(self, a: Size, b: Size) -> Meetings {

@@ -2,7 +2,7 @@
 
 part of event
 
-// If a round costs no more than the floor, no other has a fairer bye, or as fair a one and fewer
+// If a round costs no more than the floor, no other has a fairer bye, or as fair a one and better
 // repeats.
 pub proof fn none_is_better<T: Key + Copy + Owned>(
   event: Event<T>,
@@ -16,8 +16,11 @@ pub proof fn none_is_better<T: Key + Copy + Owned>(
   claim every other: Round<T> {
     if other.is_allowed(event.ranking, event.earlier, is_forbidden, event.repeats) {
       is_no_worse(round, other, event.earlier)
+        and does_no_needless_harm(round, other, event.earlier)
     }
   } by {
+    back_to_back_basics(round, event.earlier)
+    back_to_back_basics(other, event.earlier)
     costs_at_least_the_floor(event, other, prices, :as_they_are, is_forbidden)
     byes_outweigh_repeats(event, round, other)
   }
@@ -26,6 +29,26 @@ pub proof fn none_is_better<T: Key + Copy + Owned>(
 pub spec fn is_no_worse<T: Equal>(round: Round<T>, other: Round<T>, earlier: [Round<T>]) -> Bool {
   round.bye_wait(earlier) > other.bye_wait(earlier)
     or (round.bye_wait(earlier) == other.bye_wait(earlier)
+      and repeats_no_worse(round, other, earlier))
+}
+
+// Whether a round has a repeat, or a back-to-back pair, only if one with as fair a bye does too.
+pub spec fn does_no_needless_harm<T: Equal>(
+  round: Round<T>,
+  other: Round<T>,
+  earlier: [Round<T>],
+) -> Bool {
+  if other.bye_wait(earlier) >= round.bye_wait(earlier) {
+    (if round.earlier_meetings(earlier) > 0 { other.earlier_meetings(earlier) > 0 })
+      and if earlier.last() is some(last) and round.shares_a_pair_with(last) {
+        other.shares_a_pair_with(last)
+      }
+  }
+}
+
+spec fn repeats_no_worse<T: Equal>(round: Round<T>, other: Round<T>, earlier: [Round<T>]) -> Bool {
+  round.back_to_back_count(earlier) < other.back_to_back_count(earlier)
+    or (round.back_to_back_count(earlier) == other.back_to_back_count(earlier)
       and round.earlier_meetings(earlier) <= other.earlier_meetings(earlier))
 }
 
@@ -45,8 +68,65 @@ proof fn byes_outweigh_repeats<T: Key + Copy + Owned>(
   // Both rounds have a bye or neither does.
   prove (round.bye is none) == (other.bye is none)
 
-  // All the repeats cost less than an early bye.
-  prove other.earlier_meetings(event.earlier) <= event.history.meeting_count
+  // All the meetings cost less than a back-to-back pair.
+  pair_costs_add_up(event, round.pairs)
+  pair_costs_add_up(event, other.pairs)
+  prove other.earlier_meetings(event.earlier) < event.history.back_to_back_cost()
+
+  // And all the repeats cost less than an early bye.
+  prove other.back_to_back_count(event.earlier) <= event.ranking.size / 2
+  prove event.cost_of_pairs(other.pairs) < event.above_all_repeats()
+
+  if round.bye is not none {
+    longest = event.history.longest_wait
+    first_digit_decides(
+      event.above_all_repeats(),
+      (longest - round.bye_wait(event.earlier), event.cost_of_pairs(round.pairs)),
+      (longest - other.bye_wait(event.earlier), event.cost_of_pairs(other.pairs)),
+    )
+  }
+
+  if round.bye_wait(event.earlier) == other.bye_wait(event.earlier) {
+    first_digit_decides(
+      event.history.back_to_back_cost(),
+      (round.back_to_back_count(event.earlier), round.earlier_meetings(event.earlier)),
+      (other.back_to_back_count(event.earlier), other.earlier_meetings(event.earlier)),
+    )
+  }
+}
+
+// Numbers of two digits are in the order of their first digits, and then of their second.
+proof fn first_digit_decides(base: Int, a: (Int, Int), b: (Int, Int)) {
+  require 0 <= a.1 and 0 <= b.1 < base and a.0 * base + a.1 <= b.0 * base + b.1
+  claim a.0 < b.0 or (a.0 == b.0 and a.1 <= b.1)
+}
+
+// A round has a back-to-back pair just if it shares one with the last round, and that's a repeat.
+proof fn back_to_back_basics<T: Equal>(round: Round<T>, earlier: [Round<T>]) {
+  claim (round.back_to_back_count(earlier) > 0)
+    == (earlier.last() is some(last) and round.shares_a_pair_with(last))
+  claim if round.back_to_back_count(earlier) > 0 { round.earlier_meetings(earlier) > 0 }
+
+  prove every pair in round.pairs {
+    is_back_to_back(pair.first, pair.second, earlier)
+        == (earlier.last() is some(last) and times_met(pair.first, pair.second, last.pairs) > 0)
+      and if is_back_to_back(pair.first, pair.second, earlier) {
+        times_met(pair.first, pair.second, pairs_in(earlier)) > 0
+      }
+  } by {
+    back_to_back_is_a_repeat(pair.first, pair.second, earlier)
+  }
+}
+
+proof fn pair_costs_add_up<T: Key + Copy + Owned>(event: Event<T>, pairs: [Pair<T>]) {
+  claim event.cost_of_pairs(pairs)
+    == pairs.sum(pair => times_met(pair.first, pair.second, pairs_in(event.earlier)))
+      + event.history.back_to_back_cost() * pairs.count(
+        pair => is_back_to_back(pair.first, pair.second, event.earlier)
+      )
+  decreases pairs.size
+
+  if pairs.size > 0 { pair_costs_add_up(event, pairs[..pairs.size - 1]) }
 }
 
 // An allowed round pairs up the seats by choices that can be made, so the floor applies to it.
@@ -63,7 +143,6 @@ proof fn costs_at_least_the_floor<T: Key + Copy + Owned>(
   }
 
   ranking = event.ranking
-  past = pairs_in(event.earlier)
   if not event.prices_fit(prices, counting, is_forbidden) { return }
   has_each_rank_once(round, ranking)
   pairs_up_the_seats(round, ranking)
@@ -74,7 +153,7 @@ proof fn costs_at_least_the_floor<T: Key + Copy + Owned>(
   )
   prove every pair in round.pairs {
     prices.of_pair(rank_of(pair.first, ranking), rank_of(pair.second, ranking))
-      <= counting.in_halves(times_met(pair.first, pair.second, past))
+      <= counting.in_halves(event.history.repeat_cost_of(pair.first, pair.second, event.earlier))
   } by {
     a = rank_of(pair.first, ranking)
     b = rank_of(pair.second, ranking)
@@ -87,7 +166,7 @@ proof fn costs_at_least_the_floor<T: Key + Copy + Owned>(
   }
 
   prove rank_pairs(round, ranking).sum(pair => prices.of_pair(pair.0, pair.1))
-    <= counting.in_halves(round.earlier_meetings(event.earlier))
+    <= counting.in_halves(event.cost_of_pairs(round.pairs))
 }
 
 proof fn pairs_up_the_seats<T: Equal>(round: Round<T>, ranking: [T]) {
@@ -109,6 +188,7 @@ proof fn has_each_rank_once<T: Equal>(round: Round<T>, ranking: [T]) {
   claim if round.bye is some(item) { ranking.has(item) }
   claim is_permutation(ranks_in(round, ranking), range_list(0, ranking.size))
   claim (round.bye is none) == (ranking.size % 2 == 0)
+  claim round.pairs.size == ranking.size / 2
 
   prove every pair in round.pairs {
     ranking.has(pair.first) and ranking.has(pair.second) and pair.first != pair.second
