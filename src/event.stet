@@ -8,7 +8,7 @@ import ../pairing {
 }
 import ./amounts { Cost, checked_cost, total }
 import ./budget { Budget, Exhausted }
-import ./history { History, back_to_back_is_a_repeat }
+import ./history { History }
 import ./lists { lookup }
 import ./prices { Prices, ends_of, no_way_is_below_the_floor, pair_price_basics, pairs_up }
 import ./search { Choice, Found, all_seats, gets_stuck, is_free, takes }

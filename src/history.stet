@@ -238,7 +238,7 @@ proof fn marks_give_the_costs<T: Equal>(history: History, ranking: [T], earlier:
   }
 }
 
-pub proof fn back_to_back_is_a_repeat<T: Equal>(a: T, b: T, earlier: [Round<T>]) {
+proof fn back_to_back_is_a_repeat<T: Equal>(a: T, b: T, earlier: [Round<T>]) {
   claim is_back_to_back(a, b, earlier)
     == (earlier.last() is some(last) and times_met(a, b, last.pairs) > 0)
   claim if is_back_to_back(a, b, earlier) { times_met(a, b, pairs_in(earlier)) > 0 }

@@ -19,7 +19,6 @@ pub proof fn none_is_better<T: Key + Copy + Owned>(
         and does_no_needless_harm(round, other, event.earlier)
     }
   } by {
-    back_to_back_basics(round, event.earlier)
     back_to_back_basics(other, event.earlier)
     costs_at_least_the_floor(event, other, prices, :as_they_are, is_forbidden)
     byes_outweigh_repeats(event, round, other)
@@ -68,9 +67,10 @@ proof fn byes_outweigh_repeats<T: Key + Copy + Owned>(
   // Both rounds have a bye or neither does.
   prove (round.bye is none) == (other.bye is none)
 
-  // All the meetings cost less than a back-to-back pair.
   pair_costs_add_up(event, round.pairs)
   pair_costs_add_up(event, other.pairs)
+
+  // All the meetings cost less than a back-to-back pair.
   prove other.earlier_meetings(event.earlier) < event.history.back_to_back_cost()
 
   // And all the repeats cost less than an early bye.
@@ -83,14 +83,6 @@ proof fn byes_outweigh_repeats<T: Key + Copy + Owned>(
       event.above_all_repeats(),
       (longest - round.bye_wait(event.earlier), event.cost_of_pairs(round.pairs)),
       (longest - other.bye_wait(event.earlier), event.cost_of_pairs(other.pairs)),
-    )
-  }
-
-  if round.bye_wait(event.earlier) == other.bye_wait(event.earlier) {
-    first_digit_decides(
-      event.history.back_to_back_cost(),
-      (round.back_to_back_count(event.earlier), round.earlier_meetings(event.earlier)),
-      (other.back_to_back_count(event.earlier), other.earlier_meetings(event.earlier)),
     )
   }
 }
@@ -106,16 +98,6 @@ proof fn back_to_back_basics<T: Equal>(round: Round<T>, earlier: [Round<T>]) {
   claim (round.back_to_back_count(earlier) > 0)
     == (earlier.last() is some(last) and round.shares_a_pair_with(last))
   claim if round.back_to_back_count(earlier) > 0 { round.earlier_meetings(earlier) > 0 }
-
-  prove every pair in round.pairs {
-    is_back_to_back(pair.first, pair.second, earlier)
-        == (earlier.last() is some(last) and times_met(pair.first, pair.second, last.pairs) > 0)
-      and if is_back_to_back(pair.first, pair.second, earlier) {
-        times_met(pair.first, pair.second, pairs_in(earlier)) > 0
-      }
-  } by {
-    back_to_back_is_a_repeat(pair.first, pair.second, earlier)
-  }
 }
 
 proof fn pair_costs_add_up<T: Key + Copy + Owned>(event: Event<T>, pairs: [Pair<T>]) {
