@@ -63,7 +63,7 @@ Those who have never sat out have waited the longest. Next is whoever has played
 
 Then the first side of each pair goes to whichever has the smaller lead of firsts over seconds.
 
-It pairs from the top down, and backs up when the remainder can't be paired. Backing up uses a matching algorithm in place of trial and error, so it never takes exponential time. In bench/main.stet, a round of 100,001 entrants takes about 25 ms. Backing up all the way to the top costs far more: with the weakest 40% of 1,001 entrants in one club, a round takes half a second, and with the weakest half of 2,000, it needs more than the default budget. A round that needs repeats takes work in proportion to about the cube of its size: 1,000 partners in offices of 10 take two seconds, and 1,400 need more than the default budget. The budget doesn't limit the first pass, which can look at every pair: with the strongest half of 100,000 in one club, a round takes ten seconds.
+It pairs from the top down, and backs up when the remainder can't be paired. Backing up uses a matching algorithm in place of trial and error, so it never takes exponential time. In bench/main.stet, a round of 100,001 entrants takes about 25 ms. Backing up all the way to the top costs far more: with the weakest 40% of 1,001 entrants in one club, a round takes half a second, and with the weakest half of 2,000, it needs more than the default budget. A round that needs repeats takes work in proportion to about the cube of its size: 1,000 partners in offices of 10 take two seconds, and 1,400 need about all of the default budget. The budget doesn't limit the first pass, which can look at every pair: with the strongest half of 100,000 in one club, a round takes ten seconds.
 
 ## What's proved, and what's tested
 The claims are on `next_round` in pairing.stet, and terms.stet defines their words. They're proved for items that are Int or Text, with a test that forbids any set of pairs. An *allowed* round is one that places everyone, with no forbidden pair and no refused repeat. The proofs assume that the first pass's test of a pair (`is_free`) returns.
@@ -87,10 +87,11 @@ These are **checked on every call**, and it's proved that an answer that breaks 
 The last five need no second search. The matching returns evidence that nothing is better, and checking that looks at no more pairs than the search was charged for (src/prices.stet).
 
 The rest is **only tested**:
-- That the search passes those checks, and that backing up finds a round when the budget is enough. The claims would allow it to run out every time, so how much is enough is tested for rounds of repeats.
+- That the search passes those checks, and that backing up finds a round when the budget is enough. The claims would allow it to run out every time, so how much is enough is tested for rounds of repeats, and for the benchmark's two seasons with repeats.
 - That the bye is as low and the partners as near as possible (rules 4 and 5), that the reasons are true, and who goes first when the leads are equal.
+- That the budget decides whether there's an answer, and never which. The claims give this for rules 1 to 3, but not for the choice among rounds that are equal in those.
 - That backing up keeps to its budget. Each charge is compared with a count that was made by hand.
 
-The rounds are compared with a model that tries every round, for up to 10 items, and with backtracking for up to 18, or after thousands of earlier rounds. Seasons in which items come and go test that the bye rotates. Events of about 90 are made of leagues whose answers are known. Whether a round exists, and who may have the bye, are also compared with another matching algorithm, for about 30.
+The rounds are compared with a model that tries every round, for up to 10 items, and with backtracking for up to 18, or after thousands of earlier rounds. Seasons in which items come and go test that the bye rotates, and others that nobody gets last round's partner. Events of about 90 are made of leagues whose answers are known. Whether a round exists, and who may have the bye, are also compared with another matching algorithm, for about 30.
 
 **It isn't proved that a call never panics.** `stet add` reports 18 calls of `panic` and 7 unproved guards. The guards are on counts of earlier pairs and rounds, which would need a history of 2^56 pairs or rounds. The panics are the checks above, and others that only a bug in the package could reach, or a cost above 2^124. One of those checks the indexes that pass through the search. Another stops a walk over the matching's tables if it goes in a circle, which is why those walks are known to end.
