@@ -21,8 +21,14 @@ pub data Pair<T> { first: T, second: T }
 // Who meets whom, and who sits out.
 pub data Round<T> { pairs: List<Pair<T>>, bye: T? = none }
 
-// A new round, whose pairs are listed from the top down, and the reasons for its far pairs.
-pub data Pairing<T> { round: Round<T>, detours: List<Detour<T>> }
+// A new round, whose pairs are listed from the top down, the reasons for its far pairs, and those
+// who didn't get the side that they were due, in the order of their pairs.
+pub data Pairing<T> { round: Round<T>, detours: List<Detour<T>>, missed_out: List<Miss<T>> = [] }
+
+// An item that didn't get the side that it was due, and the limit that made it due.
+pub data Miss<T> { item: T, limit: Limit }
+
+pub type Limit = lead | run
 
 // Two items that were paired although they're far apart in rank.
 pub data Detour<T> {
@@ -58,6 +64,17 @@ pub type Repeats = refused | if_needed
 // A difference in rank, which is 1 for neighbors.
 pub type Distance = Size where it >= 1
 
+// An item that has reached one of these limits on a side is due the other side. If it has reached
+// both, its lead decides. The defaults are those of chess.
+pub data SideLimits {
+  // How many more times an item may have one side than the other.
+  lead: Times = 2,
+  // How many times running it may have one side.
+  run: Times = 2,
+}
+
+pub type Times = Size where it >= 1
+
 pub data Options {
   repeats: Repeats = :refused,
   // A pair that's more than this many places apart gets a Detour. It doesn't affect who meets whom.
@@ -65,6 +82,8 @@ pub data Options {
   // How many steps may go into backing up. A step is a look at one item or one possible pair. The
   // first pass from the top down is free.
   work_budget: Size = 1_000_000_000,
+  // Without these, nobody is due a side.
+  side_limits: SideLimits? = none,
 }
 
 pub type Problem =
@@ -221,7 +240,7 @@ pub fn next_round<T: Key + Copy + Owned>(
     fail :impossible
   }
 
-  round_of_ranks = with_sides(choices, event.history)
+  round_of_ranks = with_sides(choices, event.history, options.side_limits)
   round = with_items(round_of_ranks, ranking)
   if not check.places_everyone(round, ranking) { panic("the search misplaced an item") }
   if check.has_forbidden(round, is_forbidden) { panic("the search made a forbidden pair") }
@@ -242,11 +261,12 @@ pub fn next_round<T: Key + Copy + Owned>(
     detours: detours.explain(choices, ranking, event.history, (a, b) => {
       event.keeps_apart(a, b, is_forbidden)
     }, options.near),
+    missed_out: misses_in(round_of_ranks, ranking, event.history, options.side_limits),
   }
 }
 
 // Makes a round of ranks, and gives each its side.
-fn with_sides(choices: [Choice], history: History) -> Round<Size> {
+fn with_sides(choices: [Choice], history: History, limits: SideLimits?) -> Round<Size> {
   claim every pair in result.pairs {
     pair.first < history.sides.size
       and pair.second < history.sides.size
@@ -265,12 +285,34 @@ fn with_sides(choices: [Choice], history: History) -> Round<Size> {
       lookup(history.sides, chooser),
       lookup(history.sides, partner),
       round.pairs.size,
+      limits,
     )
     (first, second) = if side is :first { (chooser, partner) } else { (partner, chooser) }
     round.pairs.push(Pair { first, second })
   }
 
   round
+}
+
+// The items that a round of ranks gives one side, although they're due the other.
+fn misses_in<T: Copy + Owned>(
+  round: Round<Size>,
+  ranking: [T],
+  history: History,
+  limits: SideLimits?,
+) -> List<Miss<T>> {
+  var misses = List<Miss<T>>()
+  for pair in round.pairs {
+    if history.due(pair.first, limits) is some(due) and due.side is :second {
+      misses.push(Miss { item: lookup(ranking, pair.first), limit: due.limit })
+    }
+
+    if history.due(pair.second, limits) is some(due) and due.side is :first {
+      misses.push(Miss { item: lookup(ranking, pair.second), limit: due.limit })
+    }
+  }
+
+  misses
 }
 
 // Puts items in place of ranks.

@@ -48,6 +48,8 @@ test "neighbors meet, and the last of an odd number sits out" {
 
 test "the options' defaults are those in README.md" {
   expect Options {} == Options { repeats: :refused, near: 2, work_budget: 1_000_000_000 }
+  expect Options {}.side_limits is none
+  expect SideLimits {} == SideLimits { lead: 2, run: 2 }
 }
 
 test "no items make an empty round, and a single one sits out" {
@@ -344,4 +346,48 @@ test "if both are back to back, the one that was met more often is met before" {
     == "ac 2: 1 met before"
   expect explained("abcd", "ab ac", forbidden: "ad cd", options: repeating_near)[0]
     == "ac 2: 1 needed to pair the rest"
+}
+
+fn limited(lead: Times = 2, run: Times = 2) -> Options {
+  Options { side_limits: SideLimits { lead, run } }
+}
+
+// Writes the pairs with their first sides first, then the bye, and then each item that missed out.
+fn outcome(ranking: Str, earlier: Str, options: Options, forbidden: Str = "") -> Text {
+  Pairing { round, missed_out, .. } = pairing_of(ranking, earlier, forbidden, options)
+  var text = round.pairs.map(pair => "{pair.first}{pair.second}").join(" ")
+  if round.bye is some(bye) { text.add(" {bye}") }
+  for miss in missed_out { text.add(", {miss.item} missed by {miss.limit.name}") }
+  text
+}
+
+// a and b have each gone first twice, against items that have left.
+const two_firsts = "ax by, ay bx"
+
+test "whoever is due a side gets it, even if the smaller lead then goes second" {
+  earlier = "xa, xa, ax, ax by"
+  expect outcome("ab", earlier, limited()) == "ba"
+  expect outcome("ba", earlier, limited()) == "ba"
+  expect outcome("ab", earlier, limited(run: 3)) == "ab"
+  expect outcome("ab", earlier, Options {}) == "ab"
+}
+
+test "an item's lead makes it due a side, whatever its run" {
+  expect outcome("ab", "ax, ax, ax, ax, xa yb, xa yb", limited()) == "ba"
+  expect outcome("ab", "xa, xa, xa, xa, ax by, ax by", limited()) == "ab"
+}
+
+test "if both are due the same side, one misses out, by the limit that made it due" {
+  expect outcome("ab", two_firsts, limited()) == "ba, b missed by lead"
+  expect outcome("ab", two_firsts, limited(lead: 3)) == "ba, b missed by run"
+  expect outcome("ab", two_firsts, limited(lead: 3, run: 3)) == "ba"
+  expect outcome("ab", two_firsts, Options {}) == "ba"
+}
+
+test "those who missed out are listed in the order of their pairs" {
+  expect outcome("abcd", "ac bd, ad bc", limited()) == "ba cd, b missed by lead, d missed by lead"
+}
+
+test "a bye or a missed round doesn't end the run that makes an item due a side" {
+  expect outcome("ab", "xa, xa, ax, a, xy, ax by, a", limited()) == "ba"
 }

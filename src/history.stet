@@ -1,12 +1,13 @@
 // What the earlier rounds say about the items that are ranked now.
 
 import ../pairing {
-  Pair, Problem, Round, is_back_to_back, is_well_formed, lead_of, pairs_in, times_met, wait_of,
+  Pair, Problem, Round, SideLimits, is_back_to_back, is_well_formed, lead_of, pairs_in, times_met,
+  wait_of,
 }
 import ./amounts { Cost }
 import ./byes
 import ./lists { lookup }
-import ./sides { SideRecord }
+import ./sides { Due, SideRecord }
 
 // How often two items have met, and whether they did in the last round.
 data Meetings { count: Size = 0, is_back_to_back: Bool = false }
@@ -258,6 +259,10 @@ pub fn History.repeat_cost(self, a: Size, b: Size) -> Cost {
 }
 
 pub fn History.back_to_back_cost(self) -> Cost { i128(@meeting_count) + 1 }
+
+pub fn History.due(self, rank: Size, limits: SideLimits?) -> Due? {
+  lookup(@sides, rank).due(limits)
+}
 
 // How much less a rank has waited for a bye than whoever has waited longest.
 pub fn History.earliness(self, rank: Size) -> Cost {

@@ -1,4 +1,6 @@
-// Decides who takes which side, once the pairs are made.
+// Works out who is due a side, and decides who takes which once the pairs are made.
+
+import ../pairing { Limit, SideLimits }
 
 pub type Side = first | second
 
@@ -25,8 +27,35 @@ pub fn SideRecord.add(edit self, side: Side) {
   }
 }
 
+// A side that an item should have next, and the limit that says so.
+pub data Due { side: Side, limit: Limit }
+
+pub fn SideRecord.due(self, limits: SideLimits?) -> Due? {
+  SideLimits { lead, run, .. } = try limits
+  if @lead >= lead { return Due { side: :second, limit: :lead } }
+  if @lead <= -lead { return Due { side: :first, limit: :lead } }
+  if @streak >= run { return Due { side: :second, limit: :run } }
+  if @streak <= -run { return Due { side: :first, limit: :run } }
+  none
+}
+
 // The side for the higher-ranked of a pair, which is at `pair_index` in its round.
-pub fn side_of_higher(higher: SideRecord, lower: SideRecord, pair_index: Size) -> Side {
+pub fn side_of_higher(
+  higher: SideRecord,
+  lower: SideRecord,
+  pair_index: Size,
+  limits: SideLimits?,
+) -> Side {
+  match (higher.due(limits)?.side, lower.due(limits)?.side) {
+    (some(:first), some(:second) | none) | (none, some(:second)) => :first
+    (some(:second), some(:first) | none) | (none, some(:first)) => :second
+    // Neither is due a side, or they clash.
+    else => balancing_side(higher, lower, pair_index)
+  }
+}
+
+// The side for the higher-ranked of a pair, if the limits don't decide it.
+fn balancing_side(higher: SideRecord, lower: SideRecord, pair_index: Size) -> Side {
   // Whoever has the smaller lead goes first.
   claim if higher.lead < lower.lead { result is :first }
   claim if higher.lead > lower.lead { result is :second }
