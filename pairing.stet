@@ -71,7 +71,12 @@ pub data SideLimits {
   lead: Times = 2,
   // How many times running it may have one side.
   run: Times = 2,
+  clashes: Clashes,
 }
+
+// Whether two items that are due the same side may meet. With `if_needed`, as few do as the byes
+// and repeats allow.
+pub type Clashes = refused | if_needed
 
 pub type Times = Size where it >= 1
 
@@ -97,7 +102,8 @@ Problem is Shown {
     match self {
       :listed_twice(index) => "the item at index {index} of the ranking is listed twice"
       :paired_with_itself(index) => "the earlier round at index {index} pairs an item with itself"
-      :impossible => "every way to pair the items has a forbidden pair or a refused repeat"
+      :impossible =>
+        "every way to pair the items has a forbidden pair, or a refused repeat or clash"
       :out_of_budget => "the search for a pairing needs a larger work_budget"
     }
   }
@@ -233,7 +239,7 @@ pub fn next_round<T: Key + Copy + Owned>(
     }
   }
 
-  event = Event.new(ranking, earlier, options.repeats)
+  event = Event.new(ranking, earlier, options.repeats, options.side_limits)
   found = event.pair_up(is_forbidden, options.work_budget)
   choices = found.choices else {
     if not event.is_impossible(found.prices, is_forbidden) { panic("the search gave up too soon") }
@@ -249,7 +255,7 @@ pub fn next_round<T: Key + Copy + Owned>(
   }
 
   if not event.is_cheapest(round_of_ranks, found.prices, is_forbidden) {
-    panic("the search gave a needless repeat, or a bye out of turn")
+    panic("the search gave a needless repeat or clash, or a bye out of turn")
   }
 
   proof check.repeats_nothing(round, earlier)

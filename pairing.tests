@@ -49,7 +49,7 @@ test "neighbors meet, and the last of an odd number sits out" {
 test "the options' defaults are those in README.md" {
   expect Options {} == Options { repeats: :refused, near: 2, work_budget: 1_000_000_000 }
   expect Options {}.side_limits is none
-  expect SideLimits {} == SideLimits { lead: 2, run: 2 }
+  expect SideLimits { clashes: :refused } == SideLimits { lead: 2, run: 2, clashes: :refused }
 }
 
 test "no items make an empty round, and a single one sits out" {
@@ -348,8 +348,8 @@ test "if both are back to back, the one that was met more often is met before" {
     == "ac 2: 1 needed to pair the rest"
 }
 
-fn limited(lead: Times = 2, run: Times = 2) -> Options {
-  Options { side_limits: SideLimits { lead, run } }
+fn limited(clashes: Clashes, lead: Times = 2, run: Times = 2) -> Options {
+  Options { side_limits: SideLimits { lead, run, clashes } }
 }
 
 // Writes the pairs with their first sides first, then the bye, and then each item that missed out.
@@ -366,28 +366,84 @@ const two_firsts = "ax by, ay bx"
 
 test "whoever is due a side gets it, even if the smaller lead then goes second" {
   earlier = "xa, xa, ax, ax by"
-  expect outcome("ab", earlier, limited()) == "ba"
-  expect outcome("ba", earlier, limited()) == "ba"
-  expect outcome("ab", earlier, limited(run: 3)) == "ab"
+  expect outcome("ab", earlier, limited(each(Clashes.all))) == "ba"
+  expect outcome("ba", earlier, limited(each(Clashes.all))) == "ba"
+  expect outcome("ab", earlier, limited(each(Clashes.all), run: 3)) == "ab"
   expect outcome("ab", earlier, Options {}) == "ab"
 }
 
 test "an item's lead makes it due a side, whatever its run" {
-  expect outcome("ab", "ax, ax, ax, ax, xa yb, xa yb", limited()) == "ba"
-  expect outcome("ab", "xa, xa, xa, xa, ax by, ax by", limited()) == "ab"
+  expect outcome("ab", "ax, ax, ax, ax, xa yb, xa yb", limited(each(Clashes.all))) == "ba"
+  expect outcome("ab", "xa, xa, xa, xa, ax by, ax by", limited(each(Clashes.all))) == "ab"
 }
 
 test "if both are due the same side, one misses out, by the limit that made it due" {
-  expect outcome("ab", two_firsts, limited()) == "ba, b missed by lead"
-  expect outcome("ab", two_firsts, limited(lead: 3)) == "ba, b missed by run"
-  expect outcome("ab", two_firsts, limited(lead: 3, run: 3)) == "ba"
+  expect outcome("ab", two_firsts, limited(:if_needed)) == "ba, b missed by lead"
+  expect outcome("ab", two_firsts, limited(:if_needed, lead: 3)) == "ba, b missed by run"
+  expect outcome("ab", two_firsts, limited(:if_needed, lead: 3, run: 3)) == "ba"
   expect outcome("ab", two_firsts, Options {}) == "ba"
 }
 
 test "those who missed out are listed in the order of their pairs" {
-  expect outcome("abcd", "ac bd, ad bc", limited()) == "ba cd, b missed by lead, d missed by lead"
+  expect outcome("abcd", "ac bd, ad bc", limited(:if_needed))
+    == "ba cd, b missed by lead, d missed by lead"
 }
 
 test "a bye or a missed round doesn't end the run that makes an item due a side" {
-  expect outcome("ab", "xa, xa, ax, a, xy, ax by, a", limited()) == "ba"
+  expect outcome("ab", "xa, xa, ax, a, xy, ax by, a", limited(each(Clashes.all))) == "ba"
+}
+
+test "the first pass goes past a partner who would clash, at no cost" {
+  options = Options { ..limited(each(Clashes.all)), work_budget: 0 }
+  expect outcome("abcd", two_firsts, options) == "ca db"
+  expect outcome("abcd", two_firsts, Options {}) == "ba dc"
+}
+
+test "making a clash counts as backing up" {
+  options = Options { ..limited(:if_needed), work_budget: 0 }
+  expect outcome("ab", two_firsts, options) fails :out_of_budget
+}
+
+test "a round that needs a refused clash is impossible, and the message says so" {
+  expect outcome("ab", two_firsts, limited(:refused)) fails :impossible
+  expect "{Problem.impossible}"
+    == "every way to pair the items has a forbidden pair, or a refused repeat or clash"
+}
+
+test "among those who are due the bye, it moves up to avoid a clash" {
+  expect outcome("abc", two_firsts, limited(each(Clashes.all))) == "ca b"
+  expect outcome("abc", two_firsts, Options {}) == "ba c"
+}
+
+test "someone sits out before their turn only to avoid a clash that's refused" {
+  earlier = "ax b, bx a, ay bx"
+  expect outcome("abc", earlier, limited(:if_needed)) == "ba c, b missed by lead"
+  expect outcome("abc", earlier, limited(:refused)) == "ca b"
+}
+
+test "a permitted repeat is made only to avoid a clash that's refused" {
+  earlier = "ac bd, ad bc"
+  expect outcome("abcd", earlier, Options { ..limited(:if_needed), repeats: :if_needed })
+    == "ba cd, b missed by lead, d missed by lead"
+  expect outcome("abcd", earlier, limited(:refused)) fails :impossible
+  expect outcome("abcd", earlier, Options { ..limited(:refused), repeats: :if_needed }) == "ca db"
+}
+
+test "one earlier meeting outweighs a clash in every pair" {
+  // The items stand in a ring, and may only meet their neighbors. 0 and 1 are due the first
+  // side, 2 and 3 the second, and so on. Pairing them the other way has no clash, but one repeat.
+  size = each(4, 8, 40)
+  ranking = List.filled_by(size, rank => rank)
+  var pairs = ranking.map(item => {
+    if item % 4 < 2 { Pair { first: -1, second: item } } else { Pair { first: item, second: -1 } }
+  })
+
+  pairs.push(Pair { first: 2, second: 1 })
+  options = Options { ..limited(:if_needed, lead: 1), repeats: :if_needed }
+  next = next_round(ranking, [Round { pairs }, Round { pairs: [] }], (a, b) => {
+    (a + 1) % size != b and (b + 1) % size != a
+  }, options)
+
+  expect next.round.pairs.all(pair => pair.first / 2 == pair.second / 2)
+  expect next.missed_out.size == size / 2
 }

@@ -1,7 +1,7 @@
 // Times the package on large events, and on ones that are built to make it back up a long way.
 // Given an argument, it runs just the events that have that in their names.
 
-import pairing { Options, Round, next_round }
+import pairing { Clashes, Options, Round, SideLimits, next_round }
 import random
 
 const repeating = Options { repeats: :if_needed }
@@ -46,6 +46,20 @@ fn main() {
   timed("100,001 entrants in 50 clubs, 11 rounds", () => {
     play(100_001, 11, Options {}, (a, b) => a % 50 == b % 50)
   })
+
+  for clashes in Clashes.all {
+    timed(
+      "100,001 entrants in 50 clubs, 11 rounds with side limits, clashes {clashes.name}",
+      () => {
+        play(
+          100_001,
+          11,
+          Options { side_limits: SideLimits { clashes } },
+          (a, b) => a % 50 == b % 50,
+        )
+      },
+    )
+  }
 
   timed("1,001 entrants, of whom the weakest 40% are one club, 7 rounds", () => {
     play(1001, 7, Options {}, (a, b) => a > 600 and b > 600)

@@ -3,10 +3,10 @@
 part proofs/first_pass, proofs/rounds
 
 import ../pairing {
-  Pair, Problem, Repeats, Round, is_back_to_back, is_distinct, is_next_to_sit_out, is_well_formed,
-  may_meet_anew, needs_backing_up, pairs_in, runs_out_of_partners, times_met,
+  Pair, Problem, Repeats, Round, SideLimits, is_back_to_back, is_distinct, is_next_to_sit_out,
+  is_well_formed, may_meet_anew, needs_backing_up, pairs_in, runs_out_of_partners, times_met,
 }
-import ./amounts { Cost, checked_cost, total }
+import ./amounts { Cost, checked_cost, scaled, total }
 import ./budget { Budget, Exhausted }
 import ./history { History }
 import ./lists { lookup }
@@ -19,13 +19,19 @@ pub type Event<T: Key + Copy + Owned> {
   pub readonly ranking: [T],
   pub readonly earlier: [Round<T>],
   pub readonly repeats: Repeats,
+  pub readonly limits: SideLimits?,
   pub readonly history: History,
 }
   claim is_well_formed(@ranking, @earlier) and @history.describes(@ranking, @earlier)
   claim @ranking.is_empty() or @history.waits.has(@history.longest_wait)
 
-pub fn Event.new(ranking: [T], earlier: [Round<T>], repeats: Repeats) -> Event<T> fails Problem {
-  Event { ranking, earlier, repeats, history: History.of(ranking, earlier) }
+pub fn Event.new(
+  ranking: [T],
+  earlier: [Round<T>],
+  repeats: Repeats,
+  limits: SideLimits? = none,
+) -> Event<T> fails Problem {
+  Event { ranking, earlier, repeats, limits, history: History.of(ranking, earlier) }
 }
 
 pub fn Event.keeps_apart(self, a: Int, b: Int, is_forbidden: pure fn(T, T) -> Bool) -> Bool {
@@ -47,17 +53,34 @@ fn Event.cost(self, choice: Choice, is_forbidden: pure fn(T, T) -> Bool) -> Cost
 
   Choice { chooser, partner } = choice
   if chooser == search.bench { return @bye_cost(partner) }
+  is_clash = @history.would_clash(chooser, partner, @limits)
+  if is_clash and @limits?.clashes == :refused { return none }
   if @keeps_apart(chooser, partner, is_forbidden) { return none }
   repeat_cost = @history.repeat_cost(chooser, partner)
-  if repeat_cost == 0 or @repeats is :if_needed { repeat_cost } else { none }
+  if repeat_cost > 0 and @repeats is :refused { return none }
+  @with_clash(repeat_cost, is_clash)
 }
 
 // A bye that's at all early outweighs all the repeats that a round could have.
 fn Event.bye_cost(self, rank: Size) -> Cost {
-  checked_cost(@history.earliness(rank).checked_mul(@above_all_repeats()))
+  @with_clash(checked_cost(@history.earliness(rank).checked_mul(@above_all_repeats())), false)
 }
 
-// This is more than a round's pairs can cost, even if they're all back to back.
+fn Event.pair_cost(self, a: Size, b: Size) -> Cost {
+  @with_clash(@history.repeat_cost(a, b), @history.would_clash(a, b, @limits))
+}
+
+// A clash costs 1, and any other cost is scaled to outweigh all the clashes that a round could
+// have.
+fn Event.with_clash(self, cost: Cost, is_clash: Bool) -> Cost {
+  scaled(cost, @above_all_clashes(), if is_clash { 1 } else { 0 })
+}
+
+fn Event.above_all_clashes(self) -> Size {
+  if @limits?.clashes == :if_needed { @ranking.size / 2 + 1 } else { 1 }
+}
+
+// This is more than a round's repeats can cost, even if they're all back to back.
 fn Event.above_all_repeats(self) -> i128 { (@ranking.size / 2 + 1) * @history.back_to_back_cost() }
 
 pub fn Event.pair_up(self, is_forbidden: pure fn(T, T) -> Bool, work_budget: Size) -> Found
@@ -99,7 +122,7 @@ pub fn Event.is_cheapest(
   }
 
   bye_cost = if round.bye is some(rank) { @bye_cost(rank) } else { 0 }
-  cost = bye_cost + total(round.pairs, pair => @history.repeat_cost(pair.first, pair.second))
+  cost = bye_cost + total(round.pairs, pair => @pair_cost(pair.first, pair.second))
   2 * cost <= prices.floor(search.seats(@ranking.size)) and @fit(prices, :as_they_are, is_forbidden)
 }
 

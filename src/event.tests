@@ -40,3 +40,12 @@ test "a round is only ruled out if there's none" {
   expect not event.is_impossible(Prices {}, none_forbidden)
   expect not Event.new(ranking, earlier, :if_needed).is_impossible(prices, none_forbidden)
 }
+
+test "a needless clash is noticed" {
+  // 0 and 1 are due the second side.
+  earlier: List<Round<Int>> = [Round { pairs: [0, 1].map(first => Pair { first, second: 9 }) }]
+  event = Event.new(ranking, earlier, :refused, SideLimits { lead: 1, clashes: :if_needed })
+  prices = event.pair_up(none_forbidden, 1000).prices
+  expect event.is_cheapest(round(2, 0, bye: 1), prices, none_forbidden)
+  expect not event.is_cheapest(round(1, 0, bye: 2), prices, none_forbidden)
+}

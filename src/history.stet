@@ -264,6 +264,11 @@ pub fn History.due(self, rank: Size, limits: SideLimits?) -> Due? {
   lookup(@sides, rank).due(limits)
 }
 
+// Whether two ranks are due the same side.
+pub fn History.would_clash(self, a: Size, b: Size, limits: SideLimits?) -> Bool {
+  @due(a, limits) is some(due) and @due(b, limits)?.side == due.side
+}
+
 // How much less a rank has waited for a bye than whoever has waited longest.
 pub fn History.earliness(self, rank: Size) -> Cost {
   Cost.of(@longest_wait - lookup(@waits, rank)) else panic("no wait is longer than the longest")

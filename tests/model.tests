@@ -2,7 +2,10 @@
 // README.md. The model shares only its types with the package.
 
 import graph
-import pairing { Detour, Options, Pair, Pairing, Reason, Repeats, Round, next_round }
+import pairing {
+  Clashes, Detour, Limit, Miss, Options, Pair, Pairing, Reason, Repeats, Round, SideLimits,
+  next_round,
+}
 import random
 
 data Event {
@@ -10,6 +13,7 @@ data Event {
   earlier: List<Round<Int>>,
   forbidden: List<(Int, Int)>,
   repeats: Repeats,
+  limits: SideLimits? = none,
 }
 
 // A round that the model is considering. Its pairs are ranks, from the top down.
@@ -40,6 +44,23 @@ fn random_event(edit rng: random.Rng, size: Size, repeats: Repeats) -> Event {
   event
 }
 
+fn random_limited_event(
+  edit rng: random.Rng,
+  size: Size,
+  repeats: Repeats,
+  clashes: Clashes,
+) -> Event {
+  var event = random_event(edit rng, size, repeats)
+  event.limits = SideLimits { lead: 1 + rng.below(3), run: 1 + rng.below(3), clashes }
+
+  // In some events, most items lean the same way, from pairs with one that has left.
+  percent_leaning = [0, 0, 50, 90][rng.below(4)]
+  leaning = event.ranking.filter(_ => rng.below(100) < percent_leaning)
+  pairs = leaning.map(first => Pair { first, second: -1 })
+  event.earlier.insert(rng.below(event.earlier.size + 1), Round { pairs })
+  event
+}
+
 fn Event.is_forbidden(self, a: Int, b: Int) -> Bool {
   @forbidden.has((@ranking[a], @ranking[b])) or @forbidden.has((@ranking[b], @ranking[a]))
 }
@@ -57,6 +78,22 @@ fn Event.times_met(self, a: Int, b: Int) -> Int {
 
 fn Event.is_back_to_back(self, a: Int, b: Int) -> Bool {
   @earlier.last() is some(last) and @times_met_in(last, a, b) > 0
+}
+
+// The side that a rank is due, as 1 for the first or -1 for the second, and by which limit.
+fn Event.due(self, rank: Int) -> (Int, Limit)? {
+  limits = try @limits
+  (lead, streak) = lead_and_streak(@sides(@ranking[rank]))
+  if lead.abs() >= limits.lead { return (-lead.sign(), :lead) }
+  if streak.abs() >= limits.run { (-streak.sign(), :run) } else { none }
+}
+
+fn Event.clashes(self, a: Int, b: Int) -> Bool {
+  @due(a) is some((side, _)) and @due(b) is some((other, _)) and side == other
+}
+
+fn Event.is_refused_clash(self, a: Int, b: Int) -> Bool {
+  @limits?.clashes == :refused and @clashes(a, b)
 }
 
 // A rank's place in the queue for the bye, where the least is next. Those who have never sat out
@@ -81,7 +118,7 @@ fn Event.pairings(self, ranks: [Int]) -> List<List<(Int, Int)>> {
   top = ranks.first() else return [[]]
   var found = List<List<(Int, Int)>>()
   for other in ranks[1..] {
-    if @is_forbidden(top, other) { continue }
+    if @is_forbidden(top, other) or @is_refused_clash(top, other) { continue }
     if @repeats is :refused and @times_met(top, other) > 0 { continue }
     for rest in @pairings(ranks[1..].filter(rank => rank != other)) {
       found.push([(top, other)] + rest)
@@ -103,13 +140,14 @@ fn Event.candidates(self) -> List<Candidate> {
   })
 }
 
-// The turn of the one who sits out, then how many pairs are back to back, and then how often the
-// pairs have already met.
-fn Event.drawbacks(self, candidate: Candidate) -> (Turn, Int, Int) {
+// The turn of the one who sits out, then how many pairs are back to back, then how often the pairs
+// have already met, and then how many clash.
+fn Event.drawbacks(self, candidate: Candidate) -> (Turn, Int, Int, Int) {
   (
     candidate.bye.map(rank => @turn(rank)) else first_bye,
     candidate.pairs.count(((a, b)) => @is_back_to_back(a, b)),
     candidate.pairs.sum(((a, b)) => @times_met(a, b)),
+    candidate.pairs.count(((a, b)) => @clashes(a, b)),
   )
 }
 
@@ -129,7 +167,10 @@ fn Event.as_candidate(self, round: Round<Int>) -> Candidate {
 }
 
 fn Event.actual(self) -> Pairing<Int> {
-  next_round(@ranking, @earlier, (a, b) => @forbidden.has((a, b)), Options { repeats: @repeats })
+  next_round(@ranking, @earlier, (a, b) => @forbidden.has((a, b)), Options {
+    repeats: @repeats,
+    side_limits: @limits,
+  })
 }
 
 fn Event.expect_round(self, expected: Candidate?) {
@@ -149,6 +190,16 @@ test "the round is the one that trying every round would pick" {
   for _ in 0..300 { random_event(edit rng, size, repeats).expect_the_best() }
 }
 
+test "with side limits too, the round is the one that trying every round would pick" {
+  size = each(0..11)
+  repeats = each(Repeats.all)
+  clashes = each(Clashes.all)
+  var rng = random.new(u64(size))
+  for _ in 0..100 {
+    random_limited_event(edit rng, size, repeats, clashes).expect_the_best()
+  }
+}
+
 type Item = Int where 0 <= it < 7
 
 // These earlier rounds may have an item in several pairs, or in a pair and as the bye.
@@ -157,6 +208,7 @@ test "any input is paired or refused" (
   earlier: List<(List<(Item, Item)>, Item?)>,
   forbidden: List<(Item, Item)>,
   repeats: Repeats,
+  limits: SideLimits,
 ) {
   var event = Event {
     ranking: ranking.map(item => Int(item)),
@@ -177,6 +229,8 @@ test "any input is paired or refused" (
   }
 
   for edit round in event.earlier { round.pairs.retain(pair => pair.first != pair.second) }
+  event.expect_the_best()
+  event.limits = limits
   event.expect_the_best()
 }
 
@@ -241,6 +295,34 @@ test "the first side goes to whoever is owed it more" {
   }
 }
 
+test "whoever is due a side gets it unless the pair clashes, and is listed if they don't" {
+  clashes = each(Clashes.all)
+  var rng = random.new(1), seen = Set<Limit>()
+  for _ in 0..1000 {
+    event = random_limited_event(edit rng, 2 + rng.below(8), :if_needed, clashes)
+    actual = event.actual() catch :impossible { continue }
+    var missed_out = List<Miss<Int>>()
+    for pair in actual.round.pairs {
+      (a, b) = (event.rank(pair.first), event.rank(pair.second))
+      if event.clashes(a, b) or (event.due(a) is none and event.due(b) is none) {
+        expect lead_and_streak(event.sides(pair.first)) <= lead_and_streak(event.sides(pair.second))
+      }
+
+      for (rank, side) in [(a, 1), (b, -1)] {
+        if event.due(rank) is some((due, limit)) and due != side {
+          expect event.clashes(a, b)
+          missed_out.push(Miss { item: event.ranking[rank], limit })
+          seen.add(limit)
+        }
+      }
+    }
+
+    expect actual.missed_out == missed_out
+  }
+
+  expect seen.size == if clashes is :refused { 0 } else { Limit.all.size }
+}
+
 // The first reason that's plain to see for which `higher` didn't get `other`, in the best round.
 fn Event.plain_reason(self, best: Candidate, higher: Int, lower: Int, other: Int) -> Reason? {
   if best.bye == other { return :sitting_out }
@@ -289,8 +371,8 @@ test "every far pair is explained, and its reasons are true" {
 
 // The tests from here on are of events with too many items or earlier rounds to try every round.
 
-// How many of some pairs are back to back, and how often they've met.
-type Tally = (Int, Int)
+// How many of some pairs are back to back, how often they've met, and how many clash.
+type Tally = (Int, Int, Int)
 
 // For two ranks, their tally, or none if they may not meet now.
 type Meetings = List<List<Tally?>>
@@ -299,7 +381,8 @@ fn Event.meetings(self) -> Meetings {
   List.filled_by(@ranking.size, a => List<Tally?>.filled_by(a, b => {
     times = @times_met(a, b)
     if @is_forbidden(a, b) or (times > 0 and @repeats is :refused) { return none }
-    (if @is_back_to_back(a, b) { 1 } else { 0 }, times)
+    if @is_refused_clash(a, b) { return none }
+    (if @is_back_to_back(a, b) { 1 } else { 0 }, times, if @clashes(a, b) { 1 } else { 0 })
   }))
 }
 
@@ -310,14 +393,14 @@ fn best_pairs(
   meetings: Meetings,
   edit known: Map<List<Int>, (Tally, List<(Int, Int)>)?>,
 ) -> (Tally, List<(Int, Int)>)? {
-  top = ranks.first() else return ((0, 0), [])
+  top = ranks.first() else return ((0, 0, 0), [])
   if known.has(ranks) { return known[ranks] }
   var best: (Tally, List<(Int, Int)>)? = none
   for other in ranks[1..] {
     tally = meetings[other][top] else continue
     remainder = ranks[1..].filter(rank => rank != other)
     (rest, pairs) = best_pairs(remainder, meetings, edit known) else continue
-    total = (tally.0 + rest.0, tally.1 + rest.1)
+    total = (tally.0 + rest.0, tally.1 + rest.1, tally.2 + rest.2)
     if best is some((least, _)) and least <= total { continue }
     best = (total, [(top, other)] + pairs)
   }
@@ -364,6 +447,18 @@ test "with 11 to 18 items, the round is the one that backtracking would pick" {
   }
 }
 
+test "with 11 to 18 items and side limits, the round is the one that backtracking would pick" {
+  size = each(11..19)
+  repeats = each(Repeats.all)
+  clashes = each(Clashes.all)
+  var rng = random.new(u64(size))
+  for _ in 0..10 {
+    var event = random_limited_event(edit rng, size, repeats, clashes)
+    if rng.below(2) == 0 { event.crowd_the_last_round(edit rng) }
+    event.expect_round(event.best())
+  }
+}
+
 test "after thousands of rounds, one bye still outweighs any number of repeats" {
   size = each(3, 5, 7)
   var rng = random.new(u64(size))
@@ -406,9 +501,18 @@ test "back-to-back pairs outweigh any number of older meetings, and one bye outw
   }
 }
 
-test "whatever the budget, the answer is the same or there's none" (seed: u64, repeats: Repeats) {
+test "whatever the budget, the answer is the same or there's none" (
+  seed: u64,
+  repeats: Repeats,
+  clashes: Clashes?,
+) {
   var rng = random.new(seed)
-  var event = random_event(edit rng, rng.below(12), repeats)
+  size = rng.below(12)
+  var event = match clashes {
+    some(rule) => random_limited_event(edit rng, size, repeats, rule)
+    none => random_event(edit rng, size, repeats)
+  }
+
   if rng.below(2) == 0 { event.crowd_the_last_round(edit rng) }
   expected: Pairing<Int>? = event.actual() catch :impossible { none }
 
@@ -419,7 +523,7 @@ test "whatever the budget, the answer is the same or there's none" (seed: u64, r
       event.ranking,
       event.earlier,
       (a, b) => { event.forbidden.has((a, b)) },
-      Options { repeats, work_budget },
+      Options { repeats, work_budget, side_limits: event.limits },
     ) catch e {
       if e is :out_of_budget {
         work_budget += 1 + work_budget / 10
