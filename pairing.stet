@@ -47,7 +47,11 @@ pub table Reason   | phrase: Str {
   // They'd be back to back, and the pair that was made isn't. Or that's true of both or neither,
   // and they've met more often.
   met_before       | "met before"
-  // Without that item, the rest couldn't have been paired, or only with worse repeats.
+  // They'd clash. If clashes are permitted, the pair that was made doesn't, and is as much of a
+  // repeat.
+  same_side        | "due the same side"
+  // Without that item, the rest couldn't have been paired, or only with worse repeats or more
+  // clashes.
   needed_elsewhere | "needed to pair the rest"
 }
 
@@ -266,7 +270,7 @@ pub fn next_round<T: Key + Copy + Owned>(
     round,
     detours: detours.explain(choices, ranking, event.history, (a, b) => {
       event.keeps_apart(a, b, is_forbidden)
-    }, options.near),
+    }, options.side_limits, options.near),
     missed_out: misses_in(round_of_ranks, ranking, event.history, options.side_limits),
   }
 }

@@ -447,3 +447,31 @@ test "one earlier meeting outweighs a clash in every pair" {
   expect next.round.pairs.all(pair => pair.first / 2 == pair.second / 2)
   expect next.missed_out.size == size / 2
 }
+
+fn limited_near(clashes: Clashes, repeats: Repeats = :refused) -> Options {
+  Options { ..limited(clashes), repeats, near: 1 }
+}
+
+test "an item that would clash is passed over as due the same side" {
+  expect explained("abcd", two_firsts, options: limited_near(each(Clashes.all)))
+    == ["ac 2: 1 due the same side", "bd 2: 1 taken by a higher rank"]
+}
+
+test "an item that would clash and was met before is passed over as met before" {
+  expect explained("abcd", "ab, bx, ax, bx", options: limited_near(each(Clashes.all)))[0]
+    == "ac 2: 1 met before"
+}
+
+test "a permitted clash isn't the reason if the chosen partner is a worse repeat" {
+  (earlier, forbidden) = ("ac bx, ax by", "da dc")
+  expect outcome("abcd", earlier, limited_near(each(Clashes.all), :if_needed), forbidden) == "ca db"
+  expect explained("abcd", earlier, forbidden, limited_near(:refused, :if_needed))[0]
+    == "ac 2: 1 due the same side"
+  expect explained("abcd", earlier, forbidden, limited_near(:if_needed, :if_needed))[0]
+    == "ac 2: 1 needed to pair the rest"
+}
+
+test "a permitted clash isn't the reason if the chosen partner clashes too" {
+  expect explained("abcd", "ax bx cx, ax bx cx", "da dc", limited_near(:if_needed))[0]
+    == "ac 2: 1 needed to pair the rest"
+}

@@ -1,6 +1,6 @@
 // Explains the pairs that are far apart in rank.
 
-import ../pairing { Detour, Reason }
+import ../pairing { Detour, Reason, SideLimits }
 import ./history { History }
 import ./lists { lookup }
 import ./search { Choice, Seat }
@@ -11,6 +11,7 @@ pub fn explain<T: Copy + Owned>(
   ranking: [T],
   history: History,
   is_forbidden: fn(Size, Size) -> Bool,
+  limits: SideLimits?,
   near: Size,
 ) -> List<Detour<T>> {
   var detours = List<Detour<T>>(), taken_by = List<Seat?>.filled(ranking.size, none)
@@ -19,7 +20,8 @@ pub fn explain<T: Copy + Owned>(
     if chooser != search.bench and partner - chooser > near {
       var passed_over = Map<Reason, Int>()
       for other in chooser + 1..partner {
-        passed_over.increment(reason(choice, other, lookup(taken_by, other), history, is_forbidden))
+        taker = lookup(taken_by, other)
+        passed_over.increment(reason(choice, other, taker, history, is_forbidden, limits))
       }
 
       detours.push(Detour {
@@ -43,6 +45,7 @@ fn reason(
   taken_by: Seat?,
   history: History,
   is_forbidden: fn(Size, Size) -> Bool,
+  limits: SideLimits?,
 ) -> Reason {
   require choice.chooser != search.bench
 
@@ -52,8 +55,13 @@ fn reason(
   }
 
   if is_forbidden(chooser, other) { return :forbidden }
-  if history.repeat_cost(chooser, other) > history.repeat_cost(chooser, partner) {
-    return :met_before
+  extra_repeat_cost = history.repeat_cost(chooser, other) - history.repeat_cost(chooser, partner)
+  if extra_repeat_cost > 0 { return :met_before }
+  if history.would_clash(chooser, other, limits) {
+    if limits?.clashes == :refused { return :same_side }
+    if extra_repeat_cost == 0 and not history.would_clash(chooser, partner, limits) {
+      return :same_side
+    }
   }
 
   // The search takes the nearest partner that does no harm to the rest, so this one would have.

@@ -61,6 +61,19 @@ fn random_limited_event(
   event
 }
 
+// The event has side limits if there's a rule for clashes.
+fn random_event_under(
+  edit rng: random.Rng,
+  size: Size,
+  repeats: Repeats,
+  clashes: Clashes?,
+) -> Event {
+  match clashes {
+    some(rule) => random_limited_event(edit rng, size, repeats, rule)
+    none => random_event(edit rng, size, repeats)
+  }
+}
+
 fn Event.is_forbidden(self, a: Int, b: Int) -> Bool {
   @forbidden.has((@ranking[a], @ranking[b])) or @forbidden.has((@ranking[b], @ranking[a]))
 }
@@ -328,11 +341,15 @@ fn Event.plain_reason(self, best: Candidate, higher: Int, lower: Int, other: Int
   if best.bye == other { return :sitting_out }
   if best.pairs.any(((a, b)) => a < higher and b == other) { return :taken }
   if @is_forbidden(higher, other) { return :forbidden }
-  if @is_back_to_back(higher, other) != @is_back_to_back(higher, lower) {
-    return if @is_back_to_back(higher, other) { :met_before } else { none }
+  passed = (@is_back_to_back(higher, other), @times_met(higher, other))
+  chosen = (@is_back_to_back(higher, lower), @times_met(higher, lower))
+  if passed > chosen { return :met_before }
+  if @is_refused_clash(higher, other) { return :same_side }
+  if @clashes(higher, other) and not @clashes(higher, lower) and passed == chosen {
+    return :same_side
   }
 
-  if @times_met(higher, other) > @times_met(higher, lower) { :met_before } else { none }
+  none
 }
 
 fn Event.reason(self, best: Candidate, higher: Int, lower: Int, other: Int) -> Reason {
@@ -350,11 +367,14 @@ fn Event.reason(self, best: Candidate, higher: Int, lower: Int, other: Int) -> R
   :needed_elsewhere
 }
 
+const clash_rules: List<Clashes?> = [none, :refused, :if_needed]
+
 test "every far pair is explained, and its reasons are true" {
   repeats = each(Repeats.all)
+  clashes = each(clash_rules)
   var rng = random.new(2), seen = Set<Reason>()
   for _ in 0..500 {
-    event = random_event(edit rng, 6 + rng.below(4), repeats)
+    event = random_event_under(edit rng, 6 + rng.below(4), repeats, clashes)
     best = event.first_of_the_best(event.candidates()) else continue
     expected = best.pairs.filter(((a, b)) => b - a > 2).map(((a, b)) => {
       var passed_over = Map<Reason, Int>()
@@ -366,7 +386,7 @@ test "every far pair is explained, and its reasons are true" {
     for detour in expected { seen.extend(detour.passed_over.keys()) }
   }
 
-  expect seen == Set.of(Reason.all)
+  expect seen == Set.of(Reason.all.filter(reason => reason != :same_side or clashes is not none))
 }
 
 // The tests from here on are of events with too many items or earlier rounds to try every round.
@@ -507,12 +527,7 @@ test "whatever the budget, the answer is the same or there's none" (
   clashes: Clashes?,
 ) {
   var rng = random.new(seed)
-  size = rng.below(12)
-  var event = match clashes {
-    some(rule) => random_limited_event(edit rng, size, repeats, rule)
-    none => random_event(edit rng, size, repeats)
-  }
-
+  var event = random_event_under(edit rng, rng.below(12), repeats, clashes)
   if rng.below(2) == 0 { event.crowd_the_last_round(edit rng) }
   expected: Pairing<Int>? = event.actual() catch :impossible { none }
 
