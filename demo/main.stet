@@ -1,9 +1,11 @@
-// Runs a small tournament. Players from the same club never meet, and the ranking follows the
-// scores.
+// Runs a small tournament. Players from the same club never meet, the ranking follows the
+// scores, and colors keep to the limits of chess where they can.
 
-import pairing { Round, next_round }
+import pairing { Options, Pairing, Round, SideLimits, next_round }
 
 data Player { club: Text, rating: Int, points: Int = 0 }
+
+const options = Options { side_limits: SideLimits { lead: 2, run: 2, clashes: :if_needed } }
 
 fn main() {
   var players = Map<Text, Player>()
@@ -18,19 +20,11 @@ fn main() {
   var rounds = List<Round<Text>>()
   for number in 1..=4 {
     ranking = players.keys().sorted_by(name => (-players[name].points, -players[name].rating))
-    next = next_round(ranking, rounds, (a, b) => players.get(a)?.club == players.get(b)?.club)
+    next =
+      next_round(ranking, rounds, (a, b) => players.get(a)?.club == players.get(b)?.club, options)
 
     Console.print("Round {number}: {ranking.join(", ")}")
-    for pair in next.round.pairs {
-      Console.print("  {pair.first} has white against {pair.second}")
-    }
-
-    if next.round.bye is some(name) { Console.print("  {name} sits out") }
-    for detour in next.detours {
-      Console.print(
-        "  {detour.higher} went {detour.distance} places down to {detour.lower}: {detour.why()}"
-      )
-    }
+    print_pairing(next)
 
     // The higher rating always wins here, and a bye is worth a win.
     for pair in next.round.pairs {
@@ -40,5 +34,22 @@ fn main() {
 
     if next.round.bye is some(name) { players[name].points += 1 }
     rounds.push(next.round)
+  }
+}
+
+fn print_pairing(next: Pairing<Text>) {
+  for pair in next.round.pairs {
+    Console.print("  {pair.first} has white against {pair.second}")
+  }
+
+  if next.round.bye is some(name) { Console.print("  {name} sits out") }
+  for detour in next.detours {
+    Console.print(
+      "  {detour.higher} went {detour.distance} places down to {detour.lower}: {detour.why()}"
+    )
+  }
+
+  for miss in next.missed_out {
+    Console.print("  {miss.item} missed out on the color due by the {miss.limit.name} limit")
   }
 }

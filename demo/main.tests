@@ -1,3 +1,4 @@
+import pairing { Pair }
 import system { FakeLog, FakeStdout }
 
 test "the last round explains why Ann meets Di" {
@@ -12,4 +13,16 @@ test "the last round explains why Ann meets Di" {
     "  Cy sits out",
     "  Ann went 4 places down to Di: 1 forbidden, 1 met before, 1 sitting out",
   ]
+}
+
+test "anyone who missed out on a color is printed" {
+  earlier = Round<Text> {
+    pairs: [Pair { first: "Ann", second: "Cy" }, Pair { first: "Bo", second: "Di" }],
+  }
+
+  next = next_round<Text>(["Ann", "Bo"], [earlier, earlier], (_, _) => false, options)
+  var stdout = FakeStdout.new()
+  with Console = edit stdout { print_pairing(next) }
+  expect stdout.out.utf8_lossy().lines()
+    == ["  Bo has white against Ann", "  Bo missed out on the color due by the lead limit"]
 }
