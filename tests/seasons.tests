@@ -1,7 +1,7 @@
 // Plays whole seasons, in which items come and go, and looks at them as an entrant would. These
 // tests know nothing of how a round is chosen.
 
-import pairing { Options, Pair, Round, next_round }
+import pairing { Clashes, Options, Pair, Round, SideLimits, next_round }
 import random
 
 const item_count = 12
@@ -97,4 +97,65 @@ test "two whose ban is lifted meet at once, but never two rounds running" {
 
   expect rounds.find_where(round => have_met(round, 0, 1)) == 40
   expect_new_partners_each_round(rounds)
+}
+
+// Whether an item's colors, such as "WBBW", end with too long a run or too large a lead.
+fn breaks(colors: Str, limits: SideLimits) -> Bool {
+  (colors.count("W") - colors.count("B")).abs() > limits.lead
+    or colors.ends_with("W".repeat(limits.run + 1))
+    or colors.ends_with("B".repeat(limits.run + 1))
+}
+
+test "in 200 chess events of 21 players and 7 rounds, nobody's colors break the rules" {
+  limits = SideLimits { clashes: each(Clashes.all) }
+  var rng = random.new(1)
+  for _ in 0..200 {
+    var ranking = List.filled_by(21, item => item), rounds = List<Round<Int>>()
+    var colors = List<Text>.filled(21, ""), wins = List.filled(21, 0)
+    for _ in 0..7 {
+      round = next_round(ranking, rounds, (_, _) => false, Options { side_limits: limits }).round
+      for pair in round.pairs {
+        colors[pair.first].add("W")
+        colors[pair.second].add("B")
+        wins[[pair.first, pair.second][rng.below(2)]] += 1
+      }
+
+      expect not colors.any(each => breaks(each, limits))
+      rounds.push(round)
+      ranking.sort_by(item => (-wins[item], item))
+    }
+  }
+}
+
+test "as items come and go, the first time that one breaks a limit is listed" (
+  seed: u64,
+  clashes: Clashes,
+) {
+  var rng = random.new(seed), rounds = List<Round<Int>>()
+  var colors = List<Text>.filled(item_count, ""), has_broken = Set<Int>()
+  habits = random_habits(edit rng)
+  limits = SideLimits { lead: 1 + rng.below(3), run: 1 + rng.below(3), clashes }
+  for _ in 0..40 {
+    var ranking = who_comes(edit rng, habits)
+    rng.shuffle(edit ranking)
+    options = Options { repeats: :if_needed, side_limits: limits }
+    next = next_round(ranking, rounds, (_, _) => false, options) catch :impossible {
+      expect clashes is :refused
+      continue
+    }
+
+    for pair in next.round.pairs {
+      colors[pair.first].add("W")
+      colors[pair.second].add("B")
+    }
+
+    for item in ranking.filter(each => not has_broken.has(each)) {
+      expect breaks(colors[item], limits) == next.missed_out.any(miss => miss.item == item)
+      if breaks(colors[item], limits) { has_broken.add(item) }
+    }
+
+    rounds.push(next.round)
+  }
+
+  if clashes is :refused { expect has_broken.is_empty() }
 }

@@ -1,11 +1,12 @@
 // The claims allow any round that needs backing up to run out of budget. This says how much is
 // enough.
 
-import pairing { Options, Pair, Round, next_round }
+import pairing { Options, Pair, Round, SideLimits, next_round }
 import random
 
 test "a round of repeats needs steps in proportion to the cube of its size" {
   size = each(20, 21, 50, 51, 100, 101)
+  side_limits = each<SideLimits?>(none, SideLimits { clashes: :if_needed })
   var rng = random.new(u64(size))
   for _ in 0..6 {
     // Everyone has met for some laps, and some pairs have met in the next lap too.
@@ -22,7 +23,7 @@ test "a round of repeats needs steps in proportion to the cube of its size" {
     }
 
     ranking = List.filled_by(size, rank => rank)
-    options = Options { repeats: :if_needed, work_budget: 8 * size.pow(3) }
+    options = Options { repeats: :if_needed, work_budget: 8 * size.pow(3), side_limits }
 
     // At first every pair is back to back, then none is, and then those that were just chosen are.
     var earlier: List<Round<Int>> = [Round { pairs }]
