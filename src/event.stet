@@ -51,19 +51,23 @@ fn Event.cost(self, choice: Choice, is_forbidden: pure fn(T, T) -> Bool) -> Cost
     }
   }
 
+  cost = try @cost_apart_from_sides(choice, is_forbidden)
+  is_clash =
+    choice.chooser != search.bench and @history.would_clash(choice.chooser, choice.partner, @limits)
+  if is_clash and @limits?.clashes == :refused { none } else { @with_clash(cost, is_clash) }
+}
+
+fn Event.cost_apart_from_sides(self, choice: Choice, is_forbidden: pure fn(T, T) -> Bool) -> Cost? {
   Choice { chooser, partner } = choice
   if chooser == search.bench { return @bye_cost(partner) }
-  is_clash = @history.would_clash(chooser, partner, @limits)
-  if is_clash and @limits?.clashes == :refused { return none }
   if @keeps_apart(chooser, partner, is_forbidden) { return none }
   repeat_cost = @history.repeat_cost(chooser, partner)
-  if repeat_cost > 0 and @repeats is :refused { return none }
-  @with_clash(repeat_cost, is_clash)
+  if repeat_cost == 0 or @repeats is :if_needed { repeat_cost } else { none }
 }
 
 // A bye that's at all early outweighs all the repeats that a round could have.
 fn Event.bye_cost(self, rank: Size) -> Cost {
-  @with_clash(checked_cost(@history.earliness(rank).checked_mul(@above_all_repeats())), false)
+  checked_cost(@history.earliness(rank).checked_mul(@above_all_repeats()))
 }
 
 fn Event.pair_cost(self, a: Size, b: Size) -> Cost {
@@ -87,6 +91,15 @@ pub fn Event.pair_up(self, is_forbidden: pure fn(T, T) -> Bool, work_budget: Siz
     fails Problem {
   claim if fails problem {
     problem is :out_of_budget and needs_backing_up(@ranking, @earlier, is_forbidden)
+  }
+
+  // The search's inner loop is built twice, so that a call without limits pays nothing for them.
+  if @limits is none {
+    return @pair_up_by(
+      choice => @cost_apart_from_sides(choice, is_forbidden),
+      is_forbidden,
+      work_budget,
+    )
   }
 
   @pair_up_by(choice => @cost(choice, is_forbidden), is_forbidden, work_budget)
@@ -121,7 +134,7 @@ pub fn Event.is_cheapest(
     @prices_fit(prices, :as_they_are, is_forbidden) and 2 * @cost_of_ranks(round) <= @floor(prices)
   }
 
-  bye_cost = if round.bye is some(rank) { @bye_cost(rank) } else { 0 }
+  bye_cost = if round.bye is some(rank) { @with_clash(@bye_cost(rank), false) } else { 0 }
   cost = bye_cost + total(round.pairs, pair => @pair_cost(pair.first, pair.second))
   2 * cost <= prices.floor(search.seats(@ranking.size)) and @fit(prices, :as_they_are, is_forbidden)
 }
