@@ -130,7 +130,9 @@ pub fn next_round<T: Key + Copy + Owned>(
   }
 
   // A round that needs no backing up never runs out of budget, however small that is.
-  claim if fails :out_of_budget { needs_backing_up(ranking, earlier, is_forbidden) }
+  claim if fails :out_of_budget {
+    needs_backing_up(ranking, earlier, is_forbidden, options.side_limits)
+  }
 
   // Each ranked item is in exactly one pair or has the bye, and nothing else is in the round.
   claim if succeeds {
@@ -153,23 +155,37 @@ pub fn next_round<T: Key + Copy + Owned>(
     }
   }
 
-  // The next claims compare it with every round that those three rules allow, as they allow this
+  // No pair clashes, unless the caller permits it.
+  claim if succeeds and options.side_limits?.clashes == :refused {
+    every pair in result.round.pairs {
+      not is_clash(pair.first, pair.second, earlier, options.side_limits)
+    }
+  }
+
+  // The next claims compare it with every round that those four rules allow, as they allow this
   // one.
   claim if succeeds {
-    result.round.is_allowed(ranking, earlier, is_forbidden, options.repeats)
+    result.round.is_allowed(ranking, earlier, is_forbidden, options.repeats, options.side_limits)
   }
 
   // It's only called impossible if no round is allowed.
   claim if fails :impossible {
     every other: Round<T> {
-      not other.is_allowed(ranking, earlier, is_forbidden, options.repeats)
+      not other.is_allowed(ranking, earlier, is_forbidden, options.repeats, options.side_limits)
+    }
+  }
+
+  // With clashes permitted, it's only impossible if it would be without limits.
+  claim if fails :impossible and options.side_limits?.clashes == :if_needed {
+    every other: Round<T> {
+      not other.is_allowed(ranking, earlier, is_forbidden, options.repeats, none)
     }
   }
 
   // No allowed round gives the bye to someone who has waited longer for it.
   claim if succeeds {
     every other: Round<T> {
-      if other.is_allowed(ranking, earlier, is_forbidden, options.repeats) {
+      if other.is_allowed(ranking, earlier, is_forbidden, options.repeats, options.side_limits) {
         result.round.bye_wait(earlier) >= other.bye_wait(earlier)
       }
     }
@@ -178,7 +194,7 @@ pub fn next_round<T: Key + Copy + Owned>(
   // None that has as fair a bye has fewer back-to-back pairs.
   claim if succeeds {
     every other: Round<T> {
-      if other.is_allowed(ranking, earlier, is_forbidden, options.repeats)
+      if other.is_allowed(ranking, earlier, is_forbidden, options.repeats, options.side_limits)
           and other.bye_wait(earlier) == result.round.bye_wait(earlier) {
         result.round.back_to_back_count(earlier) <= other.back_to_back_count(earlier)
       }
@@ -188,7 +204,7 @@ pub fn next_round<T: Key + Copy + Owned>(
   // And none that's as good in both those ways has fewer earlier meetings.
   claim if succeeds {
     every other: Round<T> {
-      if other.is_allowed(ranking, earlier, is_forbidden, options.repeats)
+      if other.is_allowed(ranking, earlier, is_forbidden, options.repeats, options.side_limits)
           and other.bye_wait(earlier) == result.round.bye_wait(earlier)
           and other.back_to_back_count(earlier) == result.round.back_to_back_count(earlier) {
         result.round.earlier_meetings(earlier) <= other.earlier_meetings(earlier)
@@ -196,10 +212,23 @@ pub fn next_round<T: Key + Copy + Owned>(
     }
   }
 
+  // And none that's as good in all three has fewer clashes.
+  claim if succeeds {
+    every other: Round<T> {
+      if other.is_allowed(ranking, earlier, is_forbidden, options.repeats, options.side_limits)
+          and other.bye_wait(earlier) == result.round.bye_wait(earlier)
+          and other.back_to_back_count(earlier) == result.round.back_to_back_count(earlier)
+          and other.earlier_meetings(earlier) == result.round.earlier_meetings(earlier) {
+        result.round.clash_count(earlier, options.side_limits)
+          <= other.clash_count(earlier, options.side_limits)
+      }
+    }
+  }
+
   // Nobody meets an earlier partner if a round with as fair a bye has no repeat.
   claim if succeeds and result.round.earlier_meetings(earlier) > 0 {
     every other: Round<T> {
-      if other.is_allowed(ranking, earlier, is_forbidden, options.repeats)
+      if other.is_allowed(ranking, earlier, is_forbidden, options.repeats, options.side_limits)
           and other.bye_wait(earlier) >= result.round.bye_wait(earlier) {
         other.earlier_meetings(earlier) > 0
       }
@@ -209,7 +238,7 @@ pub fn next_round<T: Key + Copy + Owned>(
   // Nobody has the same partner two rounds running if a round with as fair a bye has no such pair.
   claim if succeeds and earlier.last() is some(last) and result.round.shares_a_pair_with(last) {
     every other: Round<T> {
-      if other.is_allowed(ranking, earlier, is_forbidden, options.repeats)
+      if other.is_allowed(ranking, earlier, is_forbidden, options.repeats, options.side_limits)
           and other.bye_wait(earlier) >= result.round.bye_wait(earlier) {
         other.shares_a_pair_with(last)
       }
@@ -219,7 +248,7 @@ pub fn next_round<T: Key + Copy + Owned>(
   // Nobody sits out twice if the round could be completed with a first-time bye.
   claim if succeeds and result.round.bye is some(item) and has_sat_out(item, earlier) {
     every other: Round<T> {
-      if other.is_allowed(ranking, earlier, is_forbidden, options.repeats)
+      if other.is_allowed(ranking, earlier, is_forbidden, options.repeats, options.side_limits)
           and other.bye is some(instead) {
         has_sat_out(instead, earlier)
       }
@@ -229,17 +258,24 @@ pub fn next_round<T: Key + Copy + Owned>(
   // Nobody sits out two rounds running if anyone else could sit out instead.
   claim if succeeds and result.round.bye is some(item) and earlier.last()?.bye == item {
     every other: Round<T> {
-      if other.is_allowed(ranking, earlier, is_forbidden, options.repeats)
+      if other.is_allowed(ranking, earlier, is_forbidden, options.repeats, options.side_limits)
           and other.bye is some(instead) {
         instead == item
       }
     }
   }
 
-  // In each pair, the first side goes to the smaller lead of firsts over seconds.
+  // If one of a pair is due a side and they don't clash, nobody gets the wrong side. In any other
+  // pair, the first side goes to the smaller lead of firsts over seconds.
   claim if succeeds {
     every pair in result.round.pairs {
-      lead_of(pair.first, pairs_in(earlier)) <= lead_of(pair.second, pairs_in(earlier))
+      first_due = side_due(pair.first, earlier, options.side_limits)
+      second_due = side_due(pair.second, earlier, options.side_limits)
+      if first_due != second_due {
+        first_due != -1 and second_due != 1
+      } else {
+        lead_of(pair.first, pairs_in(earlier)) <= lead_of(pair.second, pairs_in(earlier))
+      }
     }
   }
 
@@ -258,6 +294,7 @@ pub fn next_round<T: Key + Copy + Owned>(
     panic("the search repeated a pair")
   }
 
+  if event.has_refused_clash(round_of_ranks) { panic("the search made a refused clash") }
   if not event.is_cheapest(round_of_ranks, found.prices, is_forbidden) {
     panic("the search gave a needless repeat or clash, or a bye out of turn")
   }
@@ -280,7 +317,7 @@ fn with_sides(choices: [Choice], history: History, limits: SideLimits?) -> Round
   claim every pair in result.pairs {
     pair.first < history.sides.size
       and pair.second < history.sides.size
-      and history.sides[pair.first].lead <= history.sides[pair.second].lead
+      and sides.are_in_order(history.sides[pair.first], history.sides[pair.second], limits)
   }
 
   var round = Round<Size> { pairs: [] }

@@ -17,18 +17,20 @@ pub spec fn Round.places_exactly<T: Equal>(self, ranking: [T]) -> Bool {
     and if @bye is some(item) { ranking.has(item) }
 }
 
-// Whether a round places everyone, with no forbidden pair and no refused repeat.
+// Whether a round places everyone, with no forbidden pair and no refused repeat or clash.
 pub spec fn Round.is_allowed<T: Equal>(
   self,
   ranking: [T],
   earlier: [Round<T>],
   is_forbidden: pure fn(T, T) -> Bool,
   repeats: Repeats,
+  limits: SideLimits?,
 ) -> Bool {
   @places_exactly(ranking) and every pair in @pairs {
     not is_forbidden(pair.first, pair.second)
       and not is_forbidden(pair.second, pair.first)
       and (repeats is :if_needed or times_met(pair.first, pair.second, pairs_in(earlier)) == 0)
+      and (limits?.clashes == :if_needed or not is_clash(pair.first, pair.second, earlier, limits))
   }
 }
 
@@ -122,21 +124,54 @@ pub spec fn lead_of<T: Equal>(item: T, pairs: [Pair<T>]) -> Int {
   pairs.count(pair => pair.first == item) - pairs.count(pair => pair.second == item)
 }
 
+// How many of an item's latest pairs in a row were on one side. It's negative for the second side.
+pub spec fn run_of<T: Equal>(item: T, pairs: [Pair<T>]) -> Int {
+  last = pairs.last() else return 0
+  before = run_of(item, pairs[..pairs.size - 1])
+  if last.first == item { return max(before, 0) + 1 }
+  if last.second == item { min(before, 0) - 1 } else { before }
+}
+
+// The limit that makes an item due a side, if any does.
+pub spec fn limit_reached<T: Equal>(item: T, earlier: [Round<T>], limits: SideLimits?) -> Limit? {
+  given = limits else return none
+  if lead_of(item, pairs_in(earlier)).abs() >= given.lead { return :lead }
+  if run_of(item, pairs_in(earlier)).abs() >= given.run { :run } else { none }
+}
+
+// The side that an item is due: 1 for the first, -1 for the second, and 0 for neither.
+pub spec fn side_due<T: Equal>(item: T, earlier: [Round<T>], limits: SideLimits?) -> Int {
+  match limit_reached(item, earlier, limits) {
+    some(:lead) => -lead_of(item, pairs_in(earlier)).sign()
+    some(:run) => -run_of(item, pairs_in(earlier)).sign()
+    none => 0
+  }
+}
+
+pub spec fn is_clash<T: Equal>(a: T, b: T, earlier: [Round<T>], limits: SideLimits?) -> Bool {
+  side_due(a, earlier, limits) != 0 and side_due(a, earlier, limits) == side_due(b, earlier, limits)
+}
+
+pub spec fn Round.clash_count<T: Equal>(self, earlier: [Round<T>], limits: SideLimits?) -> Int {
+  @pairs.count(pair => is_clash(pair.first, pair.second, earlier, limits))
+}
+
 // Whether the first pass gets stuck. It gives any bye to the lowest of those who have waited
 // longest, and then pairs the rest from the top down.
 pub spec fn needs_backing_up<T: Equal>(
   ranking: [T],
   earlier: [Round<T>],
   is_forbidden: pure fn(T, T) -> Bool,
+  limits: SideLimits?,
 ) -> Bool {
   ranks = range_list(0, ranking.size)
   if ranking.size % 2 == 0 {
-    return runs_out_of_partners(ranks, ranking, earlier, is_forbidden)
+    return runs_out_of_partners(ranks, ranking, earlier, is_forbidden, limits)
   }
 
   any bye in 0..ranking.size {
     is_next_to_sit_out(bye, ranking, earlier)
-      and runs_out_of_partners(ranks.without(bye), ranking, earlier, is_forbidden)
+      and runs_out_of_partners(ranks.without(bye), ranking, earlier, is_forbidden, limits)
   }
 }
 
@@ -148,33 +183,37 @@ pub spec fn is_next_to_sit_out<T: Equal>(bye: Int, ranking: [T], earlier: [Round
 }
 
 // Whether someone is left without a partner, if each of these ranks in turn takes the nearest one
-// that's new to it.
+// that it may meet anew.
 pub spec fn runs_out_of_partners<T: Equal>(
   ranks: [Int],
   ranking: [T],
   earlier: [Round<T>],
   is_forbidden: pure fn(T, T) -> Bool,
+  limits: SideLimits?,
 ) -> Bool {
   decreases ranks.size
 
   top = ranks.first() else return false
   others = ranks[1..]
-  nearest = others.find_where(other => may_meet_anew(top, other, ranking, earlier, is_forbidden))
-    else return true
-  runs_out_of_partners(others.without(nearest), ranking, earlier, is_forbidden)
+  nearest = others.find_where(
+    other => may_meet_anew(top, other, ranking, earlier, is_forbidden, limits)
+  ) else return true
+  runs_out_of_partners(others.without(nearest), ranking, earlier, is_forbidden, limits)
 }
 
-// Whether the items at two ranks have never met, and aren't forbidden to.
+// Whether the items at two ranks have never met, aren't forbidden to, and wouldn't clash.
 pub spec fn may_meet_anew<T: Equal>(
   a: Int,
   b: Int,
   ranking: [T],
   earlier: [Round<T>],
   is_forbidden: pure fn(T, T) -> Bool,
+  limits: SideLimits?,
 ) -> Bool {
   0 <= a < ranking.size
     and 0 <= b < ranking.size
     and not is_forbidden(ranking[a], ranking[b])
     and not is_forbidden(ranking[b], ranking[a])
     and times_met(ranking[a], ranking[b], pairs_in(earlier)) == 0
+    and not is_clash(ranking[a], ranking[b], earlier, limits)
 }

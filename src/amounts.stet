@@ -23,6 +23,8 @@ pub fn checked_cost(number: i128?) -> Cost {
 // Returns cost * factor + extra. This is in the search's inner loop, so the usual cost skips the
 // checks.
 pub fn scaled(cost: Cost, factor: Size, extra: Size) -> Cost {
+  claim result == cost * factor + extra
+
   if Size.of(cost) is some(small) { return i128(small) * factor + extra }
   checked_cost(cost.checked_mul(factor)?.checked_add(extra))
 }

@@ -3,8 +3,9 @@
 part proofs/first_pass, proofs/rounds
 
 import ../pairing {
-  Pair, Problem, Repeats, Round, SideLimits, is_back_to_back, is_distinct, is_next_to_sit_out,
-  is_well_formed, may_meet_anew, needs_backing_up, pairs_in, runs_out_of_partners, times_met,
+  Pair, Problem, Repeats, Round, SideLimits, is_back_to_back, is_clash, is_distinct,
+  is_next_to_sit_out, is_well_formed, may_meet_anew, needs_backing_up, pairs_in,
+  runs_out_of_partners, times_met,
 }
 import ./amounts { Cost, checked_cost, scaled, total }
 import ./budget { Budget, Exhausted }
@@ -43,18 +44,19 @@ pub fn Event.keeps_apart(self, a: Int, b: Int, is_forbidden: pure fn(T, T) -> Bo
 fn Event.cost(self, choice: Choice, is_forbidden: pure fn(T, T) -> Bool) -> Cost? {
   claim if choice.partner < @ranking.size {
     if choice.chooser == search.bench {
-      result is some(cost) and cost == @cost_of_bye(@history.waits[choice.partner])
+      result is some(cost)
+        and cost == @cost_of_bye(@history.waits[choice.partner]) * @above_all_clashes()
     } else if @may_meet(choice.chooser, choice.partner, is_forbidden) {
-      result is some(cost) and cost == @history.repeat_cost(choice.chooser, choice.partner)
+      result is some(cost) and cost == @cost_of_pair(choice.chooser, choice.partner)
     } else {
       result is none
     }
   }
 
   cost = try @cost_apart_from_sides(choice, is_forbidden)
-  is_clash =
+  clashes =
     choice.chooser != search.bench and @history.would_clash(choice.chooser, choice.partner, @limits)
-  if is_clash and @limits?.clashes == :refused { none } else { @with_clash(cost, is_clash) }
+  if clashes and @limits?.clashes == :refused { none } else { @with_clash(cost, clashes) }
 }
 
 fn Event.cost_apart_from_sides(self, choice: Choice, is_forbidden: pure fn(T, T) -> Bool) -> Cost? {
@@ -71,13 +73,15 @@ fn Event.bye_cost(self, rank: Size) -> Cost {
 }
 
 fn Event.pair_cost(self, a: Size, b: Size) -> Cost {
+  claim result == @cost_of_pair(a, b)
+
   @with_clash(@history.repeat_cost(a, b), @history.would_clash(a, b, @limits))
 }
 
 // A clash costs 1, and any other cost is scaled to outweigh all the clashes that a round could
 // have.
-fn Event.with_clash(self, cost: Cost, is_clash: Bool) -> Cost {
-  scaled(cost, @above_all_clashes(), if is_clash { 1 } else { 0 })
+fn Event.with_clash(self, cost: Cost, clashes: Bool) -> Cost {
+  scaled(cost, @above_all_clashes(), if clashes { 1 } else { 0 })
 }
 
 fn Event.above_all_clashes(self) -> Size {
@@ -90,7 +94,7 @@ fn Event.above_all_repeats(self) -> i128 { (@ranking.size / 2 + 1) * @history.ba
 pub fn Event.pair_up(self, is_forbidden: pure fn(T, T) -> Bool, work_budget: Size) -> Found
     fails Problem {
   claim if fails problem {
-    problem is :out_of_budget and needs_backing_up(@ranking, @earlier, is_forbidden)
+    problem is :out_of_budget and needs_backing_up(@ranking, @earlier, is_forbidden, @limits)
   }
 
   // The search's inner loop is built twice, so that a call without limits pays nothing for them.
@@ -114,13 +118,18 @@ fn Event.pair_up_by(
 ) -> Found fails Problem {
   claim if fails problem { problem is :out_of_budget }
   claim if fails and @knows_what_is_free(cost, is_forbidden) {
-    needs_backing_up(@ranking, @earlier, is_forbidden)
+    needs_backing_up(@ranking, @earlier, is_forbidden, @limits)
   } by {
     is_stuck_too(self, cost, is_forbidden)
   }
 
   var budget = Budget { left: work_budget }
   search.pair_up(@ranking.size, cost, edit budget) catch Exhausted(_) { fail :out_of_budget }
+}
+
+pub fn Event.has_refused_clash(self, round: Round<Size>) -> Bool {
+  @limits?.clashes == :refused
+    and round.pairs.any(pair => @history.would_clash(pair.first, pair.second, @limits))
 }
 
 // Whether the prices show that no round costs less than this round of ranks.
@@ -136,6 +145,7 @@ pub fn Event.is_cheapest(
 
   bye_cost = if round.bye is some(rank) { @with_clash(@bye_cost(rank), false) } else { 0 }
   cost = bye_cost + total(round.pairs, pair => @pair_cost(pair.first, pair.second))
+  prove cost == @cost_of_ranks(round)
   2 * cost <= prices.floor(search.seats(@ranking.size)) and @fit(prices, :as_they_are, is_forbidden)
 }
 
@@ -144,10 +154,10 @@ pub fn Event.is_cheapest(
 pub fn Event.is_impossible(self, prices: Prices, is_forbidden: pure fn(T, T) -> Bool) -> Bool {
   claim every other: Round<T> {
     if result {
-      not other.is_allowed(@ranking, @earlier, is_forbidden, @repeats)
+      not other.is_allowed(@ranking, @earlier, is_forbidden, @repeats, @limits)
     }
   } by {
-    if other.is_allowed(@ranking, @earlier, is_forbidden, @repeats) {
+    if other.is_allowed(@ranking, @earlier, is_forbidden, @repeats, @limits) {
       costs_at_least_the_floor(self, other, prices, :as_if_free, is_forbidden)
     }
   }
@@ -212,13 +222,14 @@ spec fn Event.pair_fits(
   is_forbidden: pure fn(T, T) -> Bool,
 ) -> Bool {
   a == b
-    or prices.of_pair(a, b) <= counting.in_halves(@history.repeat_cost(a, b))
+    or prices.of_pair(a, b) <= counting.in_halves(@cost_of_pair(a, b))
     or not @may_meet(a, b, is_forbidden)
 }
 
 spec fn Event.bye_fits(self, rank: Size, prices: Prices, counting: Counting) -> Bool {
   @ranking.size % 2 == 0
-    or prices.of_pair(search.bench, rank) <= counting.in_halves(@cost_of_bye(@history.waits[rank]))
+    or prices.of_pair(search.bench, rank)
+      <= counting.in_halves(@cost_of_bye(@history.waits[rank]) * @above_all_clashes())
 }
 
 spec fn Counting.in_halves(self, cost: Int) -> Int {
@@ -235,6 +246,15 @@ spec fn Event.may_meet(self, a: Size, b: Size, is_forbidden: pure fn(T, T) -> Bo
     and not is_forbidden(@ranking[a], @ranking[b])
     and not is_forbidden(@ranking[b], @ranking[a])
     and (@repeats is :if_needed or @history.times_met(a, b) == 0)
+    and (@limits?.clashes == :if_needed or not @ranks_clash(a, b))
+}
+
+spec fn Event.ranks_clash(self, a: Size, b: Size) -> Bool {
+  a < @ranking.size and b < @ranking.size and is_clash(@ranking[a], @ranking[b], @earlier, @limits)
+}
+
+spec fn Event.cost_of_pair(self, a: Size, b: Size) -> Int {
+  @history.repeat_cost(a, b) * @above_all_clashes() + if @ranks_clash(a, b) { 1 } else { 0 }
 }
 
 spec fn Event.cost_of_bye(self, wait: Int) -> Int {
@@ -242,15 +262,29 @@ spec fn Event.cost_of_bye(self, wait: Int) -> Int {
 }
 
 pub spec fn Event.cost_of_ranks(self, round: Round<Size>) -> Int {
-  round.pairs.sum(pair => @history.repeat_cost(pair.first, pair.second))
+  round.pairs.sum(pair => @cost_of_pair(pair.first, pair.second))
     + if round.bye is some(rank) and rank < @history.waits.size {
-      @cost_of_bye(@history.waits[rank])
+      @cost_of_bye(@history.waits[rank]) * @above_all_clashes()
     } else {
       0
     }
 }
 
 pub spec fn Event.cost_of_round(self, round: Round<T>) -> Int {
+  round.pairs.sum(pair => @cost_of_items(pair.first, pair.second))
+    + if round.bye is none {
+      0
+    } else {
+      @cost_of_bye(round.bye_wait(@earlier)) * @above_all_clashes()
+    }
+}
+
+spec fn Event.cost_of_items(self, a: T, b: T) -> Int {
+  @history.repeat_cost_of(a, b, @earlier) * @above_all_clashes()
+    + if is_clash(a, b, @earlier, @limits) { 1 } else { 0 }
+}
+
+spec fn Event.cost_of_repeats_and_bye(self, round: Round<T>) -> Int {
   @cost_of_pairs(round.pairs)
     + if round.bye is none { 0 } else { @cost_of_bye(round.bye_wait(@earlier)) }
 }

@@ -1,8 +1,8 @@
 // What the earlier rounds say about the items that are ranked now.
 
 import ../pairing {
-  Pair, Problem, Round, SideLimits, is_back_to_back, is_well_formed, lead_of, pairs_in, times_met,
-  wait_of,
+  Pair, Problem, Round, SideLimits, is_back_to_back, is_well_formed, lead_of, pairs_in, run_of,
+  times_met, wait_of,
 }
 import ./amounts { Cost }
 import ./byes
@@ -117,6 +117,7 @@ spec fn History.has_waits<T: Equal>(self, ranking: [T], earlier: [Round<T>]) -> 
 spec fn History.counts_pairs<T: Equal>(self, ranking: [T], pairs: [Pair<T>]) -> Bool {
   @sides.size == ranking.size
     and (every rank, item in ranking { @sides[rank].lead == lead_of(item, pairs) })
+    and (every rank, item in ranking { @sides[rank].streak == run_of(item, pairs) })
     and (every a in 0..ranking.size, b in 0..ranking.size {
       @times_met(a, b) == times_met(ranking[a], ranking[b], pairs)
     })
@@ -173,6 +174,17 @@ spec fn History.is_one_pair_after(
           + (if first == rank { 1 } else { 0 })
           - (if second == rank { 1 } else { 0 })
     })
+    and (every rank, record in @sides {
+      streak = before.sides[rank].streak
+      record.streak
+        == if second == rank {
+          if first == rank { -1 } else { min(streak, 0) - 1 }
+        } else if first == rank {
+          max(streak, 0) + 1
+        } else {
+          streak
+        }
+    })
     and (every a in 0..@sides.size, b in 0..@sides.size {
       @times_met(a, b)
         == before.times_met(a, b)
@@ -197,6 +209,7 @@ proof fn counts_one_more<T: Key>(
   is_last_round: Bool,
 ) {
   require is_index_of(ranks, ranking) and before.counts_pairs(ranking, pairs)
+  require pair.first != pair.second
   require after.is_one_pair_after(
     before,
     ranks.get(pair.first),

@@ -39,6 +39,18 @@ pub fn SideRecord.due(self, limits: SideLimits?) -> Due? {
   none
 }
 
+// The side that an item is due, as `side_due` gives it.
+pub spec fn SideRecord.due_sign(self, limits: SideLimits?) -> Int {
+  due = @due(limits) else return 0
+  if due.side is :first { 1 } else { -1 }
+}
+
+// Whether the side that each is due puts them in this order, or else their leads do.
+pub spec fn are_in_order(first: SideRecord, second: SideRecord, limits: SideLimits?) -> Bool {
+  first.due_sign(limits) > second.due_sign(limits)
+    or (first.due_sign(limits) == second.due_sign(limits) and first.lead <= second.lead)
+}
+
 // The side for the higher-ranked of a pair, which is at `pair_index` in its round.
 pub fn side_of_higher(
   higher: SideRecord,
@@ -46,6 +58,12 @@ pub fn side_of_higher(
   pair_index: Size,
   limits: SideLimits?,
 ) -> Side {
+  claim if result is :first {
+    are_in_order(higher, lower, limits)
+  } else {
+    are_in_order(lower, higher, limits)
+  }
+
   match (higher.due(limits)?.side, lower.due(limits)?.side) {
     (some(:first), some(:second) | none) | (none, some(:second)) => :first
     (some(:second), some(:first) | none) | (none, some(:first)) => :second

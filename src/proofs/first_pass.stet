@@ -2,7 +2,7 @@
 
 part of event
 
-// Whether `cost` is 0 for a new pair or a due bye, and for nothing else.
+// Whether `cost` is 0 for a due bye or a new pair that doesn't clash, and for nothing else.
 spec fn Event.knows_what_is_free(
   self,
   cost: fn(Choice) -> Cost?,
@@ -10,7 +10,7 @@ spec fn Event.knows_what_is_free(
 ) -> Bool {
   (every a in 0..@ranking.size, b in 0..@ranking.size {
     if is_free(a, b, cost) returns free {
-      free == may_meet_anew(a, b, @ranking, @earlier, is_forbidden)
+      free == may_meet_anew(a, b, @ranking, @earlier, is_forbidden, @limits)
     }
   })
     and every rank, wait in @history.waits {
@@ -25,9 +25,9 @@ proof fn is_stuck_too<T: Key + Copy + Owned>(
 ) {
   require event.knows_what_is_free(cost, is_forbidden)
     and gets_stuck(all_seats(event.ranking.size), cost)
-  claim needs_backing_up(event.ranking, event.earlier, is_forbidden)
+  claim needs_backing_up(event.ranking, event.earlier, is_forbidden, event.limits)
 
-  Event { ranking, earlier, history, .. } = event
+  Event { ranking, earlier, limits, history, .. } = event
   ranks = range_list(0, ranking.size)
   if ranking.size % 2 == 0 {
     runs_out_too(event, ranks, cost, is_forbidden)
@@ -38,7 +38,7 @@ proof fn is_stuck_too<T: Key + Copy + Owned>(
     prove every bye in 0..ranking.size {
       if takes(search.bench, ranks, bye, cost) and gets_stuck(ranks.without(bye), cost) {
         is_next_to_sit_out(bye, ranking, earlier)
-          and runs_out_of_partners(ranks.without(bye), ranking, earlier, is_forbidden)
+          and runs_out_of_partners(ranks.without(bye), ranking, earlier, is_forbidden, limits)
       }
     } by {
       prove every rank in 0..ranking.size { ranks[rank] == rank }
@@ -57,18 +57,19 @@ proof fn runs_out_too<T: Key + Copy + Owned>(
 ) {
   require every rank in ranks { 0 <= rank < event.ranking.size }
   require event.knows_what_is_free(cost, is_forbidden) and gets_stuck(ranks, cost)
-  claim runs_out_of_partners(ranks, event.ranking, event.earlier, is_forbidden)
+  claim runs_out_of_partners(ranks, event.ranking, event.earlier, is_forbidden, event.limits)
   decreases ranks.size
 
-  Event { ranking, earlier, .. } = event
+  Event { ranking, earlier, limits, .. } = event
   others = ranks[1..]
   prove every at in 0..others.size {
     if takes(ranks[0], others, at, cost) and gets_stuck(others.without(at), cost) {
-      runs_out_of_partners(ranks, ranking, earlier, is_forbidden)
+      runs_out_of_partners(ranks, ranking, earlier, is_forbidden, limits)
     }
   } by {
     runs_out_too(event, others.without(at), cost, is_forbidden)
-    prove others.find_where(other => may_meet_anew(ranks[0], other, ranking, earlier, is_forbidden))
-      == at
+    prove others.find_where(
+      other => may_meet_anew(ranks[0], other, ranking, earlier, is_forbidden, limits)
+    ) == at
   }
 }

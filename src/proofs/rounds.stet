@@ -3,7 +3,7 @@
 part of event
 
 // If a round costs no more than the floor, no other has a fairer bye, or as fair a one and better
-// repeats.
+// repeats, or all those as good and fewer clashes.
 pub proof fn none_is_better<T: Key + Copy + Owned>(
   event: Event<T>,
   round: Round<T>,
@@ -14,13 +14,15 @@ pub proof fn none_is_better<T: Key + Copy + Owned>(
     and event.prices_fit(prices, :as_they_are, is_forbidden)
   require 2 * event.cost_of_round(round) <= event.floor(prices)
   claim every other: Round<T> {
-    if other.is_allowed(event.ranking, event.earlier, is_forbidden, event.repeats) {
+    if other.is_allowed(event.ranking, event.earlier, is_forbidden, event.repeats, event.limits) {
       is_no_worse(round, other, event.earlier)
         and does_no_needless_harm(round, other, event.earlier)
+        and clashes_no_more(round, other, event.earlier, event.limits)
     }
   } by {
     back_to_back_basics(other, event.earlier)
     costs_at_least_the_floor(event, other, prices, :as_they_are, is_forbidden)
+    clashes_count_least(event, round, other)
     byes_outweigh_repeats(event, round, other)
   }
 }
@@ -51,13 +53,60 @@ spec fn repeats_no_worse<T: Equal>(round: Round<T>, other: Round<T>, earlier: [R
       and round.earlier_meetings(earlier) <= other.earlier_meetings(earlier))
 }
 
+// Whether a round has no more clashes than another, if their byes and repeats are as good.
+pub spec fn clashes_no_more<T: Equal>(
+  round: Round<T>,
+  other: Round<T>,
+  earlier: [Round<T>],
+  limits: SideLimits?,
+) -> Bool {
+  if other.bye_wait(earlier) == round.bye_wait(earlier)
+      and other.back_to_back_count(earlier) == round.back_to_back_count(earlier)
+      and other.earlier_meetings(earlier) == round.earlier_meetings(earlier) {
+    round.clash_count(earlier, limits) <= other.clash_count(earlier, limits)
+  }
+}
+
+proof fn clashes_count_least<T: Key + Copy + Owned>(
+  event: Event<T>,
+  round: Round<T>,
+  other: Round<T>,
+) {
+  require round.places_exactly(event.ranking) and other.places_exactly(event.ranking)
+  require event.limits?.clashes == :if_needed or other.clash_count(event.earlier, event.limits) == 0
+  require event.cost_of_round(round) <= event.cost_of_round(other)
+  claim event.cost_of_repeats_and_bye(round) <= event.cost_of_repeats_and_bye(other)
+  claim clashes_no_more(round, other, event.earlier, event.limits)
+
+  has_each_rank_once(round, event.ranking)
+  has_each_rank_once(other, event.ranking)
+  pair_costs_add_up(event, round.pairs)
+  pair_costs_add_up(event, other.pairs)
+  clashes_add_up(event, round.pairs)
+  clashes_add_up(event, other.pairs)
+  first_digit_decides(
+    event.above_all_clashes(),
+    (event.cost_of_repeats_and_bye(round), round.clash_count(event.earlier, event.limits)),
+    (event.cost_of_repeats_and_bye(other), other.clash_count(event.earlier, event.limits)),
+  )
+}
+
+proof fn clashes_add_up<T: Key + Copy + Owned>(event: Event<T>, pairs: [Pair<T>]) {
+  claim pairs.sum(pair => event.cost_of_items(pair.first, pair.second))
+    == event.cost_of_pairs(pairs) * event.above_all_clashes()
+      + pairs.count(pair => is_clash(pair.first, pair.second, event.earlier, event.limits))
+  decreases pairs.size
+
+  if pairs.size > 0 { clashes_add_up(event, pairs[..pairs.size - 1]) }
+}
+
 proof fn byes_outweigh_repeats<T: Key + Copy + Owned>(
   event: Event<T>,
   round: Round<T>,
   other: Round<T>,
 ) {
   require round.places_exactly(event.ranking) and other.places_exactly(event.ranking)
-  require event.cost_of_round(round) <= event.cost_of_round(other)
+  require event.cost_of_repeats_and_bye(round) <= event.cost_of_repeats_and_bye(other)
   claim is_no_worse(round, other, event.earlier)
 
   has_each_rank_once(round, event.ranking)
@@ -119,7 +168,7 @@ proof fn costs_at_least_the_floor<T: Key + Copy + Owned>(
   counting: Counting,
   is_forbidden: pure fn(T, T) -> Bool,
 ) {
-  require round.is_allowed(event.ranking, event.earlier, is_forbidden, event.repeats)
+  require round.is_allowed(event.ranking, event.earlier, is_forbidden, event.repeats, event.limits)
   claim if event.prices_fit(prices, counting, is_forbidden) {
     event.floor(prices) <= counting.in_halves(event.cost_of_round(round))
   }
@@ -135,7 +184,7 @@ proof fn costs_at_least_the_floor<T: Key + Copy + Owned>(
   )
   prove every pair in round.pairs {
     prices.of_pair(rank_of(pair.first, ranking), rank_of(pair.second, ranking))
-      <= counting.in_halves(event.history.repeat_cost_of(pair.first, pair.second, event.earlier))
+      <= counting.in_halves(event.cost_of_items(pair.first, pair.second))
   } by {
     a = rank_of(pair.first, ranking)
     b = rank_of(pair.second, ranking)
@@ -147,8 +196,28 @@ proof fn costs_at_least_the_floor<T: Key + Copy + Owned>(
     prove event.bye_fits(rank_of(item, ranking), prices, counting)
   }
 
-  prove rank_pairs(round, ranking).sum(pair => prices.of_pair(pair.0, pair.1))
-    <= counting.in_halves(event.cost_of_pairs(round.pairs))
+  prices_add_up(event, round.pairs, prices, counting)
+}
+
+proof fn prices_add_up<T: Key + Copy + Owned>(
+  event: Event<T>,
+  pairs: [Pair<T>],
+  prices: Prices,
+  counting: Counting,
+) {
+  require every pair in pairs {
+    prices.of_pair(rank_of(pair.first, event.ranking), rank_of(pair.second, event.ranking))
+      <= counting.in_halves(event.cost_of_items(pair.first, pair.second))
+  }
+
+  claim pairs.sum(
+    pair => prices.of_pair(rank_of(pair.first, event.ranking), rank_of(pair.second, event.ranking))
+  ) <= counting.in_halves(pairs.sum(pair => event.cost_of_items(pair.first, pair.second)))
+  decreases pairs.size
+
+  if pairs.size > 0 {
+    prices_add_up(event, pairs[..pairs.size - 1], prices, counting)
+  }
 }
 
 proof fn pairs_up_the_seats<T: Equal>(round: Round<T>, ranking: [T]) {
