@@ -5,7 +5,7 @@ pub module
 
 must only panic explicitly
 
-part terms
+part terms, src/proofs/limits
 
 import ./src/check
 import ./src/detours
@@ -279,6 +279,23 @@ pub fn next_round<T: Key + Copy + Owned>(
     }
   }
 
+  // Those who didn't get the side that they were due are listed, in order, and nobody else is.
+  claim if succeeds {
+    result.missed_out == result.round.pairs.flat_map(pair => {
+      miss_of(pair.first, 1, earlier, options.side_limits)
+        + miss_of(pair.second, -1, earlier, options.side_limits)
+    })
+  }
+
+  // With clashes refused, an item that has always been within both limits still is.
+  claim if succeeds and options.side_limits is some(limits) and limits.clashes is :refused {
+    every item in ranking {
+      if has_stayed_within(item, pairs_in(earlier), limits) {
+        is_within(item, pairs_in(earlier) + result.round.pairs, limits)
+      }
+    }
+  }
+
   event = Event.new(ranking, earlier, options.repeats, options.side_limits)
   found = event.pair_up(is_forbidden, options.work_budget)
   choices = found.choices else {
@@ -302,13 +319,15 @@ pub fn next_round<T: Key + Copy + Owned>(
   proof check.repeats_nothing(round, earlier)
   prove event.cost_of_round(round) == event.cost_of_ranks(round_of_ranks)
   proof none_is_better(event, round, found.prices, is_forbidden)
+  proof all_stay_within(round, ranking, earlier, options.side_limits)
+  proof misses_go_by_item(round_of_ranks.pairs, round.pairs, event)
 
   Pairing {
     round,
     detours: detours.explain(choices, ranking, event.history, (a, b) => {
       event.keeps_apart(a, b, is_forbidden)
     }, options.side_limits, options.near),
-    missed_out: misses_in(round_of_ranks, ranking, event.history, options.side_limits),
+    missed_out: misses_in(round_of_ranks, event),
   }
 }
 
@@ -342,14 +361,17 @@ fn with_sides(choices: [Choice], history: History, limits: SideLimits?) -> Round
 }
 
 // The items that a round of ranks gives one side, although they're due the other.
-fn misses_in<T: Copy + Owned>(
-  round: Round<Size>,
-  ranking: [T],
-  history: History,
-  limits: SideLimits?,
-) -> List<Miss<T>> {
+fn misses_in<T: Key + Copy + Owned>(round: Round<Size>, event: Event<T>) -> List<Miss<T>> {
+  claim result
+    == round.pairs.flat_map(pair => miss_at(pair.first, 1, event) + miss_at(pair.second, -1, event))
+
+  Event { ranking, history, limits, .. } = event
   var misses = List<Miss<T>>()
-  for pair in round.pairs {
+  for at, pair in round.pairs {
+    invariant misses == round.pairs[..at].flat_map(
+      done => miss_at(done.first, 1, event) + miss_at(done.second, -1, event)
+    )
+
     if history.due(pair.first, limits) is some(due) and due.side is :second {
       misses.push(Miss { item: lookup(ranking, pair.first), limit: due.limit })
     }
@@ -360,6 +382,11 @@ fn misses_in<T: Copy + Owned>(
   }
 
   misses
+}
+
+spec fn miss_at<T: Key + Copy + Owned>(rank: Size, side: Int, event: Event<T>) -> [Miss<T>] {
+  if rank >= event.ranking.size { return [] }
+  miss_of(event.ranking[rank], side, event.earlier, event.limits)
 }
 
 // Puts items in place of ranks.

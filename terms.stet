@@ -156,6 +156,26 @@ pub spec fn Round.clash_count<T: Equal>(self, earlier: [Round<T>], limits: SideL
   @pairs.count(pair => is_clash(pair.first, pair.second, earlier, limits))
 }
 
+// An item's entry in the list of those who missed out, if being given this side calls for one.
+pub spec fn miss_of<T: Equal>(
+  item: T,
+  side: Int,
+  earlier: [Round<T>],
+  limits: SideLimits?,
+) -> [Miss<T>] {
+  limit = limit_reached(item, earlier, limits) else return []
+  if side_due(item, earlier, limits) == side { [] } else { [Miss { item, limit }] }
+}
+
+pub spec fn is_within<T: Equal>(item: T, pairs: [Pair<T>], limits: SideLimits) -> Bool {
+  lead_of(item, pairs).abs() <= limits.lead and run_of(item, pairs).abs() <= limits.run
+}
+
+// Whether an item was within the limits after each of these pairs.
+pub spec fn has_stayed_within<T: Equal>(item: T, pairs: [Pair<T>], limits: SideLimits) -> Bool {
+  every count in 0..=pairs.size { is_within(item, pairs[..count], limits) }
+}
+
 // Whether the first pass gets stuck. It gives any bye to the lowest of those who have waited
 // longest, and then pairs the rest from the top down.
 pub spec fn needs_backing_up<T: Equal>(
