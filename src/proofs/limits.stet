@@ -58,15 +58,7 @@ proof fn run_began_within<T: Equal>(item: T, pairs: [Pair<T>], limits: SideLimit
   claim (lead_of(item, pairs) - run_of(item, pairs)).abs() <= limits.lead
   decreases pairs.size
 
-  if pairs.size > 0 {
-    rest = pairs[..pairs.size - 1]
-    prove is_within(item, rest, limits)
-    prove every count in 0..=rest.size { is_within(item, rest[..count], limits) } by {
-      prove rest[..count] == pairs[..count]
-    }
-
-    run_began_within(item, rest, limits)
-  }
+  if pairs.size > 0 { run_began_within(item, pairs[..pairs.size - 1], limits) }
 }
 
 // What some more pairs do to the run of an item that has at most one place in them.
@@ -83,10 +75,7 @@ proof fn run_after<T: Equal>(item: T, past: [Pair<T>], pairs: [Pair<T>]) {
 
   decreases pairs.size
 
-  if pairs.size > 0 {
-    run_after(item, past, pairs[..pairs.size - 1])
-    prove (past + pairs)[..past.size + pairs.size - 1] == past + pairs[..pairs.size - 1]
-  }
+  if pairs.size > 0 { run_after(item, past, pairs[..pairs.size - 1]) }
 }
 
 proof fn misses_go_by_item<T: Key + Copy + Owned>(

@@ -81,9 +81,12 @@ proof fn clashes_count_least<T: Key + Copy + Owned>(
   has_each_rank_once(round, event.ranking)
   has_each_rank_once(other, event.ranking)
   pair_costs_add_up(event, round.pairs)
-  pair_costs_add_up(event, other.pairs)
   clashes_add_up(event, round.pairs)
+
+  // The other round's cost comes apart in the same way.
+  pair_costs_add_up(event, other.pairs)
   clashes_add_up(event, other.pairs)
+
   first_digit_decides(
     event.above_all_clashes(),
     (event.cost_of_repeats_and_bye(round), round.clash_count(event.earlier, event.limits)),
