@@ -13,8 +13,8 @@ None.
 7. In a pair that doesn't clash, whoever is due a side by the side limits gets it. In any other pair, or if neither is due one, the first side goes to whoever is owed it more.
 8. A round is only called impossible if it is, and backing up stops when the budget is spent.
 9. The budget decides whether there's an answer, and never which.
-10. With clashes refused, an item that has always been within both side limits is still within them after the round.
-11. With clashes permitted, no allowed round that's as good by rules 4 and 5 has fewer clashes, and a round is only impossible if it would be without limits.
+10. With clashes refused, an item that has always been within both side limits is still within them after the round. "Always" means after each of its earlier pairs, even where a round lists it in several.
+11. With clashes permitted, no allowed round that's as good in its bye, its back-to-back pairs and its earlier meetings has fewer clashes, and a round is only impossible if it would be without limits.
 12. The result lists everyone who didn't get the side they were due, and nobody else.
 
 ## Other rules that a user would notice

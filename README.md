@@ -25,7 +25,7 @@ fn main() {
 }
 ```
 
-demo/main.stet is a tournament whose ranking changes between rounds.
+demo/main.stet is a tournament whose ranking changes between rounds, and which keeps to the side limits of chess.
 
 ## The call
 `next_round(ranking, earlier, is_forbidden, options)` keeps no state, and the same input always gives the same round.
@@ -39,59 +39,84 @@ demo/main.stet is a tournament whose ranking changes between rounds.
 | `repeats` | `:refused` | `:if_needed` permits earlier partners to meet again. |
 | `near` | 2 | A pair that's more than this many places apart is explained. |
 | `work_budget` | 1,000,000,000 | The steps that backing up may take. A step is a look at one item or one possible pair. The default is some seconds' work. |
+| `side_limits` | `none` | Limits how unevenly an item may take the sides. See below. |
 
-The result's `round` has the `pairs`, from the top down, each with its `first` and `second` side, and the `bye`. Its `detours` explain the far pairs. Each counts the items that the higher one went past, by reason: `:sitting_out`, `:taken` by a higher rank, `:forbidden`, `:met_before`, or `:needed_elsewhere` to pair the rest. An item is `:met_before` if it would be a worse repeat than the chosen partner, by rules 2 and 3 below.
+The result's `round` has the `pairs`, from the top down, each with its `first` and `second` side, and the `bye`. Its `detours` explain the far pairs. Each counts the items that the higher one went past, by reason: `:sitting_out`, `:taken` by a higher rank, `:forbidden`, `:met_before`, due the `:same_side`, or `:needed_elsewhere` to pair the rest. An item is `:met_before` if it would be a worse repeat than the chosen partner, by rules 2 and 3 below. The result's `missed_out` lists those who didn't get the side that they were due.
 
 | It fails with | When |
 |-|-|
-| `:impossible` | Every way to pair the items has a forbidden pair or a refused repeat. |
+| `:impossible` | Every way to pair the items has a forbidden pair, or a refused repeat or clash. |
 | `:out_of_budget` | Backing up needed more steps. A round may still exist. |
 | `:listed_twice(index)` | The ranking has an item twice. |
 | `:paired_with_itself(index)` | That earlier round pairs an item with itself. |
 
+## Limits on sides
+An item's *lead* is how many more times it has had one side than the other, and its *run* is how many of its latest pairs in a row were on one side. Chess forbids either to reach three:
+
+```stet
+options = Options { side_limits: SideLimits { clashes: :if_needed } }
+next = next_round(ranking, rounds, is_forbidden, options)
+for miss in next.missed_out { Console.print("{miss.item} missed out by {miss.limit.name}") }
+```
+
+| In `SideLimits` | Default | Meaning |
+|-|-|-|
+| `lead` | 2 | An item whose lead is this much or more is *due* the other side. It's at least 1. |
+| `run` | 2 | Otherwise, so is one whose run is this long or longer. It's at least 1. |
+| `clashes` | You have to say | A pair *clashes* if both are due the same side. `:refused` rules that out, as if the pair were forbidden. `:if_needed` permits it, by rule 4 below. |
+
+In a pair that clashes, one of the two misses out. `missed_out` has each such `item`, in the order of the pairs, with the `limit` that made it due: `:lead` or `:run`. Earlier rounds that broke the limits are accepted.
+
+An item is passed over as `:same_side` if meeting it would be a refused clash. If clashes are permitted, that's only the reason when the chosen pair doesn't clash, and the two pairs are equal by rules 2 and 3.
+
 ## How a round is chosen
-Of all the rounds with no forbidden pair and no refused repeat, it picks by these rules, in order:
+Of all the rounds with no forbidden pair and no refused repeat or clash, it picks by these rules, in order:
 1. The bye goes to someone who has waited as long as possible for one.
 2. As few pairs as possible are *back to back*, which means that the two met in the last of the earlier rounds.
 3. The pairs have as few earlier meetings as possible, in total.
-4. The bye goes as low in the ranking as possible.
-5. From the top down, each item gets the nearest partner possible.
+4. As few pairs as possible clash.
+5. The bye goes as low in the ranking as possible.
+6. From the top down, each item gets the nearest partner possible.
 
 So several older repeats are better than one back-to-back pair, but nobody sits out before their turn to avoid one.
 
 Those who have never sat out have waited the longest. Next is whoever has played the most rounds since their last bye, and among equals, whoever's was longer ago. So a group that stays together takes the bye in turns, and a newcomer sits out once and goes to the back of the queue.
 
-Then the first side of each pair goes to whichever has the smaller lead of firsts over seconds.
+Then whoever is due a side gets it. If neither of a pair is due one, or they clash, the first side goes to whichever has the smaller lead of firsts over seconds.
 
-It pairs from the top down, and backs up when the remainder can't be paired. Backing up uses a matching algorithm in place of trial and error, so it never takes exponential time. In bench/main.stet, a round of 100,001 entrants takes about 25 ms. Backing up all the way to the top costs far more: with the weakest 40% of 1,001 entrants in one club, a round takes half a second, and with the weakest half of 2,000, it needs more than the default budget. A round that needs repeats takes work in proportion to about the cube of its size: 1,000 partners in offices of 10 take two seconds, and 1,400 need about all of the default budget. The budget doesn't limit the first pass, which can look at every pair: with the strongest half of 100,000 in one club, a round takes ten seconds.
+It pairs from the top down, and backs up when the remainder can't be paired. Backing up uses a matching algorithm in place of trial and error, so it never takes exponential time. In bench/main.stet, a round of 100,001 entrants takes about 25 ms, with the limits of chess or without any. Backing up all the way to the top costs far more: with the weakest 40% of 1,001 entrants in one club, a round takes half a second, and with the weakest half of 2,000, it needs more than the default budget. A round that needs repeats takes work in proportion to about the cube of its size: 1,000 partners in offices of 10 take two seconds, and 1,400 need about all of the default budget. The budget doesn't limit the first pass, which can look at every pair: with the strongest half of 100,000 in one club, a round takes ten seconds. Limits of 1 leave few items free to take either side, so they back up further: 1,001 entrants get their 11 rounds at once, but 100,001 run out of budget in the fourth, after half a minute or more.
 
 ## What's proved, and what's tested
-The claims are on `next_round` in pairing.stet, and terms.stet defines their words. They're proved for items that are Int or Text, with a test that forbids any set of pairs. An *allowed* round is one that places everyone, with no forbidden pair and no refused repeat. The proofs assume that the first pass's test of a pair (`is_free`) returns.
+The claims are on `next_round` in pairing.stet, and terms.stet defines their words. They're proved for items that are Int or Text, with a test that forbids any set of pairs. An *allowed* round is one that places everyone, with no forbidden pair and no refused repeat or clash. The proofs assume that the first pass's test of a pair (`is_free`) returns.
 
 These are **proved**:
 - Every call ends, if your `is_forbidden` does.
 - A call fails with `:listed_twice` or `:paired_with_itself` just when the input has one of those faults, and the index points to it.
 - A round that needs no backing up never fails with `:out_of_budget`, whatever the budget.
-- In each pair of the returned round, the first side's lead is no greater than the second's, counted from your own `earlier`.
+- In each pair of the returned round that doesn't clash, whoever is due a side has it. If neither is due one, or they clash, the first side's lead is no greater than the second's. Leads and runs are counted from your own `earlier`.
+- `missed_out` has just those who didn't get the side that they were due, in the order of the pairs, each with the limit that made it due.
 
 These are **checked on every call**, and it's proved that an answer that breaks one is never given. A bug in the search would be a panic.
 - Every ranked item is in exactly one pair or has the single bye, and nothing else is in the round.
 - No pair is forbidden.
 - No pair has met before, unless you permit repeats.
+- No pair clashes, unless you permit clashes.
+- With clashes refused, an item that was within both limits after each of its earlier pairs is still within them after the round.
 - No allowed round gives the bye to someone who has waited longer.
 - Nobody sits out twice if an allowed round has a first-time bye, or two rounds running if one gives the bye to anyone else.
 - No allowed round with as fair a bye has fewer back-to-back pairs, or as few and fewer earlier meetings.
+- No allowed round that's as good by rules 1 to 3 has fewer clashes.
 - Nobody has the same partner two rounds running if an allowed round with as fair a bye has no such pair, and nobody meets an earlier partner if one has no repeat.
-- A call only fails with `:impossible` if no round is allowed.
+- A call only fails with `:impossible` if no round is allowed. With clashes permitted, that means that none would be without limits.
 
-The last five need no second search. The matching returns evidence that nothing is better, and checking that looks at no more pairs than the search was charged for (src/prices.stet).
+The last six need no second search. The matching returns evidence that nothing is better, and checking that looks at no more pairs than the search was charged for (src/prices.stet).
 
 The rest is **only tested**:
-- That the search passes those checks, and that backing up finds a round when the budget is enough. The claims would allow it to run out every time, so how much is enough is tested for rounds of repeats, and for the benchmark's two seasons with repeats.
-- That the bye is as low and the partners as near as possible (rules 4 and 5), that the reasons are true, and who goes first when the leads are equal.
-- That the budget decides whether there's an answer, and never which. The claims give this for rules 1 to 3, but not for the choice among rounds that are equal in those.
+- That the search passes those checks, and that backing up finds a round when the budget is enough. The claims would allow it to run out every time, so how much is enough is tested for rounds of repeats, for the benchmark's two seasons with repeats, and for its 100,001 entrants with the limits of chess.
+- That the bye is as low and the partners as near as possible (rules 5 and 6), that the reasons are true, and who goes first when the leads are equal.
+- That the budget decides whether there's an answer, and never which. The claims give this for rules 1 to 4, but not for the choice among rounds that are equal in those.
 - That backing up keeps to its budget. Each charge is compared with a count that was made by hand.
 
-The rounds are compared with a model that tries every round, for up to 10 items, and with backtracking for up to 18, or after thousands of earlier rounds. Seasons in which items come and go test that the bye rotates, and others that nobody gets last round's partner. Events of about 90 are made of leagues whose answers are known. Whether a round exists, and who may have the bye, are also compared with another matching algorithm, for about 30.
+The rounds are compared with a model that tries every round, for up to 10 items, and with backtracking for up to 18, both with side limits and without, and also after thousands of earlier rounds. Seasons in which items come and go test that the bye rotates, and that whoever first breaks a side limit is listed. Others test that nobody gets last round's partner. Events of about 90 are made of leagues whose answers are known. Whether a round exists, and who may have the bye, are also compared with another matching algorithm, for about 30.
 
-**It isn't proved that a call never panics.** `stet add` reports 18 calls of `panic` and 7 unproved guards. The guards are on counts of earlier pairs and rounds, which would need a history of 2^56 pairs or rounds. The panics are the checks above, and others that only a bug in the package could reach, or a cost above 2^124. One of those checks the indexes that pass through the search. Another stops a walk over the matching's tables if it goes in a circle, which is why those walks are known to end.
+**It isn't proved that a call never panics.** `stet add` reports 19 calls of `panic` and 7 unproved guards. The guards are on counts of earlier pairs and rounds, which would need a history of 2^56 pairs or rounds. The panics are the checks above, and others that only a bug in the package could reach, or a cost above 2^124. One of those checks the indexes that pass through the search. Another stops a walk over the matching's tables if it goes in a circle, which is why those walks are known to end.
