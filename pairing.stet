@@ -114,12 +114,14 @@ Problem is Shown {
 }
 
 // Pairs the items of `ranking`, whose best is first, given the `earlier` rounds, oldest first. Two
-// items are kept apart if `is_forbidden` is true of them in either order.
+// items are kept apart if `is_forbidden` is true of them in either order. A `spared` item doesn't
+// sit out if another that's just as due the bye can, with no worse repeats and no more clashes.
 pub fn next_round<T: Key + Copy + Owned>(
   ranking: [T],
   earlier: [Round<T>],
   is_forbidden: pure fn(T, T) -> Bool,
   options: Options = Options {},
+  spared: [T] = [],
 ) -> Pairing<T> fails Problem {
   claim terminates
 
@@ -296,7 +298,7 @@ pub fn next_round<T: Key + Copy + Owned>(
     }
   }
 
-  event = Event.new(ranking, earlier, options.repeats, options.side_limits)
+  event = Event.new(ranking, earlier, options.repeats, options.side_limits, spared)
   found = event.pair_up(is_forbidden, options.work_budget)
   choices = found.choices else {
     if not event.is_impossible(found.prices, is_forbidden) { panic("the search gave up too soon") }
@@ -313,7 +315,7 @@ pub fn next_round<T: Key + Copy + Owned>(
 
   if event.has_refused_clash(round_of_ranks) { panic("the search made a refused clash") }
   if not event.is_cheapest(round_of_ranks, found.prices, is_forbidden) {
-    panic("the search gave a needless repeat or clash, or a bye out of turn")
+    panic("the search gave a needless repeat or clash, or the bye to the wrong item")
   }
 
   proof check.repeats_nothing(round, earlier)

@@ -25,11 +25,17 @@ fn meetings(round: Round<Char>) -> Text {
 // Rounds are separated by commas.
 fn parse_rounds(text: Str) -> List<Round<Char>> { text.split(',').map(round => parse_round(round)) }
 
-fn pairing_of(ranking: Str, earlier: Str, forbidden: Str, options: Options) -> Pairing<Char> {
+fn pairing_of(
+  ranking: Str,
+  earlier: Str,
+  forbidden: Str,
+  options: Options,
+  spared: Str = "",
+) -> Pairing<Char> {
   barred = parse_round(forbidden).pairs
   next_round(ranking.char_list(), parse_rounds(earlier), (first, second) => {
     barred.has(Pair { first, second })
-  }, options)
+  }, options, spared.char_list())
 }
 
 fn paired(
@@ -353,8 +359,14 @@ fn limited(clashes: Clashes, lead: Times = 2, run: Times = 2) -> Options {
 }
 
 // Writes the pairs with their first sides first, then the bye, and then each item that missed out.
-fn outcome(ranking: Str, earlier: Str, options: Options, forbidden: Str = "") -> Text {
-  Pairing { round, missed_out, .. } = pairing_of(ranking, earlier, forbidden, options)
+fn outcome(
+  ranking: Str,
+  earlier: Str,
+  options: Options,
+  forbidden: Str = "",
+  spared: Str = "",
+) -> Text {
+  Pairing { round, missed_out, .. } = pairing_of(ranking, earlier, forbidden, options, spared)
   var text = round.pairs.map(pair => "{pair.first}{pair.second}").join(" ")
   if round.bye is some(bye) { text.add(" {bye}") }
   for miss in missed_out { text.add(", {miss.item} missed by {miss.limit.name}") }
@@ -474,4 +486,81 @@ test "a permitted clash isn't the reason if the chosen partner is a worse repeat
 test "a permitted clash isn't the reason if the chosen partner clashes too" {
   expect explained("abcd", "ax bx cx, ax bx cx", "da dc", limited_near(:if_needed))[0]
     == "ac 2: 1 needed to pair the rest"
+}
+
+fn sparing(
+  spared: Str,
+  ranking: Str,
+  earlier: Str = "",
+  forbidden: Str = "",
+  options: Options = Options {},
+) -> Text {
+  outcome(ranking, earlier, options, forbidden, spared)
+}
+
+const no_budget = Options { work_budget: 0 }
+
+test "the bye goes past a spared item at no cost, and the item is paired from its own place" {
+  expect sparing("e", "abcde", options: each(Options {}, no_budget)) == "ab ec d"
+  expect sparing("", "abcde") == "ab dc e"
+
+  detours = pairing_of("abcde", "", "", Options { near: 1 }, "e").detours
+  expect detours.map(detour => "{detour.higher}{detour.lower}: {detour.why()}")
+    == ["ce: 1 sitting out"]
+}
+
+test "a name that's given twice counts once, and one that isn't ranked is ignored" {
+  expect sparing("deex", "abcde", options: each(Options {}, no_budget)) == "ab ed c"
+}
+
+test "names change nothing, and cost nothing, if no other bye would do better" {
+  options = each(Options {}, no_budget)
+  expect sparing(each("a", "abcde", "x"), "abcde", options: options) == "ab dc e"
+  expect sparing("d", "abcd", options: options) == "ab dc"
+  expect sparing("a", "a", options: options) == " a"
+  expect sparing("a", "", options: options) == ""
+}
+
+test "the bye goes to the lowest of the others who are due it" {
+  expect sparing("d", "abcde", "ab dc e") == "da be c"
+  expect sparing("", "abcde", "ab dc e") == "ca be d"
+}
+
+test "the bye moves further up to spare an item, and comes back if nobody else can sit out" {
+  expect sparing("c", "abc", forbidden: "ca") == "bc a"
+  expect sparing("c", "abc", forbidden: "ca cb") == "ab c"
+  expect sparing("c", "abc", forbidden: "ca cb", options: no_budget) fails :out_of_budget
+}
+
+test "sparing an item isn't worth a repeat" {
+  expect sparing("c", "abc", "ac, bc", options: repeating) == "ba c"
+  expect sparing("c", "abc", "ac, bc, xy", options: repeating) == "ba c"
+}
+
+test "sparing an item isn't worth a back-to-back pair, even with fewer meetings" {
+  expect sparing("c", "abc", "ab, ba, ac bc", options: repeating) == "ab c"
+}
+
+test "sparing an item isn't worth a clash" {
+  earlier = "bx cy, by cx"
+  expect sparing("c", "abc", earlier, "ac", limited(:if_needed)) == "ab c"
+  expect sparing("c", "abc", earlier, "ac") == "cb a"
+}
+
+test "an item is spared if that makes the repeats no worse" {
+  expect sparing("c", "abc", "ab, ac, bc, xy", options: repeating) == "ca b"
+}
+
+test "nobody sits out twice to spare an item its first bye" {
+  expect sparing("c", "abc", "a, b", options: each(Options {}, no_budget)) == "ab c"
+  expect sparing("c", "abc", "b", forbidden: "bc") == "ab c"
+}
+
+test "nobody sits out before their turn to spare an item a later bye" {
+  expect sparing("c", "abc", "c, b, a", options: each(Options {}, no_budget)) == "ab c"
+}
+
+test "a spared item is as due the bye in the next round as it was" {
+  expect sparing("e", "abcde") == "ab ec d"
+  expect paired("abcde", "ab ec d") == "ac bd e"
 }

@@ -22,6 +22,8 @@ pub type Event<T: Key + Copy + Owned> {
   pub readonly repeats: Repeats,
   pub readonly limits: SideLimits?,
   pub readonly history: History,
+  // This is empty if the caller's names can make no difference.
+  pub readonly spared: Set<T>,
 }
   claim is_well_formed(@ranking, @earlier) and @history.describes(@ranking, @earlier)
   claim @ranking.is_empty() or @history.waits.has(@history.longest_wait)
@@ -31,8 +33,27 @@ pub fn Event.new(
   earlier: [Round<T>],
   repeats: Repeats,
   limits: SideLimits? = none,
+  names: [T] = [],
 ) -> Event<T> fails Problem {
-  Event { ranking, earlier, repeats, limits, history: History.of(ranking, earlier) }
+  history = History.of(ranking, earlier)
+  spared = to_spare(names, ranking, history)
+  Event { ranking, earlier, repeats, limits, history, spared }
+}
+
+// Names only decide between items that have waited equally long, and only the longest wait can be
+// shared. So unless some who are due the bye are named and some aren't, the names are dropped. That
+// way there's always a bye that costs nothing, for the first pass to give.
+fn to_spare<T: Key + Copy + Owned>(names: [T], ranking: [T], history: History) -> Set<T> {
+  if names.is_empty() or ranking.size % 2 == 0 { return Set() }
+
+  named = Set.of(names)
+  var is_named_due = false, is_other_due = false
+  for rank, item in ranking {
+    if history.earliness(rank) > 0 { continue }
+    if named.has(item) { is_named_due = true } else { is_other_due = true }
+  }
+
+  if is_named_due and is_other_due { named } else { Set() }
 }
 
 pub fn Event.keeps_apart(self, a: Int, b: Int, is_forbidden: pure fn(T, T) -> Bool) -> Bool {
@@ -56,7 +77,11 @@ fn Event.cost(self, choice: Choice, is_forbidden: pure fn(T, T) -> Bool) -> Cost
   cost = try @cost_apart_from_sides(choice, is_forbidden)
   clashes =
     choice.chooser != search.bench and @history.would_clash(choice.chooser, choice.partner, @limits)
-  if clashes and @limits?.clashes == :refused { none } else { @with_clash(cost, clashes) }
+  if clashes and @limits?.clashes == :refused { return none }
+  @with_sparing(
+    @with_clash(cost, clashes),
+    if choice.chooser == search.bench { choice.partner } else { none },
+  )
 }
 
 fn Event.cost_apart_from_sides(self, choice: Choice, is_forbidden: pure fn(T, T) -> Bool) -> Cost? {
@@ -88,6 +113,12 @@ fn Event.above_all_clashes(self) -> Size {
   if @limits?.clashes == :if_needed { @ranking.size / 2 + 1 } else { 1 }
 }
 
+// A spared item's bye costs 1, and any other cost is doubled to outweigh that.
+fn Event.with_sparing(self, cost: Cost, bye: Size?) -> Cost {
+  if @spared.is_empty() { return cost }
+  scaled(cost, 2, if bye is some(rank) and @spared.has(lookup(@ranking, rank)) { 1 } else { 0 })
+}
+
 // This is more than a round's repeats can cost, even if they're all back to back.
 fn Event.above_all_repeats(self) -> i128 { (@ranking.size / 2 + 1) * @history.back_to_back_cost() }
 
@@ -97,8 +128,9 @@ pub fn Event.pair_up(self, is_forbidden: pure fn(T, T) -> Bool, work_budget: Siz
     problem is :out_of_budget and needs_backing_up(@ranking, @earlier, is_forbidden, @limits)
   }
 
-  // The search's inner loop is built twice, so that a call without limits pays nothing for them.
-  if @limits is none {
+  // The search's inner loop is built twice, so that a call without limits or names pays nothing
+  // for them.
+  if @limits is none and @spared.is_empty() {
     return @pair_up_by(
       choice => @cost_apart_from_sides(choice, is_forbidden),
       is_forbidden,
@@ -146,7 +178,8 @@ pub fn Event.is_cheapest(
   bye_cost = if round.bye is some(rank) { @with_clash(@bye_cost(rank), false) } else { 0 }
   cost = bye_cost + total(round.pairs, pair => @pair_cost(pair.first, pair.second))
   prove cost == @cost_of_ranks(round)
-  2 * cost <= prices.floor(search.seats(@ranking.size)) and @fit(prices, :as_they_are, is_forbidden)
+  2 * @with_sparing(checked_cost(cost), round.bye) <= prices.floor(search.seats(@ranking.size))
+    and @fit(prices, :as_they_are, is_forbidden)
 }
 
 // Whether the prices show that there's no round. If each choice that can be made were free, any
