@@ -14,6 +14,7 @@ data Event {
   forbidden: List<(Int, Int)>,
   repeats: Repeats,
   limits: SideLimits? = none,
+  spared: List<Int> = [],
 }
 
 // A round that the model is considering. Its pairs are ranks, from the top down.
@@ -71,6 +72,20 @@ fn random_event_under(
   match clashes {
     some(rule) => random_limited_event(edit rng, size, repeats, rule)
     none => random_event(edit rng, size, repeats)
+  }
+}
+
+// Names some of the items, perhaps twice, and perhaps the one that has left.
+fn Event.name_some(edit self, edit rng: random.Rng) {
+  percent = [20, 50, 80, 100][rng.below(4)]
+  for item in 0..=@ranking.size {
+    if rng.below(100) < percent { @spared.grow_by(1 + rng.below(2), item) }
+  }
+
+  // Names matter most while many have yet to sit out.
+  percent_forgotten = [0, 70, 100][rng.below(3)]
+  for edit round in @earlier {
+    if rng.below(100) < percent_forgotten { round.bye = none }
   }
 }
 
@@ -164,9 +179,14 @@ fn Event.drawbacks(self, candidate: Candidate) -> (Turn, Int, Int, Int) {
   )
 }
 
+// A spared item only sits out if nobody else can without more drawbacks.
 fn Event.first_of_the_best(self, candidates: [Candidate]) -> Candidate? {
   least = try candidates.map(candidate => @drawbacks(candidate)).min()
-  try candidates.first_where(candidate => @drawbacks(candidate) == least)
+  best = candidates.filter(candidate => @drawbacks(candidate) == least)
+  sparing = best.filter(
+    candidate => not @spared.any(item => candidate.bye.map(rank => @ranking[rank]) == item)
+  )
+  try (sparing + best).first()
 }
 
 fn Event.rank(self, item: Int) -> Int { @ranking.find(item) else panic("{item} isn't ranked") }
@@ -180,10 +200,13 @@ fn Event.as_candidate(self, round: Round<Int>) -> Candidate {
 }
 
 fn Event.actual(self) -> Pairing<Int> {
-  next_round(@ranking, @earlier, (a, b) => @forbidden.has((a, b)), Options {
-    repeats: @repeats,
-    side_limits: @limits,
-  })
+  next_round(
+    @ranking,
+    @earlier,
+    (a, b) => @forbidden.has((a, b)),
+    Options { repeats: @repeats, side_limits: @limits },
+    @spared,
+  )
 }
 
 fn Event.expect_round(self, expected: Candidate?) {
@@ -213,6 +236,27 @@ test "with side limits too, the round is the one that trying every round would p
   }
 }
 
+test "with names too, the round is the one that trying every round would pick" {
+  size = each(0..10)
+  repeats = each(Repeats.all)
+  clashes = each(clash_rules)
+  var rng = random.new(u64(size)), moved = 0, stayed = 0
+  for _ in 0..150 {
+    var event = random_event_under(edit rng, size, repeats, clashes)
+    event.name_some(edit rng)
+    event.expect_the_best()
+
+    usual = Event { ..event, spared: [] }.actual() catch :impossible { continue }
+    if usual.round.bye is some(item) and event.spared.has(item) {
+      if event.actual() == usual { stayed += 1 } else { moved += 1 }
+    } else {
+      expect event.actual() == usual
+    }
+  }
+
+  if size % 2 == 1 and size > 1 { expect moved > 0 and stayed > 0 }
+}
+
 type Item = Int where 0 <= it < 7
 
 // These earlier rounds may have an item in several pairs, or in a pair and as the bye.
@@ -222,6 +266,7 @@ test "any input is paired or refused" (
   forbidden: List<(Item, Item)>,
   repeats: Repeats,
   limits: SideLimits,
+  spared: List<Item>,
 ) {
   var event = Event {
     ranking: ranking.map(item => Int(item)),
@@ -244,6 +289,10 @@ test "any input is paired or refused" (
   for edit round in event.earlier { round.pairs.retain(pair => pair.first != pair.second) }
   event.expect_the_best()
   event.limits = limits
+  event.expect_the_best()
+  event.spared = spared.map(item => Int(item))
+  event.expect_the_best()
+  event.limits = none
   event.expect_the_best()
 }
 
@@ -372,9 +421,11 @@ const clash_rules: List<Clashes?> = [none, :refused, :if_needed]
 test "every far pair is explained, and its reasons are true" {
   repeats = each(Repeats.all)
   clashes = each(clash_rules)
+  has_names = each(false, true)
   var rng = random.new(2), seen = Set<Reason>()
   for _ in 0..500 {
-    event = random_event_under(edit rng, 6 + rng.below(4), repeats, clashes)
+    var event = random_event_under(edit rng, 6 + rng.below(4), repeats, clashes)
+    if has_names { event.name_some(edit rng) }
     best = event.first_of_the_best(event.candidates()) else continue
     expected = best.pairs.filter(((a, b)) => b - a > 2).map(((a, b)) => {
       var passed_over = Map<Reason, Int>()
@@ -479,6 +530,19 @@ test "with 11 to 18 items and side limits, the round is the one that backtrackin
   }
 }
 
+test "with 11 to 17 items and names, the round is the one that backtracking would pick" {
+  size = each(11, 13, 15, 17)
+  repeats = each(Repeats.all)
+  clashes = each(clash_rules)
+  var rng = random.new(u64(size))
+  for _ in 0..10 {
+    var event = random_event_under(edit rng, size, repeats, clashes)
+    if rng.below(2) == 0 { event.crowd_the_bottom(edit rng) }
+    event.name_some(edit rng)
+    event.expect_round(event.best())
+  }
+}
+
 test "after thousands of rounds, one bye still outweighs any number of repeats" {
   size = each(3, 5, 7)
   var rng = random.new(u64(size))
@@ -526,9 +590,11 @@ test "whatever the budget, the answer is the same or there's none" (
   repeats: Repeats,
   clashes: Clashes?,
 ) {
+  has_names = each(false, true)
   var rng = random.new(seed)
   var event = random_event_under(edit rng, rng.below(12), repeats, clashes)
   if rng.below(2) == 0 { event.crowd_the_last_round(edit rng) }
+  if has_names { event.name_some(edit rng) }
   expected: Pairing<Int>? = event.actual() catch :impossible { none }
 
   // The budget grows until it's enough.
@@ -539,6 +605,7 @@ test "whatever the budget, the answer is the same or there's none" (
       event.earlier,
       (a, b) => { event.forbidden.has((a, b)) },
       Options { repeats, work_budget, side_limits: event.limits },
+      event.spared,
     ) catch e {
       if e is :out_of_budget {
         work_budget += 1 + work_budget / 10

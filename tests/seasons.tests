@@ -58,6 +58,35 @@ test "however rarely someone comes, they get to play between one bye and the nex
   }
 }
 
+test "whoever is spared, nobody sits out twice while someone who came has yet to" (seed: u64) {
+  var rng = random.new(seed), rounds = List<Round<Int>>(), has_sat_out = Set<Int>()
+  habits = random_habits(edit rng)
+  for _ in 0..30 {
+    var ranking = who_comes(edit rng, habits)
+    rng.shuffle(edit ranking)
+    spared = ranking.filter(_ => rng.below(2) == 0)
+    round =
+      next_round(ranking, rounds, (_, _) => false, Options { repeats: :if_needed }, spared).round
+    if round.bye is some(item) {
+      if has_sat_out.has(item) { expect ranking.all(other => has_sat_out.has(other)) }
+      has_sat_out.add(item)
+    }
+
+    rounds.push(round)
+  }
+}
+
+test "someone who joins a tournament late, and is spared, plays at once" (seed: u64) {
+  var rng = random.new(seed)
+  var rounds = List<Round<Int>>()
+  var present = List.filled_by(20, item => item)
+  for _ in 0..rng.below(6) { _ = play(edit rng, present, edit rounds) }
+
+  present.push(20)
+  expect next_round(present, rounds, (_, _) => false).round.bye == 20
+  expect next_round(present, rounds, (_, _) => false, spared: [20]).round.bye != 20
+}
+
 fn have_met(round: Round<Int>, a: Int, b: Int) -> Bool {
   round.pairs.has(Pair { first: a, second: b }) or round.pairs.has(Pair { first: b, second: a })
 }

@@ -7,6 +7,7 @@ import random
 test "a round of repeats needs steps in proportion to the cube of its size" {
   size = each(20, 21, 50, 51, 100, 101)
   side_limits = each<SideLimits?>(none, SideLimits { clashes: :if_needed })
+  has_names = each(false, true)
   var rng = random.new(u64(size))
   for _ in 0..6 {
     // Everyone has met for some laps, and some pairs have met in the next lap too.
@@ -23,14 +24,21 @@ test "a round of repeats needs steps in proportion to the cube of its size" {
     }
 
     ranking = List.filled_by(size, rank => rank)
+    spared = if has_names { ranking[size / 2..] } else { ranking[..0] }
     options = Options { repeats: :if_needed, work_budget: 8 * size.pow(3), side_limits }
 
     // At first every pair is back to back, then none is, and then those that were just chosen are.
     var earlier: List<Round<Int>> = [Round { pairs }]
     for step in 0..3 {
-      round = next_round(ranking, earlier, (a, b) => forbidden.has((a, b)), options).round
+      round = next_round(ranking, earlier, (a, b) => forbidden.has((a, b)), options, spared).round
       expect round.pairs.size == size / 2
       earlier.push(if step == 0 { Round { pairs: [] } } else { round })
     }
   }
+}
+
+test "going past the lowest 50,000 of 100,001 entrants needs no budget" {
+  ranking = List.filled_by(100_001, rank => rank)
+  next = next_round(ranking, [], (_, _) => false, Options { work_budget: 0 }, ranking[50_001..])
+  expect next.round.bye == 50_000
 }
