@@ -14,17 +14,23 @@ fn timed(name: Str, work: fn() -> Text) {
   Console.print("{(Clock.monotonic() - start).ms().text().pad_start(6)} ms  {name}: {outcome}")
 }
 
-// Plays some rounds, in which the lower number usually wins, and ranks by wins.
+// Plays some rounds, in which the lower number usually wins, and ranks by wins. The lowest
+// `spared_count` of each ranking are spared the bye.
 fn play(
   size: Size,
   round_count: Size,
   options: Options,
   is_forbidden: pure fn(Int, Int) -> Bool,
+  spared_count: Size = 0,
 ) -> Text {
   var rng = random.new(1), rounds = List<Round<Int>>(), wins = List.filled(size, 0)
   var ranking = List.filled_by(size, item => item)
   for _ in 0..round_count {
-    round = next_round(ranking, rounds, is_forbidden, options).round catch e { return "{e}" }
+    spared = ranking.last_items(spared_count)
+    round = next_round(ranking, rounds, is_forbidden, options, spared).round catch e {
+      return "{e}"
+    }
+
     for pair in round.pairs {
       winner = if rng.below(4) > 0 {
         min(pair.first, pair.second)
@@ -45,6 +51,10 @@ fn play(
 fn main() {
   timed("100,001 entrants in 50 clubs, 11 rounds", () => {
     play(100_001, 11, Options {}, (a, b) => a % 50 == b % 50)
+  })
+
+  timed("100,001 entrants in 50 clubs, 11 rounds with the lowest 50,000 spared", () => {
+    play(100_001, 11, Options {}, (a, b) => a % 50 == b % 50, spared_count: 50_000)
   })
 
   for clashes in Clashes.all {
