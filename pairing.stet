@@ -133,7 +133,7 @@ pub fn next_round<T: Key + Copy + Owned>(
 
   // A round that needs no backing up never runs out of budget, however small that is.
   claim if fails :out_of_budget {
-    needs_backing_up(ranking, earlier, is_forbidden, options.side_limits)
+    needs_backing_up(ranking, earlier, is_forbidden, options.side_limits, spared)
   }
 
   // Each ranked item is in exactly one pair or has the bye, and nothing else is in the round.
@@ -227,6 +227,16 @@ pub fn next_round<T: Key + Copy + Owned>(
     }
   }
 
+  // A spared item only sits out if every round that's as good in all four has one sit out.
+  claim if succeeds and result.round.sits_out_one_of(spared) {
+    every other: Round<T> {
+      if other.is_allowed(ranking, earlier, is_forbidden, options.repeats, options.side_limits)
+          and other.ties_with(result.round, earlier, options.side_limits) {
+        other.sits_out_one_of(spared)
+      }
+    }
+  }
+
   // Nobody meets an earlier partner if a round with as fair a bye has no repeat.
   claim if succeeds and result.round.earlier_meetings(earlier) > 0 {
     every other: Round<T> {
@@ -314,6 +324,12 @@ pub fn next_round<T: Key + Copy + Owned>(
   }
 
   if event.has_refused_clash(round_of_ranks) { panic("the search made a refused clash") }
+  prove if options.side_limits?.clashes == :refused {
+    every pair in round.pairs {
+      not is_clash(pair.first, pair.second, earlier, options.side_limits)
+    }
+  }
+
   if not event.is_cheapest(round_of_ranks, found.prices, is_forbidden) {
     panic("the search gave a needless repeat or clash, or the bye to the wrong item")
   }

@@ -9,8 +9,15 @@ pub fn pair_numbers(
   earlier: [Round<Int>],
   forbidden: Set<Pair<Int>>,
   options: Options,
+  spared: [Int],
 ) -> Pairing<Int> {
-  next_round(ranking, earlier, (first, second) => forbidden.has(Pair { first, second }), options)
+  next_round(
+    ranking,
+    earlier,
+    (first, second) => forbidden.has(Pair { first, second }),
+    options,
+    spared,
+  )
 }
 
 pub fn pair_names(
@@ -18,6 +25,34 @@ pub fn pair_names(
   earlier: [Round<Text>],
   forbidden: Set<Pair<Text>>,
   options: Options,
+  spared: [Text],
 ) -> Pairing<Text> {
-  next_round(ranking, earlier, (first, second) => forbidden.has(Pair { first, second }), options)
+  next_round(
+    ranking,
+    earlier,
+    (first, second) => forbidden.has(Pair { first, second }),
+    options,
+    spared,
+  )
+}
+
+// Whoever is named, the round has as fair a bye, and as many back-to-back pairs, earlier meetings
+// and clashes, as it does with nobody named.
+pub proof fn names_do_no_harm(
+  ranking: [Int],
+  earlier: [Round<Int>],
+  forbidden: Set<Pair<Int>>,
+  options: Options,
+  spared: [Int],
+) {
+  claim if pair_numbers(ranking, earlier, forbidden, options, []) returns usual {
+    if pair_numbers(ranking, earlier, forbidden, options, spared) returns named {
+      named.round.ties_with(usual.round, earlier, options.side_limits)
+    }
+  }
+
+  // And it's never impossible if there's a round with nobody named.
+  claim if pair_numbers(ranking, earlier, forbidden, options, []) returns _ {
+    not (pair_numbers(ranking, earlier, forbidden, options, spared) fails :impossible)
+  }
 }

@@ -39,6 +39,23 @@ pub spec fn Round.bye_wait<T: Equal>(self, earlier: [Round<T>]) -> Int {
   if @bye is some(item) { wait_of(item, earlier) } else { 0 }
 }
 
+pub spec fn Round.sits_out_one_of<T: Equal>(self, items: [T]) -> Bool {
+  @bye is some(item) and items.has(item)
+}
+
+// Whether two rounds have as fair a bye, and as many back-to-back pairs, meetings and clashes.
+pub spec fn Round.ties_with<T: Equal>(
+  self,
+  other: Round<T>,
+  earlier: [Round<T>],
+  limits: SideLimits?,
+) -> Bool {
+  @bye_wait(earlier) == other.bye_wait(earlier)
+    and @back_to_back_count(earlier) == other.back_to_back_count(earlier)
+    and @earlier_meetings(earlier) == other.earlier_meetings(earlier)
+    and @clash_count(earlier, limits) == other.clash_count(earlier, limits)
+}
+
 // How often a round's pairs have met before, in total.
 pub spec fn Round.earlier_meetings<T: Equal>(self, earlier: [Round<T>]) -> Int {
   @pairs.sum(pair => times_met(pair.first, pair.second, pairs_in(earlier)))
@@ -177,12 +194,14 @@ pub spec fn has_stayed_within<T: Equal>(item: T, pairs: [Pair<T>], limits: SideL
 }
 
 // Whether the first pass gets stuck. It gives any bye to the lowest of those who have waited
-// longest, and then pairs the rest from the top down.
+// longest, going past the spared ones unless they all are, and then pairs the rest from the top
+// down.
 pub spec fn needs_backing_up<T: Equal>(
   ranking: [T],
   earlier: [Round<T>],
   is_forbidden: pure fn(T, T) -> Bool,
   limits: SideLimits?,
+  spared: [T],
 ) -> Bool {
   ranks = range_list(0, ranking.size)
   if ranking.size % 2 == 0 {
@@ -190,15 +209,25 @@ pub spec fn needs_backing_up<T: Equal>(
   }
 
   any bye in 0..ranking.size {
-    is_next_to_sit_out(bye, ranking, earlier)
+    is_next_to_sit_out(bye, ranking, earlier, spared)
       and runs_out_of_partners(ranks.without(bye), ranking, earlier, is_forbidden, limits)
   }
 }
 
-pub spec fn is_next_to_sit_out<T: Equal>(bye: Int, ranking: [T], earlier: [Round<T>]) -> Bool {
+pub spec fn is_next_to_sit_out<T: Equal>(
+  bye: Int,
+  ranking: [T],
+  earlier: [Round<T>],
+  spared: [T],
+) -> Bool {
   0 <= bye < ranking.size and every rank, item in ranking {
     wait_of(ranking[bye], earlier) > wait_of(item, earlier)
-      or (wait_of(ranking[bye], earlier) == wait_of(item, earlier) and bye >= rank)
+      or (wait_of(ranking[bye], earlier) == wait_of(item, earlier)
+        and if spared.has(item) == spared.has(ranking[bye]) {
+          bye >= rank
+        } else {
+          spared.has(item)
+        })
   }
 }
 

@@ -4,8 +4,8 @@ part proofs/first_pass, proofs/rounds
 
 import ../pairing {
   Pair, Problem, Repeats, Round, SideLimits, is_back_to_back, is_clash, is_distinct,
-  is_next_to_sit_out, is_well_formed, may_meet_anew, needs_backing_up, pairs_in,
-  runs_out_of_partners, times_met,
+  is_next_to_sit_out, is_well_formed, last_bye_of, may_meet_anew, needs_backing_up, pairs_in,
+  rounds_played, runs_out_of_partners, times_met, wait_of,
 }
 import ./amounts { Cost, checked_cost, scaled, total }
 import ./budget { Budget, Exhausted }
@@ -22,11 +22,13 @@ pub type Event<T: Key + Copy + Owned> {
   pub readonly repeats: Repeats,
   pub readonly limits: SideLimits?,
   pub readonly history: History,
-  // This is empty if the caller's names can make no difference.
+  pub readonly names: [T],
+  // The names, or nothing if they can make no difference.
   pub readonly spared: Set<T>,
 }
   claim is_well_formed(@ranking, @earlier) and @history.describes(@ranking, @earlier)
   claim @ranking.is_empty() or @history.waits.has(@history.longest_wait)
+  claim stands_for(@spared, @names, @ranking, @history)
 
 pub fn Event.new(
   ranking: [T],
@@ -37,18 +39,26 @@ pub fn Event.new(
 ) -> Event<T> fails Problem {
   history = History.of(ranking, earlier)
   spared = to_spare(names, ranking, history)
-  Event { ranking, earlier, repeats, limits, history, spared }
+  Event { ranking, earlier, repeats, limits, history, names, spared }
 }
 
 // Names only decide between items that have waited equally long, and only the longest wait can be
 // shared. So unless some who are due the bye are named and some aren't, the names are dropped. That
 // way there's always a bye that costs nothing, for the first pass to give.
 fn to_spare<T: Key + Copy + Owned>(names: [T], ranking: [T], history: History) -> Set<T> {
+  claim stands_for(result, names, ranking, history)
+
   if names.is_empty() or ranking.size % 2 == 0 { return Set() }
 
   named = Set.of(names)
   var is_named_due = false, is_other_due = false
   for rank, item in ranking {
+    invariant is_named_due
+      == any done in 0..rank { history.has_longest_wait(done) and names.has(ranking[done]) }
+    invariant is_other_due == any done in 0..rank {
+      history.has_longest_wait(done) and not names.has(ranking[done])
+    }
+
     if history.earliness(rank) > 0 { continue }
     if named.has(item) { is_named_due = true } else { is_other_due = true }
   }
@@ -66,9 +76,10 @@ fn Event.cost(self, choice: Choice, is_forbidden: pure fn(T, T) -> Bool) -> Cost
   claim if choice.partner < @ranking.size {
     if choice.chooser == search.bench {
       result is some(cost)
-        and cost == @cost_of_bye(@history.waits[choice.partner]) * @above_all_clashes()
+        and cost == @cost_of_sitting_out(@ranking[choice.partner], @history.waits[choice.partner])
     } else if @may_meet(choice.chooser, choice.partner, is_forbidden) {
-      result is some(cost) and cost == @cost_of_pair(choice.chooser, choice.partner)
+      result is some(cost)
+        and cost == @cost_of_pair(choice.chooser, choice.partner) * @above_sparing()
     } else {
       result is none
     }
@@ -115,6 +126,8 @@ fn Event.above_all_clashes(self) -> Size {
 
 // A spared item's bye costs 1, and any other cost is doubled to outweigh that.
 fn Event.with_sparing(self, cost: Cost, bye: Size?) -> Cost {
+  claim result == cost * @above_sparing() + @cost_of_not_sparing_rank(bye)
+
   if @spared.is_empty() { return cost }
   scaled(cost, 2, if bye is some(rank) and @spared.has(lookup(@ranking, rank)) { 1 } else { 0 })
 }
@@ -125,7 +138,8 @@ fn Event.above_all_repeats(self) -> i128 { (@ranking.size / 2 + 1) * @history.ba
 pub fn Event.pair_up(self, is_forbidden: pure fn(T, T) -> Bool, work_budget: Size) -> Found
     fails Problem {
   claim if fails problem {
-    problem is :out_of_budget and needs_backing_up(@ranking, @earlier, is_forbidden, @limits)
+    problem is :out_of_budget
+      and needs_backing_up(@ranking, @earlier, is_forbidden, @limits, @names)
   }
 
   // The search's inner loop is built twice, so that a call without limits or names pays nothing
@@ -150,7 +164,7 @@ fn Event.pair_up_by(
 ) -> Found fails Problem {
   claim if fails problem { problem is :out_of_budget }
   claim if fails and @knows_what_is_free(cost, is_forbidden) {
-    needs_backing_up(@ranking, @earlier, is_forbidden, @limits)
+    needs_backing_up(@ranking, @earlier, is_forbidden, @limits, @names)
   } by {
     is_stuck_too(self, cost, is_forbidden)
   }
@@ -177,8 +191,10 @@ pub fn Event.is_cheapest(
 
   bye_cost = if round.bye is some(rank) { @with_clash(@bye_cost(rank), false) } else { 0 }
   cost = bye_cost + total(round.pairs, pair => @pair_cost(pair.first, pair.second))
-  prove cost == @cost_of_ranks(round)
-  2 * @with_sparing(checked_cost(cost), round.bye) <= prices.floor(search.seats(@ranking.size))
+  prove cost == @cost_of_ranks_apart_from_names(round)
+  whole_cost = @with_sparing(checked_cost(cost), round.bye)
+  prove whole_cost == @cost_of_ranks(round)
+  2 * whole_cost <= prices.floor(search.seats(@ranking.size))
     and @fit(prices, :as_they_are, is_forbidden)
 }
 
@@ -234,6 +250,23 @@ fn Event.fit(
 
 // The claims are written in these terms.
 
+// Whether `spared` has just the names, and leaves out someone who's due the bye. Or else it's
+// empty, and there's no bye, or all who are due it are named or none are.
+spec fn stands_for<T: Key>(spared: Set<T>, names: [T], ranking: [T], history: History) -> Bool {
+  if spared.is_empty() {
+    ranking.size % 2 == 0 or every a in 0..ranking.size, b in 0..ranking.size {
+      if history.has_longest_wait(a) and history.has_longest_wait(b) {
+        names.has(ranking[a]) == names.has(ranking[b])
+      }
+    }
+  } else {
+    (every item in ranking { spared.has(item) == names.has(item) })
+      and any rank in 0..ranking.size {
+        history.has_longest_wait(rank) and not names.has(ranking[rank])
+      }
+  }
+}
+
 // Whether no choice that can be made has a price above its cost.
 pub spec fn Event.prices_fit(
   self,
@@ -255,14 +288,14 @@ spec fn Event.pair_fits(
   is_forbidden: pure fn(T, T) -> Bool,
 ) -> Bool {
   a == b
-    or prices.of_pair(a, b) <= counting.in_halves(@cost_of_pair(a, b))
+    or prices.of_pair(a, b) <= counting.in_halves(@cost_of_pair(a, b) * @above_sparing())
     or not @may_meet(a, b, is_forbidden)
 }
 
 spec fn Event.bye_fits(self, rank: Size, prices: Prices, counting: Counting) -> Bool {
   @ranking.size % 2 == 0
     or prices.of_pair(search.bench, rank)
-      <= counting.in_halves(@cost_of_bye(@history.waits[rank]) * @above_all_clashes())
+      <= counting.in_halves(@cost_of_sitting_out(@ranking[rank], @history.waits[rank]))
 }
 
 spec fn Counting.in_halves(self, cost: Int) -> Int {
@@ -294,7 +327,27 @@ spec fn Event.cost_of_bye(self, wait: Int) -> Int {
   (@history.longest_wait - wait) * @above_all_repeats()
 }
 
+spec fn Event.cost_of_sitting_out(self, item: T, wait: Int) -> Int {
+  @cost_of_bye(wait) * @above_all_clashes() * @above_sparing() + @cost_of_not_sparing(item)
+}
+
+spec fn Event.cost_of_not_sparing(self, item: T) -> Int {
+  if @spared.has(item) { 1 } else { 0 }
+}
+
+spec fn Event.cost_of_not_sparing_rank(self, bye: Size?) -> Int {
+  if bye is some(rank) and rank < @ranking.size { @cost_of_not_sparing(@ranking[rank]) } else { 0 }
+}
+
+spec fn Event.above_sparing(self) -> Int {
+  if @spared.is_empty() { 1 } else { 2 }
+}
+
 pub spec fn Event.cost_of_ranks(self, round: Round<Size>) -> Int {
+  @cost_of_ranks_apart_from_names(round) * @above_sparing() + @cost_of_not_sparing_rank(round.bye)
+}
+
+spec fn Event.cost_of_ranks_apart_from_names(self, round: Round<Size>) -> Int {
   round.pairs.sum(pair => @cost_of_pair(pair.first, pair.second))
     + if round.bye is some(rank) and rank < @history.waits.size {
       @cost_of_bye(@history.waits[rank]) * @above_all_clashes()
@@ -304,6 +357,11 @@ pub spec fn Event.cost_of_ranks(self, round: Round<Size>) -> Int {
 }
 
 pub spec fn Event.cost_of_round(self, round: Round<T>) -> Int {
+  @cost_apart_from_names(round) * @above_sparing()
+    + if round.bye is some(item) { @cost_of_not_sparing(item) } else { 0 }
+}
+
+spec fn Event.cost_apart_from_names(self, round: Round<T>) -> Int {
   round.pairs.sum(pair => @cost_of_items(pair.first, pair.second))
     + if round.bye is none {
       0

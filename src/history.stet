@@ -282,6 +282,8 @@ pub fn History.would_clash(self, a: Size, b: Size, limits: SideLimits?) -> Bool 
   @due(a, limits) is some(due) and @due(b, limits)?.side == due.side
 }
 
+pub spec fn History.has_longest_wait(self, rank: Int) -> Bool { @waits.get(rank) == @longest_wait }
+
 // How much less a rank has waited for a bye than whoever has waited longest.
 pub fn History.earliness(self, rank: Size) -> Cost {
   Cost.of(@longest_wait - lookup(@waits, rank)) else panic("no wait is longer than the longest")

@@ -2,7 +2,8 @@
 
 part of event
 
-// Whether `cost` is 0 for a due bye or a new pair that doesn't clash, and for nothing else.
+// Whether `cost` is 0 for a due bye that isn't a spared item's, or a new pair that doesn't clash,
+// and for nothing else.
 spec fn Event.knows_what_is_free(
   self,
   cost: fn(Choice) -> Cost?,
@@ -13,9 +14,13 @@ spec fn Event.knows_what_is_free(
       free == may_meet_anew(a, b, @ranking, @earlier, is_forbidden, @limits)
     }
   })
-    and every rank, wait in @history.waits {
-      if is_free(search.bench, rank, cost) returns free { free == (wait == @history.longest_wait) }
+    and every rank in 0..@ranking.size {
+      if is_free(search.bench, rank, cost) returns free { free == @is_free_bye(rank) }
     }
+}
+
+spec fn Event.is_free_bye(self, rank: Int) -> Bool {
+  0 <= rank < @ranking.size and @history.has_longest_wait(rank) and not @spared.has(@ranking[rank])
 }
 
 proof fn is_stuck_too<T: Key + Copy + Owned>(
@@ -25,28 +30,62 @@ proof fn is_stuck_too<T: Key + Copy + Owned>(
 ) {
   require event.knows_what_is_free(cost, is_forbidden)
     and gets_stuck(all_seats(event.ranking.size), cost)
-  claim needs_backing_up(event.ranking, event.earlier, is_forbidden, event.limits)
+  claim needs_backing_up(event.ranking, event.earlier, is_forbidden, event.limits, event.names)
 
-  Event { ranking, earlier, limits, history, .. } = event
+  Event { ranking, earlier, limits, names, .. } = event
   ranks = range_list(0, ranking.size)
   if ranking.size % 2 == 0 {
     runs_out_too(event, ranks, cost, is_forbidden)
   } else {
-    prove all_seats(ranking.size)[1..] == ranks
-    due = history.waits.find(history.longest_wait) else 0
-    prove ranks[due] == due and history.waits[due] == history.longest_wait
+    some_bye_is_free(event)
+    due = ranks.find_where(rank => event.is_free_bye(rank)) else 0
+    prove ranks[due] == due and event.is_free_bye(due)
+    prove all_seats(ranking.size) == [search.bench] + ranks
+    gets_past_the_bye(ranks, due, cost)
     prove every bye in 0..ranking.size {
       if takes(search.bench, ranks, bye, cost) and gets_stuck(ranks.without(bye), cost) {
-        is_next_to_sit_out(bye, ranking, earlier)
+        is_next_to_sit_out(bye, ranking, earlier, names)
           and runs_out_of_partners(ranks.without(bye), ranking, earlier, is_forbidden, limits)
       }
     } by {
       prove every rank in 0..ranking.size { ranks[rank] == rank }
-      prove history.waits[bye] == history.longest_wait
-      prove every rank in bye + 1..ranking.size { history.waits[rank] < history.longest_wait }
+      prove every rank in bye + 1..ranking.size { not event.is_free_bye(rank) }
+      lowest_free_bye_is_next(event, bye)
       runs_out_too(event, ranks.without(bye), cost, is_forbidden)
     }
   }
+}
+
+// If any bye is free, the first pass only gets stuck after giving one.
+proof fn gets_past_the_bye(ranks: [Int], due: Int, cost: fn(Choice) -> Cost?) {
+  require every rank in ranks { 0 <= rank <= Size.largest() }
+  require 0 <= due < ranks.size and gets_stuck([search.bench] + ranks, cost)
+  require if is_free(search.bench, ranks[due], cost) returns free { free }
+  claim any bye in 0..ranks.size {
+    takes(search.bench, ranks, bye, cost) and gets_stuck(ranks.without(bye), cost)
+  }
+
+  prove ([search.bench] + ranks)[1..] == ranks
+}
+
+proof fn some_bye_is_free<T: Key + Copy + Owned>(event: Event<T>) {
+  require not event.ranking.is_empty()
+  claim range_list(0, event.ranking.size).any(rank => event.is_free_bye(rank))
+
+  prove every rank in 0..event.ranking.size { range_list(0, event.ranking.size)[rank] == rank }
+
+  if event.spared.is_empty() {
+    due = event.history.waits.find(event.history.longest_wait) else 0
+    prove event.is_free_bye(due)
+  }
+
+  prove any rank in 0..event.ranking.size { event.is_free_bye(rank) }
+}
+
+proof fn lowest_free_bye_is_next<T: Key + Copy + Owned>(event: Event<T>, bye: Int) {
+  require event.ranking.size % 2 == 1 and event.is_free_bye(bye)
+  require every rank in bye + 1..event.ranking.size { not event.is_free_bye(rank) }
+  claim is_next_to_sit_out(bye, event.ranking, event.earlier, event.names)
 }
 
 proof fn runs_out_too<T: Key + Copy + Owned>(

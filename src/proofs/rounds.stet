@@ -3,7 +3,7 @@
 part of event
 
 // If a round costs no more than the floor, no other has a fairer bye, or as fair a one and better
-// repeats, or all those as good and fewer clashes.
+// repeats, or all those as good and fewer clashes, or as few and spares the item that it doesn't.
 pub proof fn none_is_better<T: Key + Copy + Owned>(
   event: Event<T>,
   round: Round<T>,
@@ -18,10 +18,12 @@ pub proof fn none_is_better<T: Key + Copy + Owned>(
       is_no_worse(round, other, event.earlier)
         and does_no_needless_harm(round, other, event.earlier)
         and clashes_no_more(round, other, event.earlier, event.limits)
+        and spares_no_less(round, other, event.earlier, event.limits, event.names)
     }
   } by {
     back_to_back_basics(other, event.earlier)
     costs_at_least_the_floor(event, other, prices, :as_they_are, is_forbidden)
+    sparing_counts_least(event, round, other)
     clashes_count_least(event, round, other)
     byes_outweigh_repeats(event, round, other)
   }
@@ -67,6 +69,73 @@ pub spec fn clashes_no_more<T: Equal>(
   }
 }
 
+// Whether a round only sits out a named item if another does, when they're otherwise as good.
+pub spec fn spares_no_less<T: Equal>(
+  round: Round<T>,
+  other: Round<T>,
+  earlier: [Round<T>],
+  limits: SideLimits?,
+  names: [T],
+) -> Bool {
+  if round.sits_out_one_of(names) and other.ties_with(round, earlier, limits) {
+    other.sits_out_one_of(names)
+  }
+}
+
+proof fn sparing_counts_least<T: Key + Copy + Owned>(
+  event: Event<T>,
+  round: Round<T>,
+  other: Round<T>,
+) {
+  require round.places_exactly(event.ranking) and other.places_exactly(event.ranking)
+  require event.cost_of_round(round) <= event.cost_of_round(other)
+  claim event.cost_apart_from_names(round) <= event.cost_apart_from_names(other)
+  claim spares_no_less(round, other, event.earlier, event.limits, event.names)
+
+  has_each_rank_once(round, event.ranking)
+  has_each_rank_once(other, event.ranking)
+  if not other.ties_with(round, event.earlier, event.limits) { return }
+  item = round.bye else return
+  instead = other.bye else return
+
+  if event.spared.is_empty() {
+    only_the_longest_wait_is_shared(item, instead, event.earlier)
+    a = rank_of(item, event.ranking)
+    b = rank_of(instead, event.ranking)
+    prove event.ranking[a] == item and event.ranking[b] == instead
+    if item != instead {
+      longest = event.history.waits.find(event.history.longest_wait) else 0
+      no_wait_is_longer(event.ranking[longest], event.earlier)
+      prove event.history.has_longest_wait(a) and event.history.has_longest_wait(b)
+    }
+  } else {
+    pair_costs_add_up(event, round.pairs)
+    clashes_add_up(event, round.pairs)
+    pair_costs_add_up(event, other.pairs)
+    clashes_add_up(event, other.pairs)
+    prove event.cost_apart_from_names(round) == event.cost_apart_from_names(other)
+  }
+}
+
+// Each round has a single bye, so two items have only waited as long if neither has had one.
+proof fn only_the_longest_wait_is_shared<T: Equal>(a: T, b: T, rounds: [Round<T>]) {
+  claim if a != b and wait_of(a, rounds) == wait_of(b, rounds) {
+    wait_of(a, rounds) == rounds.size * rounds.size
+  }
+
+  at = last_bye_of(a, rounds) else return
+  other_at = last_bye_of(b, rounds) else return
+  if wait_of(a, rounds) != wait_of(b, rounds) { return }
+  a_digits = (rounds_played(a, rounds[at + 1..]), rounds.size - at - 1)
+  b_digits = (rounds_played(b, rounds[other_at + 1..]), rounds.size - other_at - 1)
+  first_digit_decides(rounds.size, a_digits, b_digits)
+  first_digit_decides(rounds.size, b_digits, a_digits)
+}
+
+proof fn no_wait_is_longer<T: Equal>(item: T, rounds: [Round<T>]) {
+  claim wait_of(item, rounds) <= rounds.size * rounds.size
+}
+
 proof fn clashes_count_least<T: Key + Copy + Owned>(
   event: Event<T>,
   round: Round<T>,
@@ -74,7 +143,7 @@ proof fn clashes_count_least<T: Key + Copy + Owned>(
 ) {
   require round.places_exactly(event.ranking) and other.places_exactly(event.ranking)
   require event.limits?.clashes == :if_needed or other.clash_count(event.earlier, event.limits) == 0
-  require event.cost_of_round(round) <= event.cost_of_round(other)
+  require event.cost_apart_from_names(round) <= event.cost_apart_from_names(other)
   claim event.cost_of_repeats_and_bye(round) <= event.cost_of_repeats_and_bye(other)
   claim clashes_no_more(round, other, event.earlier, event.limits)
 
@@ -187,7 +256,7 @@ proof fn costs_at_least_the_floor<T: Key + Copy + Owned>(
   )
   prove every pair in round.pairs {
     prices.of_pair(rank_of(pair.first, ranking), rank_of(pair.second, ranking))
-      <= counting.in_halves(event.cost_of_items(pair.first, pair.second))
+      <= counting.in_halves(event.cost_of_items(pair.first, pair.second) * event.above_sparing())
   } by {
     a = rank_of(pair.first, ranking)
     b = rank_of(pair.second, ranking)
@@ -210,12 +279,15 @@ proof fn prices_add_up<T: Key + Copy + Owned>(
 ) {
   require every pair in pairs {
     prices.of_pair(rank_of(pair.first, event.ranking), rank_of(pair.second, event.ranking))
-      <= counting.in_halves(event.cost_of_items(pair.first, pair.second))
+      <= counting.in_halves(event.cost_of_items(pair.first, pair.second) * event.above_sparing())
   }
 
   claim pairs.sum(
     pair => prices.of_pair(rank_of(pair.first, event.ranking), rank_of(pair.second, event.ranking))
-  ) <= counting.in_halves(pairs.sum(pair => event.cost_of_items(pair.first, pair.second)))
+  )
+    <= counting.in_halves(
+      pairs.sum(pair => event.cost_of_items(pair.first, pair.second)) * event.above_sparing()
+    )
   decreases pairs.size
 
   if pairs.size > 0 {
