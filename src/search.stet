@@ -107,7 +107,22 @@ fn pair_greedily(edit line: [Seat], cost: fn(Choice) -> Cost?) -> Size {
       others.find_where(partner => is_free(chooser, partner, cost))
     }
 
+    prove if found is none {
+      every partner in rest[1..] {
+        is_free(chooser, partner, cost) returns _ and not is_free(chooser, partner, cost)
+      }
+    }
+
     nearest = found else return at
+    prove rest[1..] == others
+    prove is_free(chooser, others[nearest], cost) returns _
+      and is_free(chooser, others[nearest], cost)
+    prove if chooser == bench {
+      every i in nearest + 1..others.size {
+        is_free(chooser, others[i], cost) returns _ and not is_free(chooser, others[i], cost)
+      }
+    }
+
     prove takes(chooser, rest[1..], nearest, cost)
     for i in reverse 0..nearest {
       invariant others
