@@ -4,8 +4,8 @@ part proofs/first_pass, proofs/rounds
 
 import ../pairing {
   Pair, Problem, Repeats, Round, SideLimits, is_back_to_back, is_clash, is_distinct,
-  is_next_to_sit_out, is_well_formed, last_bye_of, may_meet_anew, needs_backing_up, pairs_in,
-  rounds_played, runs_out_of_partners, times_met, wait_of,
+  is_next_to_sit_out, is_well_formed, may_meet_anew, needs_backing_up, pairs_in,
+  runs_out_of_partners, times_met, wait_of,
 }
 import ./amounts { Cost, checked_cost, scaled, total }
 import ./budget { Budget, Exhausted }
@@ -193,7 +193,6 @@ pub fn Event.is_cheapest(
   cost = bye_cost + total(round.pairs, pair => @pair_cost(pair.first, pair.second))
   prove cost == @cost_of_ranks_apart_from_names(round)
   whole_cost = @with_sparing(checked_cost(cost), round.bye)
-  prove whole_cost == @cost_of_ranks(round)
   2 * whole_cost <= prices.floor(search.seats(@ranking.size))
     and @fit(prices, :as_they_are, is_forbidden)
 }

@@ -39,8 +39,6 @@ proof fn is_stuck_too<T: Key + Copy + Owned>(
   } else {
     some_bye_is_free(event)
     due = ranks.find_where(rank => event.is_free_bye(rank)) else 0
-    prove ranks[due] == due and event.is_free_bye(due)
-    prove all_seats(ranking.size) == [search.bench] + ranks
     gets_past_the_bye(ranks, due, cost)
     prove every bye in 0..ranking.size {
       if takes(search.bench, ranks, bye, cost) and gets_stuck(ranks.without(bye), cost) {
@@ -64,22 +62,11 @@ proof fn gets_past_the_bye(ranks: [Int], due: Int, cost: fn(Choice) -> Cost?) {
   claim any bye in 0..ranks.size {
     takes(search.bench, ranks, bye, cost) and gets_stuck(ranks.without(bye), cost)
   }
-
-  prove ([search.bench] + ranks)[1..] == ranks
 }
 
 proof fn some_bye_is_free<T: Key + Copy + Owned>(event: Event<T>) {
   require not event.ranking.is_empty()
   claim range_list(0, event.ranking.size).any(rank => event.is_free_bye(rank))
-
-  prove every rank in 0..event.ranking.size { range_list(0, event.ranking.size)[rank] == rank }
-
-  if event.spared.is_empty() {
-    due = event.history.waits.find(event.history.longest_wait) else 0
-    prove event.is_free_bye(due)
-  }
-
-  prove any rank in 0..event.ranking.size { event.is_free_bye(rank) }
 }
 
 proof fn lowest_free_bye_is_next<T: Key + Copy + Owned>(event: Event<T>, bye: Int) {

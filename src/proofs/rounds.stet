@@ -122,14 +122,6 @@ proof fn only_the_longest_wait_is_shared<T: Equal>(a: T, b: T, rounds: [Round<T>
   claim if a != b and wait_of(a, rounds) == wait_of(b, rounds) {
     wait_of(a, rounds) == rounds.size * rounds.size
   }
-
-  at = last_bye_of(a, rounds) else return
-  other_at = last_bye_of(b, rounds) else return
-  if wait_of(a, rounds) != wait_of(b, rounds) { return }
-  a_digits = (rounds_played(a, rounds[at + 1..]), rounds.size - at - 1)
-  b_digits = (rounds_played(b, rounds[other_at + 1..]), rounds.size - other_at - 1)
-  first_digit_decides(rounds.size, a_digits, b_digits)
-  first_digit_decides(rounds.size, b_digits, a_digits)
 }
 
 proof fn no_wait_is_longer<T: Equal>(item: T, rounds: [Round<T>]) {
