@@ -28,11 +28,12 @@ fn main() {
 demo/main.stet is a tournament whose ranking changes between rounds, and which keeps to the side limits of chess.
 
 ## The call
-`next_round(ranking, earlier, is_forbidden, options)` keeps no state, and the same input always gives the same round.
+`next_round(ranking, earlier, is_forbidden, options, spared)` keeps no state, and the same input always gives the same round.
 
 - `ranking` has the best item first. An item is anything that can be a Map's key and borrows nothing, such as a Text or an id, but not a Str. Items may join and leave between rounds.
 - `earlier` has the rounds so far, oldest first.
 - `is_forbidden(a, b)` keeps two items apart if it's true in either order. It may be asked about a pair many times, so keep it quick.
+- `spared` names items to be spared the bye in this round. By default nobody is. See below.
 
 | In `Options` | Default | Meaning |
 |-|-|-|
@@ -69,14 +70,31 @@ In a pair that clashes, one of the two misses out. `missed_out` has each such `i
 
 An item is passed over as `:same_side` if meeting it would be a refused clash. If clashes are permitted, that's only the reason when the chosen pair doesn't clash, and the two pairs are equal by rules 2 and 3.
 
+## Sparing an item the bye
+Someone who enters late starts at the bottom of the ranking, and would sit out as soon as they arrive. Name them, and the bye goes to someone else:
+
+```stet
+ranking: List<Text> = ["Ann", "Bo", "Cy", "Di", "Ed"]  // Ed has just arrived.
+next = next_round(ranking, rounds, is_forbidden, spared: ["Ed"])
+```
+
+A spared item is paired like anyone else, from its own place in the ranking. Sparing it is worth a bye higher up or more distant partners, but never worse repeats or more clashes. If nobody else can sit out on those terms, the round is the one that it would be with nobody named.
+
+**Nobody sits out twice, or out of turn, to spare someone.** So Ed still sits out if all the others have already had a bye. Look at `next.round.bye` if you need to know.
+
+The names only count for this call, and make no difference to an even number of items. One that isn't in the ranking is ignored, and one that's given twice counts once.
+
+Going past a spared item costs no budget: 100,001 entrants with the lowest 50,000 named take about as long as with nobody named. But if the rest can't then be paired, the search backs up as usual, so a call with names can run out of a budget that's enough without them. Finding that an item it went past has to sit out after all means backing up to the top. If it may meet nobody, that takes over a second among 10,001 entrants, and more than the default budget among 20,001.
+
 ## How a round is chosen
 Of all the rounds with no forbidden pair and no refused repeat or clash, it picks by these rules, in order:
 1. The bye goes to someone who has waited as long as possible for one.
 2. As few pairs as possible are *back to back*, which means that the two met in the last of the earlier rounds.
 3. The pairs have as few earlier meetings as possible, in total.
 4. As few pairs as possible clash.
-5. The bye goes as low in the ranking as possible.
-6. From the top down, each item gets the nearest partner possible.
+5. The bye goes to someone who isn't spared, if possible.
+6. The bye goes as low in the ranking as possible.
+7. From the top down, each item gets the nearest partner possible.
 
 So several older repeats are better than one back-to-back pair, but nobody sits out before their turn to avoid one.
 
@@ -87,12 +105,12 @@ Then whoever is due a side gets it. If neither of a pair is due one, or they cla
 It pairs from the top down, and backs up when the remainder can't be paired. Backing up uses a matching algorithm in place of trial and error, so it never takes exponential time. In bench/main.stet, a round of 100,001 entrants takes about 25 ms, with the limits of chess or without any. Backing up all the way to the top costs far more: with the weakest 40% of 1,001 entrants in one club, a round takes half a second, and with the weakest half of 2,000, it needs more than the default budget. A round that needs repeats takes work in proportion to about the cube of its size: 1,000 partners in offices of 10 take two seconds, and 1,400 need about all of the default budget. The budget doesn't limit the first pass, which can look at every pair: with the strongest half of 100,000 in one club, a round takes ten seconds. Limits of 1 leave few items free to take either side, so they back up further: 1,001 entrants get their 11 rounds at once, but 100,001 run out of budget in the fourth, after half a minute or more.
 
 ## What's proved, and what's tested
-The claims are on `next_round` in pairing.stet, and terms.stet defines their words. They're proved for items that are Int or Text, with a test that forbids any set of pairs. An *allowed* round is one that places everyone, with no forbidden pair and no refused repeat or clash. The proofs assume that the first pass's test of a pair (`is_free`) returns.
+The claims are on `next_round` in pairing.stet, and terms.stet defines their words. They're proved for items that are Int or Text, with a test that forbids any set of pairs. An *allowed* round is one that places everyone, with no forbidden pair and no refused repeat or clash. The proofs assume that the first pass's test of a pair (`is_free`) and the check of a round's cost (`is_cheapest`) return.
 
 These are **proved**:
 - Every call ends, if your `is_forbidden` does.
 - A call fails with `:listed_twice` or `:paired_with_itself` just when the input has one of those faults, and the index points to it.
-- A round that needs no backing up never fails with `:out_of_budget`, whatever the budget.
+- A round that needs no backing up never fails with `:out_of_budget`, whatever the budget. That includes one whose bye goes past spared items.
 - In each pair of the returned round that doesn't clash, whoever is due a side has it. If neither is due one, or they clash, the first side's lead is no greater than the second's. Leads and runs are counted from your own `earlier`.
 - `missed_out` has just those who didn't get the side that they were due, in the order of the pairs, each with the limit that made it due.
 
@@ -106,17 +124,20 @@ These are **checked on every call**, and it's proved that an answer that breaks 
 - Nobody sits out twice if an allowed round has a first-time bye, or two rounds running if one gives the bye to anyone else.
 - No allowed round with as fair a bye has fewer back-to-back pairs, or as few and fewer earlier meetings.
 - No allowed round that's as good by rules 1 to 3 has fewer clashes.
+- A spared item doesn't sit out if an allowed round that's as good by rules 1 to 4 gives the bye to one that isn't spared.
 - Nobody has the same partner two rounds running if an allowed round with as fair a bye has no such pair, and nobody meets an earlier partner if one has no repeat.
 - A call only fails with `:impossible` if no round is allowed. With clashes permitted, that means that none would be without limits.
+- If there's a round with nobody named, naming items doesn't make it `:impossible`, and any round that's then returned is just as good by rules 1 to 4. This compares two calls, so it's in proved.stet, for items that are Int.
 
-The last six need no second search. The matching returns evidence that nothing is better, and checking that looks at no more pairs than the search was charged for (src/prices.stet).
+The last eight need no second search. The matching returns evidence that nothing is better, and checking that looks at no more pairs than the search was charged for (src/prices.stet).
 
 The rest is **only tested**:
-- That the search passes those checks, and that backing up finds a round when the budget is enough. The claims would allow it to run out every time, so how much is enough is tested for rounds of repeats, for the benchmark's two seasons with repeats, and for its 100,001 entrants with the limits of chess.
-- That the bye is as low and the partners as near as possible (rules 5 and 6), that the reasons are true, and who goes first when the leads are equal.
-- That the budget decides whether there's an answer, and never which. The claims give this for rules 1 to 4, but not for the choice among rounds that are equal in those.
+- That the search passes those checks, and that backing up finds a round when the budget is enough. The claims would allow it to run out every time, so how much is enough is tested for rounds of repeats, for the benchmark's two seasons with repeats, and for its 100,001 entrants with the limits of chess or with half of them spared.
+- That the bye is as low and the partners as near as possible (rules 6 and 7), that the reasons are true, and who goes first when the leads are equal.
+- That names which don't move the bye leave the whole answer as it would be without them.
+- That the budget decides whether there's an answer, and never which. The claims give this for rules 1 to 5, but not for the choice among rounds that are equal in those.
 - That backing up keeps to its budget. Each charge is compared with a count that was made by hand.
 
-The rounds are compared with a model that tries every round, for up to 10 items, and with backtracking for up to 18, both with side limits and without, and also after thousands of earlier rounds. Seasons in which items come and go test that the bye rotates, and that whoever first breaks a side limit is listed. Others test that nobody gets last round's partner. Events of about 90 are made of leagues whose answers are known. Whether a round exists, and who may have the bye, are also compared with another matching algorithm, for about 30.
+The rounds are compared with a model that tries every round, for up to 10 items, and with backtracking for up to 18, with and without side limits and spared items, and also after thousands of earlier rounds. Seasons in which items come and go test that the bye rotates, and that whoever first breaks a side limit is listed. Others test that nobody gets last round's partner. Events of about 90 are made of leagues whose answers are known. Whether a round exists, and who may have the bye, are also compared with another matching algorithm, for about 30.
 
 **It isn't proved that a call never panics.** `stet add` reports 19 calls of `panic` and 7 unproved guards. The guards are on counts of earlier pairs and rounds, which would need a history of 2^56 pairs or rounds. The panics are the checks above, and others that only a bug in the package could reach, or a cost above 2^124. One of those checks the indexes that pass through the search. Another stops a walk over the matching's tables if it goes in a circle, which is why those walks are known to end.
