@@ -105,12 +105,16 @@ Then whoever is due a side gets it. If neither of a pair is due one, or they cla
 It pairs from the top down, and backs up when the remainder can't be paired. Backing up uses a matching algorithm in place of trial and error, so it never takes exponential time. In bench/main.stet, a round of 100,001 entrants takes about 25 ms, with the limits of chess or without any. Backing up all the way to the top costs far more: with the weakest 40% of 1,001 entrants in one club, a round takes half a second, and with the weakest half of 2,000, it needs more than the default budget. A round that needs repeats takes work in proportion to about the cube of its size: 1,000 partners in offices of 10 take two seconds, and 1,400 need about all of the default budget. The budget doesn't limit the first pass, which can look at every pair: with the strongest half of 100,000 in one club, a round takes ten seconds. Limits of 1 leave few items free to take either side, so they back up further: 1,001 entrants get their 11 rounds at once, but 100,001 run out of budget in the fourth, after half a minute or more.
 
 ## What's proved, and what's tested
-The claims are on `next_round` in pairing.stet, and terms.stet defines their words. They're proved for items that are Int or Text, with a test that forbids any set of pairs. An *allowed* round is one that places everyone, with no forbidden pair and no refused repeat or clash. The proofs assume that the first pass's test of a pair (`is_free`) and the check of a round's cost (`is_cheapest`) return.
+The claims are on `next_round` in pairing.stet, and terms.stet defines their words. They're proved for items that are Int or Text, whichever pairs are forbidden. Other types of item run the same code and checks, but have no proof of their own. The proofs assume that two of the package's functions return: `is_free` and `is_cheapest`.
+
+**It isn't proved that you get a round whenever there is one.** A call that has to back up may fail with `:out_of_budget`, and side limits or spared names can make it back up.
+
+Below, an *allowed* round is one that places everyone, with no forbidden pair and no refused repeat or clash. The numbered rules are those of "How a round is chosen".
 
 These are **proved**:
-- Every call ends, if your `is_forbidden` does.
+- No call runs forever, unless your `is_forbidden` does. How long a call takes isn't proved.
 - A call fails with `:listed_twice` or `:paired_with_itself` just when the input has one of those faults, and the index points to it.
-- A round that needs no backing up never fails with `:out_of_budget`, whatever the budget. That includes one whose bye goes past spared items.
+- If the first pass pairs everyone, the call never fails with `:out_of_budget`, whatever the budget. That pass gives the bye to the lowest of those who have waited longest, going past spared items if it can. Then each item, from the top down, takes the nearest partner that's left, with no forbidden pair, repeat or clash. So even a permitted repeat or clash needs budget.
 - In each pair of the returned round that doesn't clash, whoever is due a side has it. If neither is due one, or they clash, the first side's lead is no greater than the second's. Leads and runs are counted from your own `earlier`.
 - `missed_out` has just those who didn't get the side that they were due, in the order of the pairs, each with the limit that made it due.
 
@@ -120,20 +124,22 @@ These are **checked on every call**, and it's proved that an answer that breaks 
 - No pair has met before, unless you permit repeats.
 - No pair clashes, unless you permit clashes.
 - With clashes refused, an item that was within both limits after each of its earlier pairs is still within them after the round.
-- No allowed round gives the bye to someone who has waited longer.
-- Nobody sits out twice if an allowed round has a first-time bye, or two rounds running if one gives the bye to anyone else.
-- No allowed round with as fair a bye has fewer back-to-back pairs, or as few and fewer earlier meetings.
-- No allowed round that's as good by rules 1 to 3 has fewer clashes.
-- A spared item doesn't sit out if an allowed round that's as good by rules 1 to 4 gives the bye to one that isn't spared.
-- Nobody has the same partner two rounds running if an allowed round with as fair a bye has no such pair, and nobody meets an earlier partner if one has no repeat.
-- A call only fails with `:impossible` if no round is allowed. With clashes permitted, that means that none would be without limits.
-- If there's a round with nobody named, naming items doesn't make it `:impossible`, and any round that's then returned is just as good by rules 1 to 4. This compares two calls, so it's in proved.stet, for items that are Int.
+- No allowed round is better by rules 1 to 5, taken in order: the wait for the bye, back-to-back pairs, earlier meetings, clashes and sparing. In particular:
+  - Nobody sits out twice if an allowed round has a first-time bye.
+  - Nobody sits out two rounds running if an allowed round gives the bye to anyone else.
+  - A repeat is only made if every allowed round with as fair a bye has one. The same goes for a back-to-back pair.
+  - A spared item only sits out if giving the bye to anyone who isn't spared would be impossible, or worse by rules 1 to 4.
+- A call only fails with `:impossible` if no round is allowed. Side limits never cause that if you permit clashes.
+- Naming items to be spared never turns a round into `:impossible`, or into one that's worse by rules 1 to 4. This claim is in proved.stet, and is only for items that are Int.
 
-The last eight need no second search. The matching returns evidence that nothing is better, and checking that looks at no more pairs than the search was charged for (src/prices.stet).
+These checks need no second search, since the search returns evidence that no round is better (src/prices.stet).
 
 The rest is **only tested**:
-- That the search passes those checks, and that backing up finds a round when the budget is enough. The claims would allow it to run out every time, so how much is enough is tested for rounds of repeats, for the benchmark's two seasons with repeats, and for its 100,001 entrants with the limits of chess or with half of them spared.
-- That the bye is as low and the partners as near as possible (rules 6 and 7), that the reasons are true, and who goes first when the leads are equal.
+- That the search passes those checks.
+- That backing up finds a round, and how much budget is enough. That's tested for rounds of repeats, and for the benchmark's 100,001 entrants with the limits of chess or with half of them spared. Other events of that size, or far smaller ones, can need more than the default. REVIEWS.md has examples.
+- That the bye is as low and the partners as near as possible (rules 6 and 7).
+- That the pairs are listed from the top down, and who goes first when the leads are equal.
+- That every far pair is explained, and that the reasons are true.
 - That names which don't move the bye leave the whole answer as it would be without them.
 - That the budget decides whether there's an answer, and never which. The claims give this for rules 1 to 5, but not for the choice among rounds that are equal in those.
 - That backing up keeps to its budget. Each charge is compared with a count that was made by hand.
