@@ -42,3 +42,63 @@ test "going past the lowest 50,000 of 100,001 entrants needs no budget" {
   next = next_round(ranking, [], (_, _) => false, Options { work_budget: 0 }, ranking[50_001..])
   expect next.round.bye == 50_000
 }
+
+// Plays an event in which only a few pairs, or a few large clubs, are hard to place. A round of it
+// may take some passes over all the pairs, but not one for each chooser.
+fn play_crowded(
+  edit rng: random.Rng,
+  size: Size,
+  round_count: Size,
+  options: Options,
+  is_forbidden: pure fn(Int, Int) -> Bool,
+  percent_leaving: Int = 0,
+) {
+  var ranking = List.filled_by(size, item => item), rounds = List<Round<Int>>()
+  var wins = List.filled(size, 0)
+  limited = Options { ..options, work_budget: 40 * size * size }
+  is_reranked = rng.below(2) == 0
+  for _ in 0..round_count {
+    round = next_round(ranking, rounds, is_forbidden, limited).round
+    expect round.pairs.size == ranking.size / 2
+    for pair in round.pairs { wins[[pair.first, pair.second][rng.below(2)]] += 1 }
+    rounds.push(round)
+    ranking.retain(_ => rng.below(100) >= percent_leaving)
+    if is_reranked { ranking.sort_by(item => (-wins[item], item)) }
+  }
+}
+
+test "whoever drops out, taking sides by turns needs steps in proportion to the pairs" {
+  size = each(200, 201)
+  percent_leaving = each(1, 3, 10)
+  var rng = random.new(u64(size + percent_leaving))
+  options = Options { side_limits: SideLimits { lead: 1, run: 1, clashes: :if_needed } }
+  for _ in 0..8 {
+    play_crowded(edit rng, size, 6, options, (_, _) => false, percent_leaving)
+  }
+}
+
+test "whoever has to meet again, a round needs steps in proportion to the pairs" {
+  size = each(200, 201)
+  var rng = random.new(u64(size))
+  for _ in 0..20 {
+    picky = [rng.below(size), size - 1][rng.below(2)]
+    only = (picky + size - 1 - [0, rng.below(size - 1)][rng.below(2)]) % size
+    options = Options { repeats: :if_needed }
+    play_crowded(edit rng, size, 4, options, (a, b) => a == picky and b != only)
+  }
+}
+
+test "wherever its large clubs are ranked, a round needs steps in proportion to the pairs" {
+  size = each(200, 201)
+  club_size = each(size / 2, size * 2 / 5, size / 3)
+  var rng = random.new(u64(size + club_size))
+  for _ in 0..8 {
+    // Counting from the bottom, there are one or more clubs, and then those who are in none.
+    club_count = 1 + rng.below(size / club_size)
+    var clubs = List.filled_by(size, item => (size - 1 - item) / club_size)
+    for _ in 0..[0, 10, size][rng.below(3)] { clubs.swap(rng.below(size), rng.below(size)) }
+    play_crowded(edit rng, size, 3, Options {}, (a, b) => {
+      clubs[a] == clubs[b] and clubs[a] < club_count
+    })
+  }
+}
