@@ -11,7 +11,7 @@
 import ./amounts { Amount, Cost, checked }
 import ./budget { Budget }
 import ./lists { lookup }
-import ./prices { Blossom, Prices }
+import ./prices { Prices }
 
 pub data Matching {
   // Each node's mate, or none if they can't all be paired.
@@ -444,8 +444,7 @@ fn Matcher.prices(self) -> Prices {
     if id < @mates.size {
       if group.price != 0 { found.nodes[id] = group.price }
     } else if group.price > 0 {
-      nodes = Set.of(@nodes_in(id).map(node => Int(node)))
-      found.blossoms.push(Frozen.of(Blossom { nodes, price: group.price }))
+      found.add_blossom(Set.of(@nodes_in(id).map(node => Int(node))), group.price, @mates.size)
     }
   }
 

@@ -34,6 +34,26 @@ pub fn Prices.renamed(self, names: [Int]) -> Prices {
 
 fn Prices.of(self, node: Int) -> Amount { @nodes.get(node) else 0 }
 
+// Adds a blossom whose price is already part of its nodes'. The nodes are those below `count`.
+//
+// A pair leaves a blossom just when it leaves the rest of the nodes, so moving the price to those
+// changes no pair's price, nor the floor. The smaller side gets it, which leaves less to check.
+pub fn Prices.add_blossom(edit self, take inside: Set<Int>, price: Cost, count: Size) {
+  var nodes = inside
+  if 2 * nodes.size > count {
+    var others = Set<Int>()
+    for node in 0..count {
+      if not nodes.has(node) { others.add(node) }
+      @nodes[node] = checked(@of(node) + if nodes.has(node) { -price } else { price })
+    }
+
+    nodes = others
+  }
+
+  // A single node holds no pair.
+  if nodes.size > 1 { @blossoms.push(Frozen.of(Blossom { nodes, price })) }
+}
+
 // A node's price, less those of the blossoms that hold it. If the prices fit, no pair's two shares
 // add up to more than its cost.
 pub fn Prices.share_of(self, node: Int) -> Amount {

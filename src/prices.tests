@@ -25,3 +25,19 @@ test "prices that are above a pair's cost don't fit, inside a blossom or out of 
 test "a pair that can't be made doesn't limit the prices" {
   expect first_triangle(99, 99).fit(all, (a, b) => if across(a, b) == 0 { 0 } else { none })
 }
+
+test "a blossom's price goes to the smaller side, and no pair's price changes" {
+  size = each(3, 5, 7)
+  nodes = List.filled_by(8, node => node)
+  inside = Set.of(nodes[..size])
+  var prices = Prices { nodes: Map.of(nodes[..size], node => (node, Amount(10))) }
+  prices.add_blossom(inside, 10, 8)
+
+  expect prices.nodes.count((_, price) => price > 0) == min(size, 8 - size)
+  expect prices.floor(nodes) == 2 * 5
+
+  // The prices fit if it costs 5 to leave the blossom, and not if it costs any less.
+  leaving = each(4, 5)
+  expect prices.fit(nodes, (a, b) => if inside.has(a) == inside.has(b) { 0 } else { leaving })
+    == (leaving == 5)
+}
