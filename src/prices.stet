@@ -54,11 +54,17 @@ pub fn Prices.add_blossom(edit self, take inside: Set<Int>, price: Cost, count: 
   if nodes.size > 1 { @blossoms.push(Frozen.of(Blossom { nodes, price })) }
 }
 
-// A node's price, less those of the blossoms that hold it. If the prices fit, no pair's two shares
-// add up to more than its cost.
-pub fn Prices.share_of(self, node: Int) -> Amount {
-  off = total(@blossoms, blossom => if blossom.nodes.has(node) { blossom.price } else { 0 })
-  checked(@of(node) - off)
+// Each node's price, less those of the blossoms that hold it. If the prices fit, no pair's two
+// shares add up to more than its cost. A node that isn't here has a share of 0.
+pub fn Prices.shares(self) -> Map<Int, Amount> {
+  var shares = copy @nodes
+  for blossom in @blossoms {
+    for node in blossom.nodes {
+      shares[node] = checked((shares.get(node) else 0) - blossom.price)
+    }
+  }
+
+  shares
 }
 
 pub fn Prices.floor(self, nodes: [Int]) -> i128 {
