@@ -209,15 +209,16 @@ fn choose_nearest(
         and shares.excess(choice, amount) <= excess_left
     }, edit budget)
 
+    var found = Prices {}
     if hope is some(position) and not trade_partners(edit rest, position, cost, edit budget) {
-      search_nearest(edit rest, position, count, choice => {
+      found = search_nearest(edit rest, position, count, choice => {
         shares.excess(choice, try cost(choice))
       }, edit budget)
     }
 
     made = Choice.of(rest[0], rest[1])
     paid = shares.excess(made, cost_of_made(made, cost))
-    excess_left = checked(excess_left - paid)
+    excess_left = checked(excess_left - paid - shares.learn(found, made))
   }
 }
 
@@ -297,18 +298,18 @@ fn put_in_order(edit line: [Seat], start: Size, pair: Choice, edit budget: Budge
 }
 
 // Pairs a line with as little excess as possible, and within that gives its first chooser the
-// nearest partner. None can be nearer than the seat at `hope`.
+// nearest partner. None can be nearer than the seat at `hope`. Returns the search's prices.
 fn search_nearest(
   edit line: [Seat],
   hope: Size,
   count: Size,
   excess: fn(Choice) -> Cost?,
   edit budget: Budget,
-) {
+) -> Prices {
   require line.size % 2 == 0 and hope < line.size
 
   best = Choice.of(line[0], line[hope])
-  (is_paired, _) = rearrange(edit line, choice => {
+  (is_paired, prices) = rearrange(edit line, choice => {
     amount = try excess(choice)
     if choice.chooser != best.chooser { return amount }
 
@@ -317,6 +318,7 @@ fn search_nearest(
   }, edit budget)
 
   if not is_paired { panic("the rest was already paired one way") }
+  prices
 }
 
 fn cost_of_made(choice: Choice, cost: fn(Choice) -> Cost?) -> Cost {
