@@ -45,3 +45,26 @@ test "the weakest 700 of 1,401 are one club" {
 
   expect next.round == Round { pairs: expected, bye: 1401 }
 }
+
+test "the third of 20,000 may only meet the two above it" {
+  next = next_round(up_to(20_000), [], (a, b) => a == 3 and b > 3)
+
+  var expected = pairs([(1, 3), (4, 2)])
+  for n in 8..=20_000 by 4 { expected += pairs([(n - 3, n - 2), (n, n - 1)]) }
+  expect next.round == Round { pairs: expected }
+}
+
+test "the last of 20,000 may meet nobody" {
+  expect next_round(up_to(20_000), [], (a, _) => a == 20_000) fails :impossible
+}
+
+test "all the mentees among 20,001 are spared, and there's one too many" {
+  set_time_limit(120s)
+  ranking = up_to(20_001)
+  mentees = ranking.filter(item => item % 2 == 1)
+  next = next_round(ranking, [], (a, b) => a % 2 == b % 2, spared: mentees)
+
+  var expected = List<Pair<Int>>()
+  for n in 4..=20_000 by 4 { expected += pairs([(n - 3, n - 2), (n, n - 1)]) }
+  expect next.round == Round { pairs: expected, bye: 20_001 }
+}
