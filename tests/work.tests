@@ -1,7 +1,7 @@
 // The claims allow any round that needs backing up to run out of budget. This says how much is
 // enough.
 
-import pairing { Options, Pair, Round, SideLimits, next_round }
+import pairing { Options, Pair, Pairing, Round, SideLimits, next_round }
 import random
 
 test "a round of repeats needs steps in proportion to the cube of its size" {
@@ -100,5 +100,53 @@ test "wherever its large clubs are ranked, a round needs steps in proportion to 
     play_crowded(edit rng, size, 3, Options {}, (a, b) => {
       clubs[a] == clubs[b] and clubs[a] < club_count
     })
+  }
+}
+
+// As many steps for each pair of items as the default budget has among 20,001.
+fn budget_for(size: Size) -> Size { Options {}.work_budget * size * size / (20_001 * 20_001) }
+
+test "whichever entrant may meet few or none, the answer needs steps in proportion to the pairs" {
+  size = each(200, 201)
+  partner_count = each(0, 1, 2, 5)
+  has_mentors = each(false, true)
+  var rng = random.new(u64(size + partner_count))
+  ranking = List.filled_by(size, item => item)
+  for _ in 0..30 {
+    picky = [rng.below(5), rng.below(size), size - 1 - rng.below(5)][rng.below(3)]
+    reach = [4, size][rng.below(2)]
+    partners = List.filled_by(partner_count, _ => (picky + size - rng.below(reach)) % size)
+    spared = if rng.below(2) == 0 { [picky][..] } else { [] }
+    options = Options { work_budget: budget_for(size) }
+    next: Pairing<Int>? = next_round(ranking, [], (a, b) => {
+      (a == picky and not partners.has(b)) or (has_mentors and a % 2 == b % 2)
+    }, options, spared) catch :impossible {
+      none
+    }
+
+    has_partner =
+      partners.any(other => other != picky and not (has_mentors and other % 2 == picky % 2))
+    can_sit_out = size % 2 == 1 and not (has_mentors and picky % 2 == 1)
+    expect (next is not none) == (has_partner or can_sit_out)
+  }
+}
+
+test "however they're ranked, sparing the mentees needs steps in proportion to the pairs" {
+  size = each(201, 255, 259)
+  var rng = random.new(u64(size))
+  for _ in 0..20 {
+    // The even numbers are the mentees, and there's one too many of them.
+    var ranking = List.filled_by(size, item => item), rounds = List<Round<Int>>()
+    if rng.below(3) == 0 { ranking.sort_by(item => item % 2) }
+    if rng.below(2) == 0 { ranking.reverse() }
+    for _ in 0..[0, 10, size][rng.below(3)] { ranking.swap(rng.below(size), rng.below(size)) }
+
+    options = Options { work_budget: budget_for(size) }
+    mentees = ranking.filter(item => item % 2 == 0)
+    for _ in 0..3 {
+      usual = next_round(ranking, rounds, (a, b) => a % 2 == b % 2, options)
+      expect next_round(ranking, rounds, (a, b) => a % 2 == b % 2, options, mentees) == usual
+      rounds.push(usual.round)
+    }
   }
 }
