@@ -82,28 +82,38 @@ pub fn Prices.floor(self, nodes: [Int]) -> i128 {
   total(nodes, node => @of(node)) - 2 * discounts
 }
 
-// Whether no pair's price is above its cost. Only a pair with a node whose price is above 0 can be,
-// and the search has already paid to look at each of those.
+// Whether no pair's price is above its cost, which is the same in either order. Only a pair whose
+// price is above 0 can be, and the search has already paid to look at each of those.
 pub fn Prices.fit(self, nodes: [Int], cost: pure fn(Int, Int) -> Cost?) -> Bool {
   claim if result {
     every a in nodes, b in nodes {
-      if a != b and @exact_of(a) > 0 {
+      if @is_asked_about(a, b) {
         ask(cost, a, b) returns _ and @is_within(ask(cost, a, b), a, b)
       }
     }
   }
 
+  if @nodes.is_empty() { return true }
+  amounts = nodes.map(node => @of(node))
   for a in nodes {
-    if @of(a) > 0 and not @fit_at(a, nodes, cost) { return false }
+    if @of(a) > 0 and not @fit_at(a, nodes, amounts, cost) { return false }
   }
 
   true
 }
 
-fn Prices.fit_at(self, a: Int, nodes: [Int], cost: pure fn(Int, Int) -> Cost?) -> Bool {
+fn Prices.fit_at(
+  self,
+  a: Int,
+  nodes: [Int],
+  amounts: [Amount],
+  cost: pure fn(Int, Int) -> Cost?,
+) -> Bool {
+  require amounts.size == nodes.size
+  proved require every at, node in nodes { amounts[at] == @exact_of(node) }
   claim if result {
     every b in nodes {
-      if a != b {
+      if @is_asked_about(a, b) {
         ask(cost, a, b) returns _ and @is_within(ask(cost, a, b), a, b)
       }
     }
@@ -113,16 +123,18 @@ fn Prices.fit_at(self, a: Int, nodes: [Int], cost: pure fn(Int, Int) -> Cost?) -
   around = @blossoms.filter(blossom => blossom.nodes.has(a))
   for at, b in nodes {
     invariant every done in nodes[..at] {
-      if a != done {
+      if @is_asked_about(a, done) {
         ask(cost, a, done) returns _ and @is_within(ask(cost, a, done), a, done)
       }
     }
 
-    if b == a { continue }
-    amount = ask(cost, a, b) else continue
+    if amounts[at] > 0 and b <= a { continue }
     off = total(around, blossom => if blossom.nodes.has(b) { blossom.price } else { 0 })
     prove off == discount(@blossoms, a, b)
-    if price + @of(b) - 2 * off > 2 * amount { return false }
+    pair_price = price + amounts[at] - 2 * off
+    if pair_price > 0 and ask(cost, a, b) is some(amount) and pair_price > 2 * amount {
+      return false
+    }
   }
 
   true
@@ -147,6 +159,11 @@ pub spec fn Prices.exact_of(self, node: Int) -> Int {
 
 pub spec fn Prices.of_pair(self, a: Int, b: Int) -> Int {
   @exact_of(a) + @exact_of(b) - 2 * discount(@blossoms, a, b)
+}
+
+// Each pair whose price is above 0 is asked about in one order or the other.
+pub spec fn Prices.is_asked_about(self, a: Int, b: Int) -> Bool {
+  @of_pair(a, b) > 0 and @exact_of(a) > 0 and (@exact_of(b) <= 0 or a < b)
 }
 
 spec fn Prices.is_within(self, cost: Cost?, a: Int, b: Int) -> Bool {

@@ -41,3 +41,10 @@ test "a blossom's price goes to the smaller side, and no pair's price changes" {
   expect prices.fit(nodes, (a, b) => if inside.has(a) == inside.has(b) { 0 } else { leaving })
     == (leaving == 5)
 }
+
+test "a pair is checked whichever of its nodes has the higher price" {
+  (first, second) = each((3, 3), (4, 2), (2, 4), (6, 0), (0, 6), (7, -1), (-1, 7))
+  prices = Prices { nodes: Map<Int, Amount>.of_pairs([(0, first), (1, second)]) }
+  expect prices.fit([0, 1], (_, _) => 3)
+  expect not prices.fit([0, 1], (_, _) => 2)
+}
