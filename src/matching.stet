@@ -30,6 +30,8 @@ type Group {
   base: Size,
   // A node's price includes those of the blossoms around it.
   price: Amount = 0,
+  // An outermost group's nodes, starting with its leader.
+  nodes: List<Size> = [],
   parent: Size? = none,
   // A blossom's children, starting with the one that holds its base.
   ring: List<Size> = [],
@@ -46,7 +48,9 @@ type Matcher {
   mates: List<Size?>,
   singles: List<Size>,
   groups: List<Group>,
-  // The outermost group that each node is in.
+  // Each node's leader, which stands for the outermost group that it's in.
+  leaders: List<Size>,
+  // Each leader's group.
   tops: List<Size>,
   // The numbers of blossoms that have been dissolved, for new ones to reuse.
   spare: List<Size> = [],
@@ -54,11 +58,12 @@ type Matcher {
   evens: List<Size> = [],
 }
   // Every node and group that's named exists.
-  claim @tops.size == @mates.size <= @groups.size
+  claim @leaders.size == @tops.size and @tops.size == @mates.size <= @groups.size
   claim every mate in @mates {
     if mate is some(node) { node < @mates.size }
   }
   claim every node in @singles { node < @mates.size }
+  claim every node in @leaders { node < @mates.size }
   claim every node in @evens { node < @mates.size }
   claim every group in @tops { group < @groups.size }
   claim every group in @spare { group < @groups.size }
@@ -71,6 +76,7 @@ spec fn Group.is_within(self, node_count: Int, group_count: Int) -> Bool {
   @base < node_count
     and (if @parent is some(parent) { parent < group_count })
     and (if @place is :even(link) | :odd(link) { link.is_within(node_count) })
+    and @nodes.all(node => node < node_count)
     and @ring.all(child => child < group_count)
     and @links.all(link => link.is_within(node_count))
 }
@@ -88,7 +94,8 @@ pub fn cheapest(count: Size, cost: fn(Size, Size) -> Cost?, edit budget: Budget)
   var matcher = Matcher {
     mates: List.filled(count, none),
     singles: [],
-    groups: List.filled_by(count, node => Group { base: node }),
+    groups: List.filled_by(count, node => Group { base: node, nodes: [node] }),
+    leaders: List.filled_by(count, node => node),
     tops: List.filled_by(count, node => node),
   }
 
@@ -143,7 +150,7 @@ fn Matcher.group(self, id: Size) -> read Group {
 fn Matcher.top(self, node: Size) -> Size {
   proved require node < @tops.size
 
-  lookup(@tops, node)
+  lookup(@tops, lookup(@leaders, node))
 }
 
 fn Matcher.join(edit self, link: Link) {
@@ -222,9 +229,9 @@ fn Matcher.grow_tree(
 fn Matcher.plant_tree(edit self, root: Size) {
   proved require root < @mates.size
 
-  for top in @tops { lookup(edit @groups, top).place = :outside }
+  for node in 0..@mates.size { lookup(edit @groups, @top(node)).place = :outside }
   lookup(edit @groups, @top(root)).place = :root
-  @evens = @nodes_in(@top(root))
+  @evens = @group(@top(root)).nodes
 }
 
 fn Matcher.link_to_single(
@@ -255,12 +262,7 @@ fn Matcher.follow(edit self, link: Link, cost: fn(Size, Size) -> Cost?, edit bud
   if target == @top(link.from) or @group(target).place is :odd(_) { return }
   if @slack(link.from, link.to, cost) != 0 { return }
 
-  if @group(target).place is :outside {
-    @add_branch(link)
-  } else {
-    budget.spend(@mates.size)
-    @shrink(link)
-  }
+  if @group(target).place is :outside { @add_branch(link) } else { @shrink(link, edit budget) }
 }
 
 // Adds the group that a link leads to as an odd one, and its mate's as an even one.
@@ -272,7 +274,7 @@ fn Matcher.add_branch(edit self, link: Link) {
   mate = lookup(@mates, base) else panic("tight edges to single nodes were tried first")
   lookup(edit @groups, target).place = :odd(link.reversed())
   lookup(edit @groups, @top(mate)).place = :even(Link { from: mate, to: base })
-  @evens.append(@nodes_in(@top(mate)))
+  @evens.extend(lookup(@groups, @top(mate)).nodes)
 }
 
 // The links from a node's group up to the root.
@@ -291,10 +293,12 @@ fn Matcher.path_to_root(self, node: Size) -> List<Link> {
 }
 
 // Makes a blossom of the ring that a link between two even groups closes.
-fn Matcher.shrink(edit self, closing: Link) {
+fn Matcher.shrink(edit self, closing: Link, edit budget: Budget) {
   proved require closing.is_within(@mates.size)
+  claim budget.left <= old budget.left
 
   var down = @path_to_root(closing.from), up = @path_to_root(closing.to)
+  budget.spend(max(down.size, up.size))
   while not down.is_empty() and down.last() == up.last() {
     invariant down.all(link => link.is_within(@mates.size))
     invariant up.all(link => link.is_within(@mates.size))
@@ -309,22 +313,42 @@ fn Matcher.shrink(edit self, closing: Link) {
   prove links.all(link => link.is_within(@mates.size))
   ring = links.map(link => @top(link.from))
 
+  for child in ring {
+    if @group(child).place is :odd(_) { @evens.extend(lookup(@groups, child).nodes) }
+  }
+
+  @add_blossom(ring, links, edit budget)
+}
+
+// Puts a ring of outermost groups inside a new one, which takes the place of the first.
+fn Matcher.add_blossom(edit self, ring: [Size], links: [Link], edit budget: Budget) {
+  require ring.size == links.size
+  proved require ring.all(child => child < @groups.size)
+  proved require links.all(link => link.is_within(@mates.size))
+  claim budget.left <= old budget.left
+
+  // The largest child's leader leads them all, so a blossom grows without a pass over its nodes.
+  largest = ring.max_by(child => @group(child).nodes.size) else panic("a ring has three children")
+  nodes = lookup(edit @groups, largest).nodes.take()
+  leader = lookup(nodes, 0)
   id = @spare.pop() else @groups.size
   blossom = Group {
     base: @group(lookup(ring, 0)).base,
     place: @group(lookup(ring, 0)).place,
+    nodes,
     ring,
     links,
   }
 
   if id == @groups.size { @groups.push(blossom) } else { lookup(edit @groups, id) = blossom }
+  lookup(edit @tops, leader) = id
   for child in ring {
+    budget.spend(@group(child).nodes.size)
     lookup(edit @groups, child).parent = id
-    if @group(child).place is :odd(_) { @evens.append(@nodes_in(child)) }
-  }
-
-  for edit top in @tops {
-    if lookup(@groups, top).parent is some(parent) { top = parent }
+    for node in lookup(edit @groups, child).nodes.take() {
+      lookup(edit @leaders, node) = leader
+      lookup(edit @groups, id).nodes.push(node)
+    }
   }
 }
 
@@ -351,40 +375,29 @@ fn Matcher.rebase(edit self, group: Size, base: Size) {
   proved require group < @groups.size and base < @mates.size
 
   var pending: List<(Size, Size)> = [(group, base)], unvisited: Size = @groups.size
-  while pending.pop() is some((id, node)) {
+  while pending.pop() is some((outer, node)) {
     invariant pending.all(next => next.0 < @groups.size and next.1 < @mates.size)
 
     visit(edit unvisited)
-    if @group(id).base == node { continue }
-    child = @child_holding(id, node)
-    blossom = @group(id)
-    start = blossom.ring.find(child) else panic("a blossom holds its own nodes")
-    ring = rotated(blossom.ring, start)
-    links = rotated(blossom.links, start)
-    prove ring.all(each => each < @groups.size) and links.all(each => each.is_within(@mates.size))
-    pending.push((child, node))
-    for i in 2..ring.size by 2 {
-      link = links[i - 1]
-      @join(link)
-      pending.extend([(ring[i - 1], link.from), (ring[i], link.to)])
+    var child = node
+    while child != outer {
+      visit(edit unvisited)
+      id = @group(child).parent else panic("a blossom holds its own nodes")
+      blossom = @group(id)
+      start = blossom.ring.find(child) else panic("a blossom holds its own nodes")
+      ring = rotated(blossom.ring, start)
+      links = rotated(blossom.links, start)
+      prove ring.all(each => each < @groups.size) and links.all(each => each.is_within(@mates.size))
+      for i in 2..ring.size by 2 {
+        link = links[i - 1]
+        @join(link)
+        pending.extend([(ring[i - 1], link.from), (ring[i], link.to)])
+      }
+
+      lookup(edit @groups, id) = Group { ..@group(id), base: node, ring, links }
+      child = id
     }
-
-    lookup(edit @groups, id) = Group { ..@group(id), base: node, ring, links }
   }
-}
-
-// Which of a blossom's children a node is in.
-fn Matcher.child_holding(self, blossom: Size, node: Size) -> Size {
-  proved require node < @groups.size
-  claim result < @groups.size
-
-  var child = node, unvisited: Size = @groups.size
-  while @group(child).parent is some(parent) and parent != blossom {
-    visit(edit unvisited)
-    child = parent
-  }
-
-  child
 }
 
 fn rotated<T: Copy>(items: [T], start: Size) -> List<T> {
@@ -402,7 +415,8 @@ fn Matcher.price_step(self, cost: fn(Size, Size) -> Cost?, edit budget: Budget) 
   var step: i128? = none
   for even in @evens {
     budget.spend(@mates.size)
-    for other, top in @tops {
+    for other in 0..@mates.size {
+      top = @top(other)
       if top == @top(even) { continue }
       limit = match @group(top).place {
         :outside => @slack(even, other, cost) else continue
@@ -420,7 +434,8 @@ fn Matcher.price_step(self, cost: fn(Size, Size) -> Cost?, edit budget: Budget) 
 
 // Raises the prices of the even groups, and lowers those of the odd ones.
 fn Matcher.reprice(edit self, step: Amount) {
-  for node, top in @tops {
+  for node in 0..@mates.size {
+    top = @top(node)
     change = match @group(top).place {
       :root | :even(_) => step
       :odd(_) => -step
@@ -454,7 +469,8 @@ fn Matcher.prices(self) -> Prices {
 // Breaks up each outermost blossom whose price is 0, since that price can't go any lower.
 fn Matcher.dissolve_unpriced(edit self) {
   var pending = List<Size>()
-  for node, top in @tops {
+  for node in 0..@mates.size {
+    top = @top(node)
     if top != node and @group(top).base == node { pending.push(top) }
   }
 
@@ -465,8 +481,13 @@ fn Matcher.dissolve_unpriced(edit self) {
       pending.extend(@group(group).ring)
       @spare.push(group)
     } else {
-      lookup(edit @groups, group).parent = none
-      for node in @nodes_in(group) { lookup(edit @tops, node) = group }
+      nodes = @nodes_in(group)
+      leader = lookup(nodes, 0)
+      for node in nodes { lookup(edit @leaders, node) = leader }
+      lookup(edit @tops, leader) = group
+      edit outermost = lookup(edit @groups, group)
+      outermost.parent = none
+      outermost.nodes = nodes
     }
   }
 }

@@ -125,9 +125,10 @@ test "a blossom and each even node in it are paid for" {
     if low != 1 and high != 1 and (high <= 3 or low / 2 == high / 2) { 0 } else { none }
   })
 
-  // Setting up, clearing the tree and making the blossom take a pass each. Each of the triangle's
-  // nodes is tried against the two single ones, and then twice against them all.
-  expect steps == 3 * count + 3 * (2 + 2 * count)
+  // Setting up and clearing the tree take a pass each. Making the blossom goes up two links and
+  // moves two nodes. Each of the triangle's nodes is tried against the two single ones, and then
+  // twice against them all.
+  expect steps == 2 * count + 4 + 3 * (2 + 2 * count)
 }
 
 test "wherever the budget runs out, it has paid for each pair that was looked at" (seed: u64) {
