@@ -127,9 +127,9 @@ test "a bye costs no budget, however often everyone has sat out" {
 }
 
 test "the whole budget can be spent, and no more" {
-  // It takes five passes over the two items to find that they can't be paired.
-  expect paired("ab", forbidden: "ab", options: Options { work_budget: 10 }) fails :impossible
-  expect paired("ab", forbidden: "ab", options: Options { work_budget: 9 }) fails :out_of_budget
+  // It takes six steps to find that the two items can't be paired.
+  expect paired("ab", forbidden: "ab", options: Options { work_budget: 6 }) fails :impossible
+  expect paired("ab", forbidden: "ab", options: Options { work_budget: 5 }) fails :out_of_budget
 }
 
 test "a budget decides whether there's an answer, and never which" {

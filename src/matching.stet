@@ -6,7 +6,11 @@
 // edges are ever matched, and no prices ever exceed a cost, which makes the answer a cheapest one.
 // For each single node, we grow a tree of tight edges that are unmatched and matched by turns. If
 // it reaches another single node, flipping that path pairs both. If it doesn't, we change the
-// prices until a new edge is tight, and grow it again.
+// prices until a new edge is tight, and go on growing it.
+//
+// The graph has no list of edges, so the only way to find them is to look at pairs, and a large
+// graph has too many to go through more than once or twice. So a tree skips the pairs that can't
+// help it, and makes no passes over its own nodes while it grows.
 
 import ./amounts { Amount, Cost, checked }
 import ./budget { Budget }
@@ -28,7 +32,8 @@ type Link { from: Size, to: Size }
 type Group {
   // The only node in the group that isn't matched inside it.
   base: Size,
-  // A node's price includes those of the blossoms around it.
+  // A node's price includes those of the blossoms around it. In the tree, a node or an outermost
+  // blossom has this price plus `moved` if it's even, or minus that if it's odd.
   price: Amount = 0,
   // An outermost group's nodes, starting with its leader.
   nodes: List<Size> = [],
@@ -44,9 +49,24 @@ type Group {
 // at an even depth.
 type Place = outside | root | even(Link) | odd(Link)
 
+// How the growing of a tree ended.
+type Outcome =
+  | reached(Link)  // This tight edge leads to another single node.
+  | opened  // An odd blossom's price fell to 0, so it has to be dissolved and the tree replanted.
+  | stuck  // No change of prices would let it grow.
+
+// An even node's look at its edges, and how far the prices have to move for the first of those that
+// aren't tight to become so.
+type Scan { from: Size, soonest: Amount? = none }
+
+// Once the prices have moved this far, an even node may have a new tight edge, or an odd one's
+// blossom has a price of 0.
+type Alarm { node: Size, at: Amount }
+
 type Matcher {
   mates: List<Size?>,
-  singles: List<Size>,
+  // The single nodes, apart from the root. The last is the next root.
+  singles: List<Size> = [],
   groups: List<Group>,
   // Each node's leader, which stands for the outermost group that it's in.
   leaders: List<Size>,
@@ -54,8 +74,19 @@ type Matcher {
   tops: List<Size>,
   // The numbers of blossoms that have been dissolved, for new ones to reuse.
   spare: List<Size> = [],
-  // The nodes of the tree's even groups, its root included.
-  evens: List<Size> = [],
+  // The nodes of the tree.
+  tree: List<Size> = [],
+  // How far the tree's prices have moved.
+  moved: Amount = 0,
+  alarms: Heap<Alarm> = Heap(),
+  // These have only looked at the single nodes so far.
+  scans: Deque<Scan> = Deque(),
+  // A node from each even group that has had a scan.
+  scanned: List<Size> = [],
+  // The matched nodes, in the order that they'll be tried. Each tree goes on from where the last
+  // one stopped. One that turns out to be in the tree is set aside until that's cleared.
+  matched: Deque<Size> = Deque(),
+  set_aside: List<Size> = [],
 }
   // Every node and group that's named exists.
   claim @leaders.size == @tops.size and @tops.size == @mates.size <= @groups.size
@@ -64,7 +95,12 @@ type Matcher {
   }
   claim every node in @singles { node < @mates.size }
   claim every node in @leaders { node < @mates.size }
-  claim every node in @evens { node < @mates.size }
+  claim every node in @tree { node < @mates.size }
+  claim every alarm in @alarms.items() { alarm.node < @mates.size }
+  claim every scan in @scans { scan.from < @mates.size }
+  claim every node in @scanned { node < @mates.size }
+  claim every node in @matched { node < @mates.size }
+  claim every node in @set_aside { node < @mates.size }
   claim every group in @tops { group < @groups.size }
   claim every group in @spare { group < @groups.size }
   claim every group in @groups { group.is_within(@mates.size, @groups.size) }
@@ -93,7 +129,6 @@ pub fn cheapest(count: Size, cost: fn(Size, Size) -> Cost?, edit budget: Budget)
   budget.spend(count)
   var matcher = Matcher {
     mates: List.filled(count, none),
-    singles: [],
     groups: List.filled_by(count, node => Group { base: node, nodes: [node] }),
     leaders: List.filled_by(count, node => node),
     tops: List.filled_by(count, node => node),
@@ -103,27 +138,30 @@ pub fn cheapest(count: Size, cost: fn(Size, Size) -> Cost?, edit budget: Budget)
     from = to - 1
     if cost(from, to) == 0 {
       matcher.join(Link { from, to })
+      matcher.matched.push_back(from)
+      matcher.matched.push_back(to)
     } else {
       matcher.singles.extend([from, to])
     }
   }
 
-  while matcher.singles.first() is some(root) {
+  matcher.singles.reverse()
+  while matcher.singles.pop() is some(root) {
     decreases budget.left
 
-    if matcher.grow_tree(root, cost, edit budget) is some(link) {
-      matcher.flip_path(link)
-      matcher.singles.retain(node => node != root and node != link.to)
-    } else if matcher.price_step(cost, edit budget) is some(step) {
-      matcher.reprice(checked(step))
-    } else {
-      // The prices could move this way forever, so the move itself shows that there's no answer.
-      matcher.clear_prices()
-      matcher.reprice(1)
-      return Matching { mates: none, prices: matcher.prices() }
+    match matcher.grow_tree(root, cost, edit budget) {
+      :reached(link) => matcher.flip_path(root, link)
+      :opened => matcher.singles.push(root)
+      :stuck => {
+        // The prices could move this way forever, so the move itself shows that there's no answer.
+        matcher.clear_prices()
+        matcher.moved = 1
+        matcher.clear_tree()
+        return Matching { mates: none, prices: matcher.prices() }
+      }
     }
 
-    matcher.dissolve_unpriced()
+    matcher.clear_tree()
   }
 
   mates = matcher.mates.map(mate => mate else panic("no node is single"))
@@ -139,7 +177,16 @@ fn Place.link(self) -> Link? {
   }
 }
 
-// The claims prove that these two never panic. With a plain index in place of `lookup`, every
+// The prices of even groups rise as the tree's prices move, and those of odd ones fall.
+fn Place.price_change(self, moved: Amount) -> Amount {
+  match self {
+    :root | :even(_) => moved
+    :odd(_) => -moved
+    :outside => 0
+  }
+}
+
+// The claims prove that these never panic. With a plain index in place of `lookup`, every
 // program that imports the package would have to prove those claims again for its release.
 fn Matcher.group(self, id: Size) -> read Group {
   proved require id < @groups.size
@@ -153,6 +200,12 @@ fn Matcher.top(self, node: Size) -> Size {
   lookup(@tops, lookup(@leaders, node))
 }
 
+fn Matcher.place(self, node: Size) -> Place {
+  proved require node < @tops.size
+
+  @group(@top(node)).place
+}
+
 fn Matcher.join(edit self, link: Link) {
   proved require link.is_within(@mates.size)
 
@@ -160,8 +213,8 @@ fn Matcher.join(edit self, link: Link) {
   lookup(edit @mates, link.to) = link.from
 }
 
-// How far an edge between two outermost groups is from being tight. Costs are doubled, so that
-// prices are always whole numbers.
+// What an edge between two outermost groups costs beyond the prices that are stored for its nodes.
+// Costs are doubled, so that prices are always whole numbers.
 fn Matcher.slack(self, a: Size, b: Size, cost: fn(Size, Size) -> Cost?) -> i128? {
   proved require a < @mates.size and b < @mates.size
 
@@ -190,91 +243,211 @@ fn Matcher.nodes_in(self, group: Size) -> List<Size> {
   nodes
 }
 
-// Grows a new tree until it has a tight edge to another single node, and returns that edge.
+// Grows a new tree. Whenever it can't grow any further, its prices move on to the next alarm.
 fn Matcher.grow_tree(
   edit self,
   root: Size,
   cost: fn(Size, Size) -> Cost?,
   edit budget: Budget,
-) -> Link? {
-  require root < @mates.size
-  claim if succeeds { budget.left < old budget.left }
-  claim if succeeds and result is some(link) { link.is_within(@mates.size) }
-
-  budget.spend(@mates.size)
-  @plant_tree(root)
-
-  // Each even node is tried against the single ones before the tree grows any further. Most pairs
-  // are free as a rule, so this usually ends the search while the tree is tiny.
-  var tried = 0, scanned = 0, other = 0
-  while scanned < @evens.size {
-    decreases (budget.left, @evens.size - tried, @evens.size - scanned)
-
-    if tried < @evens.size {
-      if @link_to_single(@evens[tried], root, cost, edit budget) is some(link) { return link }
-      tried += 1
-    } else if other < @mates.size {
-      budget.spend(1)
-      @follow(Link { from: @evens[scanned], to: other }, cost, edit budget)
-      other += 1
-    } else {
-      scanned += 1
-      other = 0
-    }
-  }
-
-  none
-}
-
-fn Matcher.plant_tree(edit self, root: Size) {
+) -> Outcome {
   proved require root < @mates.size
+  claim if succeeds { budget.left < old budget.left }
+  claim if succeeds and result is :reached(link) { link.is_within(@mates.size) }
 
-  for node in 0..@mates.size { lookup(edit @groups, @top(node)).place = :outside }
-  lookup(edit @groups, @top(root)).place = :root
-  @evens = @group(@top(root)).nodes
+  @add_group(@top(root), :root, edit budget)
+  var evens = copy @tree
+  loop {
+    decreases budget.left
+
+    budget.spend(1)
+    if @grow_from(evens, cost, edit budget) is some(link) { return :reached(link) }
+    alarm = @alarms.pop(is_sooner) else return :stuck
+    @moved = alarm.at
+    if @place(alarm.node) is :odd(_) { return :opened }
+    evens = [alarm.node]
+  }
 }
 
-fn Matcher.link_to_single(
-  self,
-  from: Size,
-  root: Size,
+fn is_sooner(a: Alarm, b: Alarm) -> Bool { a.at < b.at }
+
+// Follows the tight edges from some even nodes, and from those that they bring in. Like the three
+// functions below, it stops at one that leads to a single node, and returns it.
+fn Matcher.grow_from(
+  edit self,
+  evens: [Size],
   cost: fn(Size, Size) -> Cost?,
   edit budget: Budget,
 ) -> Link? {
-  proved require from < @mates.size
+  proved require evens.all(node => node < @mates.size)
   claim budget.left <= old budget.left
   claim if succeeds and result is some(link) { link.is_within(@mates.size) }
 
-  for to in @singles {
+  if @start_scans(evens, cost, edit budget) is some(link) { return link }
+  while @scans.pop_front() is some(next) {
+    decreases budget.left
+
     budget.spend(1)
-    if to != root and @slack(from, to, cost) == 0 { return Link { from, to } }
+    var scan = copy next
+    if @add_branches(edit scan, cost, edit budget) is some(link) { return link }
+    if @close_rings(edit scan, cost, edit budget) is some(link) { return link }
+    if scan.soonest is some(at) { @alarms.push(Alarm { node: scan.from, at }, is_sooner) }
   }
 
   none
 }
 
-// Adds an edge from an even node to the tree, if it's tight and leads anywhere new.
-fn Matcher.follow(edit self, link: Link, cost: fn(Size, Size) -> Cost?, edit budget: Budget) {
-  proved require link.is_within(@mates.size)
+// Each even node is tried against the single ones before the tree grows any further. Most pairs are
+// free as a rule, so this usually ends the search while the tree is tiny.
+fn Matcher.start_scans(
+  edit self,
+  evens: [Size],
+  cost: fn(Size, Size) -> Cost?,
+  edit budget: Budget,
+) -> Link? {
+  proved require evens.all(node => node < @mates.size)
   claim budget.left <= old budget.left
+  claim if succeeds and result is some(link) { link.is_within(@mates.size) }
 
-  target = @top(link.to)
-  if target == @top(link.from) or @group(target).place is :odd(_) { return }
-  if @slack(link.from, link.to, cost) != 0 { return }
+  for from in evens {
+    var scan = Scan { from }
+    for to in reverse @singles {
+      budget.spend(1)
+      if scan.is_tight(@slack(from, to, cost), @moved) { return Link { from, to } }
+    }
 
-  if @group(target).place is :outside { @add_branch(link) } else { @shrink(link, edit budget) }
+    @scans.push_back(scan)
+  }
+
+  none
 }
 
-// Adds the group that a link leads to as an odd one, and its mate's as an even one.
-fn Matcher.add_branch(edit self, link: Link) {
+// Follows the tight edges to matched nodes outside the tree.
+fn Matcher.add_branches(
+  edit self,
+  edit scan: Scan,
+  cost: fn(Size, Size) -> Cost?,
+  edit budget: Budget,
+) -> Link? {
+  proved require scan.from < @mates.size
+  claim scan.from == old scan.from and budget.left <= old budget.left
+  claim if succeeds and result is some(link) { link.is_within(@mates.size) }
+
+  from = scan.from
+  for _ in 0..@matched.size {
+    budget.spend(1)
+    to = @matched.pop_front() else panic("each node is tried once")
+    if @place(to) is not :outside {
+      @set_aside.push(to)
+      continue
+    }
+
+    @matched.push_back(to)
+    if not scan.is_tight(@slack(from, to, cost), @moved) { continue }
+    evens = @add_branch(Link { from, to }, edit budget)
+    if @start_scans(evens, cost, edit budget) is some(link) { return link }
+  }
+
+  none
+}
+
+// Follows the tight edges to other even groups. It leaves out those that have yet to have a scan,
+// since that will find them from the other end.
+fn Matcher.close_rings(
+  edit self,
+  edit scan: Scan,
+  cost: fn(Size, Size) -> Cost?,
+  edit budget: Budget,
+) -> Link? {
+  proved require scan.from < @mates.size
+  claim scan.from == old scan.from and budget.left <= old budget.left
+  claim if succeeds and result is some(link) { link.is_within(@mates.size) }
+
+  from = scan.from
+  var others = @scanned.take(), is_listed = false
+  for at, other in others {
+    top = @top(other)
+    if top == @top(from) {
+      budget.spend(1)
+      is_listed = true
+      continue
+    }
+
+    nodes = if top == other { others[at..=at] } else { @group(top).nodes[..] }
+    to = nodes.first_where(node => {
+      budget.spend(1)
+
+      // Both ends rise. All the prices in a tree have the same parity, so halving is exact.
+      scan.is_tight(@slack(from, node, cost).map(slack => slack / 2), @moved)
+    }) else continue
+
+    is_listed = true
+    evens = @shrink(Link { from, to }, edit budget)
+    if @start_scans(evens, cost, edit budget) is some(link) { return link }
+  }
+
+  if is_listed { others.retain(other => @top(other) != @top(from)) }
+  others.push(from)
+  @scanned = others
+  none
+}
+
+// Whether an edge is tight, given how far the prices have to move for that. If it isn't, the scan
+// takes note of when it will be.
+fn Scan.is_tight(edit self, needed: i128?, moved: Amount) -> Bool {
+  claim @from == old @from
+
+  at = needed else return false
+  if at == moved { return true }
+  @soonest = checked(min(@soonest else at, at))
+  false
+}
+
+// Adds the group that a link leads to as an odd one, and its mate's as an even one. Returns the new
+// even nodes.
+fn Matcher.add_branch(edit self, link: Link, edit budget: Budget) -> List<Size> {
   proved require link.is_within(@mates.size)
+  claim budget.left <= old budget.left
+  claim if succeeds { result.all(node => node < @mates.size) }
 
   target = @top(link.to)
   base = @group(target).base
   mate = lookup(@mates, base) else panic("tight edges to single nodes were tried first")
-  lookup(edit @groups, target).place = :odd(link.reversed())
-  lookup(edit @groups, @top(mate)).place = :even(Link { from: mate, to: base })
-  @evens.extend(lookup(@groups, @top(mate)).nodes)
+  @add_group(target, :odd(link.reversed()), edit budget)
+  @add_group(@top(mate), :even(Link { from: mate, to: base }), edit budget)
+  if target != base {
+    @alarms.push(Alarm { node: base, at: @group(target).price }, is_sooner)
+  }
+
+  @group(@top(mate)).nodes
+}
+
+// What this spends pays for taking the nodes out of the tree too.
+fn Matcher.add_group(edit self, id: Size, place: Place, edit budget: Budget) {
+  proved require id < @groups.size
+  proved require if place is :even(link) | :odd(link) { link.is_within(@mates.size) }
+  claim budget.left <= old budget.left
+  claim @groups.size == old @groups.size
+
+  budget.spend(@group(id).nodes.size)
+  lookup(edit @groups, id).place = place
+  @tree.extend(lookup(@groups, id).nodes)
+  @reprice(id, -place.price_change(@moved))
+}
+
+// Changes the stored price of an outermost group, and those of its nodes.
+fn Matcher.reprice(edit self, id: Size, change: Amount) {
+  proved require id < @groups.size
+  claim @groups.size == old @groups.size
+
+  for at in 0..@group(id).nodes.size { @add_to_price(lookup(@group(id).nodes, at), change) }
+  if id >= @mates.size { @add_to_price(id, change) }
+}
+
+fn Matcher.add_to_price(edit self, id: Size, change: Amount) {
+  proved require id < @groups.size
+  claim @groups.size == old @groups.size
+
+  lookup(edit @groups, id).price = checked(@group(id).price + change)
 }
 
 // The links from a node's group up to the root.
@@ -292,10 +465,12 @@ fn Matcher.path_to_root(self, node: Size) -> List<Link> {
   path
 }
 
-// Makes a blossom of the ring that a link between two even groups closes.
-fn Matcher.shrink(edit self, closing: Link, edit budget: Budget) {
+// Makes a blossom of the ring that a link between two even groups closes. Returns the nodes that
+// were odd, and are now even.
+fn Matcher.shrink(edit self, closing: Link, edit budget: Budget) -> List<Size> {
   proved require closing.is_within(@mates.size)
   claim budget.left <= old budget.left
+  claim if succeeds { result.all(node => node < @mates.size) }
 
   var down = @path_to_root(closing.from), up = @path_to_root(closing.to)
   budget.spend(max(down.size, up.size))
@@ -313,11 +488,19 @@ fn Matcher.shrink(edit self, closing: Link, edit budget: Budget) {
   prove links.all(link => link.is_within(@mates.size))
   ring = links.map(link => @top(link.from))
 
+  var evens = List<Size>()
   for child in ring {
-    if @group(child).place is :odd(_) { @evens.extend(lookup(@groups, child).nodes) }
+    if @group(child).place is :odd(_) {
+      evens.extend(@group(child).nodes)
+      @reprice(child, checked(-2 * @moved))
+    }
+
+    // A blossom's own price stays as it is while it's inside another.
+    if child >= @mates.size { @add_to_price(child, @moved) }
   }
 
   @add_blossom(ring, links, edit budget)
+  evens
 }
 
 // Puts a ring of outermost groups inside a new one, which takes the place of the first.
@@ -335,6 +518,7 @@ fn Matcher.add_blossom(edit self, ring: [Size], links: [Link], edit budget: Budg
   blossom = Group {
     base: @group(lookup(ring, 0)).base,
     place: @group(lookup(ring, 0)).place,
+    price: -@moved,
     nodes,
     ring,
     links,
@@ -352,15 +536,15 @@ fn Matcher.add_blossom(edit self, ring: [Size], links: [Link], edit budget: Budg
   }
 }
 
-// Flips the path from the root to a single node, which `last` leads to.
-fn Matcher.flip_path(edit self, last: Link) {
-  proved require last.is_within(@mates.size)
+// Flips the path from the root to a single node, which `last` leads to, so that both are matched.
+fn Matcher.flip_path(edit self, root: Size, last: Link) {
+  proved require root < @mates.size and last.is_within(@mates.size)
 
   var to_match: List<Link> = [last]
   for link in @path_to_root(last.from) {
     invariant to_match.all(each => each.is_within(@mates.size))
 
-    if @group(@top(link.from)).place is :odd(_) { to_match.push(link) }
+    if @place(link.from) is :odd(_) { to_match.push(link) }
   }
 
   for link in to_match {
@@ -368,6 +552,12 @@ fn Matcher.flip_path(edit self, last: Link) {
     @rebase(@top(link.to), link.to)
     @join(link)
   }
+
+  // The single nodes are tried from the end, so this passes only those that were paid for.
+  at = @singles.find_last_where(node => node == last.to) else panic("a path ends at a single node")
+  @singles.remove(at)
+  @matched.push_back(root)
+  @matched.push_back(last.to)
 }
 
 // Makes a node the base of a group, and matches the group's other nodes among themselves.
@@ -407,48 +597,6 @@ fn rotated<T: Copy>(items: [T], start: Size) -> List<T> {
   items[start..] + items[..start]
 }
 
-// How far the prices of a fully grown tree can move before an edge becomes tight or a blossom's
-// price falls to 0. If nothing limits them, the nodes can't all be paired.
-fn Matcher.price_step(self, cost: fn(Size, Size) -> Cost?, edit budget: Budget) -> i128? {
-  claim budget.left <= old budget.left
-
-  var step: i128? = none
-  for even in @evens {
-    budget.spend(@mates.size)
-    for other in 0..@mates.size {
-      top = @top(other)
-      if top == @top(even) { continue }
-      limit = match @group(top).place {
-        :outside => @slack(even, other, cost) else continue
-        // Both ends rise. All the prices in a tree have the same parity, so this is exact.
-        :root | :even(_) => (@slack(even, other, cost) else continue) / 2
-        :odd(_) => if top == other { continue } else { @group(top).price }
-      }
-
-      step = min(step else limit, limit)
-    }
-  }
-
-  step
-}
-
-// Raises the prices of the even groups, and lowers those of the odd ones.
-fn Matcher.reprice(edit self, step: Amount) {
-  for node in 0..@mates.size {
-    top = @top(node)
-    change = match @group(top).place {
-      :root | :even(_) => step
-      :odd(_) => -step
-      :outside => 0
-    }
-
-    lookup(edit @groups, node).price = checked(@group(node).price + change)
-    if top != node and @group(top).base == node {
-      lookup(edit @groups, top).price = checked(@group(top).price + change)
-    }
-  }
-}
-
 fn Matcher.clear_prices(edit self) {
   for edit group in @groups { group.price = 0 }
 }
@@ -466,15 +614,27 @@ fn Matcher.prices(self) -> Prices {
   found
 }
 
-// Breaks up each outermost blossom whose price is 0, since that price can't go any lower.
-fn Matcher.dissolve_unpriced(edit self) {
-  var pending = List<Size>()
-  for node in 0..@mates.size {
-    top = @top(node)
-    if top != node and @group(top).base == node { pending.push(top) }
+// Stores the prices that the tree has moved to, and takes everything out of it.
+fn Matcher.clear_tree(edit self) {
+  for node in @tree.take() {
+    if @place(node) is :outside { continue }
+    @reprice(@top(node), @place(node).price_change(@moved))
+    @leave_tree(@top(node))
   }
 
-  var unvisited: Size = @groups.size
+  for node in @set_aside.take() { @matched.push_back(node) }
+  @moved = 0
+  @alarms.clear()
+  @scans.clear()
+  @scanned.clear()
+}
+
+// Takes an outermost group out of the tree. A blossom whose price is 0 is broken up, since that
+// price can't go any lower.
+fn Matcher.leave_tree(edit self, id: Size) {
+  proved require id < @groups.size
+
+  var pending: List<Size> = [id], unvisited: Size = @groups.size
   while pending.pop() is some(group) {
     visit(edit unvisited)
     if group >= @mates.size and @group(group).price == 0 {
@@ -487,6 +647,7 @@ fn Matcher.dissolve_unpriced(edit self) {
       lookup(edit @tops, leader) = group
       edit outermost = lookup(edit @groups, group)
       outermost.parent = none
+      outermost.place = :outside
       outermost.nodes = nodes
     }
   }

@@ -85,8 +85,20 @@ test "its prices show that nothing is cheaper, or that there's no way at all" (s
   nodes = List.filled_by(costs.size, node => node)
   found = cheapest(costs.size, (a, b) => costs[a][b], edit budget)
 
-  // Checking the prices takes a pass for each one above 0, which is no more than was paid for.
-  expect found.prices.nodes.count((_, price) => price > 0) * costs.size <= 100_000_000 - budget.left
+  // Checking the prices asks about the pairs whose price is above 0, and the search paid for those.
+  var asked = 0
+  for a in nodes {
+    for b in 0..a {
+      if not found.prices.fit([a, b], (_, _) => 0) { asked += 1 }
+    }
+  }
+
+  paid = 100_000_000 - budget.left
+  expect asked <= paid
+
+  // To find them, it takes a pass for each price above 0. The search skips a tree's odd nodes,
+  // which may be half of all, and looks at a pair of even ones from just one end.
+  expect found.prices.nodes.count((_, price) => price > 0) * costs.size <= 5 * paid
   if found.mates is some(mates) {
     expect found.prices.fit(nodes, (a, b) => costs[a][b])
     expect found.prices.floor(nodes)
@@ -111,9 +123,9 @@ fn steps_to_give_up(count: Size, cost: fn(Size, Size) -> Cost?) -> Size {
 test "each pass over the nodes is paid for" {
   count = each(2, 10, 100)
 
-  // There's a pass to set up, and one to clear the tree. Then the root is tried against the single
-  // nodes, against all the nodes, and against them all again for a change of prices.
-  expect steps_to_give_up(count, (_, _) => none) == 5 * count
+  // There's a pass to set up. The root joins the tree, starts to grow it and has its scan, and it's
+  // tried against each of the other nodes.
+  expect steps_to_give_up(count, (_, _) => none) == count + 3 + (count - 1)
 }
 
 test "a blossom and each even node in it are paid for" {
@@ -125,10 +137,28 @@ test "a blossom and each even node in it are paid for" {
     if low != 1 and high != 1 and (high <= 3 or low / 2 == high / 2) { 0 } else { none }
   })
 
-  // Setting up and clearing the tree take a pass each. Making the blossom goes up two links and
-  // moves two nodes. Each of the triangle's nodes is tried against the two single ones, and then
-  // twice against them all.
-  expect steps == 2 * count + 4 + 3 * (2 + 2 * count)
+  // Setting up takes a pass, and the tree starts to grow once. Each of the triangle's nodes joins
+  // the tree, is tried against node 1 and has a scan.
+  growing = count + 1 + 3 * 3
+
+  // Each scan has one matched node fewer to try. The second and third look at one even group.
+  scans = (count - 2) + (count - 3) + (count - 4) + 2
+
+  // Making the blossom goes up two links and moves two nodes.
+  expect steps == growing + scans + 4
+}
+
+test "a change of prices costs only a new scan of the node that it's for" {
+  count = each(2, 10, 100)
+  var budget = Budget { left: 1_000_000 }
+
+  // Nodes 0 and 1 may only meet each other, at a cost, and the rest are in free pairs.
+  expect cheapest(count, (a, b) => {
+    if a / 2 != b / 2 { none } else if a < 2 { 5 } else { 0 }
+  }, edit budget).mates is not none
+
+  // The root is tried against each of the others, as above. Then it starts again, and finds node 1.
+  expect 1_000_000 - budget.left == count + 3 + (count - 1) + 2
 }
 
 test "wherever the budget runs out, it has paid for each pair that was looked at" (seed: u64) {

@@ -15,13 +15,13 @@ test "costs that a very long history would give don't overflow" {
 test "backing up looks at no more pairs than its budget pays for" {
   steps = each(0, 1000, 100_000)
   var budget = Budget { left: steps }, looks = 0
-  expect pair_up(200, choice => {
+  expect pair_up(2000, choice => {
     looks += 1
-    if choice.chooser >= 100 { none } else { 0 }
+    if choice.chooser >= 1000 { none } else { 0 }
   }, edit budget) fails _
 
-  // The first pass is free. It pairs the top half, and then tries rank 100 with the 99 below it.
-  expect looks <= 50 + 99 + steps
+  // The first pass is free. It pairs the top half, and then tries rank 1000 with the 999 below it.
+  expect looks <= 500 + 999 + steps
 }
 
 fn steps_to_choose(edit line: [Seat], cost: fn(Choice) -> Cost?) -> Size {

@@ -43,6 +43,9 @@ test "going past the lowest 50,000 of 100,001 entrants needs no budget" {
   expect next.round.bye == 50_000
 }
 
+// As many steps for each pair of items as the default budget has among 20,001.
+fn budget_for(size: Size) -> Size { Options {}.work_budget * size * size / (20_001 * 20_001) }
+
 // Plays an event in which only a few pairs, or a few large clubs, are hard to place. A round of it
 // may take some passes over all the pairs, but not one for each chooser.
 fn play_crowded(
@@ -55,7 +58,7 @@ fn play_crowded(
 ) {
   var ranking = List.filled_by(size, item => item), rounds = List<Round<Int>>()
   var wins = List.filled(size, 0)
-  limited = Options { ..options, work_budget: 40 * size * size }
+  limited = Options { ..options, work_budget: budget_for(size) }
   is_reranked = rng.below(2) == 0
   for _ in 0..round_count {
     round = next_round(ranking, rounds, is_forbidden, limited).round
@@ -102,9 +105,6 @@ test "wherever its large clubs are ranked, a round needs steps in proportion to 
     })
   }
 }
-
-// As many steps for each pair of items as the default budget has among 20,001.
-fn budget_for(size: Size) -> Size { Options {}.work_budget * size * size / (20_001 * 20_001) }
 
 test "whichever entrant may meet few or none, the answer needs steps in proportion to the pairs" {
   size = each(200, 201)
