@@ -25,6 +25,8 @@ fn main() {
 }
 ```
 
+**A round is chosen with no thought for the next, so a small group can reach a dead end.** Six players may be told that their fourth round is `:impossible`, although each has two others left to meet. Permitting repeats gets past a dead end: pass `Options { repeats: :if_needed }`. If nobody joins or leaves, nothing is forbidden and clashes of sides aren't refused, a group has at least half as many rounds as it has items before one can be impossible.
+
 demo/main.stet is a tournament whose ranking changes between rounds, and which keeps to the side limits of chess.
 
 ## The call
@@ -138,6 +140,7 @@ The rest is **only tested**:
 - That the search passes those checks.
 - That backing up finds a round, and how much budget is enough. That's tested for rounds of repeats, and for the benchmark's 100,001 entrants with the limits of chess or with half of them spared. Other events of that size, or far smaller ones, can need more than the default. REVIEWS.md has examples.
 - That the bye is as low and the partners as near as possible (rules 6 and 7).
+- That a group has half as many rounds as items before a dead end, for up to 12 items.
 - That the pairs are listed from the top down, and who goes first when the leads are equal.
 - That every far pair is explained, and that the reasons are true.
 - That names which don't move the bye leave the whole answer as it would be without them.

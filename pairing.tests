@@ -264,6 +264,13 @@ test "of equal repeats, those that aren't back to back are made" {
   expect sided("abcd", one_lap, options: repeating) == "ca bd"
 }
 
+test "a round is chosen with no thought for the next, and repeats get past a dead end" {
+  // Each has two others left to meet, but they make two groups of three.
+  earlier = "ab dc ef, ca be fd, ec af db"
+  expect sided("abcdef", earlier) fails :impossible
+  expect sided("abcdef", earlier, options: repeating) == "ba cf ed"
+}
+
 test "only the last round makes a pair back to back, even if it's empty or they missed it" {
   expect sided("abcd", one_lap + each(",", ", xy", ", xy z"), options: repeating) == "ba dc"
 }

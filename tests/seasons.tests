@@ -87,6 +87,22 @@ test "someone who joins a tournament late, and is spared, plays at once" (seed: 
   expect next_round(present, rounds, (_, _) => false, spared: [20]).round.bye != 20
 }
 
+test "a group has at least half as many rounds as items before a dead end" {
+  size = each(1..=item_count)
+  side_limits = each<SideLimits?>(none, SideLimits { lead: 1, run: 1, clashes: :if_needed })
+  var rng = random.new(u64(size)), ranking = List.filled_by(size, item => item)
+  for _ in 0..100 {
+    var rounds = List<Round<Int>>()
+    while 2 * rounds.size < size {
+      rng.shuffle(edit ranking)
+      spared = ranking.filter(_ => rng.below(4) == 0)
+      round = next_round(ranking, rounds, (_, _) => false, Options { side_limits }, spared).round
+      expect round.pairs.size == size / 2
+      rounds.push(round)
+    }
+  }
+}
+
 fn have_met(round: Round<Int>, a: Int, b: Int) -> Bool {
   round.pairs.has(Pair { first: a, second: b }) or round.pairs.has(Pair { first: b, second: a })
 }
