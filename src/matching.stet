@@ -363,8 +363,13 @@ fn Matcher.close_rings(
   claim if succeeds and result is some(link) { link.is_within(@mates.size) }
 
   from = scan.from
-  var others = @scanned.take(), is_listed = false
+  others = @scanned.take()
+  var is_listed = false
   for at, other in others {
+    invariant @mates.size == old @mates.size
+      and scan.from == from
+      and budget.left <= old budget.left
+
     top = @top(other)
     if top == @top(from) {
       budget.spend(1)
@@ -373,22 +378,43 @@ fn Matcher.close_rings(
     }
 
     nodes = if top == other { others[at..=at] } else { @group(top).nodes[..] }
-    to = nodes.first_where(node => {
-      budget.spend(1)
-
-      // Both ends rise. All the prices in a tree have the same parity, so halving is exact.
-      scan.is_tight(@slack(from, node, cost).map(slack => slack / 2), @moved)
-    }) else continue
-
+    to = @first_tight_even(edit scan, nodes, cost, edit budget) else continue
     is_listed = true
     evens = @shrink(Link { from, to }, edit budget)
     if @start_scans(evens, cost, edit budget) is some(link) { return link }
   }
 
-  if is_listed { others.retain(other => @top(other) != @top(from)) }
-  others.push(from)
-  @scanned = others
+  @list_scanned(from, others, is_listed)
   none
+}
+
+fn Matcher.first_tight_even(
+  self,
+  edit scan: Scan,
+  evens: [Size],
+  cost: fn(Size, Size) -> Cost?,
+  edit budget: Budget,
+) -> Size? {
+  proved require scan.from < @mates.size and evens.all(node => node < @mates.size)
+  claim scan.from == old scan.from and budget.left <= old budget.left
+  claim if succeeds and result is some(node) { node < @mates.size }
+
+  for node in evens {
+    budget.spend(1)
+
+    // Both ends rise. All the prices in a tree have the same parity, so halving is exact.
+    if scan.is_tight(@slack(scan.from, node, cost).map(slack => slack / 2), @moved) { return node }
+  }
+
+  none
+}
+
+// Lists a node's group as scanned, in place of any of the others that it holds.
+fn Matcher.list_scanned(edit self, node: Size, take others: List<Size>, holds_any: Bool) {
+  proved require node < @mates.size and others.all(other => other < @mates.size)
+
+  @scanned = if holds_any { others.filter(other => @top(other) != @top(node)) } else { others }
+  @scanned.push(node)
 }
 
 // Whether an edge is tight, given how far the prices have to move for that. If it isn't, the scan

@@ -7,7 +7,7 @@
 // 3, and so on. Each pair has its chooser first, and the pairs are in the order that they choose.
 
 import ./budget { Budget }
-import ./amounts { Amount, Cost, checked, checked_cost, total }
+import ./amounts { Amount, Cost, checked, checked_cost }
 import ./lists { lookup }
 import ./matching
 import ./prices { Prices }
@@ -197,9 +197,10 @@ fn choose_nearest(
 
   // Each pair's excess is worked out once here, and once more when it's settled.
   budget.spend(line.size)
-  var shares = Shares.new(count, prices)
-  var excess_left: Amount =
-    total(choices(line), choice => shares.excess(choice, cost_of_made(choice, cost)))
+  var shares = Shares.new(count, prices), excess_left: Amount = 0
+  for choice in choices(line) {
+    excess_left = checked(excess_left + shares.excess(choice, cost_of_made(choice, cost)))
+  }
 
   for at in 0..line.size by 2 {
     edit rest = line[at..]
