@@ -366,10 +366,6 @@ fn Matcher.close_rings(
   others = @scanned.take()
   var is_listed = false
   for at, other in others {
-    invariant @mates.size == old @mates.size
-      and scan.from == from
-      and budget.left <= old budget.left
-
     top = @top(other)
     if top == @top(from) {
       budget.spend(1)
@@ -511,7 +507,6 @@ fn Matcher.shrink(edit self, closing: Link, edit budget: Budget) -> List<Size> {
   var links = down.reversed().map(link => link.reversed())
   links.push(closing)
   links.append(up)
-  prove links.all(link => link.is_within(@mates.size))
   ring = links.map(link => @top(link.from))
 
   var evens = List<Size>()

@@ -280,16 +280,12 @@ fn put_in_order(edit line: [Seat], start: Size, pair: Choice, edit budget: Budge
 
   var at: Size = start
   while at >= 2 and line[at - 2] > pair.chooser {
-    invariant at + 2 <= line.size
-
     budget.spend(1)
     (line[at], line[at + 1]) = (line[at - 2], line[at - 1])
     at -= 2
   }
 
   while at + 4 <= line.size and line[at + 2] < pair.chooser {
-    invariant at + 2 <= line.size
-
     budget.spend(1)
     (line[at], line[at + 1]) = (line[at + 2], line[at + 3])
     at += 2

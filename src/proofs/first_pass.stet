@@ -35,6 +35,7 @@ proof fn is_stuck_too<T: Key + Copy + Owned>(
   Event { ranking, earlier, limits, names, .. } = event
   ranks = range_list(0, ranking.size)
   if ranking.size % 2 == 0 {
+    // With no bye, the seats are just the ranks.
     runs_out_too(event, ranks, cost, is_forbidden)
   } else {
     some_bye_is_free(event)

@@ -38,6 +38,8 @@ proof fn has_room_for_half(blossom: Blossom, nodes: [Int], pairs: [(Int, Int)]) 
   inside = pairs.count(pair => blossom.holds(pair.0) and blossom.holds(pair.1))
   prove ends_of(pairs).count(node => blossom.holds(node))
     == nodes.count(node => blossom.holds(node))
+
+  // A pair inside has both its ends there.
   prove 2 * inside
     <= pairs.count(pair => blossom.holds(pair.0)) + pairs.count(pair => blossom.holds(pair.1))
 

@@ -146,6 +146,8 @@ proof fn clashes_count_least<T: Key + Copy + Owned>(
 
   // The other round's cost comes apart in the same way.
   pair_costs_add_up(event, other.pairs)
+
+  // So do its clashes.
   clashes_add_up(event, other.pairs)
 
   first_digit_decides(
