@@ -51,6 +51,11 @@ test "trading partners is paid for, and so is moving their pair to its place" {
 
   // 0 looks at three seats and then at four pairs, and 6 and 7 move down two places.
   expect steps == 8 + (3 + 4 + 2) + 1 + 1
+
+  // The bench looks at all four seats and trades, and 0 and 3 move up a place. Then 0 trades too.
+  line = [bench, 0, 1, 2, 3, 4]
+  expect steps_to_choose(edit line, _ => 0) == 6 + (4 + 4 + 1) + (2 + 4)
+  expect line == [bench, 4, 0, 1, 2, 3]
 }
 
 test "wherever the budget runs out, choosing has paid for each pair that it looked at" (seed: u64) {
