@@ -1,7 +1,7 @@
 # Notes
 
 ## Open questions about the spec
-- Should sparing an item be worth someone else's bye out of turn? The ticket "Spare named items the bye" says that a spared item doesn't sit out when someone else can, but it doesn't mention second byes, which SPEC.md and rule 4 forbid while a first one is possible. Rule 4 is kept. So a late entrant sits out, although it's spared, if all the others have already had a bye. And once everyone has had one, names change nothing.
+None.
 
 ## Rules that must always hold
 1. Everyone in the ranking is in exactly one pair, or has the single bye. Nobody else is in the round.
@@ -32,6 +32,7 @@
 - With equal leads, the first side goes to whoever has the longer current run of second sides, or else the shorter run of firsts. If the runs are equal too, the higher rank changes sides. Two items that have never been paired take the sides by their pair's position: the higher rank goes first in the first pair, second in the next, and so on.
 - A bye or a missed round doesn't interrupt a run of sides.
 - A pair with an item that has since left still counts toward the other's sides.
+- Sparing an item is never worth someone else's bye out of turn, so once everyone has had one, names change nothing.
 - A newcomer has had no byes, so it's due one before anyone who has had one, even in its first round, and even if it's spared.
 - An earlier round may have an item in several pairs, or in a pair and as the bye. Each pair counts toward meetings and sides. For the bye, it's one round played, or none if the item also sat out.
 - If several reasons apply to an item that was passed over, only the first is counted, in the order that README.md lists them.

@@ -41,7 +41,7 @@ demo/main.stet is a tournament whose ranking changes between rounds, and which k
 |-|-|-|
 | `repeats` | `:refused` | `:if_needed` permits earlier partners to meet again. |
 | `near` | 2 | A pair that's more than this many places apart is explained. |
-| `work_budget` | 1,000,000,000 | The steps that backing up may take. A step is a look at one item or one possible pair. The default is some seconds' work. |
+| `work_budget` | 1,000,000,000 | The steps that backing up may take. A step is a look at one item or one possible pair. Using up the default takes from about ten seconds to over a minute. See "How large an event can be". |
 | `side_limits` | `none` | Limits how unevenly an item may take the sides. See below. |
 
 The result's `round` has the `pairs`, from the top down, each with its `first` and `second` side, and the `bye`. Its `detours` explain the far pairs. Each counts the items that the higher one went past, by reason: `:sitting_out`, `:taken` by a higher rank, `:forbidden`, `:met_before`, due the `:same_side`, or `:needed_elsewhere` to pair the rest. An item is `:met_before` if it would be a worse repeat than the chosen partner, by rules 2 and 3 below. The result's `missed_out` lists those who didn't get the side that they were due.
@@ -86,7 +86,7 @@ A spared item is paired like anyone else, from its own place in the ranking. Spa
 
 The names only count for this call, and make no difference to an even number of items. One that isn't in the ranking is ignored, and one that's given twice counts once.
 
-Going past a spared item costs no budget: 100,001 entrants with the lowest 50,000 named take about as long as with nobody named. But if the rest can't then be paired, the search backs up as usual, so a call with names can run out of a budget that's enough without them. Finding that an item it went past has to sit out after all means backing up to the top. If it may meet nobody, that takes over a second among 10,001 entrants, and more than the default budget among 20,001.
+Going past a spared item costs no budget: 100,001 entrants with the lowest 50,000 named take about as long as with nobody named. But if the rest can't then be paired, the search backs up as usual, so a call with names can run out of a budget that's enough without them. Finding that an item it went past has to sit out after all means backing up to the top. That's quick if the item may meet nobody, but if it's one mentee too many among 20,001 mentees and mentors, it takes three seconds.
 
 ## How a round is chosen
 Of all the rounds with no forbidden pair and no refused repeat or clash, it picks by these rules, in order:
@@ -104,7 +104,23 @@ Those who have never sat out have waited the longest. Next is whoever has played
 
 Then whoever is due a side gets it. If neither of a pair is due one, or they clash, the first side goes to whichever has the smaller lead of firsts over seconds.
 
-It pairs from the top down, and backs up when the remainder can't be paired. Backing up uses a matching algorithm in place of trial and error, so it never takes exponential time. In bench/main.stet, a round of 100,001 entrants takes about 25 ms, with the limits of chess or without any. Backing up all the way to the top costs far more: with the weakest 40% of 1,001 entrants in one club, a round takes half a second, and with the weakest half of 2,000, it needs more than the default budget. A round that needs repeats takes work in proportion to about the cube of its size: 1,000 partners in offices of 10 take two seconds, and 1,400 need about all of the default budget. The budget doesn't limit the first pass, which can look at every pair: with the strongest half of 100,000 in one club, a round takes ten seconds. Limits of 1 leave few items free to take either side, so they back up further: 1,001 entrants get their 11 rounds at once, but 100,001 run out of budget in the fourth, after half a minute or more.
+## How large an event can be
+It pairs from the top down, and backs up when the remainder can't be paired. Backing up uses a matching algorithm in place of trial and error, so it never takes exponential time. In bench/main.stet, a round of 100,001 entrants takes about 50 ms, with the limits of chess or without any.
+
+Backing up all the way to the top costs more. If one entrant may meet few others or none, and nothing else is forbidden, a first round of 20,000 takes 20 ms, and a million still get their answer. The events below were measured with the default budget. The first six need steps in proportion to about the square of their size, and the last two to about the cube. Others that are harder can run out sooner.
+
+| Event | Gets its rounds | Runs out |
+|-|-:|-:|
+| Side limits of 1 with clashes permitted, for 11 rounds | 50,001 | 70,001 |
+| The same for 6 rounds, with 3% leaving after each | 40,001 | 60,001 |
+| Repeats are permitted, and the last partner may only meet the one that it just met | 40,000 | 50,000 |
+| A first round whose weakest half is one club | 30,000 | 35,000 |
+| A first round of three equal clubs, ranked club by club | 39,000 | 51,000 |
+| A first round of mentees and mentors, with one mentee too many, and all of them spared | 50,001 | 70,001 |
+| Partners in offices of 10, for 12 rounds with repeats | 2,200 | 2,500 |
+| Partners who may only meet within five places, for 40 rounds with repeats | 1,501 | 2,001 |
+
+At those sizes a round can take most of a minute, even with numbers as items. With 1,500 items, the first six take up to about a tenth of a second. The budget doesn't limit the first pass, which can look at every pair: with the strongest half of 100,000 in one club, a round takes about 20 seconds.
 
 ## What's proved, and what's tested
 The claims are on `next_round` in pairing.stet, and terms.stet defines their words. They're proved for items that are Int or Text, whichever pairs are forbidden. Other types of item run the same code and checks, but have no proof of their own. The proofs assume that two of the package's functions return: `is_free` and `is_cheapest`.
@@ -138,7 +154,7 @@ These checks need no second search, since the search returns evidence that no ro
 
 The rest is **only tested**:
 - That the search passes those checks.
-- That backing up finds a round, and how much budget is enough. That's tested for rounds of repeats, and for the benchmark's 100,001 entrants with the limits of chess or with half of them spared. Other events of that size, or far smaller ones, can need more than the default. REVIEWS.md has examples.
+- That backing up finds a round, and how much budget is enough. That's tested for rounds of repeats, for the benchmark's 100,001 entrants with the limits of chess or with half of them spared, and for events of up to 20,001 with dropouts, a forced repeat, large clubs, an entrant who may meet few others, or spared mentees. Events of those five kinds are also drawn at random, with about 200 items and a budget that's scaled down to match. The sizes in the table above were measured once, and aren't tested.
 - That the bye is as low and the partners as near as possible (rules 6 and 7).
 - That a group has half as many rounds as items before a dead end, for up to 12 items.
 - That the pairs are listed from the top down, and who goes first when the leads are equal.
@@ -149,4 +165,4 @@ The rest is **only tested**:
 
 The rounds are compared with a model that tries every round, for up to 10 items, and with backtracking for up to 18, with and without side limits and spared items, and also after thousands of earlier rounds. Seasons in which items come and go test that the bye rotates, and that whoever first breaks a side limit is listed. Others test that nobody gets last round's partner. Events of about 90 are made of leagues whose answers are known. Whether a round exists, and who may have the bye, are also compared with another matching algorithm, for about 30.
 
-**It isn't proved that a call never panics.** `stet add` reports 19 calls of `panic` and 7 unproved guards. The guards are on counts of earlier pairs and rounds, which would need a history of 2^56 pairs or rounds. The panics are the checks above, and others that only a bug in the package could reach, or a cost above 2^124. One of those checks the indexes that pass through the search. Another stops a walk over the matching's tables if it goes in a circle, which is why those walks are known to end.
+**It isn't proved that a call never panics.** `stet add` reports 24 calls of `panic` and 7 unproved guards. The guards are on counts of earlier pairs and rounds, which would need a history of 2^56 pairs or rounds. The panics are the checks above, and others that only a bug in the package could reach, or a cost above 2^124. One of those checks the indexes that pass through the search. Another stops a walk over the matching's tables if it goes in a circle, which is why those walks are known to end.
