@@ -1,5 +1,5 @@
-// In these examples each item is a letter. A round is written as "ab cd e", where a meets b, c
-// meets d and e sits out.
+// In these examples each item is a letter. A round is written as "ab dc e", where a meets b, d
+// meets c and e sits out. The first letter of a pair has the first side, and commas part rounds.
 
 fn parse_round(text: Str) -> Round<Char> {
   var round = Round<Char> { pairs: [] }
@@ -14,42 +14,56 @@ fn parse_round(text: Str) -> Round<Char> {
   round
 }
 
-// Writes each pair in alphabetical order, whatever its sides.
-fn meetings(round: Round<Char>) -> Text {
-  var words =
-    round.pairs.map(pair => "{min(pair.first, pair.second)}{max(pair.first, pair.second)}")
+fn write_round(round: Round<Char>) -> Text {
+  var words = round.pairs.map(pair => "{pair.first}{pair.second}")
   if round.bye is some(bye) { words.push("{bye}") }
   words.join(" ")
 }
-
-// Rounds are separated by commas.
-fn parse_rounds(text: Str) -> List<Round<Char>> { text.split(',').map(round => parse_round(round)) }
 
 fn pairing_of(
   ranking: Str,
   earlier: Str,
   forbidden: Str,
   options: Options,
-  spared: Str = "",
+  spared: Str,
 ) -> Pairing<Char> {
+  rounds = earlier.split(',').map(round => parse_round(round))
   barred = parse_round(forbidden).pairs
-  next_round(ranking.char_list(), parse_rounds(earlier), (first, second) => {
+  next_round(ranking.char_list(), rounds, (first, second) => {
     barred.has(Pair { first, second })
   }, options, spared.char_list())
 }
 
+// Writes the next round, and then each item that missed out on its side.
 fn paired(
   ranking: Str,
   earlier: Str = "",
   forbidden: Str = "",
   options: Options = Options {},
+  spared: Str = "",
 ) -> Text {
-  meetings(pairing_of(ranking, earlier, forbidden, options).round)
+  next = pairing_of(ranking, earlier, forbidden, options, spared)
+  var text = write_round(next.round)
+  for miss in next.missed_out { text.add(", {miss.item} missed by {miss.limit.name}") }
+  text
+}
+
+// Writes each of the next round's detours, with its distance and its reasons.
+fn explained(
+  ranking: Str,
+  earlier: Str = "",
+  forbidden: Str = "",
+  options: Options = Options {},
+  spared: Str = "",
+) -> List<Text> {
+  pairing_of(ranking, earlier, forbidden, options, spared).detours.map(detour => {
+    "{detour.higher}{detour.lower} {detour.distance}: {detour.why()}"
+  })
 }
 
 test "neighbors meet, and the last of an odd number sits out" {
-  expect paired("abcdef") == "ab cd ef"
-  expect paired("edcba") == "de bc a"
+  expect paired("abcdef") == "ab dc ef"
+  expect paired("edcba") == "ed bc a"
 }
 
 test "the options' defaults are those in README.md" {
@@ -64,7 +78,7 @@ test "no items make an empty round, and a single one sits out" {
 }
 
 test "a pair is forbidden whichever way round the test names it" {
-  expect paired("abcdef", forbidden: each("ab", "ba")) == "ac bd ef"
+  expect paired("abcdef", forbidden: each("ab", "ba")) == "ac db ef"
 }
 
 test "a round that needs a forbidden pair is refused" {
@@ -74,18 +88,19 @@ test "a round that needs a forbidden pair is refused" {
 test "an item that's listed twice is refused" { expect paired("abcb") fails :listed_twice(3) }
 
 test "earlier partners are passed over, whichever side they took" {
-  expect paired("abcd", earlier: each("ab cd", "ba dc")) == "ac bd"
-  expect paired("abcd", earlier: "ab cd, ac bd") == "ad bc"
+  expect paired("abcd", earlier: "ab cd") == "ca bd"
+  expect paired("abcd", earlier: "ba dc") == "ac db"
+  expect paired("abcd", earlier: "ab cd, ac bd") == "da cb"
   expect paired("abcd", earlier: "ab cd, ac bd, ad bc") fails :impossible
 }
 
 test "the bye moves up from the bottom" {
-  expect paired("abc", earlier: "ab c") == "ac b"
+  expect paired("abc", earlier: "ab c") == "ca b"
   expect paired("abc", earlier: "ab c, ac b") == "bc a"
 }
 
 test "items may join, leave and change places between rounds" {
-  expect paired("cxdb", earlier: "ab cd e") == "cx bd"
+  expect paired("cxdb", earlier: "ab cd e") == "xc db"
   expect paired("dcxb", earlier: "ab cd e") == "dx bc"
 }
 
@@ -94,13 +109,13 @@ test "an earlier round that pairs an item with itself is refused" {
 }
 
 test "it backs up when the last two can't meet, and no further than it has to" {
-  expect paired("abcdef", earlier: "ef") == "ab ce df"
-  expect paired("abcdef", forbidden: "bf cf df ef") == "af bc de"
+  expect paired("abcdef", earlier: "ef") == "ab ce fd"
+  expect paired("abcdef", forbidden: "bf cf df ef") == "af cb de"
 }
 
 test "the bye moves up if the others can't be paired without the last" {
   expect paired("abc", forbidden: "ab") == "ac b"
-  expect paired("abcde", forbidden: "ab ac ad ae") == "bc de a"
+  expect paired("abcde", forbidden: "ab ac ad ae") == "bc ed a"
 }
 
 test "a second bye is only given when no first one completes the round" {
@@ -115,7 +130,7 @@ test "once everyone has sat out, the bye goes round again" {
 
 test "only backing up uses the budget" {
   options = Options { work_budget: 0 }
-  expect paired("abcdef", earlier: "ab", options: options) == "ac bd ef"
+  expect paired("abcdef", earlier: "ab", options: options) == "ca bd ef"
   expect paired("abcdef", earlier: "ef", options: options) fails :out_of_budget
 }
 
@@ -139,7 +154,7 @@ test "a budget decides whether there's an answer, and never which" {
   }
 
   answers.dedup()
-  expect answers == ["the search for a pairing needs a larger work_budget", "af bc de g"]
+  expect answers == ["the search for a pairing needs a larger work_budget", "fa cb de g"]
 }
 
 // Plain backtracking would try every pairing of the top half before it gave up on the first pair.
@@ -153,26 +168,26 @@ test "a club that fills the bottom half is spread over the top half" {
 const repeating = Options { repeats: :if_needed }
 
 test "permitted repeats are still avoided" {
-  expect paired("abcd", earlier: "ab cd, ac bd", options: repeating) == "ad bc"
+  expect paired("abcd", earlier: "ab cd, ac bd", options: repeating) == "da cb"
 }
 
 test "one item that has met everyone causes just one repeat" {
-  expect paired("abcdef", earlier: "ab, ac, ad, ae, af, ef", options: repeating) == "ab ce df"
+  expect paired("abcdef", earlier: "ab, ac, ad, ae, af, ef", options: repeating) == "ba ce fd"
 }
 
 test "permitting repeats doesn't permit forbidden pairs" {
-  expect paired("abcd", "ab cd, ac bd", forbidden: "ad", options: repeating) == "ab cd"
+  expect paired("abcd", "ab cd, ac bd", forbidden: "ad", options: repeating) == "ba dc"
   expect paired("abcd", forbidden: "ab ac ad", options: repeating) fails :impossible
 }
 
 test "repeats are made to spare someone a second bye, if they're permitted" {
-  expect paired("abc", "ac, bc, ac, bc, c", options: repeating) == "ac b"
-  expect paired("abc", "ac, bc, ac, bc, c") == "ab c"
+  expect paired("abc", "ac, bc, ac, bc, c", options: repeating) == "ca b"
+  expect paired("abc", "ac, bc, ac, bc, c") == "ba c"
 }
 
 test "a first bye is given however often the other two have met" {
   earlier = "ac bc, ".repeat(each(1, 19, 20, 21, 300, 70_000)) + "c"
-  expect paired("abc", earlier, options: repeating) == "ac b"
+  expect paired("abc", earlier, options: repeating) == "ca b"
 }
 
 test "it backs up past any number of pairs to avoid a repeat" {
@@ -191,7 +206,7 @@ test "a group in which everyone has met goes round again" {
     rounds.push(next_round(ranking, rounds, (_, _) => false, repeating).round)
   }
 
-  expect rounds.map(meetings).join(", ") == "ab cd, ac bd, ad bc, ab cd, ac bd, ad bc"
+  expect rounds.map(write_round).join(", ") == "ab dc, ca bd, ad cb, ba dc, ac db, ad cb"
 }
 
 test "100 items that have all met go round again on a hundredth of the default budget" {
@@ -225,100 +240,77 @@ test "a visitor who sat out last time gets to play" {
   expect byes_in(("abc ".repeat(9) + "xab ").repeat(2)).count("x") == 1
 }
 
-// Writes each pair with its first side first.
-fn sided(
-  ranking: Str,
-  earlier: Str = "",
-  forbidden: Str = "",
-  options: Options = Options {},
-) -> Text {
-  round = pairing_of(ranking, earlier, forbidden, options).round
-  round.pairs.map(pair => "{pair.first}{pair.second}").join(" ")
-}
-
 test "in a first round, the higher rank goes first in every other pair" {
-  expect sided(each("abcdef", "abcdefg")) == "ab dc ef"
-  expect sided("abcdefghijklmnopqrstuvwxyz") == "ab dc ef hg ij lk mn po qr ts uv xw yz"
+  expect paired("abcdef") == "ab dc ef"
+  expect paired("abcdefg") == "ab dc ef g"
+  expect paired("abcdefghijklmnopqrstuvwxyz") == "ab dc ef hg ij lk mn po qr ts uv xw yz"
 }
 
 test "the first side goes to the one with the smaller lead, even against partners who left" {
-  expect sided("ab", earlier: "ax xb") == "ba"
-  expect sided("ab", earlier: "xa bx") == "ab"
-  expect sided("ab", earlier: "ax xb, ax bx, ax xb, xa bx") == "ba"
+  expect paired("ab", earlier: "ax xb") == "ba"
+  expect paired("ab", earlier: "xa bx") == "ab"
+  expect paired("ab", earlier: "ax xb, ax bx, ax xb, xa bx") == "ba"
 }
 
 test "with equal leads, the latest sides decide, and a bye doesn't interrupt them" {
-  expect sided("ab", earlier: "xa bx, ax xb, a") == "ba"
-  expect sided("ab", earlier: "xa bx, ax xb, xa xb") == "ba"
+  expect paired("ab", earlier: "xa bx, ax xb, a") == "ba"
+  expect paired("ab", earlier: "xa bx, ax xb, xa xb") == "ba"
 }
 
 test "with equal records, the higher rank changes sides" {
-  expect sided("ab", earlier: "ax bx") == "ba"
-  expect sided("ab", earlier: "xa xb") == "ab"
+  expect paired("ab", earlier: "ax bx") == "ba"
+  expect paired("ab", earlier: "xa xb") == "ab"
 }
 
 // Everyone has met once, and a and b did so last.
 const one_lap = "ad cb, ca bd, ab dc"
 
 test "of equal repeats, those that aren't back to back are made" {
-  expect sided("abcd", one_lap, options: repeating) == "ca bd"
+  expect paired("abcd", one_lap, options: repeating) == "ca bd"
 }
 
 test "a round is chosen with no thought for the next, and repeats get past a dead end" {
   // Each has two others left to meet, but they make two groups of three.
   earlier = "ab dc ef, ca be fd, ec af db"
-  expect sided("abcdef", earlier) fails :impossible
-  expect sided("abcdef", earlier, options: repeating) == "ba cf ed"
+  expect paired("abcdef", earlier) fails :impossible
+  expect paired("abcdef", earlier, options: repeating) == "ba cf ed"
 }
 
 test "only the last round makes a pair back to back, even if it's empty or they missed it" {
-  expect sided("abcd", one_lap + each(",", ", xy", ", xy z"), options: repeating) == "ba dc"
+  expect paired("abcd", one_lap + each(",", ", xy", ", xy z"), options: repeating) == "ba dc"
 }
 
 test "repeats that are refused aren't made, even if they wouldn't be back to back" {
-  expect sided("abcd", one_lap) fails :impossible
+  expect paired("abcd", one_lap) fails :impossible
 }
 
 test "any number of older repeats is better than one back-to-back pair" {
-  expect sided("abcd", "ac db, ab", forbidden: "ad", options: repeating) == "ca bd"
+  expect paired("abcd", "ac db, ab", forbidden: "ad", options: repeating) == "ca bd"
 
-  earlier = "ac db, ".repeat(each(2, 1000)) + each("ab", "ba")
-  expect paired("abcd", earlier, forbidden: "ad", options: repeating) == "ac bd"
+  older = "ac db, ".repeat(each(2, 1000))
+  expect paired("abcd", older + each("ab", "ba"), forbidden: "ad", options: repeating) == "ca bd"
 }
 
 test "back-to-back pairs that can't be avoided are made" {
-  expect sided("abcd", "ab cd", forbidden: "ac ad", options: repeating) == "ba dc"
+  expect paired("abcd", "ab cd", forbidden: "ac ad", options: repeating) == "ba dc"
 }
 
 test "a pair that the last round lists several times is one back-to-back pair" {
-  expect paired("abcd", "ab ba ab ac bd", forbidden: "ad", options: repeating) == "ab cd"
+  expect paired("abcd", "ab ba ab ac bd", forbidden: "ad", options: repeating) == "ba cd"
 }
 
 test "nobody sits out before their turn to avoid back-to-back pairs" {
   earlier = "bc a, ca b, ab c, cb"
   expect paired("abc", earlier, options: repeating) == "bc a"
-  expect sided("abc", earlier, options: repeating) == "bc"
 
   // a has waited only a little longer than b, and without a, every pair has to be back to back.
   expect paired("abcdefg", "a, b, c, d, e, f, g, ax bc de fg", "bd be bf bg df dg", repeating)
-    == "bc de fg a"
+    == "cb ed gf a"
 }
 
 test "among those who are due the bye, it moves up to avoid a back-to-back pair" {
   earlier = "bc da, ca eb, ae db, ec, ab dc"
-  expect paired("abcde", earlier, options: repeating) == "ac de b"
-  expect sided("abcde", earlier, options: repeating) == "ca ed"
-}
-
-fn explained(
-  ranking: Str,
-  earlier: Str = "",
-  forbidden: Str = "",
-  options: Options = Options {},
-) -> List<Text> {
-  pairing_of(ranking, earlier, forbidden, options).detours.map(detour => {
-    "{detour.higher}{detour.lower} {detour.distance}: {detour.why()}"
-  })
+  expect paired("abcde", earlier, options: repeating) == "ca ed b"
 }
 
 test "only pairs that are more than `near` places apart are explained" {
@@ -365,87 +357,73 @@ fn limited(clashes: Clashes, lead: Times = 2, run: Times = 2) -> Options {
   Options { side_limits: SideLimits { lead, run, clashes } }
 }
 
-// Writes the pairs with their first sides first, then the bye, and then each item that missed out.
-fn outcome(
-  ranking: Str,
-  earlier: Str,
-  options: Options,
-  forbidden: Str = "",
-  spared: Str = "",
-) -> Text {
-  Pairing { round, missed_out, .. } = pairing_of(ranking, earlier, forbidden, options, spared)
-  var text = round.pairs.map(pair => "{pair.first}{pair.second}").join(" ")
-  if round.bye is some(bye) { text.add(" {bye}") }
-  for miss in missed_out { text.add(", {miss.item} missed by {miss.limit.name}") }
-  text
-}
-
 // a and b have each gone first twice, against items that have left.
 const two_firsts = "ax by, ay bx"
 
 test "whoever is due a side gets it, even if the smaller lead then goes second" {
   earlier = "xa, xa, ax, ax by"
-  expect outcome("ab", earlier, limited(each(Clashes.all))) == "ba"
-  expect outcome("ba", earlier, limited(each(Clashes.all))) == "ba"
-  expect outcome("ab", earlier, limited(each(Clashes.all), run: 3)) == "ab"
-  expect outcome("ab", earlier, Options {}) == "ab"
+  expect paired("ab", earlier, options: limited(each(Clashes.all))) == "ba"
+  expect paired("ba", earlier, options: limited(each(Clashes.all))) == "ba"
+  expect paired("ab", earlier, options: limited(each(Clashes.all), run: 3)) == "ab"
+  expect paired("ab", earlier) == "ab"
 }
 
 test "an item's lead makes it due a side, whatever its run" {
-  expect outcome("ab", "ax, ax, ax, ax, xa yb, xa yb", limited(each(Clashes.all))) == "ba"
-  expect outcome("ab", "xa, xa, xa, xa, ax by, ax by", limited(each(Clashes.all))) == "ab"
+  expect paired("ab", "ax, ax, ax, ax, xa yb, xa yb", options: limited(each(Clashes.all))) == "ba"
+  expect paired("ab", "xa, xa, xa, xa, ax by, ax by", options: limited(each(Clashes.all))) == "ab"
 }
 
 test "if both are due the same side, one misses out, by the limit that made it due" {
-  expect outcome("ab", two_firsts, limited(:if_needed)) == "ba, b missed by lead"
-  expect outcome("ab", two_firsts, limited(:if_needed, lead: 3)) == "ba, b missed by run"
-  expect outcome("ab", two_firsts, limited(:if_needed, lead: 3, run: 3)) == "ba"
-  expect outcome("ab", two_firsts, Options {}) == "ba"
+  expect paired("ab", two_firsts, options: limited(:if_needed)) == "ba, b missed by lead"
+  expect paired("ab", two_firsts, options: limited(:if_needed, lead: 3)) == "ba, b missed by run"
+  expect paired("ab", two_firsts, options: limited(:if_needed, lead: 3, run: 3)) == "ba"
+  expect paired("ab", two_firsts) == "ba"
 }
 
 test "those who missed out are listed in the order of their pairs" {
-  expect outcome("abcd", "ac bd, ad bc", limited(:if_needed))
+  expect paired("abcd", "ac bd, ad bc", options: limited(:if_needed))
     == "ba cd, b missed by lead, d missed by lead"
 }
 
 test "a bye or a missed round doesn't end the run that makes an item due a side" {
-  expect outcome("ab", "xa, xa, ax, a, xy, ax by, a", limited(each(Clashes.all))) == "ba"
+  expect paired("ab", "xa, xa, ax, a, xy, ax by, a", options: limited(each(Clashes.all))) == "ba"
 }
 
 test "the first pass goes past a partner who would clash, at no cost" {
   options = Options { ..limited(each(Clashes.all)), work_budget: 0 }
-  expect outcome("abcd", two_firsts, options) == "ca db"
-  expect outcome("abcd", two_firsts, Options {}) == "ba dc"
+  expect paired("abcd", two_firsts, options: options) == "ca db"
+  expect paired("abcd", two_firsts) == "ba dc"
 }
 
 test "making a clash counts as backing up" {
   options = Options { ..limited(:if_needed), work_budget: 0 }
-  expect outcome("ab", two_firsts, options) fails :out_of_budget
+  expect paired("ab", two_firsts, options: options) fails :out_of_budget
 }
 
 test "a round that needs a refused clash is impossible, and the message says so" {
-  expect outcome("ab", two_firsts, limited(:refused)) fails :impossible
+  expect paired("ab", two_firsts, options: limited(:refused)) fails :impossible
   expect "{Problem.impossible}"
     == "every way to pair the items has a forbidden pair, or a refused repeat or clash"
 }
 
 test "among those who are due the bye, it moves up to avoid a clash" {
-  expect outcome("abc", two_firsts, limited(each(Clashes.all))) == "ca b"
-  expect outcome("abc", two_firsts, Options {}) == "ba c"
+  expect paired("abc", two_firsts, options: limited(each(Clashes.all))) == "ca b"
+  expect paired("abc", two_firsts) == "ba c"
 }
 
 test "someone sits out before their turn only to avoid a clash that's refused" {
   earlier = "ax b, bx a, ay bx"
-  expect outcome("abc", earlier, limited(:if_needed)) == "ba c, b missed by lead"
-  expect outcome("abc", earlier, limited(:refused)) == "ca b"
+  expect paired("abc", earlier, options: limited(:if_needed)) == "ba c, b missed by lead"
+  expect paired("abc", earlier, options: limited(:refused)) == "ca b"
 }
 
 test "a permitted repeat is made only to avoid a clash that's refused" {
   earlier = "ac bd, ad bc"
-  expect outcome("abcd", earlier, Options { ..limited(:if_needed), repeats: :if_needed })
+  expect paired("abcd", earlier, options: Options { ..limited(:if_needed), repeats: :if_needed })
     == "ba cd, b missed by lead, d missed by lead"
-  expect outcome("abcd", earlier, limited(:refused)) fails :impossible
-  expect outcome("abcd", earlier, Options { ..limited(:refused), repeats: :if_needed }) == "ca db"
+  expect paired("abcd", earlier, options: limited(:refused)) fails :impossible
+  expect paired("abcd", earlier, options: Options { ..limited(:refused), repeats: :if_needed })
+    == "ca db"
 }
 
 test "one earlier meeting outweighs a clash in every pair" {
@@ -483,7 +461,7 @@ test "an item that would clash and was met before is passed over as met before" 
 
 test "a permitted clash isn't the reason if the chosen partner is a worse repeat" {
   (earlier, forbidden) = ("ac bx, ax by", "da dc")
-  expect outcome("abcd", earlier, limited_near(each(Clashes.all), :if_needed), forbidden) == "ca db"
+  expect paired("abcd", earlier, forbidden, limited_near(each(Clashes.all), :if_needed)) == "ca db"
   expect explained("abcd", earlier, forbidden, limited_near(:refused, :if_needed))[0]
     == "ac 2: 1 due the same side"
   expect explained("abcd", earlier, forbidden, limited_near(:if_needed, :if_needed))[0]
@@ -495,79 +473,66 @@ test "a permitted clash isn't the reason if the chosen partner clashes too" {
     == "ac 2: 1 needed to pair the rest"
 }
 
-fn sparing(
-  spared: Str,
-  ranking: Str,
-  earlier: Str = "",
-  forbidden: Str = "",
-  options: Options = Options {},
-) -> Text {
-  outcome(ranking, earlier, options, forbidden, spared)
-}
-
 const no_budget = Options { work_budget: 0 }
 
 test "the bye goes past a spared item at no cost, and the item is paired from its own place" {
-  expect sparing("e", "abcde", options: each(Options {}, no_budget)) == "ab ec d"
-  expect sparing("", "abcde") == "ab dc e"
-
-  detours = pairing_of("abcde", "", "", Options { near: 1 }, "e").detours
-  expect detours.map(detour => "{detour.higher}{detour.lower}: {detour.why()}")
-    == ["ce: 1 sitting out"]
+  expect paired("abcde", options: each(Options {}, no_budget), spared: "e") == "ab ec d"
+  expect paired("abcde") == "ab dc e"
+  expect explained("abcde", options: Options { near: 1 }, spared: "e") == ["ce 2: 1 sitting out"]
 }
 
 test "a name that's given twice counts once, and one that isn't ranked is ignored" {
-  expect sparing("deex", "abcde", options: each(Options {}, no_budget)) == "ab ed c"
+  expect paired("abcde", options: each(Options {}, no_budget), spared: "deex") == "ab ed c"
 }
 
 test "names change nothing, and cost nothing, if no other bye would do better" {
   options = each(Options {}, no_budget)
-  expect sparing(each("a", "abcde", "x"), "abcde", options: options) == "ab dc e"
-  expect sparing("d", "abcd", options: options) == "ab dc"
-  expect sparing("a", "a", options: options) == " a"
-  expect sparing("a", "", options: options) == ""
+  expect paired("abcde", options: options, spared: each("a", "abcde", "x")) == "ab dc e"
+  expect paired("abcd", options: options, spared: "d") == "ab dc"
+  expect paired("a", options: options, spared: "a") == "a"
+  expect paired("", options: options, spared: "a") == ""
 }
 
 test "the bye goes to the lowest of the others who are due it" {
-  expect sparing("d", "abcde", "ab dc e") == "da be c"
-  expect sparing("", "abcde", "ab dc e") == "ca be d"
+  expect paired("abcde", "ab dc e", spared: "d") == "da be c"
+  expect paired("abcde", "ab dc e") == "ca be d"
 }
 
 test "the bye moves further up to spare an item, and comes back if nobody else can sit out" {
-  expect sparing("c", "abc", forbidden: "ca") == "bc a"
-  expect sparing("c", "abc", forbidden: "ca cb") == "ab c"
-  expect sparing("c", "abc", forbidden: "ca cb", options: no_budget) fails :out_of_budget
+  expect paired("abc", forbidden: "ca", spared: "c") == "bc a"
+  expect paired("abc", forbidden: "ca cb", spared: "c") == "ab c"
+  expect paired("abc", forbidden: "ca cb", options: no_budget, spared: "c") fails :out_of_budget
 }
 
 test "sparing an item isn't worth a repeat" {
-  expect sparing("c", "abc", "ac, bc", options: repeating) == "ba c"
-  expect sparing("c", "abc", "ac, bc, xy", options: repeating) == "ba c"
+  expect paired("abc", "ac, bc", options: repeating, spared: "c") == "ba c"
+  expect paired("abc", "ac, bc, xy", options: repeating, spared: "c") == "ba c"
 }
 
 test "sparing an item isn't worth a back-to-back pair, even with fewer meetings" {
-  expect sparing("c", "abc", "ab, ba, ac bc", options: repeating) == "ab c"
+  expect paired("abc", "ab, ba, ac bc", options: repeating, spared: "c") == "ab c"
 }
 
 test "sparing an item isn't worth a clash" {
   earlier = "bx cy, by cx"
-  expect sparing("c", "abc", earlier, "ac", limited(:if_needed)) == "ab c"
-  expect sparing("c", "abc", earlier, "ac") == "cb a"
+  expect paired("abc", earlier, "ac", limited(:if_needed), spared: "c") == "ab c"
+  expect paired("abc", earlier, "ac", spared: "c") == "cb a"
 }
 
 test "an item is spared if that makes the repeats no worse" {
-  expect sparing("c", "abc", "ab, ac, bc, xy", options: repeating) == "ca b"
+  expect paired("abc", "ab, ac, bc, xy", options: repeating, spared: "c") == "ca b"
 }
 
 test "nobody sits out twice to spare an item its first bye" {
-  expect sparing("c", "abc", "a, b", options: each(Options {}, no_budget)) == "ab c"
-  expect sparing("c", "abc", "b", forbidden: "bc") == "ab c"
+  expect paired("abc", "a, b", options: each(Options {}, no_budget), spared: "c") == "ab c"
+  expect paired("abc", "b", forbidden: "bc", spared: "c") == "ab c"
 }
 
 test "nobody sits out before their turn to spare an item a later bye" {
-  expect sparing("c", "abc", "c, b, a", options: each(Options {}, no_budget)) == "ab c"
+  expect paired("abc", "c, b, a", options: each(Options {}, no_budget), spared: "c") == "ab c"
 }
 
 test "a spared item is as due the bye in the next round as it was" {
-  expect sparing("e", "abcde") == "ab ec d"
-  expect paired("abcde", "ab ec d") == "ac bd e"
+  expect paired("abcde", spared: "e") == "ab ec d"
+  expect paired("abcde", "ab ec d") == "ca bd e"
 }
