@@ -61,6 +61,21 @@ fn explained(
   })
 }
 
+const repeating = Options { repeats: :if_needed }
+const no_budget = Options { work_budget: 0 }
+
+fn limited(clashes: Clashes, lead: Times = 2, run: Times = 2) -> Options {
+  Options { side_limits: SideLimits { lead, run, clashes } }
+}
+
+// Everyone has met once, and a and b did so last.
+const one_lap = "ad cb, ca bd, ab dc"
+
+// a and b have each gone first twice, against items that have left.
+const two_firsts = "ax by, ay bx"
+
+// The ranking, forbidden pairs and faulty input.
+
 test "neighbors meet, and the last of an odd number sits out" {
   expect paired("abcdef") == "ab dc ef"
   expect paired("edcba") == "ed bc a"
@@ -77,6 +92,11 @@ test "no items make an empty round, and a single one sits out" {
   expect paired("a") == "a"
 }
 
+test "items may join, leave and change places between rounds" {
+  expect paired("cxdb", earlier: "ab cd e") == "xc db"
+  expect paired("dcxb", earlier: "ab cd e") == "dx bc"
+}
+
 test "a pair is forbidden whichever way round the test names it" {
   expect paired("abcdef", forbidden: each("ab", "ba")) == "ac db ef"
 }
@@ -87,58 +107,28 @@ test "a round that needs a forbidden pair is refused" {
 
 test "an item that's listed twice is refused" { expect paired("abcb") fails :listed_twice(3) }
 
-test "earlier partners are passed over, whichever side they took" {
-  expect paired("abcd", earlier: "ab cd") == "ca bd"
-  expect paired("abcd", earlier: "ba dc") == "ac db"
-  expect paired("abcd", earlier: "ab cd, ac bd") == "da cb"
-  expect paired("abcd", earlier: "ab cd, ac bd, ad bc") fails :impossible
-}
-
-test "the bye moves up from the bottom" {
-  expect paired("abc", earlier: "ab c") == "ca b"
-  expect paired("abc", earlier: "ab c, ac b") == "bc a"
-}
-
-test "items may join, leave and change places between rounds" {
-  expect paired("cxdb", earlier: "ab cd e") == "xc db"
-  expect paired("dcxb", earlier: "ab cd e") == "dx bc"
-}
-
 test "an earlier round that pairs an item with itself is refused" {
   expect paired("abc", earlier: "ab c, ac bb") fails :paired_with_itself(1)
 }
+
+// Backing up, and its budget.
 
 test "it backs up when the last two can't meet, and no further than it has to" {
   expect paired("abcdef", earlier: "ef") == "ab ce fd"
   expect paired("abcdef", forbidden: "bf cf df ef") == "af cb de"
 }
 
-test "the bye moves up if the others can't be paired without the last" {
-  expect paired("abc", forbidden: "ab") == "ac b"
-  expect paired("abcde", forbidden: "ab ac ad ae") == "bc ed a"
-}
-
-test "a second bye is only given when no first one completes the round" {
-  expect paired("abc", earlier: "c", forbidden: "ac") == "bc a"
-  expect paired("abc", earlier: "c", forbidden: "ac bc") == "ab c"
-}
-
-test "once everyone has sat out, the bye goes round again" {
-  expect paired("abc", earlier: "c, b, a") == "ab c"
-  expect paired("abc", earlier: "c, b, a, c") == "ac b"
+// Plain backtracking would try every pairing of the top half before it gave up on the first pair.
+test "a club that fills the bottom half is spread over the top half" {
+  ranking = List.filled_by(200, rank => rank)
+  round = next_round(ranking, [], (a, b) => a >= 100 and b >= 100).round
+  expect round.pairs.all(pair => (pair.first - pair.second).abs() == 100)
+  expect next_round(ranking, [], (a, b) => a >= 99 and b >= 99) fails :impossible
 }
 
 test "only backing up uses the budget" {
-  options = Options { work_budget: 0 }
-  expect paired("abcdef", earlier: "ab", options: options) == "ca bd ef"
-  expect paired("abcdef", earlier: "ef", options: options) fails :out_of_budget
-}
-
-test "a bye costs no budget, however often everyone has sat out" {
-  earlier = "a, b, c, ".repeat(each(1, 2, 100))
-  options = Options { work_budget: 0 }
-  expect paired("abc", earlier, options: options) == "bc a"
-  expect paired("abc", earlier + "a", options: options) == "ac b"
+  expect paired("abcdef", earlier: "ab", options: no_budget) == "ca bd ef"
+  expect paired("abcdef", earlier: "ef", options: no_budget) fails :out_of_budget
 }
 
 test "the whole budget can be spent, and no more" {
@@ -157,15 +147,14 @@ test "a budget decides whether there's an answer, and never which" {
   expect answers == ["the search for a pairing needs a larger work_budget", "fa cb de g"]
 }
 
-// Plain backtracking would try every pairing of the top half before it gave up on the first pair.
-test "a club that fills the bottom half is spread over the top half" {
-  ranking = List.filled_by(200, rank => rank)
-  round = next_round(ranking, [], (a, b) => a >= 100 and b >= 100).round
-  expect round.pairs.all(pair => (pair.first - pair.second).abs() == 100)
-  expect next_round(ranking, [], (a, b) => a >= 99 and b >= 99) fails :impossible
-}
+// Repeats.
 
-const repeating = Options { repeats: :if_needed }
+test "earlier partners are passed over, whichever side they took" {
+  expect paired("abcd", earlier: "ab cd") == "ca bd"
+  expect paired("abcd", earlier: "ba dc") == "ac db"
+  expect paired("abcd", earlier: "ab cd, ac bd") == "da cb"
+  expect paired("abcd", earlier: "ab cd, ac bd, ad bc") fails :impossible
+}
 
 test "permitted repeats are still avoided" {
   expect paired("abcd", earlier: "ab cd, ac bd", options: repeating) == "da cb"
@@ -178,16 +167,6 @@ test "one item that has met everyone causes just one repeat" {
 test "permitting repeats doesn't permit forbidden pairs" {
   expect paired("abcd", "ab cd, ac bd", forbidden: "ad", options: repeating) == "ba dc"
   expect paired("abcd", forbidden: "ab ac ad", options: repeating) fails :impossible
-}
-
-test "repeats are made to spare someone a second bye, if they're permitted" {
-  expect paired("abc", "ac, bc, ac, bc, c", options: repeating) == "ca b"
-  expect paired("abc", "ac, bc, ac, bc, c") == "ba c"
-}
-
-test "a first bye is given however often the other two have met" {
-  earlier = "ac bc, ".repeat(each(1, 19, 20, 21, 300, 70_000)) + "c"
-  expect paired("abc", earlier, options: repeating) == "ca b"
 }
 
 test "it backs up past any number of pairs to avoid a repeat" {
@@ -222,58 +201,17 @@ test "100 items that have all met go round again on a hundredth of the default b
   expect round.pairs.all(pair => (pair.first - pair.second).abs() == 1)
 }
 
-// Plays a round for each of these rankings, which are separated by spaces, and lists the byes.
-fn byes_in(rankings: Str) -> Text {
-  var rounds = List<Round<Char>>()
-  for ranking in rankings.words() {
-    rounds.push(next_round(ranking.char_list(), rounds, (_, _) => false, repeating).round)
-  }
-
-  rounds.filter_map(round => round.bye).map(item => "{item}").join("")
-}
-
-test "a newcomer to an old group sits out once, and then waits for its turn" {
-  expect byes_in("abc ".repeat(30) + "xab ".repeat(7)) == "cba".repeat(10) + "xbaxbax"
-}
-
-test "a visitor who sat out last time gets to play" {
-  expect byes_in(("abc ".repeat(9) + "xab ").repeat(2)).count("x") == 1
-}
-
-test "in a first round, the higher rank goes first in every other pair" {
-  expect paired("abcdef") == "ab dc ef"
-  expect paired("abcdefg") == "ab dc ef g"
-  expect paired("abcdefghijklmnopqrstuvwxyz") == "ab dc ef hg ij lk mn po qr ts uv xw yz"
-}
-
-test "the first side goes to the one with the smaller lead, even against partners who left" {
-  expect paired("ab", earlier: "ax xb") == "ba"
-  expect paired("ab", earlier: "xa bx") == "ab"
-  expect paired("ab", earlier: "ax xb, ax bx, ax xb, xa bx") == "ba"
-}
-
-test "with equal leads, the latest sides decide, and a bye doesn't interrupt them" {
-  expect paired("ab", earlier: "xa bx, ax xb, a") == "ba"
-  expect paired("ab", earlier: "xa bx, ax xb, xa xb") == "ba"
-}
-
-test "with equal records, the higher rank changes sides" {
-  expect paired("ab", earlier: "ax bx") == "ba"
-  expect paired("ab", earlier: "xa xb") == "ab"
-}
-
-// Everyone has met once, and a and b did so last.
-const one_lap = "ad cb, ca bd, ab dc"
-
-test "of equal repeats, those that aren't back to back are made" {
-  expect paired("abcd", one_lap, options: repeating) == "ca bd"
-}
-
 test "a round is chosen with no thought for the next, and repeats get past a dead end" {
   // Each has two others left to meet, but they make two groups of three.
   earlier = "ab dc ef, ca be fd, ec af db"
   expect paired("abcdef", earlier) fails :impossible
   expect paired("abcdef", earlier, options: repeating) == "ba cf ed"
+}
+
+// Back-to-back pairs.
+
+test "of equal repeats, those that aren't back to back are made" {
+  expect paired("abcd", one_lap, options: repeating) == "ca bd"
 }
 
 test "only the last round makes a pair back to back, even if it's empty or they missed it" {
@@ -299,66 +237,31 @@ test "a pair that the last round lists several times is one back-to-back pair" {
   expect paired("abcd", "ab ba ab ac bd", forbidden: "ad", options: repeating) == "ba cd"
 }
 
-test "nobody sits out before their turn to avoid back-to-back pairs" {
-  earlier = "bc a, ca b, ab c, cb"
-  expect paired("abc", earlier, options: repeating) == "bc a"
+// Sides.
 
-  // a has waited only a little longer than b, and without a, every pair has to be back to back.
-  expect paired("abcdefg", "a, b, c, d, e, f, g, ax bc de fg", "bd be bf bg df dg", repeating)
-    == "cb ed gf a"
+test "in a first round, the higher rank goes first in every other pair" {
+  expect paired("abcdef") == "ab dc ef"
+  expect paired("abcdefg") == "ab dc ef g"
+  expect paired("abcdefghijklmnopqrstuvwxyz") == "ab dc ef hg ij lk mn po qr ts uv xw yz"
 }
 
-test "among those who are due the bye, it moves up to avoid a back-to-back pair" {
-  earlier = "bc da, ca eb, ae db, ec, ab dc"
-  expect paired("abcde", earlier, options: repeating) == "ca ed b"
+test "the first side goes to the one with the smaller lead, even against partners who left" {
+  expect paired("ab", earlier: "ax xb") == "ba"
+  expect paired("ab", earlier: "xa bx") == "ab"
+  expect paired("ab", earlier: "ax xb, ax bx, ax xb, xa bx") == "ba"
 }
 
-test "only pairs that are more than `near` places apart are explained" {
-  expect explained("abcd", earlier: "ab") == []
-  expect explained("abcd", earlier: "ab", options: Options { near: 1 })
-    == ["ac 2: 1 met before", "bd 2: 1 taken by a higher rank"]
+test "with equal leads, the latest sides decide, and a bye doesn't interrupt them" {
+  expect paired("ab", earlier: "xa bx, ax xb, a") == "ba"
+  expect paired("ab", earlier: "xa bx, ax xb, xa xb") == "ba"
 }
 
-test "a detour counts the reasons for everyone that it passes" {
-  expect explained("abcdefg", earlier: "ab, ac, e, f, g", forbidden: "ea")
-    == ["af 5: 2 met before, 1 sitting out, 1 forbidden"]
+test "with equal records, the higher rank changes sides" {
+  expect paired("ab", earlier: "ax bx") == "ba"
+  expect paired("ab", earlier: "xa xb") == "ab"
 }
 
-test "a detour that was made for the sake of the rest says so" {
-  expect explained("abcd", forbidden: "bd cd") == ["ad 3: 2 needed to pair the rest"]
-}
-
-test "an earlier meeting isn't given as the reason when the partner is as much of a repeat" {
-  expect explained("abcd", "ab, ac, ac, ad, xy", forbidden: "cd", options: repeating)
-    == ["ad 3: 1 needed to pair the rest, 1 met before"]
-}
-
-const repeating_near = Options { repeats: :if_needed, near: 1 }
-
-test "last round's partner is passed over as met before, however often the chosen one was met" {
-  expected: List<Text> = ["ac 2: 1 met before", "bd 2: 1 taken by a higher rank"]
-  expect explained("abcd", one_lap, options: repeating_near) == expected
-  expect explained("abcd", "ac, ac, ab", forbidden: "ad", options: repeating_near) == expected
-}
-
-test "if the chosen partner is back to back, an older one was needed elsewhere" {
-  expect explained("abcd", "ab, ab, ac", forbidden: "ad cd", options: repeating_near)[0]
-    == "ac 2: 1 needed to pair the rest"
-}
-
-test "if both are back to back, the one that was met more often is met before" {
-  expect explained("abcd", "ab, ab ac", forbidden: "ad", options: repeating_near)[0]
-    == "ac 2: 1 met before"
-  expect explained("abcd", "ab ac", forbidden: "ad cd", options: repeating_near)[0]
-    == "ac 2: 1 needed to pair the rest"
-}
-
-fn limited(clashes: Clashes, lead: Times = 2, run: Times = 2) -> Options {
-  Options { side_limits: SideLimits { lead, run, clashes } }
-}
-
-// a and b have each gone first twice, against items that have left.
-const two_firsts = "ax by, ay bx"
+// Limits on sides.
 
 test "whoever is due a side gets it, even if the smaller lead then goes second" {
   earlier = "xa, xa, ax, ax by"
@@ -406,17 +309,6 @@ test "a round that needs a refused clash is impossible, and the message says so"
     == "every way to pair the items has a forbidden pair, or a refused repeat or clash"
 }
 
-test "among those who are due the bye, it moves up to avoid a clash" {
-  expect paired("abc", two_firsts, options: limited(each(Clashes.all))) == "ca b"
-  expect paired("abc", two_firsts) == "ba c"
-}
-
-test "someone sits out before their turn only to avoid a clash that's refused" {
-  earlier = "ax b, bx a, ay bx"
-  expect paired("abc", earlier, options: limited(:if_needed)) == "ba c, b missed by lead"
-  expect paired("abc", earlier, options: limited(:refused)) == "ca b"
-}
-
 test "a permitted repeat is made only to avoid a clash that's refused" {
   earlier = "ac bd, ad bc"
   expect paired("abcd", earlier, options: Options { ..limited(:if_needed), repeats: :if_needed })
@@ -445,35 +337,88 @@ test "one earlier meeting outweighs a clash in every pair" {
   expect next.missed_out.size == size / 2
 }
 
-fn limited_near(clashes: Clashes, repeats: Repeats = :refused) -> Options {
-  Options { ..limited(clashes), repeats, near: 1 }
+// The bye.
+
+test "the bye moves up from the bottom" {
+  expect paired("abc", earlier: "ab c") == "ca b"
+  expect paired("abc", earlier: "ab c, ac b") == "bc a"
 }
 
-test "an item that would clash is passed over as due the same side" {
-  expect explained("abcd", two_firsts, options: limited_near(each(Clashes.all)))
-    == ["ac 2: 1 due the same side", "bd 2: 1 taken by a higher rank"]
+test "the bye moves up if the others can't be paired without the last" {
+  expect paired("abc", forbidden: "ab") == "ac b"
+  expect paired("abcde", forbidden: "ab ac ad ae") == "bc ed a"
 }
 
-test "an item that would clash and was met before is passed over as met before" {
-  expect explained("abcd", "ab, bx, ax, bx", options: limited_near(each(Clashes.all)))[0]
-    == "ac 2: 1 met before"
+test "a second bye is only given when no first one completes the round" {
+  expect paired("abc", earlier: "c", forbidden: "ac") == "bc a"
+  expect paired("abc", earlier: "c", forbidden: "ac bc") == "ab c"
 }
 
-test "a permitted clash isn't the reason if the chosen partner is a worse repeat" {
-  (earlier, forbidden) = ("ac bx, ax by", "da dc")
-  expect paired("abcd", earlier, forbidden, limited_near(each(Clashes.all), :if_needed)) == "ca db"
-  expect explained("abcd", earlier, forbidden, limited_near(:refused, :if_needed))[0]
-    == "ac 2: 1 due the same side"
-  expect explained("abcd", earlier, forbidden, limited_near(:if_needed, :if_needed))[0]
-    == "ac 2: 1 needed to pair the rest"
+test "once everyone has sat out, the bye goes round again" {
+  expect paired("abc", earlier: "c, b, a") == "ab c"
+  expect paired("abc", earlier: "c, b, a, c") == "ac b"
 }
 
-test "a permitted clash isn't the reason if the chosen partner clashes too" {
-  expect explained("abcd", "ax bx cx, ax bx cx", "da dc", limited_near(:if_needed))[0]
-    == "ac 2: 1 needed to pair the rest"
+test "a bye costs no budget, however often everyone has sat out" {
+  earlier = "a, b, c, ".repeat(each(1, 2, 100))
+  expect paired("abc", earlier, options: no_budget) == "bc a"
+  expect paired("abc", earlier + "a", options: no_budget) == "ac b"
 }
 
-const no_budget = Options { work_budget: 0 }
+// Plays a round for each of these rankings, which are separated by spaces, and lists the byes.
+fn byes_in(rankings: Str) -> Text {
+  var rounds = List<Round<Char>>()
+  for ranking in rankings.words() {
+    rounds.push(next_round(ranking.char_list(), rounds, (_, _) => false, repeating).round)
+  }
+
+  rounds.filter_map(round => round.bye).map(item => "{item}").join("")
+}
+
+test "a newcomer to an old group sits out once, and then waits for its turn" {
+  expect byes_in("abc ".repeat(30) + "xab ".repeat(7)) == "cba".repeat(10) + "xbaxbax"
+}
+
+test "a visitor who sat out last time gets to play" {
+  expect byes_in(("abc ".repeat(9) + "xab ").repeat(2)).count("x") == 1
+}
+
+test "repeats are made to spare someone a second bye, if they're permitted" {
+  expect paired("abc", "ac, bc, ac, bc, c", options: repeating) == "ca b"
+  expect paired("abc", "ac, bc, ac, bc, c") == "ba c"
+}
+
+test "a first bye is given however often the other two have met" {
+  earlier = "ac bc, ".repeat(each(1, 19, 20, 21, 300, 70_000)) + "c"
+  expect paired("abc", earlier, options: repeating) == "ca b"
+}
+
+test "nobody sits out before their turn to avoid back-to-back pairs" {
+  earlier = "bc a, ca b, ab c, cb"
+  expect paired("abc", earlier, options: repeating) == "bc a"
+
+  // a has waited only a little longer than b, and without a, every pair has to be back to back.
+  expect paired("abcdefg", "a, b, c, d, e, f, g, ax bc de fg", "bd be bf bg df dg", repeating)
+    == "cb ed gf a"
+}
+
+test "among those who are due the bye, it moves up to avoid a back-to-back pair" {
+  earlier = "bc da, ca eb, ae db, ec, ab dc"
+  expect paired("abcde", earlier, options: repeating) == "ca ed b"
+}
+
+test "among those who are due the bye, it moves up to avoid a clash" {
+  expect paired("abc", two_firsts, options: limited(each(Clashes.all))) == "ca b"
+  expect paired("abc", two_firsts) == "ba c"
+}
+
+test "someone sits out before their turn only to avoid a clash that's refused" {
+  earlier = "ax b, bx a, ay bx"
+  expect paired("abc", earlier, options: limited(:if_needed)) == "ba c, b missed by lead"
+  expect paired("abc", earlier, options: limited(:refused)) == "ca b"
+}
+
+// Sparing an item the bye.
 
 test "the bye goes past a spared item at no cost, and the item is paired from its own place" {
   expect paired("abcde", options: each(Options {}, no_budget), spared: "e") == "ab ec d"
@@ -535,4 +480,74 @@ test "nobody sits out before their turn to spare an item a later bye" {
 test "a spared item is as due the bye in the next round as it was" {
   expect paired("abcde", spared: "e") == "ab ec d"
   expect paired("abcde", "ab ec d") == "ca bd e"
+}
+
+// The reasons for far pairs.
+
+test "only pairs that are more than `near` places apart are explained" {
+  expect explained("abcd", earlier: "ab") == []
+  expect explained("abcd", earlier: "ab", options: Options { near: 1 })
+    == ["ac 2: 1 met before", "bd 2: 1 taken by a higher rank"]
+}
+
+test "a detour counts the reasons for everyone that it passes" {
+  expect explained("abcdefg", earlier: "ab, ac, e, f, g", forbidden: "ea")
+    == ["af 5: 2 met before, 1 sitting out, 1 forbidden"]
+}
+
+test "a detour that was made for the sake of the rest says so" {
+  expect explained("abcd", forbidden: "bd cd") == ["ad 3: 2 needed to pair the rest"]
+}
+
+test "an earlier meeting isn't given as the reason when the partner is as much of a repeat" {
+  expect explained("abcd", "ab, ac, ac, ad, xy", forbidden: "cd", options: repeating)
+    == ["ad 3: 1 needed to pair the rest, 1 met before"]
+}
+
+const repeating_near = Options { repeats: :if_needed, near: 1 }
+
+test "last round's partner is passed over as met before, however often the chosen one was met" {
+  expected: List<Text> = ["ac 2: 1 met before", "bd 2: 1 taken by a higher rank"]
+  expect explained("abcd", one_lap, options: repeating_near) == expected
+  expect explained("abcd", "ac, ac, ab", forbidden: "ad", options: repeating_near) == expected
+}
+
+test "if the chosen partner is back to back, an older one was needed elsewhere" {
+  expect explained("abcd", "ab, ab, ac", forbidden: "ad cd", options: repeating_near)[0]
+    == "ac 2: 1 needed to pair the rest"
+}
+
+test "if both are back to back, the one that was met more often is met before" {
+  expect explained("abcd", "ab, ab ac", forbidden: "ad", options: repeating_near)[0]
+    == "ac 2: 1 met before"
+  expect explained("abcd", "ab ac", forbidden: "ad cd", options: repeating_near)[0]
+    == "ac 2: 1 needed to pair the rest"
+}
+
+fn limited_near(clashes: Clashes, repeats: Repeats = :refused) -> Options {
+  Options { ..limited(clashes), repeats, near: 1 }
+}
+
+test "an item that would clash is passed over as due the same side" {
+  expect explained("abcd", two_firsts, options: limited_near(each(Clashes.all)))
+    == ["ac 2: 1 due the same side", "bd 2: 1 taken by a higher rank"]
+}
+
+test "an item that would clash and was met before is passed over as met before" {
+  expect explained("abcd", "ab, bx, ax, bx", options: limited_near(each(Clashes.all)))[0]
+    == "ac 2: 1 met before"
+}
+
+test "a permitted clash isn't the reason if the chosen partner is a worse repeat" {
+  (earlier, forbidden) = ("ac bx, ax by", "da dc")
+  expect paired("abcd", earlier, forbidden, limited_near(each(Clashes.all), :if_needed)) == "ca db"
+  expect explained("abcd", earlier, forbidden, limited_near(:refused, :if_needed))[0]
+    == "ac 2: 1 due the same side"
+  expect explained("abcd", earlier, forbidden, limited_near(:if_needed, :if_needed))[0]
+    == "ac 2: 1 needed to pair the rest"
+}
+
+test "a permitted clash isn't the reason if the chosen partner clashes too" {
+  expect explained("abcd", "ax bx cx, ax bx cx", "da dc", limited_near(:if_needed))[0]
+    == "ac 2: 1 needed to pair the rest"
 }
