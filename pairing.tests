@@ -111,6 +111,13 @@ test "an earlier round that pairs an item with itself is refused" {
   expect paired("abc", earlier: "ab c, ac bb") fails :paired_with_itself(1)
 }
 
+test "of two faults, the ranking's is given, or else the earlier one" {
+  expect (paired("aba", earlier: "cc") catch e { "{e}" })
+    == "the item at index 2 of the ranking is listed twice"
+  expect (paired("ab", earlier: "ab, xx, yy") catch e { "{e}" })
+    == "the earlier round at index 1 pairs an item with itself"
+}
+
 // Backing up, and its budget.
 
 test "it backs up when the last two can't meet, and no further than it has to" {
@@ -283,6 +290,12 @@ test "if both are due the same side, one misses out, by the limit that made it d
   expect paired("ab", two_firsts) == "ba"
 }
 
+test "in a clash, it makes no difference which limit made each of the two due" {
+  // a is due the second side by its run, and b by its lead.
+  expect paired(each("ab", "ba"), "xa, ax by, ax by", options: limited(:if_needed))
+    == "ab, a missed by run"
+}
+
 test "those who missed out are listed in the order of their pairs" {
   expect paired("abcd", "ac bd, ad bc", options: limited(:if_needed))
     == "ba cd, b missed by lead, d missed by lead"
@@ -357,6 +370,14 @@ test "a second bye is only given when no first one completes the round" {
 test "once everyone has sat out, the bye goes round again" {
   expect paired("abc", earlier: "c, b, a") == "ab c"
   expect paired("abc", earlier: "c, b, a, c") == "ac b"
+}
+
+test "the wait for a bye counts the rounds that were played, and not the pairs" {
+  expect paired("abc", earlier: "a, b, c, ax ay az bw, by") == "ca b"
+}
+
+test "a round in which an item sat out doesn't count as played, even if it's also in a pair" {
+  expect paired("abc", earlier: "a, bx b, c") == "cb a"
 }
 
 test "a bye costs no budget, however often everyone has sat out" {
@@ -473,6 +494,12 @@ test "nobody sits out twice to spare an item its first bye" {
   expect paired("abc", "b", forbidden: "bc", spared: "c") == "ab c"
 }
 
+test "in a group that has all sat out, a newcomer is only spared if another can take the bye" {
+  earlier = "ab c, ca b, bc a"
+  expect paired("abcde", earlier, options: repeating, spared: "de") == "ab cd e"
+  expect paired("abcde", earlier, options: repeating, spared: "e") == "ab ce d"
+}
+
 test "nobody sits out before their turn to spare an item a later bye" {
   expect paired("abc", "c, b, a", options: each(Options {}, no_budget), spared: "c") == "ab c"
 }
@@ -550,4 +577,13 @@ test "a permitted clash isn't the reason if the chosen partner is a worse repeat
 test "a permitted clash isn't the reason if the chosen partner clashes too" {
   expect explained("abcd", "ax bx cx, ax bx cx", "da dc", limited_near(:if_needed))[0]
     == "ac 2: 1 needed to pair the rest"
+}
+
+test "one first pass goes past a clash, a repeat, a forbidden pair and spared items" {
+  (earlier, options) = ("ax by, ay bx, ac", Options { ..limited(:if_needed), work_budget: 0 })
+  expect paired("abcdefg", earlier, "ad", options, "fg") == "fa cb dg e"
+  expect explained("abcdefg", earlier, "ad", options, "fg") == [
+    "af 5: 1 due the same side, 1 met before, 1 forbidden, 1 sitting out",
+    "dg 3: 1 sitting out, 1 taken by a higher rank",
+  ]
 }
