@@ -20,8 +20,14 @@ data Event {
 // A round that the model is considering. Its pairs are ranks, from the top down.
 data Candidate { bye: Int?, pairs: List<(Int, Int)> }
 
-// Some of the earlier rounds' items have left, and some ranked items missed those rounds.
-fn random_event(edit rng: random.Rng, size: Size, repeats: Repeats) -> Event {
+// Some of the earlier rounds' items have left, and some ranked items missed those rounds. The event
+// has side limits if there's a rule for clashes.
+fn random_event(
+  edit rng: random.Rng,
+  size: Size,
+  repeats: Repeats,
+  clashes: Clashes? = none,
+) -> Event {
   var items = List.filled_by(size + 1, item => item)
   var event = Event { ranking: [], earlier: [], forbidden: [], repeats }
   for _ in 0..rng.below(2 * size + 1) {
@@ -42,47 +48,28 @@ fn random_event(edit rng: random.Rng, size: Size, repeats: Repeats) -> Event {
 
   rng.shuffle(edit items)
   event.ranking = items[..size]
+  if clashes is some(rule) { event.limit_sides(edit rng, rule) }
   event
 }
 
-fn random_limited_event(
-  edit rng: random.Rng,
-  size: Size,
-  repeats: Repeats,
-  clashes: Clashes,
-) -> Event {
-  var event = random_event(edit rng, size, repeats)
-  event.limits = SideLimits { lead: 1 + rng.below(3), run: 1 + rng.below(3), clashes }
+fn Event.limit_sides(edit self, edit rng: random.Rng, clashes: Clashes) {
+  @limits = SideLimits { lead: 1 + rng.below(3), run: 1 + rng.below(3), clashes }
 
   // In some events, most items lean the same way, from pairs with one that has left.
   percent_leaning = [0, 0, 50, 90][rng.below(4)]
-  leaning = event.ranking.filter(_ => rng.below(100) < percent_leaning)
+  leaning = @ranking.filter(_ => rng.below(100) < percent_leaning)
   pairs = leaning.map(first => Pair { first, second: -1 })
-  event.earlier.insert(rng.below(event.earlier.size + 1), Round { pairs })
-  event
+  @earlier.insert(rng.below(@earlier.size + 1), Round { pairs })
 }
 
-// The event has side limits if there's a rule for clashes.
-fn random_event_under(
-  edit rng: random.Rng,
-  size: Size,
-  repeats: Repeats,
-  clashes: Clashes?,
-) -> Event {
-  match clashes {
-    some(rule) => random_limited_event(edit rng, size, repeats, rule)
-    none => random_event(edit rng, size, repeats)
-  }
-}
-
-// Names some of the items, perhaps twice, and perhaps the one that has left.
-fn Event.name_some(edit self, edit rng: random.Rng) {
+// Spares some of the items, perhaps twice, and perhaps the one that has left.
+fn Event.spare_some(edit self, edit rng: random.Rng) {
   percent = [20, 50, 80, 100][rng.below(4)]
   for item in 0..=@ranking.size {
     if rng.below(100) < percent { @spared.grow_by(1 + rng.below(2), item) }
   }
 
-  // Names matter most while many have yet to sit out.
+  // Sparing matters most while many have yet to sit out.
   percent_forgotten = [0, 70, 100][rng.below(3)]
   for edit round in @earlier {
     if rng.below(100) < percent_forgotten { round.bye = none }
@@ -222,30 +209,24 @@ fn Event.expect_the_best(self) { @expect_round(@first_of_the_best(@candidates())
 test "the round is the one that trying every round would pick" {
   size = each(0..11)
   repeats = each(Repeats.all)
+  clashes = each(clash_rules)
+  is_sparing = each(false, true)
   var rng = random.new(u64(size))
-  for _ in 0..300 { random_event(edit rng, size, repeats).expect_the_best() }
-}
-
-test "with side limits too, the round is the one that trying every round would pick" {
-  size = each(0..11)
-  repeats = each(Repeats.all)
-  clashes = each(Clashes.all)
-  var rng = random.new(u64(size))
-  for _ in 0..100 {
-    random_limited_event(edit rng, size, repeats, clashes).expect_the_best()
+  for _ in 0..300 {
+    var event = random_event(edit rng, size, repeats, clashes)
+    if is_sparing { event.spare_some(edit rng) }
+    event.expect_the_best()
   }
 }
 
-test "with names too, the round is the one that trying every round would pick" {
+test "sparing changes nothing in the answer, unless it moves the bye off a spared item" {
   size = each(0..10)
   repeats = each(Repeats.all)
   clashes = each(clash_rules)
   var rng = random.new(u64(size)), moved = 0, stayed = 0
   for _ in 0..150 {
-    var event = random_event_under(edit rng, size, repeats, clashes)
-    event.name_some(edit rng)
-    event.expect_the_best()
-
+    var event = random_event(edit rng, size, repeats, clashes)
+    event.spare_some(edit rng)
     usual = Event { ..event, spared: [] }.actual() catch :impossible { continue }
     if usual.round.bye is some(item) and event.spared.has(item) {
       if event.actual() == usual { stayed += 1 } else { moved += 1 }
@@ -361,7 +342,7 @@ test "whoever is due a side gets it unless the pair clashes, and is listed if th
   clashes = each(Clashes.all)
   var rng = random.new(1), seen = Set<Limit>()
   for _ in 0..1000 {
-    event = random_limited_event(edit rng, 2 + rng.below(8), :if_needed, clashes)
+    event = random_event(edit rng, 2 + rng.below(8), :if_needed, clashes)
     actual = event.actual() catch :impossible { continue }
     var missed_out = List<Miss<Int>>()
     for pair in actual.round.pairs {
@@ -421,11 +402,11 @@ const clash_rules: List<Clashes?> = [none, :refused, :if_needed]
 test "every far pair is explained, and its reasons are true" {
   repeats = each(Repeats.all)
   clashes = each(clash_rules)
-  has_names = each(false, true)
+  is_sparing = each(false, true)
   var rng = random.new(2), seen = Set<Reason>()
   for _ in 0..500 {
-    var event = random_event_under(edit rng, 6 + rng.below(4), repeats, clashes)
-    if has_names { event.name_some(edit rng) }
+    var event = random_event(edit rng, 6 + rng.below(4), repeats, clashes)
+    if is_sparing { event.spare_some(edit rng) }
     best = event.first_of_the_best(event.candidates()) else continue
     expected = best.pairs.filter(((a, b)) => b - a > 2).map(((a, b)) => {
       var passed_over = Map<Reason, Int>()
@@ -507,38 +488,24 @@ fn Event.crowd_the_bottom(edit self, edit rng: random.Rng) {
   }
 }
 
+type Crowding = nowhere | bottom | last_round
+
 test "with 11 to 18 items, the round is the one that backtracking would pick" {
   size = each(11..19)
   repeats = each(Repeats.all)
-  var rng = random.new(u64(size))
-  for _ in 0..20 {
-    var event = random_event(edit rng, size, repeats)
-    if rng.below(2) == 0 { event.crowd_the_bottom(edit rng) }
-    event.expect_round(event.best())
-  }
-}
-
-test "with 11 to 18 items and side limits, the round is the one that backtracking would pick" {
-  size = each(11..19)
-  repeats = each(Repeats.all)
-  clashes = each(Clashes.all)
-  var rng = random.new(u64(size))
-  for _ in 0..10 {
-    var event = random_limited_event(edit rng, size, repeats, clashes)
-    if rng.below(2) == 0 { event.crowd_the_last_round(edit rng) }
-    event.expect_round(event.best())
-  }
-}
-
-test "with 11 to 17 items and names, the round is the one that backtracking would pick" {
-  size = each(11, 13, 15, 17)
-  repeats = each(Repeats.all)
   clashes = each(clash_rules)
+  is_sparing = each(false, true)
+  crowding = each(Crowding.all)
   var rng = random.new(u64(size))
   for _ in 0..10 {
-    var event = random_event_under(edit rng, size, repeats, clashes)
-    if rng.below(2) == 0 { event.crowd_the_bottom(edit rng) }
-    event.name_some(edit rng)
+    var event = random_event(edit rng, size, repeats, clashes)
+    match crowding {
+      :nowhere => {}
+      :bottom => event.crowd_the_bottom(edit rng)
+      :last_round => event.crowd_the_last_round(edit rng)
+    }
+
+    if is_sparing { event.spare_some(edit rng) }
     event.expect_round(event.best())
   }
 }
@@ -590,11 +557,11 @@ test "whatever the budget, the answer is the same or there's none" (
   repeats: Repeats,
   clashes: Clashes?,
 ) {
-  has_names = each(false, true)
+  is_sparing = each(false, true)
   var rng = random.new(seed)
-  var event = random_event_under(edit rng, rng.below(12), repeats, clashes)
+  var event = random_event(edit rng, rng.below(12), repeats, clashes)
   if rng.below(2) == 0 { event.crowd_the_last_round(edit rng) }
-  if has_names { event.name_some(edit rng) }
+  if is_sparing { event.spare_some(edit rng) }
   expected: Pairing<Int>? = event.actual() catch :impossible { none }
 
   // The budget grows until it's enough.
