@@ -14,7 +14,8 @@ stet new . tool empty > /dev/null
 report=$(stet add "$package" local/pairing 2>&1) || { echo "$report"; exit 1; }
 echo "$report"
 
-# The seven are counters of earlier pairs and byes. Nothing follows them about loops.
+# The seven guards are on counts of earlier pairs and rounds. A loop that may not end would be listed
+# in the same sentence, so matching it up to its full stop shows that there's none.
 echo "$report" | grep -q 'calls of `panic` and 7 unproved guards that could panic\.'
 
 # The package's proofs mustn't get in the way of a program that has its own type of item, or whose
