@@ -70,6 +70,11 @@ test "the least cost doesn't depend on how the nodes are numbered" {
   }
 }
 
+// Checking the prices takes a pass over the nodes for each price above 0.
+fn nodes_passed_in_checking(prices: Prices, count: Size) -> Int {
+  prices.nodes.count((_, price) => price > 0) * count
+}
+
 test "its prices show that nothing is cheaper, or that there's no way at all" (seed: u64) {
   var rng = random.new(seed), budget = Budget { left: 100_000_000 }
   var costs = random_costs(edit rng, 2 * rng.below(30))
@@ -96,9 +101,9 @@ test "its prices show that nothing is cheaper, or that there's no way at all" (s
   paid = 100_000_000 - budget.left
   expect asked <= paid
 
-  // To find them, it takes a pass for each price above 0. The search skips a tree's odd nodes,
-  // which may be half of all, and looks at a pair of even ones from just one end.
-  expect found.prices.nodes.count((_, price) => price > 0) * costs.size <= 5 * paid
+  // The search skips some pairs, so finding those takes a little more than it paid for. This limit
+  // is for graphs that are drawn as above, of which the next test has the worst in 24 million.
+  expect 100 * nodes_passed_in_checking(found.prices, costs.size) <= 143 * paid
   if found.mates is some(mates) {
     expect found.prices.fit(nodes, (a, b) => costs[a][b])
     expect found.prices.floor(nodes)
@@ -107,6 +112,13 @@ test "its prices show that nothing is cheaper, or that there's no way at all" (s
     expect found.prices.fit(nodes, (a, b) => if costs[a][b] is none { none } else { 0 })
     expect found.prices.floor(nodes) > 0
   }
+}
+
+test "checking that two odd groups can't be paired passes 1.42 times the nodes that were paid for" {
+  var budget = Budget { left: 1_000_000 }
+  found = cheapest(58, (a, b) => if a % 2 == b % 2 { 0 } else { none }, edit budget)
+  expect nodes_passed_in_checking(found.prices, 58) == 29 * 58
+  expect 1_000_000 - budget.left == 1182
 }
 
 test "it stops when the budget is spent" {
