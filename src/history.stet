@@ -117,7 +117,7 @@ spec fn History.has_waits<T: Equal>(self, ranking: [T], earlier: [Round<T>]) -> 
 spec fn History.counts_pairs<T: Equal>(self, ranking: [T], pairs: [Pair<T>]) -> Bool {
   @sides.size == ranking.size
     and (every rank, item in ranking { @sides[rank].lead == lead_of(item, pairs) })
-    and (every rank, item in ranking { @sides[rank].streak == run_of(item, pairs) })
+    and (every rank, item in ranking { @sides[rank].run == run_of(item, pairs) })
     and (every a in 0..ranking.size, b in 0..ranking.size {
       @times_met(a, b) == times_met(ranking[a], ranking[b], pairs)
     })
@@ -175,14 +175,14 @@ spec fn History.is_one_pair_after(
           - (if second == rank { 1 } else { 0 })
     })
     and (every rank, record in @sides {
-      streak = before.sides[rank].streak
-      record.streak
+      run = before.sides[rank].run
+      record.run
         == if second == rank {
-          if first == rank { -1 } else { min(streak, 0) - 1 }
+          if first == rank { -1 } else { min(run, 0) - 1 }
         } else if first == rank {
-          max(streak, 0) + 1
+          max(run, 0) + 1
         } else {
-          streak
+          run
         }
     })
     and (every a in 0..@sides.size, b in 0..@sides.size {

@@ -9,20 +9,20 @@ pub data SideRecord {
   // How many more times it has gone first than second.
   lead: Int = 0,
   // How many of its latest pairs in a row were on the same side.
-  streak: Int = 0,
+  run: Int = 0,
 }
 
 pub fn SideRecord.add(edit self, side: Side) {
   match side {
     :first => {
       @lead += 1
-      @streak = max(@streak, 0)
-      @streak += 1
+      @run = max(@run, 0)
+      @run += 1
     }
     :second => {
       @lead -= 1
-      @streak = min(@streak, 0)
-      @streak -= 1
+      @run = min(@run, 0)
+      @run -= 1
     }
   }
 }
@@ -34,8 +34,8 @@ pub fn SideRecord.due(self, limits: SideLimits?) -> Due? {
   SideLimits { lead, run, .. } = try limits
   if @lead >= lead { return Due { side: :second, limit: :lead } }
   if @lead <= -lead { return Due { side: :first, limit: :lead } }
-  if @streak >= run { return Due { side: :second, limit: :run } }
-  if @streak <= -run { return Due { side: :first, limit: :run } }
+  if @run >= run { return Due { side: :second, limit: :run } }
+  if @run <= -run { return Due { side: :first, limit: :run } }
   none
 }
 
@@ -84,9 +84,9 @@ fn balancing_side(higher: SideRecord, lower: SideRecord, pair_index: Size) -> Si
     <= max((higher.lead - step).abs(), (lower.lead + step).abs())
 
   goes_first = if higher != lower {
-    (higher.lead, higher.streak) < (lower.lead, lower.streak)
-  } else if higher.streak != 0 {
-    higher.streak < 0
+    (higher.lead, higher.run) < (lower.lead, lower.run)
+  } else if higher.run != 0 {
+    higher.run < 0
   } else {
     // Newcomers take turns down the list, so that rank doesn't decide the side.
     pair_index % 2 == 0
