@@ -1,5 +1,7 @@
 // What the earlier rounds say about the items that are ranked now.
 
+part proofs/history
+
 import ../pairing {
   Pair, Problem, Round, SideLimits, is_back_to_back, is_well_formed, lead_of, pairs_in, run_of,
   times_met, wait_of,
@@ -79,51 +81,6 @@ pub fn History.of<T: Key + Copy + Owned>(ranking: [T], earlier: [Round<T>]) -> H
   history
 }
 
-// Whether each count is that of the item at its rank.
-pub spec fn History.describes<T: Equal>(self, ranking: [T], earlier: [Round<T>]) -> Bool {
-  @has_waits(ranking, earlier)
-    and @counts_pairs(ranking, pairs_in(earlier))
-    and @has_costs(ranking, earlier)
-}
-
-spec fn History.has_costs<T: Equal>(self, ranking: [T], earlier: [Round<T>]) -> Bool {
-  every a in 0..ranking.size, b in 0..ranking.size {
-    @repeat_cost(a, b) == @repeat_cost_of(ranking[a], ranking[b], earlier)
-      and (@repeat_cost(a, b) == 0) == (@times_met(a, b) == 0)
-  }
-}
-
-pub spec fn History.repeat_cost_of<T: Equal>(self, a: T, b: T, earlier: [Round<T>]) -> Int {
-  times_met(a, b, pairs_in(earlier))
-    + if is_back_to_back(a, b, earlier) { @back_to_back_cost() } else { 0 }
-}
-
-spec fn last_pairs<T>(rounds: [Round<T>]) -> [Pair<T>] {
-  if rounds.last() is some(last) { last.pairs } else { [] }
-}
-
-// Whether just these pairs are marked as back to back.
-spec fn History.marks_pairs<T: Equal>(self, ranking: [T], pairs: [Pair<T>]) -> Bool {
-  every a in 0..ranking.size, b in 0..ranking.size {
-    @meetings_of(a, b).is_back_to_back == (times_met(ranking[a], ranking[b], pairs) > 0)
-  }
-}
-
-spec fn History.has_waits<T: Equal>(self, ranking: [T], earlier: [Round<T>]) -> Bool {
-  @waits.size == ranking.size
-    and every rank, item in ranking { @waits[rank] == wait_of(item, earlier) }
-}
-
-spec fn History.counts_pairs<T: Equal>(self, ranking: [T], pairs: [Pair<T>]) -> Bool {
-  @sides.size == ranking.size
-    and (every rank, item in ranking { @sides[rank].lead == lead_of(item, pairs) })
-    and (every rank, item in ranking { @sides[rank].run == run_of(item, pairs) })
-    and (every a in 0..ranking.size, b in 0..ranking.size {
-      @times_met(a, b) == times_met(ranking[a], ranking[b], pairs)
-    })
-    and @meeting_count == pairs.count(pair => ranking.has(pair.first) and ranking.has(pair.second))
-}
-
 // Maps each item to its index in the ranking.
 fn ranks_of<T: Key + Copy + Owned>(ranking: [T]) -> Map<T, Size> fails Problem {
   claim if succeeds { is_index_of(result, ranking) }
@@ -139,12 +96,6 @@ fn ranks_of<T: Key + Copy + Owned>(ranking: [T]) -> Map<T, Size> fails Problem {
   ranks
 }
 
-spec fn is_index_of<T: Key>(ranks: Map<T, Size>, ranking: [T]) -> Bool {
-  (every rank, item in ranking { ranks.get(item) == rank }) and every item: T {
-    if ranks.get(item) is some(rank) { rank < ranking.size and ranking[rank] == item }
-  }
-}
-
 // A side is none if its item has left.
 fn History.add_pair(edit self, first: Size?, second: Size?, is_last_round: Bool) {
   claim @is_one_pair_after(old self, first, second, is_last_round)
@@ -157,105 +108,6 @@ fn History.add_pair(edit self, first: Size?, second: Size?, is_last_round: Bool)
     if is_last_round { met.is_back_to_back = true }
     @meeting_count += 1
   }
-}
-
-spec fn History.is_one_pair_after(
-  self,
-  before: History,
-  first: Size?,
-  second: Size?,
-  is_last_round: Bool,
-) -> Bool {
-  @waits == before.waits
-    and @sides.size == before.sides.size
-    and (every rank, record in @sides {
-      record.lead
-        == before.sides[rank].lead
-          + (if first == rank { 1 } else { 0 })
-          - (if second == rank { 1 } else { 0 })
-    })
-    and (every rank, record in @sides {
-      run = before.sides[rank].run
-      record.run
-        == if second == rank {
-          if first == rank { -1 } else { min(run, 0) - 1 }
-        } else if first == rank {
-          max(run, 0) + 1
-        } else {
-          run
-        }
-    })
-    and (every a in 0..@sides.size, b in 0..@sides.size {
-      @times_met(a, b)
-        == before.times_met(a, b)
-          + if (first == a and second == b) or (first == b and second == a) { 1 } else { 0 }
-    })
-    and (every a in 0..@sides.size, b in 0..@sides.size {
-      @meetings_of(a, b).is_back_to_back
-        == (before.meetings_of(a, b).is_back_to_back
-          or (is_last_round and ((first == a and second == b) or (first == b and second == a))))
-    })
-    and @meeting_count
-      == before.meeting_count + if first is not none and second is not none { 1 } else { 0 }
-}
-
-proof fn counts_one_more<T: Key>(
-  before: History,
-  after: History,
-  ranks: Map<T, Size>,
-  ranking: [T],
-  pairs: [Pair<T>],
-  pair: Pair<T>,
-  is_last_round: Bool,
-) {
-  require is_index_of(ranks, ranking) and before.counts_pairs(ranking, pairs)
-  require pair.first != pair.second
-  require after.is_one_pair_after(
-    before,
-    ranks.get(pair.first),
-    ranks.get(pair.second),
-    is_last_round,
-  )
-  claim after.counts_pairs(ranking, pairs + [pair])
-}
-
-proof fn marks_one_more<T: Key>(
-  before: History,
-  after: History,
-  ranks: Map<T, Size>,
-  ranking: [T],
-  pairs: [Pair<T>],
-  pair: Pair<T>,
-  is_last_round: Bool,
-) {
-  require is_index_of(ranks, ranking) and before.sides.size == ranking.size
-  require before.marks_pairs(ranking, if is_last_round { pairs } else { [] })
-  require after.is_one_pair_after(
-    before,
-    ranks.get(pair.first),
-    ranks.get(pair.second),
-    is_last_round,
-  )
-  claim after.marks_pairs(ranking, if is_last_round { pairs + [pair] } else { [] })
-}
-
-proof fn marks_give_the_costs<T: Equal>(history: History, ranking: [T], earlier: [Round<T>]) {
-  require history.counts_pairs(ranking, pairs_in(earlier))
-    and history.marks_pairs(ranking, last_pairs(earlier))
-  claim history.has_costs(ranking, earlier)
-
-  prove every a in 0..ranking.size, b in 0..ranking.size {
-    history.meetings_of(a, b).is_back_to_back == is_back_to_back(ranking[a], ranking[b], earlier)
-      and if history.meetings_of(a, b).is_back_to_back { history.times_met(a, b) > 0 }
-  } by {
-    back_to_back_is_a_repeat(ranking[a], ranking[b], earlier)
-  }
-}
-
-proof fn back_to_back_is_a_repeat<T: Equal>(a: T, b: T, earlier: [Round<T>]) {
-  claim is_back_to_back(a, b, earlier)
-    == (earlier.last() is some(last) and times_met(a, b, last.pairs) > 0)
-  claim if is_back_to_back(a, b, earlier) { times_met(a, b, pairs_in(earlier)) > 0 }
 }
 
 fn History.meetings_of(self, a: Size, b: Size) -> Meetings {
@@ -282,9 +134,45 @@ pub fn History.would_clash(self, a: Size, b: Size, limits: SideLimits?) -> Bool 
   @due(a, limits) is some(due) and @due(b, limits)?.side == due.side
 }
 
-pub spec fn History.has_longest_wait(self, rank: Int) -> Bool { @waits.get(rank) == @longest_wait }
-
 // How much less a rank has waited for a bye than whoever has waited longest.
 pub fn History.earliness(self, rank: Size) -> Cost {
   Cost.of(@longest_wait - lookup(@waits, rank)) else panic("no wait is longer than the longest")
 }
+
+// The claims are written in these terms.
+
+// Whether each count is that of the item at its rank.
+pub spec fn History.describes<T: Equal>(self, ranking: [T], earlier: [Round<T>]) -> Bool {
+  @has_waits(ranking, earlier)
+    and @counts_pairs(ranking, pairs_in(earlier))
+    and @has_costs(ranking, earlier)
+}
+
+spec fn History.has_waits<T: Equal>(self, ranking: [T], earlier: [Round<T>]) -> Bool {
+  @waits.size == ranking.size
+    and every rank, item in ranking { @waits[rank] == wait_of(item, earlier) }
+}
+
+spec fn History.counts_pairs<T: Equal>(self, ranking: [T], pairs: [Pair<T>]) -> Bool {
+  @sides.size == ranking.size
+    and (every rank, item in ranking { @sides[rank].lead == lead_of(item, pairs) })
+    and (every rank, item in ranking { @sides[rank].run == run_of(item, pairs) })
+    and (every a in 0..ranking.size, b in 0..ranking.size {
+      @times_met(a, b) == times_met(ranking[a], ranking[b], pairs)
+    })
+    and @meeting_count == pairs.count(pair => ranking.has(pair.first) and ranking.has(pair.second))
+}
+
+spec fn History.has_costs<T: Equal>(self, ranking: [T], earlier: [Round<T>]) -> Bool {
+  every a in 0..ranking.size, b in 0..ranking.size {
+    @repeat_cost(a, b) == @repeat_cost_of(ranking[a], ranking[b], earlier)
+      and (@repeat_cost(a, b) == 0) == (@times_met(a, b) == 0)
+  }
+}
+
+pub spec fn History.repeat_cost_of<T: Equal>(self, a: T, b: T, earlier: [Round<T>]) -> Int {
+  times_met(a, b, pairs_in(earlier))
+    + if is_back_to_back(a, b, earlier) { @back_to_back_cost() } else { 0 }
+}
+
+pub spec fn History.has_longest_wait(self, rank: Int) -> Bool { @waits.get(rank) == @longest_wait }
