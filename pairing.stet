@@ -12,7 +12,7 @@ import ./src/detours
 import ./src/event { Event, none_is_better }
 import ./src/history { History }
 import ./src/lists { lookup }
-import ./src/search { Choice }
+import ./src/seating { Choice, bench }
 import ./src/sides
 
 // Two items that meet, by the sides that they take, such as white and black, or host and guest.
@@ -360,7 +360,7 @@ fn with_sides(choices: [Choice], history: History, limits: SideLimits?) -> Round
   var round = Round<Size> { pairs: [] }
   for choice in choices {
     Choice { chooser, partner } = choice
-    if chooser == search.bench {
+    if chooser == bench {
       round.bye = partner
       continue
     }

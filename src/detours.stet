@@ -3,7 +3,7 @@
 import ../pairing { Detour, Reason, SideLimits }
 import ./history { History }
 import ./lists { lookup }
-import ./search { Choice, Seat }
+import ./seating { Choice, Seat, bench }
 
 // Returns a Detour for each pair that's more than `near` places apart, from the top down.
 pub fn explain<T: Copy + Owned>(
@@ -17,7 +17,7 @@ pub fn explain<T: Copy + Owned>(
   var detours = List<Detour<T>>(), taken_by = List<Seat?>.filled(ranking.size, none)
   for choice in choices {
     Choice { chooser, partner } = choice
-    if chooser != search.bench and partner - chooser > near {
+    if chooser != bench and partner - chooser > near {
       var passed_over = Map<Reason, Int>()
       for other in chooser + 1..partner {
         taker = lookup(taken_by, other)
@@ -47,11 +47,11 @@ fn reason(
   is_forbidden: fn(Size, Size) -> Bool,
   limits: SideLimits?,
 ) -> Reason {
-  require choice.chooser != search.bench
+  require choice.chooser != bench
 
   Choice { chooser, partner } = choice
   if taken_by is some(seat) {
-    return if seat == search.bench { :sitting_out } else { :taken }
+    return if seat == bench { :sitting_out } else { :taken }
   }
 
   if is_forbidden(chooser, other) { return :forbidden }

@@ -9,10 +9,12 @@ import ../pairing {
 }
 import ./amounts { Cost, checked_cost, scaled, total }
 import ./budget { Budget, Exhausted }
+import ./first_pass { gets_stuck, is_free, takes }
 import ./history { History }
 import ./lists { lookup }
 import ./prices { Prices, ends_of, no_way_is_below_the_floor, pair_price_basics, pairs_up }
-import ./search { Choice, Found, all_seats, gets_stuck, is_free, takes }
+import ./search { Found }
+import ./seating { Choice, all_seats, bench }
 
 // The caller's input, with its history counted up. The test for forbidden pairs is a closure, so
 // it's passed separately.
@@ -74,7 +76,7 @@ pub fn Event.keeps_apart(self, a: Int, b: Int, is_forbidden: pure fn(T, T) -> Bo
 // What a choice counts against a round, or none if it can't be made.
 fn Event.cost(self, choice: Choice, is_forbidden: pure fn(T, T) -> Bool) -> Cost? {
   claim if choice.partner < @ranking.size {
-    if choice.chooser == search.bench {
+    if choice.chooser == bench {
       result is some(cost)
         and cost == @cost_of_sitting_out(@ranking[choice.partner], @history.waits[choice.partner])
     } else if @may_meet(choice.chooser, choice.partner, is_forbidden) {
@@ -87,17 +89,17 @@ fn Event.cost(self, choice: Choice, is_forbidden: pure fn(T, T) -> Bool) -> Cost
 
   cost = try @cost_apart_from_sides(choice, is_forbidden)
   clashes =
-    choice.chooser != search.bench and @history.would_clash(choice.chooser, choice.partner, @limits)
+    choice.chooser != bench and @history.would_clash(choice.chooser, choice.partner, @limits)
   if clashes and @limits?.clashes == :refused { return none }
   @with_sparing(
     @with_clash(cost, clashes),
-    if choice.chooser == search.bench { choice.partner } else { none },
+    if choice.chooser == bench { choice.partner } else { none },
   )
 }
 
 fn Event.cost_apart_from_sides(self, choice: Choice, is_forbidden: pure fn(T, T) -> Bool) -> Cost? {
   Choice { chooser, partner } = choice
-  if chooser == search.bench { return @bye_cost(partner) }
+  if chooser == bench { return @bye_cost(partner) }
   if @keeps_apart(chooser, partner, is_forbidden) { return none }
   repeat_cost = @history.repeat_cost(chooser, partner)
   if repeat_cost == 0 or @repeats is :if_needed { repeat_cost } else { none }
@@ -193,7 +195,7 @@ pub fn Event.is_cheapest(
   cost = bye_cost + total(round.pairs, pair => @pair_cost(pair.first, pair.second))
   prove cost == @cost_of_ranks_apart_from_names(round)
   whole_cost = @with_sparing(checked_cost(cost), round.bye)
-  2 * whole_cost <= prices.floor(search.seats(@ranking.size))
+  2 * whole_cost <= prices.floor(seating.seats(@ranking.size))
     and @fit(prices, :as_they_are, is_forbidden)
 }
 
@@ -210,7 +212,7 @@ pub fn Event.is_impossible(self, prices: Prices, is_forbidden: pure fn(T, T) -> 
     }
   }
 
-  prices.floor(search.seats(@ranking.size)) > 0 and @fit(prices, :as_if_free, is_forbidden)
+  prices.floor(seating.seats(@ranking.size)) > 0 and @fit(prices, :as_if_free, is_forbidden)
 }
 
 // How the choices that can be made are counted.
@@ -224,7 +226,7 @@ fn Event.fit(
 ) -> Bool {
   claim if result { @prices_fit(prices, counting, is_forbidden) }
 
-  seats = search.seats(@ranking.size)
+  seats = seating.seats(@ranking.size)
   is_fit = prices.fit(seats, (a, b) => {
     cost = try @cost(Choice.of(a, b), is_forbidden)
     if counting is :as_if_free { 0 } else { cost }
@@ -240,8 +242,8 @@ fn Event.fit(
   prove every rank in 0..@ranking.size {
     if is_fit { @bye_fits(rank, prices, counting) }
   } by {
-    pair_price_basics(prices, search.bench, rank)
-    if @ranking.size % 2 == 1 { prove seats[0] == search.bench and seats[rank + 1] == rank }
+    pair_price_basics(prices, bench, rank)
+    if @ranking.size % 2 == 1 { prove seats[0] == bench and seats[rank + 1] == rank }
   }
 
   is_fit
@@ -293,7 +295,7 @@ spec fn Event.pair_fits(
 
 spec fn Event.bye_fits(self, rank: Size, prices: Prices, counting: Counting) -> Bool {
   @ranking.size % 2 == 0
-    or prices.of_pair(search.bench, rank)
+    or prices.of_pair(bench, rank)
       <= counting.in_halves(@cost_of_sitting_out(@ranking[rank], @history.waits[rank]))
 }
 

@@ -5,7 +5,7 @@
 import ./amounts { Amount, Cost, checked, checked_cost, scaled, total }
 import ./lists { lookup }
 import ./prices { Prices }
-import ./search { Choice, Seat, bench }
+import ./seating { Choice, Seat, bench }
 
 // A cost of 1 counts here as 2 * count, which leaves room below it for distances to break ties.
 pub type Shares { count: Size, amounts: List<Amount> }

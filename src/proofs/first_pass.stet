@@ -15,7 +15,7 @@ spec fn Event.knows_what_is_free(
     }
   })
     and every rank in 0..@ranking.size {
-      if is_free(search.bench, rank, cost) returns free { free == @is_free_bye(rank) }
+      if is_free(bench, rank, cost) returns free { free == @is_free_bye(rank) }
     }
 }
 
@@ -42,7 +42,7 @@ proof fn is_stuck_too<T: Key + Copy + Owned>(
     due = ranks.find_where(rank => event.is_free_bye(rank)) else 0
     gets_past_the_bye(ranks, due, cost)
     prove every bye in 0..ranking.size {
-      if takes(search.bench, ranks, bye, cost) and gets_stuck(ranks.without(bye), cost) {
+      if takes(bench, ranks, bye, cost) and gets_stuck(ranks.without(bye), cost) {
         is_next_to_sit_out(bye, ranking, earlier, names)
           and runs_out_of_partners(ranks.without(bye), ranking, earlier, is_forbidden, limits)
       }
@@ -58,10 +58,10 @@ proof fn is_stuck_too<T: Key + Copy + Owned>(
 // If any bye is free, the first pass only gets stuck after giving one.
 proof fn gets_past_the_bye(ranks: [Int], due: Int, cost: fn(Choice) -> Cost?) {
   require every rank in ranks { 0 <= rank <= Size.largest() }
-  require 0 <= due < ranks.size and gets_stuck([search.bench] + ranks, cost)
-  require if is_free(search.bench, ranks[due], cost) returns free { free }
+  require 0 <= due < ranks.size and gets_stuck([bench] + ranks, cost)
+  require if is_free(bench, ranks[due], cost) returns free { free }
   claim any bye in 0..ranks.size {
-    takes(search.bench, ranks, bye, cost) and gets_stuck(ranks.without(bye), cost)
+    takes(bench, ranks, bye, cost) and gets_stuck(ranks.without(bye), cost)
   }
 }
 

@@ -366,7 +366,7 @@ spec fn rank_pairs<T: Equal>(round: Round<T>, ranking: [T]) -> [(Int, Int)] {
 }
 
 spec fn bye_pair<T: Equal>(round: Round<T>, ranking: [T]) -> [(Int, Int)] {
-  if round.bye is some(item) { [(search.bench, rank_of(item, ranking))] } else { [] }
+  if round.bye is some(item) { [(bench, rank_of(item, ranking))] } else { [] }
 }
 
 spec fn ranks_in<T: Equal>(round: Round<T>, ranking: [T]) -> [Int] {
