@@ -1,7 +1,7 @@
 // Of all the cheapest ways to pair a line, picks the one in which each chooser in turn has its
 // nearest partner.
 
-import ./amounts { Amount, Cost, checked, checked_cost }
+import ./amounts { Cost, checked_cost }
 import ./budget { Budget }
 import ./prices { Prices }
 import ./seating { Choice, Seat, bench, choices, rearrange }
@@ -20,29 +20,20 @@ pub fn choose_nearest(
 
   // Each pair's excess is worked out once here, and once more when it's settled.
   budget.spend(line.size)
-  var shares = Shares.new(count, prices), excess_left: Amount = 0
-  for choice in choices(line) {
-    excess_left = checked(excess_left + shares.excess(choice, cost_of_made(choice, cost)))
-  }
-
+  var shares = Shares.new(count, prices, choices(line), pair => cost_of_made(pair, cost))
   for at in 0..line.size by 2 {
     edit rest = line[at..]
-    hope = nearest_hope(rest, count, choice => {
-      shares.least_excess(choice) <= excess_left
-        and cost(choice) is some(amount)
-        and shares.excess(choice, amount) <= excess_left
-    }, edit budget)
-
-    var found = Prices {}
+    hope = nearest_hope(rest, count, choice => shares.can_afford(choice, cost), edit budget)
     if hope is some(position) and not trade_partners(edit rest, position, cost, edit budget) {
-      found = search_nearest(edit rest, position, count, choice => {
+      excess_prices = search_nearest(edit rest, position, count, choice => {
         shares.excess(choice, try cost(choice))
       }, edit budget)
+
+      shares.learn(excess_prices, Choice.of(rest[0], rest[1]))
     }
 
     made = Choice.of(rest[0], rest[1])
-    paid = shares.excess(made, cost_of_made(made, cost))
-    excess_left = checked(excess_left - paid - shares.learn(found, made))
+    shares.settle(made, cost_of_made(made, cost))
   }
 }
 
@@ -83,8 +74,11 @@ fn trade_partners(
   require line.size % 2 == 0 and 2 <= position < line.size
 
   budget.spend(4)
+
+  // The seat that's wanted may be either one of the pair at `start`.
   start = position - position % 2
-  (wanted, its_partner) = (line[position], line[2 * start + 1 - position])
+  wanted = line[position]
+  its_partner = if position == start { line[start + 1] } else { line[start] }
   first = Choice.of(line[0], wanted)
   second = Choice.of(line[1], its_partner)
   before = cost_of_made(Choice.of(line[0], line[1]), cost)

@@ -54,17 +54,15 @@ pub fn Prices.add_blossom(edit self, take inside: Set<Int>, price: Cost, count: 
   if nodes.size > 1 { @blossoms.push(Frozen.of(Blossom { nodes, price })) }
 }
 
-// Each node's price, less those of the blossoms that hold it. If the prices fit, no pair's two
-// shares add up to more than its cost. A node that isn't here has a share of 0.
-pub fn Prices.shares(self) -> Map<Int, Amount> {
-  var shares = copy @nodes
+// Each node's price, less those of the blossoms that hold it. No pair's price is below the sum of
+// its two net prices. A node that isn't here has a net price of 0.
+pub fn Prices.net_prices(self) -> Map<Int, Amount> {
+  var net = copy @nodes
   for blossom in @blossoms {
-    for node in blossom.nodes {
-      shares[node] = checked((shares.get(node) else 0) - blossom.price)
-    }
+    for node in blossom.nodes { net[node] = checked((net.get(node) else 0) - blossom.price) }
   }
 
-  shares
+  net
 }
 
 pub fn Prices.floor(self, nodes: [Int]) -> i128 {
