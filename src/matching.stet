@@ -40,35 +40,44 @@ type Scan { from: Size, soonest: Amount? = none }
 // blossom has a price of 0.
 type Alarm { node: Size, at: Amount }
 
+// What only lasts while one root looks for a mate.
+type Tree {
+  nodes: List<Size> = [],
+  // How far its prices have moved.
+  moved: Amount = 0,
+  alarms: Heap<Alarm> = Heap(),
+  // These have only looked at the single nodes so far.
+  open_scans: Deque<Scan> = Deque(),
+  // One node from each even group in which a scan has finished.
+  finished_groups: List<Size> = [],
+  // The nodes that were taken out of the matcher's `matched` on turning out to be in the tree.
+  set_aside: List<Size> = [],
+}
+
 type Matcher {
   mates: List<Size?>,
   // The single nodes, apart from the root. The last is the next root.
   singles: List<Size> = [],
-  blossoms: Blossoms,
-  // The nodes of the tree.
-  tree: List<Size> = [],
-  // How far the tree's prices have moved.
-  moved: Amount = 0,
-  alarms: Heap<Alarm> = Heap(),
-  // These have only looked at the single nodes so far.
-  scans: Deque<Scan> = Deque(),
-  // A node from each even group that has had a scan.
-  scanned: List<Size> = [],
   // The matched nodes, in the order that they'll be tried. Each tree goes on from where the last
-  // one stopped. One that turns out to be in the tree is set aside until that's cleared.
+  // one stopped.
   matched: Deque<Size> = Deque(),
-  set_aside: List<Size> = [],
+  blossoms: Blossoms,
+  tree: Tree = Tree {},
 }
   // Every node that's named exists.
   claim @blossoms.node_count() == @mates.size and are_within(@mates)
   claim every node in @singles { node < @mates.size }
-  claim every node in @tree { node < @mates.size }
-  claim every alarm in @alarms.items() { alarm.node < @mates.size }
-  claim every scan in @scans { scan.from < @mates.size }
-  claim every node in @scanned { node < @mates.size }
   claim every node in @matched { node < @mates.size }
-  claim every node in @set_aside { node < @mates.size }
+  claim @tree.is_within(@mates.size)
   claim every method { @mates.size == (old self).mates.size }
+
+spec fn Tree.is_within(self, node_count: Int) -> Bool {
+  (every node in @nodes { node < node_count })
+    and (every alarm in @alarms.items() { alarm.node < node_count })
+    and (every scan in @open_scans { scan.from < node_count })
+    and (every node in @finished_groups { node < node_count })
+    and every node in @set_aside { node < node_count }
+}
 
 // `cost` is the same in either order, and is none for a pair that can't be made. The search starts
 // by pairing 0 with 1, 2 with 3 and so on wherever that's free, so it's quick if most of those can
@@ -102,7 +111,7 @@ pub fn cheapest(count: Size, cost: fn(Size, Size) -> Cost?, edit budget: Budget)
       :stuck => {
         // The prices could move this way forever, so the move itself shows that there's no answer.
         matcher.blossoms.clear_prices()
-        matcher.moved = 1
+        matcher.tree.moved = 1
         matcher.clear_tree()
         return Matching { mates: none, prices: matcher.blossoms.prices() }
       }
@@ -135,14 +144,14 @@ fn Matcher.grow_tree(
   claim if succeeds and result is :reached(link) { link.is_within(@mates.size) }
 
   @add_group(@blossoms.top(root), :root, edit budget)
-  var evens = copy @tree
+  var evens = copy @tree.nodes
   loop {
     decreases budget.left
 
     budget.spend(1)
     if @grow_from(evens, cost, edit budget) is some(link) { return :reached(link) }
-    alarm = @alarms.pop(is_sooner) else return :stuck
-    @moved = alarm.at
+    alarm = @tree.alarms.pop(is_sooner) else return :stuck
+    @tree.moved = alarm.at
     if @blossoms.place(alarm.node) is :odd(_) { return :opened }
     evens = [alarm.node]
   }
@@ -163,14 +172,14 @@ fn Matcher.grow_from(
   claim if succeeds and result is some(link) { link.is_within(@mates.size) }
 
   if @start_scans(evens, cost, edit budget) is some(link) { return link }
-  while @scans.pop_front() is some(next) {
+  while @tree.open_scans.pop_front() is some(next) {
     decreases budget.left
 
     budget.spend(1)
     var scan = copy next
     if @add_branches(edit scan, cost, edit budget) is some(link) { return link }
     if @close_rings(edit scan, cost, edit budget) is some(link) { return link }
-    if scan.soonest is some(at) { @alarms.push(Alarm { node: scan.from, at }, is_sooner) }
+    if scan.soonest is some(at) { @tree.alarms.push(Alarm { node: scan.from, at }, is_sooner) }
   }
 
   none
@@ -192,10 +201,10 @@ fn Matcher.start_scans(
     var scan = Scan { from }
     for to in reverse @singles {
       budget.spend(1)
-      if scan.is_tight(@slack(from, to, cost), @moved) { return Link { from, to } }
+      if scan.is_tight(@slack(from, to, cost), @tree.moved) { return Link { from, to } }
     }
 
-    @scans.push_back(scan)
+    @tree.open_scans.push_back(scan)
   }
 
   none
@@ -217,12 +226,12 @@ fn Matcher.add_branches(
     budget.spend(1)
     to = @matched.pop_front() else panic("each node is tried once")
     if @blossoms.place(to) is not :outside {
-      @set_aside.push(to)
+      @tree.set_aside.push(to)
       continue
     }
 
     @matched.push_back(to)
-    if not scan.is_tight(@slack(from, to, cost), @moved) { continue }
+    if not scan.is_tight(@slack(from, to, cost), @tree.moved) { continue }
     evens = @add_branch(Link { from, to }, edit budget)
     if @start_scans(evens, cost, edit budget) is some(link) { return link }
   }
@@ -230,8 +239,9 @@ fn Matcher.add_branches(
   none
 }
 
-// Follows the tight edges to other even groups. It leaves out those that have yet to have a scan,
-// since that will find them from the other end.
+// Finishes a scan by following the tight edges to other even groups, each of which closes a ring.
+// It leaves out the groups that have yet to finish a scan, since that will find them from the other
+// end.
 fn Matcher.close_rings(
   edit self,
   edit scan: Scan,
@@ -243,25 +253,41 @@ fn Matcher.close_rings(
   claim if succeeds and result is some(link) { link.is_within(@mates.size) }
 
   from = scan.from
-  others = @scanned.take()
-  var is_listed = false
-  for at, other in others {
-    top = @blossoms.top(other)
-    if top == @blossoms.top(from) {
+  finished = @tree.finished_groups.take()
+  var is_any_in_own_group = false
+  for at, other in finished {
+    group = @blossoms.top(other)
+    if group == @blossoms.top(from) {
       budget.spend(1)
-      is_listed = true
+      is_any_in_own_group = true
       continue
     }
 
-    nodes = if top == other { others[at..=at] } else { @blossoms.group(top).nodes[..] }
+    // A group that's a lone node has a list of just that node. Not fetching it is only for speed,
+    // and saves a tenth of the time in the benchmark's largest club.
+    nodes = if group == other { finished[at..=at] } else { @blossoms.group(group).nodes[..] }
     to = @first_tight_even(edit scan, nodes, cost, edit budget) else continue
-    is_listed = true
-    evens = @blossoms.shrink(Link { from, to }, @moved, edit budget)
+    evens = @blossoms.shrink(Link { from, to }, @tree.moved, edit budget)
+    is_any_in_own_group = true
     if @start_scans(evens, cost, edit budget) is some(link) { return link }
   }
 
-  @list_scanned(from, others, is_listed)
+  // Each group is listed once, so `from` takes the place of any others that are now in its own.
+  @tree.finished_groups = if is_any_in_own_group {
+    @outside_group_of(from, finished)
+  } else {
+    finished
+  }
+
+  @tree.finished_groups.push(from)
   none
+}
+
+fn Matcher.outside_group_of(self, node: Size, others: [Size]) -> List<Size> {
+  proved require node < @mates.size and others.all(other => other < @mates.size)
+  claim result.all(other => other < @mates.size)
+
+  others.filter(other => @blossoms.top(other) != @blossoms.top(node))
 }
 
 fn Matcher.first_tight_even(
@@ -279,23 +305,12 @@ fn Matcher.first_tight_even(
     budget.spend(1)
 
     // Both ends rise. All the prices in a tree have the same parity, so halving is exact.
-    if scan.is_tight(@slack(scan.from, node, cost).map(slack => slack / 2), @moved) { return node }
+    if scan.is_tight(@slack(scan.from, node, cost).map(slack => slack / 2), @tree.moved) {
+      return node
+    }
   }
 
   none
-}
-
-// Lists a node's group as scanned, in place of any of the others that it holds.
-fn Matcher.list_scanned(edit self, node: Size, take others: List<Size>, holds_any: Bool) {
-  proved require node < @mates.size and others.all(other => other < @mates.size)
-
-  @scanned = if holds_any {
-    others.filter(other => @blossoms.top(other) != @blossoms.top(node))
-  } else {
-    others
-  }
-
-  @scanned.push(node)
 }
 
 // Whether an edge is tight, given how far the prices have to move for that. If it isn't, the scan
@@ -322,7 +337,7 @@ fn Matcher.add_branch(edit self, link: Link, edit budget: Budget) -> List<Size> 
   @add_group(target, :odd(link.reversed()), edit budget)
   @add_group(@blossoms.top(mate), :even(Link { from: mate, to: base }), edit budget)
   if target != base {
-    @alarms.push(Alarm { node: base, at: @blossoms.group(target).price }, is_sooner)
+    @tree.alarms.push(Alarm { node: base, at: @blossoms.group(target).price }, is_sooner)
   }
 
   @blossoms.group(@blossoms.top(mate)).nodes
@@ -336,8 +351,8 @@ fn Matcher.add_group(edit self, id: Size, place: Place, edit budget: Budget) {
   claim @blossoms.groups.size == old @blossoms.groups.size
 
   budget.spend(@blossoms.group(id).nodes.size)
-  @tree.extend(@blossoms.group(id).nodes)
-  @blossoms.enter_tree(id, place, @moved)
+  @tree.nodes.extend(@blossoms.group(id).nodes)
+  @blossoms.enter_tree(id, place, @tree.moved)
 }
 
 // Flips the path from the root to a single node, which `last` leads to, so that both are matched.
@@ -366,14 +381,14 @@ fn Matcher.flip_path(edit self, root: Size, last: Link) {
 
 // Stores the prices that the tree has moved to, and takes everything out of it.
 fn Matcher.clear_tree(edit self) {
-  for node in @tree.take() {
+  for node in @tree.nodes.take() {
     if @blossoms.place(node) is :outside { continue }
-    @blossoms.leave_tree(@blossoms.top(node), @moved)
+    @blossoms.leave_tree(@blossoms.top(node), @tree.moved)
   }
 
-  for node in @set_aside.take() { @matched.push_back(node) }
-  @moved = 0
-  @alarms.clear()
-  @scans.clear()
-  @scanned.clear()
+  for node in @tree.set_aside.take() { @matched.push_back(node) }
+  @tree.moved = 0
+  @tree.alarms.clear()
+  @tree.open_scans.clear()
+  @tree.finished_groups.clear()
 }
