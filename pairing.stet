@@ -335,16 +335,13 @@ pub fn next_round<T: Key + Copy + Owned>(
   }
 
   proof check.repeats_nothing(round, earlier)
-  prove event.cost_of_round(round) == event.cost_of_ranks(round_of_ranks)
-  proof none_is_better(event, round, found.prices, is_forbidden)
+  proof none_is_better(event, round, round_of_ranks, found.prices, is_forbidden)
   proof all_stay_within(round, ranking, earlier, options.side_limits)
   proof misses_go_by_item(round_of_ranks.pairs, round.pairs, event)
 
   Pairing {
     round,
-    detours: detours.explain(choices, ranking, event.history, (a, b) => {
-      event.keeps_apart(a, b, is_forbidden)
-    }, options.side_limits, options.near),
+    detours: detours.explain(choices, event, is_forbidden, options.near),
     missed_out: misses_in(round_of_ranks, event),
   }
 }

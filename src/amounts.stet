@@ -1,5 +1,5 @@
-// The numbers that the search weighs rounds by. A cost can be the product of five counts (rounds
-// twice, meetings, pairs and items), which may not fit an Int.
+// The numbers that the search weighs rounds by. A cost is the product of several counts, as
+// costs.stet shows, which may not fit an Int.
 
 // This leaves room in an i128 to add up a few amounts.
 const limit: i128 = i128(1) << 124
@@ -20,13 +20,12 @@ pub fn checked_cost(number: i128?) -> Cost {
   Cost.of(checked(number)) else panic("no cost is negative")
 }
 
-// Returns cost * factor + extra. This is in the search's inner loop, so the usual cost skips the
-// checks.
-pub fn scaled(cost: Cost, factor: Size, extra: Size) -> Cost {
-  claim result == cost * factor + extra
+// Returns cost * factor. This is in the search's inner loop, so the usual cost skips the checks.
+pub fn scaled(cost: Cost, factor: Size) -> Cost {
+  claim result == cost * factor
 
-  if Size.of(cost) is some(small) { return i128(small) * factor + extra }
-  checked_cost(cost.checked_mul(factor)?.checked_add(extra))
+  if Size.of(cost) is some(small) { return i128(small) * factor }
+  checked_cost(cost.checked_mul(factor))
 }
 
 pub fn total<T>(items: [T], amount_of: fn(T) -> Amount) -> Amount {

@@ -1,19 +1,18 @@
 // Explains the pairs that are far apart in rank.
 
-import ../pairing { Detour, Reason, SideLimits }
-import ./history { History }
+import ../pairing { Detour, Reason }
+import ./event { Event }
 import ./lists { lookup }
 import ./seating { Choice, Seat, bench }
 
 // Returns a Detour for each pair that's more than `near` places apart, from the top down.
-pub fn explain<T: Copy + Owned>(
+pub fn explain<T: Key + Copy + Owned>(
   choices: [Choice],
-  ranking: [T],
-  history: History,
-  is_forbidden: fn(Size, Size) -> Bool,
-  limits: SideLimits?,
+  event: Event<T>,
+  is_forbidden: pure fn(T, T) -> Bool,
   near: Size,
 ) -> List<Detour<T>> {
+  ranking = event.ranking
   var detours = List<Detour<T>>(), taken_by = List<Seat?>.filled(ranking.size, none)
   for choice in choices {
     Choice { chooser, partner } = choice
@@ -21,7 +20,7 @@ pub fn explain<T: Copy + Owned>(
       var passed_over = Map<Reason, Int>()
       for other in chooser + 1..partner {
         taker = lookup(taken_by, other)
-        passed_over.increment(reason(choice, other, taker, history, is_forbidden, limits))
+        passed_over.increment(reason(choice, other, taker, event, is_forbidden))
       }
 
       detours.push(Detour {
@@ -39,13 +38,12 @@ pub fn explain<T: Copy + Owned>(
 }
 
 // Why a chooser went past `other`, who was nearer.
-fn reason(
+fn reason<T: Key + Copy + Owned>(
   choice: Choice,
   other: Size,
   taken_by: Seat?,
-  history: History,
-  is_forbidden: fn(Size, Size) -> Bool,
-  limits: SideLimits?,
+  event: Event<T>,
+  is_forbidden: pure fn(T, T) -> Bool,
 ) -> Reason {
   require choice.chooser != bench
 
@@ -54,8 +52,11 @@ fn reason(
     return if seat == bench { :sitting_out } else { :taken }
   }
 
-  if is_forbidden(chooser, other) { return :forbidden }
-  extra_repeat_cost = history.repeat_cost(chooser, other) - history.repeat_cost(chooser, partner)
+  if event.keeps_apart(chooser, other, is_forbidden) { return :forbidden }
+
+  Event { history, weights, limits, .. } = event
+  extra_repeat_cost = weights.of_pair(history.meetings_of(chooser, other), clashes: false)
+    - weights.of_pair(history.meetings_of(chooser, partner), clashes: false)
   if extra_repeat_cost > 0 { return :met_before }
   if history.would_clash(chooser, other, limits) {
     if limits?.clashes == :refused { return :same_side }

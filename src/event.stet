@@ -2,13 +2,15 @@
 
 part proofs/first_pass, proofs/rounds
 
+import hint
 import ../pairing {
   Pair, Problem, Repeats, Round, SideLimits, is_back_to_back, is_clash, is_distinct,
   is_next_to_sit_out, is_well_formed, may_meet_anew, needs_backing_up, pairs_in,
   runs_out_of_partners, times_met, wait_of,
 }
-import ./amounts { Cost, checked_cost, scaled, total }
+import ./amounts { Cost, total }
 import ./budget { Budget, Exhausted }
+import ./costs { Drawbacks, Most, Weights, cheaper_is_no_worse, weights_add_up }
 import ./first_pass { gets_stuck, is_free, takes }
 import ./history { History }
 import ./lists { lookup }
@@ -23,49 +25,70 @@ pub type Event<T: Key + Copy + Owned> {
   pub readonly earlier: [Round<T>],
   pub readonly repeats: Repeats,
   pub readonly limits: SideLimits?,
+  pub readonly spared: [T],
   pub readonly history: History,
-  pub readonly names: [T],
-  // The names, or nothing if they can make no difference.
-  pub readonly spared: Set<T>,
+  // All the spared items, or none of them if sparing can make no difference.
+  worth_sparing: Set<T>,
+  pub readonly weights: Weights,
 }
   claim is_well_formed(@ranking, @earlier) and @history.describes(@ranking, @earlier)
   claim @ranking.is_empty() or @history.waits.has(@history.longest_wait)
-  claim stands_for(@spared, @names, @ranking, @history)
+  claim stands_for(@worth_sparing, @spared, @ranking, @history)
+  claim @weights.most == most_drawbacks(@ranking.size, @history, @limits, @worth_sparing)
 
 pub fn Event.new(
   ranking: [T],
   earlier: [Round<T>],
   repeats: Repeats,
   limits: SideLimits? = none,
-  names: [T] = [],
+  spared: [T] = [],
 ) -> Event<T> fails Problem {
   history = History.of(ranking, earlier)
-  spared = to_spare(names, ranking, history)
-  Event { ranking, earlier, repeats, limits, history, names, spared }
+  worth_sparing = those_worth_sparing(spared, ranking, history)
+  weights = Weights(most_drawbacks(ranking.size, history, limits, worth_sparing))
+  Event { ranking, earlier, repeats, limits, spared, history, worth_sparing, weights }
 }
 
-// Names only decide between items that have waited equally long, and only the longest wait can be
-// shared. So unless some who are due the bye are named and some aren't, the names are dropped. That
-// way there's always a bye that costs nothing, for the first pass to give.
-fn to_spare<T: Key + Copy + Owned>(names: [T], ranking: [T], history: History) -> Set<T> {
-  claim stands_for(result, names, ranking, history)
+// Sparing only decides between items that have waited equally long, and only the longest wait can
+// be shared. So it's only worth it if some who are due the bye are spared and some aren't. That way
+// there's always a bye that costs nothing, for the first pass to give.
+fn those_worth_sparing<T: Key + Copy + Owned>(
+  spared: [T],
+  ranking: [T],
+  history: History,
+) -> Set<T> {
+  claim stands_for(result, spared, ranking, history)
 
-  if names.is_empty() or ranking.size % 2 == 0 { return Set() }
+  if spared.is_empty() or ranking.size % 2 == 0 { return Set() }
 
-  named = Set.of(names)
-  var is_named_due = false, is_other_due = false
+  all_spared = Set.of(spared)
+  var is_spared_due = false, is_other_due = false
   for rank, item in ranking {
-    invariant is_named_due
-      == any done in 0..rank { history.has_longest_wait(done) and names.has(ranking[done]) }
+    invariant is_spared_due
+      == any done in 0..rank { history.has_longest_wait(done) and spared.has(ranking[done]) }
     invariant is_other_due == any done in 0..rank {
-      history.has_longest_wait(done) and not names.has(ranking[done])
+      history.has_longest_wait(done) and not spared.has(ranking[done])
     }
 
     if history.earliness(rank) > 0 { continue }
-    if named.has(item) { is_named_due = true } else { is_other_due = true }
+    if all_spared.has(item) { is_spared_due = true } else { is_other_due = true }
   }
 
-  if is_named_due and is_other_due { named } else { Set() }
+  if is_spared_due and is_other_due { all_spared } else { Set() }
+}
+
+fn most_drawbacks<T: Key>(
+  item_count: Size,
+  history: History,
+  limits: SideLimits?,
+  worth_sparing: Set<T>,
+) -> Most {
+  Most {
+    back_to_back: item_count / 2,
+    meetings: history.meeting_count,
+    clashes: if limits?.clashes == :if_needed { item_count / 2 } else { 0 },
+    spared_byes: if worth_sparing.is_empty() { 0 } else { 1 },
+  }
 }
 
 pub fn Event.keeps_apart(self, a: Int, b: Int, is_forbidden: pure fn(T, T) -> Bool) -> Bool {
@@ -74,87 +97,64 @@ pub fn Event.keeps_apart(self, a: Int, b: Int, is_forbidden: pure fn(T, T) -> Bo
 }
 
 // What a choice counts against a round, or none if it can't be made.
-fn Event.cost(self, choice: Choice, is_forbidden: pure fn(T, T) -> Bool) -> Cost? {
-  claim if choice.partner < @ranking.size {
-    if choice.chooser == bench {
-      result is some(cost)
-        and cost == @cost_of_sitting_out(@ranking[choice.partner], @history.waits[choice.partner])
-    } else if @may_meet(choice.chooser, choice.partner, is_forbidden) {
-      result is some(cost)
-        and cost == @cost_of_pair(choice.chooser, choice.partner) * @above_sparing()
-    } else {
-      result is none
-    }
+fn Event.cost_of_choice(self, choice: Choice, is_forbidden: pure fn(T, T) -> Bool) -> Cost? {
+  claim @is_cost_of(choice, result, is_forbidden)
+
+  Choice { chooser, partner } = choice
+  if chooser == bench { return @cost_of_bye(partner) }
+  if @keeps_apart(chooser, partner, is_forbidden) { return none }
+  met = @history.meetings_of(chooser, partner)
+  if met.count > 0 and @repeats is :refused { return none }
+  clashes = @history.would_clash(chooser, partner, @limits)
+  if clashes and @limits?.clashes == :refused { return none }
+  @weights.of_pair(met, clashes)
+}
+
+// This is only for speed. The search's inner loop is built twice, so that a call without side
+// limits pays nothing for them.
+fn Event.quick_cost_of_choice(self, choice: Choice, is_forbidden: pure fn(T, T) -> Bool) -> Cost? {
+  claim if @limits is none { @is_cost_of(choice, result, is_forbidden) }
+
+  hint.no_inline()  // Inlined, it slows down the events in which most pairs are forbidden.
+  Choice { chooser, partner } = choice
+  if chooser == bench { return @cost_of_choice(choice, is_forbidden) }
+  if @keeps_apart(chooser, partner, is_forbidden) { return none }
+  met = @history.meetings_of(chooser, partner)
+  if met.count == 0 { return 0 }
+  if @repeats is :refused { return none }
+  @weights.of_pair(met, clashes: false)
+}
+
+fn Event.cost_of_bye(self, rank: Size) -> Cost {
+  claim result == @weights.weigh(@drawbacks_of_bye(rank))
+
+  @weights.of_bye(@history.earliness(rank), @worth_sparing.has(lookup(@ranking, rank)))
+}
+
+fn Event.cost_of_pair(self, a: Size, b: Size) -> Cost {
+  claim if a < @ranking.size and b < @ranking.size {
+    result == @weights.weigh(@drawbacks_of_pair(a, b))
   }
 
-  cost = try @cost_apart_from_sides(choice, is_forbidden)
-  clashes =
-    choice.chooser != bench and @history.would_clash(choice.chooser, choice.partner, @limits)
-  if clashes and @limits?.clashes == :refused { return none }
-  @with_sparing(
-    @with_clash(cost, clashes),
-    if choice.chooser == bench { choice.partner } else { none },
-  )
+  @weights.of_pair(@history.meetings_of(a, b), @history.would_clash(a, b, @limits))
 }
-
-fn Event.cost_apart_from_sides(self, choice: Choice, is_forbidden: pure fn(T, T) -> Bool) -> Cost? {
-  Choice { chooser, partner } = choice
-  if chooser == bench { return @bye_cost(partner) }
-  if @keeps_apart(chooser, partner, is_forbidden) { return none }
-  repeat_cost = @history.repeat_cost(chooser, partner)
-  if repeat_cost == 0 or @repeats is :if_needed { repeat_cost } else { none }
-}
-
-// A bye that's at all early outweighs all the repeats that a round could have.
-fn Event.bye_cost(self, rank: Size) -> Cost {
-  checked_cost(@history.earliness(rank).checked_mul(@above_all_repeats()))
-}
-
-fn Event.pair_cost(self, a: Size, b: Size) -> Cost {
-  claim result == @cost_of_pair(a, b)
-
-  @with_clash(@history.repeat_cost(a, b), @history.would_clash(a, b, @limits))
-}
-
-// A clash costs 1, and any other cost is scaled to outweigh all the clashes that a round could
-// have.
-fn Event.with_clash(self, cost: Cost, clashes: Bool) -> Cost {
-  scaled(cost, @above_all_clashes(), if clashes { 1 } else { 0 })
-}
-
-fn Event.above_all_clashes(self) -> Size {
-  if @limits?.clashes == :if_needed { @ranking.size / 2 + 1 } else { 1 }
-}
-
-// A spared item's bye costs 1, and any other cost is doubled to outweigh that.
-fn Event.with_sparing(self, cost: Cost, bye: Size?) -> Cost {
-  claim result == cost * @above_sparing() + @cost_of_not_sparing_rank(bye)
-
-  if @spared.is_empty() { return cost }
-  scaled(cost, 2, if bye is some(rank) and @spared.has(lookup(@ranking, rank)) { 1 } else { 0 })
-}
-
-// This is more than a round's repeats can cost, even if they're all back to back.
-fn Event.above_all_repeats(self) -> i128 { (@ranking.size / 2 + 1) * @history.back_to_back_cost() }
 
 pub fn Event.pair_up(self, is_forbidden: pure fn(T, T) -> Bool, work_budget: Size) -> Found
     fails Problem {
   claim if fails problem {
     problem is :out_of_budget
-      and needs_backing_up(@ranking, @earlier, is_forbidden, @limits, @names)
+      and needs_backing_up(@ranking, @earlier, is_forbidden, @limits, @spared)
   }
 
-  // The search's inner loop is built twice, so that a call without limits or names pays nothing
-  // for them.
-  if @limits is none and @spared.is_empty() {
+  if @limits is none {
     return @pair_up_by(
-      choice => @cost_apart_from_sides(choice, is_forbidden),
+      choice => @quick_cost_of_choice(choice, is_forbidden),
       is_forbidden,
       work_budget,
     )
   }
 
-  @pair_up_by(choice => @cost(choice, is_forbidden), is_forbidden, work_budget)
+  @pair_up_by(choice => @cost_of_choice(choice, is_forbidden), is_forbidden, work_budget)
 }
 
 // This is a function of its own so that the proof has a name for `cost`.
@@ -166,7 +166,7 @@ fn Event.pair_up_by(
 ) -> Found fails Problem {
   claim if fails problem { problem is :out_of_budget }
   claim if fails and @knows_what_is_free(cost, is_forbidden) {
-    needs_backing_up(@ranking, @earlier, is_forbidden, @limits, @names)
+    needs_backing_up(@ranking, @earlier, is_forbidden, @limits, @spared)
   } by {
     is_stuck_too(self, cost, is_forbidden)
   }
@@ -187,15 +187,18 @@ pub fn Event.is_cheapest(
   prices: Prices,
   is_forbidden: pure fn(T, T) -> Bool,
 ) -> Bool {
-  claim if result {
-    @prices_fit(prices, :as_they_are, is_forbidden) and 2 * @cost_of_ranks(round) <= @floor(prices)
+  spec has_ranks = every pair in round.pairs {
+    pair.first < @ranking.size and pair.second < @ranking.size
   }
 
-  bye_cost = if round.bye is some(rank) { @with_clash(@bye_cost(rank), false) } else { 0 }
-  cost = bye_cost + total(round.pairs, pair => @pair_cost(pair.first, pair.second))
-  prove cost == @cost_of_ranks_apart_from_names(round)
-  whole_cost = @with_sparing(checked_cost(cost), round.bye)
-  2 * whole_cost <= prices.floor(seating.seats(@ranking.size))
+  claim if result and has_ranks {
+    @prices_fit(prices, :as_they_are, is_forbidden) and 2 * @exact_cost(round) <= @floor(prices)
+  }
+
+  cost = total(round.pairs, pair => @cost_of_pair(pair.first, pair.second))
+    + if round.bye is some(rank) { @cost_of_bye(rank) } else { 0 }
+  prove if has_ranks { cost == @exact_cost(round) }
+  2 * cost <= prices.floor(seating.seats(@ranking.size))
     and @fit(prices, :as_they_are, is_forbidden)
 }
 
@@ -228,7 +231,7 @@ fn Event.fit(
 
   seats = seating.seats(@ranking.size)
   is_fit = prices.fit(seats, (a, b) => {
-    cost = try @cost(Choice.of(a, b), is_forbidden)
+    cost = try @cost_of_choice(Choice.of(a, b), is_forbidden)
     if counting is :as_if_free { 0 } else { cost }
   })
 
@@ -251,19 +254,62 @@ fn Event.fit(
 
 // The claims are written in these terms.
 
-// Whether `spared` has just the names, and leaves out someone who's due the bye. Or else it's
-// empty, and there's no bye, or all who are due it are named or none are.
-spec fn stands_for<T: Key>(spared: Set<T>, names: [T], ranking: [T], history: History) -> Bool {
-  if spared.is_empty() {
+spec fn Event.drawbacks_of_pair(self, a: Int, b: Int) -> Drawbacks {
+  first = @ranking.get(a) else return Drawbacks {}
+  second = @ranking.get(b) else return Drawbacks {}
+  Drawbacks.of_pair(
+    is_back_to_back(first, second, @earlier),
+    times_met(first, second, pairs_in(@earlier)),
+    is_clash(first, second, @earlier, @limits),
+  )
+}
+
+spec fn Event.drawbacks_of_bye(self, rank: Int) -> Drawbacks {
+  item = @ranking.get(rank) else return Drawbacks {}
+  Drawbacks.of_bye(@history.longest_wait - wait_of(item, @earlier), @worth_sparing.has(item))
+}
+
+spec fn Event.is_cost_of(
+  self,
+  choice: Choice,
+  cost: Cost?,
+  is_forbidden: pure fn(T, T) -> Bool,
+) -> Bool {
+  Choice { chooser, partner } = choice
+  if partner >= @ranking.size { return true }
+  if chooser != bench and not @may_meet(chooser, partner, is_forbidden) { return cost is none }
+  drawbacks = if chooser == bench {
+    @drawbacks_of_bye(partner)
+  } else {
+    @drawbacks_of_pair(chooser, partner)
+  }
+
+  cost is some(amount) and amount == @weights.weigh(drawbacks)
+}
+
+pub spec fn Event.exact_cost(self, round: Round<Size>) -> Int {
+  round.pairs.sum(pair => @weights.weigh(@drawbacks_of_pair(pair.first, pair.second)))
+    + if round.bye is some(rank) { @weights.weigh(@drawbacks_of_bye(rank)) } else { 0 }
+}
+
+// Whether `worth_sparing` has just the spared items, and leaves out someone who's due the bye. Or
+// else it's empty, and there's no bye, or all who are due it are spared or none are.
+spec fn stands_for<T: Key>(
+  worth_sparing: Set<T>,
+  spared: [T],
+  ranking: [T],
+  history: History,
+) -> Bool {
+  if worth_sparing.is_empty() {
     ranking.size % 2 == 0 or every a in 0..ranking.size, b in 0..ranking.size {
       if history.has_longest_wait(a) and history.has_longest_wait(b) {
-        names.has(ranking[a]) == names.has(ranking[b])
+        spared.has(ranking[a]) == spared.has(ranking[b])
       }
     }
   } else {
-    (every item in ranking { spared.has(item) == names.has(item) })
+    (every item in ranking { worth_sparing.has(item) == spared.has(item) })
       and any rank in 0..ranking.size {
-        history.has_longest_wait(rank) and not names.has(ranking[rank])
+        history.has_longest_wait(rank) and not spared.has(ranking[rank])
       }
   }
 }
@@ -289,14 +335,13 @@ spec fn Event.pair_fits(
   is_forbidden: pure fn(T, T) -> Bool,
 ) -> Bool {
   a == b
-    or prices.of_pair(a, b) <= counting.in_halves(@cost_of_pair(a, b) * @above_sparing())
+    or prices.of_pair(a, b) <= counting.in_halves(@weights.weigh(@drawbacks_of_pair(a, b)))
     or not @may_meet(a, b, is_forbidden)
 }
 
 spec fn Event.bye_fits(self, rank: Size, prices: Prices, counting: Counting) -> Bool {
   @ranking.size % 2 == 0
-    or prices.of_pair(bench, rank)
-      <= counting.in_halves(@cost_of_sitting_out(@ranking[rank], @history.waits[rank]))
+    or prices.of_pair(bench, rank) <= counting.in_halves(@weights.weigh(@drawbacks_of_bye(rank)))
 }
 
 spec fn Counting.in_halves(self, cost: Int) -> Int {
@@ -313,74 +358,6 @@ spec fn Event.may_meet(self, a: Size, b: Size, is_forbidden: pure fn(T, T) -> Bo
     and not is_forbidden(@ranking[a], @ranking[b])
     and not is_forbidden(@ranking[b], @ranking[a])
     and (@repeats is :if_needed or @history.times_met(a, b) == 0)
-    and (@limits?.clashes == :if_needed or not @ranks_clash(a, b))
-}
-
-spec fn Event.ranks_clash(self, a: Size, b: Size) -> Bool {
-  a < @ranking.size and b < @ranking.size and is_clash(@ranking[a], @ranking[b], @earlier, @limits)
-}
-
-spec fn Event.cost_of_pair(self, a: Size, b: Size) -> Int {
-  @history.repeat_cost(a, b) * @above_all_clashes() + if @ranks_clash(a, b) { 1 } else { 0 }
-}
-
-spec fn Event.cost_of_bye(self, wait: Int) -> Int {
-  (@history.longest_wait - wait) * @above_all_repeats()
-}
-
-spec fn Event.cost_of_sitting_out(self, item: T, wait: Int) -> Int {
-  @cost_of_bye(wait) * @above_all_clashes() * @above_sparing() + @cost_of_not_sparing(item)
-}
-
-spec fn Event.cost_of_not_sparing(self, item: T) -> Int {
-  if @spared.has(item) { 1 } else { 0 }
-}
-
-spec fn Event.cost_of_not_sparing_rank(self, bye: Size?) -> Int {
-  if bye is some(rank) and rank < @ranking.size { @cost_of_not_sparing(@ranking[rank]) } else { 0 }
-}
-
-spec fn Event.above_sparing(self) -> Int {
-  if @spared.is_empty() { 1 } else { 2 }
-}
-
-pub spec fn Event.cost_of_ranks(self, round: Round<Size>) -> Int {
-  @cost_of_ranks_apart_from_names(round) * @above_sparing() + @cost_of_not_sparing_rank(round.bye)
-}
-
-spec fn Event.cost_of_ranks_apart_from_names(self, round: Round<Size>) -> Int {
-  round.pairs.sum(pair => @cost_of_pair(pair.first, pair.second))
-    + if round.bye is some(rank) and rank < @history.waits.size {
-      @cost_of_bye(@history.waits[rank]) * @above_all_clashes()
-    } else {
-      0
-    }
-}
-
-pub spec fn Event.cost_of_round(self, round: Round<T>) -> Int {
-  @cost_apart_from_names(round) * @above_sparing()
-    + if round.bye is some(item) { @cost_of_not_sparing(item) } else { 0 }
-}
-
-spec fn Event.cost_apart_from_names(self, round: Round<T>) -> Int {
-  round.pairs.sum(pair => @cost_of_items(pair.first, pair.second))
-    + if round.bye is none {
-      0
-    } else {
-      @cost_of_bye(round.bye_wait(@earlier)) * @above_all_clashes()
-    }
-}
-
-spec fn Event.cost_of_items(self, a: T, b: T) -> Int {
-  @history.repeat_cost_of(a, b, @earlier) * @above_all_clashes()
-    + if is_clash(a, b, @earlier, @limits) { 1 } else { 0 }
-}
-
-spec fn Event.cost_of_repeats_and_bye(self, round: Round<T>) -> Int {
-  @cost_of_pairs(round.pairs)
-    + if round.bye is none { 0 } else { @cost_of_bye(round.bye_wait(@earlier)) }
-}
-
-spec fn Event.cost_of_pairs(self, pairs: [Pair<T>]) -> Int {
-  pairs.sum(pair => @history.repeat_cost_of(pair.first, pair.second, @earlier))
+    and (@limits?.clashes == :if_needed
+      or not is_clash(@ranking[a], @ranking[b], @earlier, @limits))
 }

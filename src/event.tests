@@ -51,7 +51,7 @@ test "a needless clash is noticed" {
 }
 
 test "a spared item's needless bye is noticed" {
-  event = Event.new(ranking, [], :refused, names: [2])
+  event = Event.new(ranking, [], :refused, spared: [2])
   prices = event.pair_up(none_forbidden, 1000).prices
   expect event.is_cheapest(round(0, 2, bye: 1), prices, none_forbidden)
   expect not event.is_cheapest(round(0, 1, bye: 2), prices, none_forbidden)

@@ -12,7 +12,7 @@ import ./lists { lookup }
 import ./sides { Due, SideRecord }
 
 // How often two items have met, and whether they did in the last round.
-data Meetings { count: Size = 0, is_back_to_back: Bool = false }
+pub data Meetings { count: Size = 0, is_back_to_back: Bool = false }
 
 pub type History {
   // The key is two ranks, with the smaller number first.
@@ -77,7 +77,7 @@ pub fn History.of<T: Key + Copy + Owned>(ranking: [T], earlier: [Round<T>]) -> H
     }
   }
 
-  proof marks_give_the_costs(history, ranking, earlier)
+  proof marks_are_back_to_back(history, ranking, earlier)
   history
 }
 
@@ -110,20 +110,11 @@ fn History.add_pair(edit self, first: Size?, second: Size?, is_last_round: Bool)
   }
 }
 
-fn History.meetings_of(self, a: Size, b: Size) -> Meetings {
+pub fn History.meetings_of(self, a: Size, b: Size) -> Meetings {
   @meetings.get((min(a, b), max(a, b))) else Meetings {}
 }
 
 pub fn History.times_met(self, a: Size, b: Size) -> Size { @meetings_of(a, b).count }
-
-// What it counts against a round if two ranks meet, which is 0 if they never have. Each earlier
-// meeting counts 1, and being back to back outweighs all the meetings that a round could have.
-pub fn History.repeat_cost(self, a: Size, b: Size) -> Cost {
-  met = @meetings_of(a, b)
-  if met.is_back_to_back { @back_to_back_cost() + met.count } else { met.count }
-}
-
-pub fn History.back_to_back_cost(self) -> Cost { i128(@meeting_count) + 1 }
 
 pub fn History.due(self, rank: Size, limits: SideLimits?) -> Due? {
   lookup(@sides, rank).due(limits)
@@ -145,7 +136,7 @@ pub fn History.earliness(self, rank: Size) -> Cost {
 pub spec fn History.describes<T: Equal>(self, ranking: [T], earlier: [Round<T>]) -> Bool {
   @has_waits(ranking, earlier)
     and @counts_pairs(ranking, pairs_in(earlier))
-    and @has_costs(ranking, earlier)
+    and @has_back_to_back(ranking, earlier)
 }
 
 spec fn History.has_waits<T: Equal>(self, ranking: [T], earlier: [Round<T>]) -> Bool {
@@ -163,16 +154,11 @@ spec fn History.counts_pairs<T: Equal>(self, ranking: [T], pairs: [Pair<T>]) -> 
     and @meeting_count == pairs.count(pair => ranking.has(pair.first) and ranking.has(pair.second))
 }
 
-spec fn History.has_costs<T: Equal>(self, ranking: [T], earlier: [Round<T>]) -> Bool {
+spec fn History.has_back_to_back<T: Equal>(self, ranking: [T], earlier: [Round<T>]) -> Bool {
   every a in 0..ranking.size, b in 0..ranking.size {
-    @repeat_cost(a, b) == @repeat_cost_of(ranking[a], ranking[b], earlier)
-      and (@repeat_cost(a, b) == 0) == (@times_met(a, b) == 0)
+    @meetings_of(a, b).is_back_to_back == is_back_to_back(ranking[a], ranking[b], earlier)
+      and if @meetings_of(a, b).is_back_to_back { @times_met(a, b) > 0 }
   }
-}
-
-pub spec fn History.repeat_cost_of<T: Equal>(self, a: T, b: T, earlier: [Round<T>]) -> Int {
-  times_met(a, b, pairs_in(earlier))
-    + if is_back_to_back(a, b, earlier) { @back_to_back_cost() } else { 0 }
 }
 
 pub spec fn History.has_longest_wait(self, rank: Int) -> Bool { @waits.get(rank) == @longest_wait }

@@ -42,7 +42,7 @@ fn Shares.add(edit self, seat: Int, amount: Amount) {
 }
 
 pub fn Shares.excess(self, choice: Choice, cost: Cost) -> Cost {
-  checked_cost(2 * scaled(cost, @count, 0) + @least_excess(choice))
+  checked_cost(2 * scaled(cost, @count) + @least_excess(choice))
 }
 
 // The least that a choice's excess can be, whatever it costs.

@@ -20,7 +20,9 @@ spec fn Event.knows_what_is_free(
 }
 
 spec fn Event.is_free_bye(self, rank: Int) -> Bool {
-  0 <= rank < @ranking.size and @history.has_longest_wait(rank) and not @spared.has(@ranking[rank])
+  0 <= rank < @ranking.size
+    and @history.has_longest_wait(rank)
+    and not @worth_sparing.has(@ranking[rank])
 }
 
 proof fn is_stuck_too<T: Key + Copy + Owned>(
@@ -30,9 +32,9 @@ proof fn is_stuck_too<T: Key + Copy + Owned>(
 ) {
   require event.knows_what_is_free(cost, is_forbidden)
     and gets_stuck(all_seats(event.ranking.size), cost)
-  claim needs_backing_up(event.ranking, event.earlier, is_forbidden, event.limits, event.names)
+  claim needs_backing_up(event.ranking, event.earlier, is_forbidden, event.limits, event.spared)
 
-  Event { ranking, earlier, limits, names, .. } = event
+  Event { ranking, earlier, limits, spared, .. } = event
   ranks = range_list(0, ranking.size)
   if ranking.size % 2 == 0 {
     // With no bye, the seats are just the ranks.
@@ -43,7 +45,7 @@ proof fn is_stuck_too<T: Key + Copy + Owned>(
     gets_past_the_bye(ranks, due, cost)
     prove every bye in 0..ranking.size {
       if takes(bench, ranks, bye, cost) and gets_stuck(ranks.without(bye), cost) {
-        is_next_to_sit_out(bye, ranking, earlier, names)
+        is_next_to_sit_out(bye, ranking, earlier, spared)
           and runs_out_of_partners(ranks.without(bye), ranking, earlier, is_forbidden, limits)
       }
     } by {
@@ -73,7 +75,7 @@ proof fn some_bye_is_free<T: Key + Copy + Owned>(event: Event<T>) {
 proof fn lowest_free_bye_is_next<T: Key + Copy + Owned>(event: Event<T>, bye: Int) {
   require event.ranking.size % 2 == 1 and event.is_free_bye(bye)
   require every rank in bye + 1..event.ranking.size { not event.is_free_bye(rank) }
-  claim is_next_to_sit_out(bye, event.ranking, event.earlier, event.names)
+  claim is_next_to_sit_out(bye, event.ranking, event.earlier, event.spared)
 }
 
 proof fn runs_out_too<T: Key + Copy + Owned>(

@@ -99,10 +99,10 @@ proof fn marks_one_more<T: Key>(
   claim after.marks_pairs(ranking, if is_last_round { pairs + [pair] } else { [] })
 }
 
-proof fn marks_give_the_costs<T: Equal>(history: History, ranking: [T], earlier: [Round<T>]) {
+proof fn marks_are_back_to_back<T: Equal>(history: History, ranking: [T], earlier: [Round<T>]) {
   require history.counts_pairs(ranking, pairs_in(earlier))
     and history.marks_pairs(ranking, last_pairs(earlier))
-  claim history.has_costs(ranking, earlier)
+  claim history.has_back_to_back(ranking, earlier)
 
   prove every a in 0..ranking.size, b in 0..ranking.size {
     history.meetings_of(a, b).is_back_to_back == is_back_to_back(ranking[a], ranking[b], earlier)

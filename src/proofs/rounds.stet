@@ -7,26 +7,42 @@ part of event
 pub proof fn none_is_better<T: Key + Copy + Owned>(
   event: Event<T>,
   round: Round<T>,
+  ranks: Round<Size>,
   prices: Prices,
   is_forbidden: pure fn(T, T) -> Bool,
 ) {
   require round.places_exactly(event.ranking)
-    and event.prices_fit(prices, :as_they_are, is_forbidden)
-  require 2 * event.cost_of_round(round) <= event.floor(prices)
+    and are_ranks_of(ranks.pairs, round.pairs, event.ranking)
+  require if ranks.bye is some(rank) {
+    rank < event.ranking.size and round.bye == event.ranking[rank]
+  } else {
+    round.bye is none
+  }
+
+  require event.prices_fit(prices, :as_they_are, is_forbidden)
+  require 2 * event.exact_cost(ranks) <= event.floor(prices)
   claim every other: Round<T> {
     if other.is_allowed(event.ranking, event.earlier, is_forbidden, event.repeats, event.limits) {
       is_no_worse(round, other, event.earlier)
         and does_no_needless_harm(round, other, event.earlier)
         and clashes_no_more(round, other, event.earlier, event.limits)
-        and spares_no_less(round, other, event.earlier, event.limits, event.names)
+        and spares_no_less(round, other, event.earlier, event.limits, event.spared)
     }
   } by {
+    back_to_back_basics(round, event.earlier)
     back_to_back_basics(other, event.earlier)
     costs_at_least_the_floor(event, other, prices, :as_they_are, is_forbidden)
-    sparing_counts_least(event, round, other)
-    clashes_count_least(event, round, other)
-    byes_outweigh_repeats(event, round, other)
+    has_no_more_than_the_most(event, other, is_forbidden)
+    cheaper_is_no_worse(
+      event.weights,
+      event.drawbacks_of_round(round),
+      event.drawbacks_of_round(other),
+    )
+    drawbacks_decide(event, round, other)
   }
+
+  costs_add_up(event, ranks.pairs, round.pairs)
+  prove event.exact_cost(ranks) == event.weights.weigh(event.drawbacks_of_round(round))
 }
 
 pub spec fn is_no_worse<T: Equal>(round: Round<T>, other: Round<T>, earlier: [Round<T>]) -> Bool {
@@ -69,28 +85,98 @@ pub spec fn clashes_no_more<T: Equal>(
   }
 }
 
-// Whether a round only sits out a named item if another does, when they're otherwise as good.
+// Whether a round only sits out a spared item if another does, when they're otherwise as good.
 pub spec fn spares_no_less<T: Equal>(
   round: Round<T>,
   other: Round<T>,
   earlier: [Round<T>],
   limits: SideLimits?,
-  names: [T],
+  spared: [T],
 ) -> Bool {
-  if round.sits_out_one_of(names) and other.ties_with(round, earlier, limits) {
-    other.sits_out_one_of(names)
+  if round.sits_out_one_of(spared) and other.ties_with(round, earlier, limits) {
+    other.sits_out_one_of(spared)
   }
 }
 
-proof fn sparing_counts_least<T: Key + Copy + Owned>(
+spec fn Event.drawbacks_of_round(self, round: Round<T>) -> Drawbacks {
+  item = round.bye else return @drawbacks_of_pairs(round.pairs)
+  Drawbacks {
+    ..@drawbacks_of_pairs(round.pairs),
+    earliness: @history.longest_wait - wait_of(item, @earlier),
+    spared_byes: if @worth_sparing.has(item) { 1 } else { 0 },
+  }
+}
+
+spec fn Event.drawbacks_of_pairs(self, pairs: [Pair<T>]) -> Drawbacks {
+  Drawbacks {
+    back_to_back: pairs.count(pair => is_back_to_back(pair.first, pair.second, @earlier)),
+    meetings: pairs.sum(pair => times_met(pair.first, pair.second, pairs_in(@earlier))),
+    clashes: pairs.count(pair => is_clash(pair.first, pair.second, @earlier, @limits)),
+  }
+}
+
+pub spec fn are_ranks_of<T: Equal>(ranks: [Pair<Size>], items: [Pair<T>], ranking: [T]) -> Bool {
+  ranks.size == items.size and every at, pair in ranks {
+    ranking.get(pair.first) == items[at].first and ranking.get(pair.second) == items[at].second
+  }
+}
+
+proof fn costs_add_up<T: Key + Copy + Owned>(
+  event: Event<T>,
+  ranks: [Pair<Size>],
+  items: [Pair<T>],
+) {
+  require are_ranks_of(ranks, items, event.ranking)
+  claim ranks.sum(pair => event.weights.weigh(event.drawbacks_of_pair(pair.first, pair.second)))
+    == event.weights.weigh(event.drawbacks_of_pairs(items))
+  decreases ranks.size
+
+  last = ranks.last() else return
+  costs_add_up(event, ranks[..ranks.size - 1], items[..items.size - 1])
+  last_pair_adds_its_cost(event, items, last.first, last.second)
+}
+
+proof fn last_pair_adds_its_cost<T: Key + Copy + Owned>(
+  event: Event<T>,
+  pairs: [Pair<T>],
+  a: Int,
+  b: Int,
+) {
+  require pairs.last() is some(last)
+    and event.ranking.get(a) == last.first
+    and event.ranking.get(b) == last.second
+
+  spec others = event.drawbacks_of_pairs(pairs[..pairs.size - 1])
+  claim event.weights.weigh(event.drawbacks_of_pairs(pairs))
+    == event.weights.weigh(others) + event.weights.weigh(event.drawbacks_of_pair(a, b))
+
+  prove event.drawbacks_of_pairs(pairs) == others.plus(event.drawbacks_of_pair(a, b))
+  weights_add_up(event.weights, others, event.drawbacks_of_pair(a, b))
+}
+
+proof fn has_no_more_than_the_most<T: Key + Copy + Owned>(
+  event: Event<T>,
+  round: Round<T>,
+  is_forbidden: pure fn(T, T) -> Bool,
+) {
+  require round.is_allowed(event.ranking, event.earlier, is_forbidden, event.repeats, event.limits)
+  claim event.drawbacks_of_round(round).are_within(event.weights.most)
+
+  has_each_rank_once(round, event.ranking)
+  each_meeting_counts_once(round, event.ranking, pairs_in(event.earlier))
+}
+
+// The order of drawbacks is the one that next_round's claims give.
+proof fn drawbacks_decide<T: Key + Copy + Owned>(
   event: Event<T>,
   round: Round<T>,
   other: Round<T>,
 ) {
   require round.places_exactly(event.ranking) and other.places_exactly(event.ranking)
-  require event.cost_of_round(round) <= event.cost_of_round(other)
-  claim event.cost_apart_from_names(round) <= event.cost_apart_from_names(other)
-  claim spares_no_less(round, other, event.earlier, event.limits, event.names)
+  require event.drawbacks_of_round(round).are_no_worse_than(event.drawbacks_of_round(other))
+  claim is_no_worse(round, other, event.earlier)
+  claim clashes_no_more(round, other, event.earlier, event.limits)
+  claim spares_no_less(round, other, event.earlier, event.limits, event.spared)
 
   has_each_rank_once(round, event.ranking)
   has_each_rank_once(other, event.ranking)
@@ -98,7 +184,8 @@ proof fn sparing_counts_least<T: Key + Copy + Owned>(
   item = round.bye else return
   instead = other.bye else return
 
-  if event.spared.is_empty() {
+  // If sparing wasn't worth it, the two byes are both spared or neither is.
+  if event.worth_sparing.is_empty() {
     only_the_longest_wait_is_shared(item, instead, event.earlier)
     a = rank_of(item, event.ranking)
     b = rank_of(instead, event.ranking)
@@ -108,12 +195,6 @@ proof fn sparing_counts_least<T: Key + Copy + Owned>(
       no_wait_is_longer(event.ranking[longest], event.earlier)
       prove event.history.has_longest_wait(a) and event.history.has_longest_wait(b)
     }
-  } else {
-    pair_costs_add_up(event, round.pairs)
-    clashes_add_up(event, round.pairs)
-    pair_costs_add_up(event, other.pairs)
-    clashes_add_up(event, other.pairs)
-    prove event.cost_apart_from_names(round) == event.cost_apart_from_names(other)
   }
 }
 
@@ -128,102 +209,11 @@ proof fn no_wait_is_longer<T: Equal>(item: T, rounds: [Round<T>]) {
   claim wait_of(item, rounds) <= rounds.size * rounds.size
 }
 
-proof fn clashes_count_least<T: Key + Copy + Owned>(
-  event: Event<T>,
-  round: Round<T>,
-  other: Round<T>,
-) {
-  require round.places_exactly(event.ranking) and other.places_exactly(event.ranking)
-  require event.limits?.clashes == :if_needed or other.clash_count(event.earlier, event.limits) == 0
-  require event.cost_apart_from_names(round) <= event.cost_apart_from_names(other)
-  claim event.cost_of_repeats_and_bye(round) <= event.cost_of_repeats_and_bye(other)
-  claim clashes_no_more(round, other, event.earlier, event.limits)
-
-  has_each_rank_once(round, event.ranking)
-  has_each_rank_once(other, event.ranking)
-  pair_costs_add_up(event, round.pairs)
-  clashes_add_up(event, round.pairs)
-
-  // The other round's cost comes apart in the same way.
-  pair_costs_add_up(event, other.pairs)
-
-  // So do its clashes.
-  clashes_add_up(event, other.pairs)
-
-  first_digit_decides(
-    event.above_all_clashes(),
-    (event.cost_of_repeats_and_bye(round), round.clash_count(event.earlier, event.limits)),
-    (event.cost_of_repeats_and_bye(other), other.clash_count(event.earlier, event.limits)),
-  )
-}
-
-proof fn clashes_add_up<T: Key + Copy + Owned>(event: Event<T>, pairs: [Pair<T>]) {
-  claim pairs.sum(pair => event.cost_of_items(pair.first, pair.second))
-    == event.cost_of_pairs(pairs) * event.above_all_clashes()
-      + pairs.count(pair => is_clash(pair.first, pair.second, event.earlier, event.limits))
-  decreases pairs.size
-
-  if pairs.size > 0 { clashes_add_up(event, pairs[..pairs.size - 1]) }
-}
-
-proof fn byes_outweigh_repeats<T: Key + Copy + Owned>(
-  event: Event<T>,
-  round: Round<T>,
-  other: Round<T>,
-) {
-  require round.places_exactly(event.ranking) and other.places_exactly(event.ranking)
-  require event.cost_of_repeats_and_bye(round) <= event.cost_of_repeats_and_bye(other)
-  claim is_no_worse(round, other, event.earlier)
-
-  has_each_rank_once(round, event.ranking)
-  has_each_rank_once(other, event.ranking)
-  each_meeting_counts_once(other, event.ranking, pairs_in(event.earlier))
-
-  // Both rounds have a bye or neither does.
-  prove (round.bye is none) == (other.bye is none)
-
-  pair_costs_add_up(event, round.pairs)
-  pair_costs_add_up(event, other.pairs)
-
-  // All the meetings cost less than a back-to-back pair.
-  prove other.earlier_meetings(event.earlier) < event.history.back_to_back_cost()
-
-  // And all the repeats cost less than an early bye.
-  prove other.back_to_back_count(event.earlier) <= event.ranking.size / 2
-  prove event.cost_of_pairs(other.pairs) < event.above_all_repeats()
-
-  if round.bye is not none {
-    longest = event.history.longest_wait
-    first_digit_decides(
-      event.above_all_repeats(),
-      (longest - round.bye_wait(event.earlier), event.cost_of_pairs(round.pairs)),
-      (longest - other.bye_wait(event.earlier), event.cost_of_pairs(other.pairs)),
-    )
-  }
-}
-
-// Numbers of two digits are in the order of their first digits, and then of their second.
-proof fn first_digit_decides(base: Int, a: (Int, Int), b: (Int, Int)) {
-  require 0 <= a.1 and 0 <= b.1 < base and a.0 * base + a.1 <= b.0 * base + b.1
-  claim a.0 < b.0 or (a.0 == b.0 and a.1 <= b.1)
-}
-
 // A round has a back-to-back pair just if it shares one with the last round, and that's a repeat.
 proof fn back_to_back_basics<T: Equal>(round: Round<T>, earlier: [Round<T>]) {
   claim (round.back_to_back_count(earlier) > 0)
     == (earlier.last() is some(last) and round.shares_a_pair_with(last))
   claim if round.back_to_back_count(earlier) > 0 { round.earlier_meetings(earlier) > 0 }
-}
-
-proof fn pair_costs_add_up<T: Key + Copy + Owned>(event: Event<T>, pairs: [Pair<T>]) {
-  claim event.cost_of_pairs(pairs)
-    == pairs.sum(pair => times_met(pair.first, pair.second, pairs_in(event.earlier)))
-      + event.history.back_to_back_cost() * pairs.count(
-        pair => is_back_to_back(pair.first, pair.second, event.earlier)
-      )
-  decreases pairs.size
-
-  if pairs.size > 0 { pair_costs_add_up(event, pairs[..pairs.size - 1]) }
 }
 
 // An allowed round pairs up the seats by choices that can be made, so the floor applies to it.
@@ -236,7 +226,7 @@ proof fn costs_at_least_the_floor<T: Key + Copy + Owned>(
 ) {
   require round.is_allowed(event.ranking, event.earlier, is_forbidden, event.repeats, event.limits)
   claim if event.prices_fit(prices, counting, is_forbidden) {
-    event.floor(prices) <= counting.in_halves(event.cost_of_round(round))
+    event.floor(prices) <= counting.in_halves(event.weights.weigh(event.drawbacks_of_round(round)))
   }
 
   ranking = event.ranking
@@ -248,10 +238,7 @@ proof fn costs_at_least_the_floor<T: Key + Copy + Owned>(
     all_seats(ranking.size),
     rank_pairs(round, ranking) + bye_pair(round, ranking),
   )
-  prove every pair in round.pairs {
-    prices.of_pair(rank_of(pair.first, ranking), rank_of(pair.second, ranking))
-      <= counting.in_halves(event.cost_of_items(pair.first, pair.second) * event.above_sparing())
-  } by {
+  prove every pair in round.pairs { event.is_within_its_cost(pair, prices, counting) } by {
     a = rank_of(pair.first, ranking)
     b = rank_of(pair.second, ranking)
     prove event.may_meet(a, b, is_forbidden)
@@ -271,22 +258,27 @@ proof fn prices_add_up<T: Key + Copy + Owned>(
   prices: Prices,
   counting: Counting,
 ) {
-  require every pair in pairs {
-    prices.of_pair(rank_of(pair.first, event.ranking), rank_of(pair.second, event.ranking))
-      <= counting.in_halves(event.cost_of_items(pair.first, pair.second) * event.above_sparing())
-  }
-
+  require every pair in pairs { event.is_within_its_cost(pair, prices, counting) }
   claim pairs.sum(
     pair => prices.of_pair(rank_of(pair.first, event.ranking), rank_of(pair.second, event.ranking))
-  )
-    <= counting.in_halves(
-      pairs.sum(pair => event.cost_of_items(pair.first, pair.second)) * event.above_sparing()
-    )
+  ) <= counting.in_halves(event.weights.weigh(event.drawbacks_of_pairs(pairs)))
   decreases pairs.size
 
-  if pairs.size > 0 {
-    prices_add_up(event, pairs[..pairs.size - 1], prices, counting)
-  }
+  last = pairs.last() else return
+  prices_add_up(event, pairs[..pairs.size - 1], prices, counting)
+  last_pair_adds_its_cost(
+    event,
+    pairs,
+    rank_of(last.first, event.ranking),
+    rank_of(last.second, event.ranking),
+  )
+}
+
+spec fn Event.is_within_its_cost(self, pair: Pair<T>, prices: Prices, counting: Counting) -> Bool {
+  (a, b) = (rank_of(pair.first, @ranking), rank_of(pair.second, @ranking))
+  @ranking.get(a) == pair.first
+    and @ranking.get(b) == pair.second
+    and prices.of_pair(a, b) <= counting.in_halves(@weights.weigh(@drawbacks_of_pair(a, b)))
 }
 
 proof fn pairs_up_the_seats<T: Equal>(round: Round<T>, ranking: [T]) {
