@@ -123,18 +123,10 @@ pub fn next_round<T: Key + Copy + Owned>(
   options: Options = Options {},
   spared: [T] = [],
 ) -> Pairing<T> fails Problem {
-  claim terminates
+  spec limits = options.side_limits
+  spec rules = Rules { ranking, earlier, repeats: options.repeats, limits }
 
-  // Malformed input is always refused, and good input is never refused as malformed.
-  claim (fails :listed_twice(_) | :paired_with_itself(_)) == not is_well_formed(ranking, earlier)
-  claim if fails problem and problem is :listed_twice(_) | :paired_with_itself(_) {
-    problem.is_fault_in(ranking, earlier)
-  }
-
-  // A round that needs no backing up never runs out of budget, however small that is.
-  claim if fails :out_of_budget {
-    needs_backing_up(ranking, earlier, is_forbidden, options.side_limits, spared)
-  }
+  // The first four claims are the rules of SPEC.md.
 
   // Each ranked item is in exactly one pair or has the bye, and nothing else is in the round.
   claim if succeeds {
@@ -157,37 +149,54 @@ pub fn next_round<T: Key + Copy + Owned>(
     }
   }
 
-  // No pair clashes, unless the caller permits it.
-  claim if succeeds and options.side_limits?.clashes == :refused {
-    every pair in result.round.pairs {
-      not is_clash(pair.first, pair.second, earlier, options.side_limits)
+  // Nobody sits out twice if the round could be completed with a first-time bye.
+  claim if succeeds and result.round.bye is some(item) and has_sat_out(item, earlier) {
+    every other: Round<T> {
+      if rules.allow(other, is_forbidden) and other.bye is some(instead) {
+        has_sat_out(instead, earlier)
+      }
     }
   }
 
-  // The next claims compare it with every round that those four rules allow, as they allow this
-  // one.
-  claim if succeeds {
-    result.round.is_allowed(ranking, earlier, is_forbidden, options.repeats, options.side_limits)
+  // The next ones say that the round is allowed, and when a call may fail.
+
+  // No pair clashes, unless the caller permits it.
+  claim if succeeds and limits?.clashes == :refused {
+    every pair in result.round.pairs { not is_clash(pair.first, pair.second, earlier, limits) }
   }
+
+  // So the round is one of those that other claims compare it with.
+  claim if succeeds { rules.allow(result.round, is_forbidden) }
 
   // It's only called impossible if no round is allowed.
   claim if fails :impossible {
-    every other: Round<T> {
-      not other.is_allowed(ranking, earlier, is_forbidden, options.repeats, options.side_limits)
-    }
+    every other: Round<T> { not rules.allow(other, is_forbidden) }
   }
 
   // With clashes permitted, it's only impossible if it would be without limits.
-  claim if fails :impossible and options.side_limits?.clashes == :if_needed {
-    every other: Round<T> {
-      not other.is_allowed(ranking, earlier, is_forbidden, options.repeats, none)
-    }
+  claim if fails :impossible and limits?.clashes == :if_needed {
+    every other: Round<T> { not rules.without_limits().allow(other, is_forbidden) }
   }
+
+  // A round that needs no backing up never runs out of budget, however small that is.
+  claim if fails :out_of_budget {
+    needs_backing_up(ranking, earlier, is_forbidden, limits, spared)
+  }
+
+  // Malformed input is always refused, and good input is never refused as malformed.
+  claim (fails :listed_twice(_) | :paired_with_itself(_)) == not is_well_formed(ranking, earlier)
+  claim if fails problem and problem is :listed_twice(_) | :paired_with_itself(_) {
+    problem.is_fault_in(ranking, earlier)
+  }
+
+  claim terminates
+
+  // These compare it with every allowed round, by each of five drawbacks in turn.
 
   // No allowed round gives the bye to someone who has waited longer for it.
   claim if succeeds {
     every other: Round<T> {
-      if other.is_allowed(ranking, earlier, is_forbidden, options.repeats, options.side_limits) {
+      if rules.allow(other, is_forbidden) {
         result.round.bye_wait(earlier) >= other.bye_wait(earlier)
       }
     }
@@ -196,7 +205,7 @@ pub fn next_round<T: Key + Copy + Owned>(
   // None that has as fair a bye has fewer back-to-back pairs.
   claim if succeeds {
     every other: Round<T> {
-      if other.is_allowed(ranking, earlier, is_forbidden, options.repeats, options.side_limits)
+      if rules.allow(other, is_forbidden)
           and other.bye_wait(earlier) == result.round.bye_wait(earlier) {
         result.round.back_to_back_count(earlier) <= other.back_to_back_count(earlier)
       }
@@ -206,7 +215,7 @@ pub fn next_round<T: Key + Copy + Owned>(
   // And none that's as good in both those ways has fewer earlier meetings.
   claim if succeeds {
     every other: Round<T> {
-      if other.is_allowed(ranking, earlier, is_forbidden, options.repeats, options.side_limits)
+      if rules.allow(other, is_forbidden)
           and other.bye_wait(earlier) == result.round.bye_wait(earlier)
           and other.back_to_back_count(earlier) == result.round.back_to_back_count(earlier) {
         result.round.earlier_meetings(earlier) <= other.earlier_meetings(earlier)
@@ -217,12 +226,11 @@ pub fn next_round<T: Key + Copy + Owned>(
   // And none that's as good in all three has fewer clashes.
   claim if succeeds {
     every other: Round<T> {
-      if other.is_allowed(ranking, earlier, is_forbidden, options.repeats, options.side_limits)
+      if rules.allow(other, is_forbidden)
           and other.bye_wait(earlier) == result.round.bye_wait(earlier)
           and other.back_to_back_count(earlier) == result.round.back_to_back_count(earlier)
           and other.earlier_meetings(earlier) == result.round.earlier_meetings(earlier) {
-        result.round.clash_count(earlier, options.side_limits)
-          <= other.clash_count(earlier, options.side_limits)
+        result.round.clash_count(earlier, limits) <= other.clash_count(earlier, limits)
       }
     }
   }
@@ -230,17 +238,18 @@ pub fn next_round<T: Key + Copy + Owned>(
   // A spared item only sits out if every round that's as good in all four has one sit out.
   claim if succeeds and result.round.sits_out_one_of(spared) {
     every other: Round<T> {
-      if other.is_allowed(ranking, earlier, is_forbidden, options.repeats, options.side_limits)
-          and other.ties_with(result.round, earlier, options.side_limits) {
+      if rules.allow(other, is_forbidden) and other.ties_with(result.round, earlier, limits) {
         other.sits_out_one_of(spared)
       }
     }
   }
 
+  // These say that three kinds of harm are never done needlessly.
+
   // Nobody meets an earlier partner if a round with as fair a bye has no repeat.
   claim if succeeds and result.round.earlier_meetings(earlier) > 0 {
     every other: Round<T> {
-      if other.is_allowed(ranking, earlier, is_forbidden, options.repeats, options.side_limits)
+      if rules.allow(other, is_forbidden)
           and other.bye_wait(earlier) >= result.round.bye_wait(earlier) {
         other.earlier_meetings(earlier) > 0
       }
@@ -250,19 +259,9 @@ pub fn next_round<T: Key + Copy + Owned>(
   // Nobody has the same partner two rounds running if a round with as fair a bye has no such pair.
   claim if succeeds and earlier.last() is some(last) and result.round.shares_a_pair_with(last) {
     every other: Round<T> {
-      if other.is_allowed(ranking, earlier, is_forbidden, options.repeats, options.side_limits)
+      if rules.allow(other, is_forbidden)
           and other.bye_wait(earlier) >= result.round.bye_wait(earlier) {
         other.shares_a_pair_with(last)
-      }
-    }
-  }
-
-  // Nobody sits out twice if the round could be completed with a first-time bye.
-  claim if succeeds and result.round.bye is some(item) and has_sat_out(item, earlier) {
-    every other: Round<T> {
-      if other.is_allowed(ranking, earlier, is_forbidden, options.repeats, options.side_limits)
-          and other.bye is some(instead) {
-        has_sat_out(instead, earlier)
       }
     }
   }
@@ -270,19 +269,18 @@ pub fn next_round<T: Key + Copy + Owned>(
   // Nobody sits out two rounds running if anyone else could sit out instead.
   claim if succeeds and result.round.bye is some(item) and earlier.last()?.bye == item {
     every other: Round<T> {
-      if other.is_allowed(ranking, earlier, is_forbidden, options.repeats, options.side_limits)
-          and other.bye is some(instead) {
-        instead == item
-      }
+      if rules.allow(other, is_forbidden) and other.bye is some(instead) { instead == item }
     }
   }
+
+  // The last ones are about sides.
 
   // If one of a pair is due a side and they don't clash, nobody gets the wrong side. In any other
   // pair, the first side goes to the smaller lead of firsts over seconds.
   claim if succeeds {
     every pair in result.round.pairs {
-      first_due = side_due(pair.first, earlier, options.side_limits)
-      second_due = side_due(pair.second, earlier, options.side_limits)
+      first_due = side_due(pair.first, earlier, limits)
+      second_due = side_due(pair.second, earlier, limits)
       if first_due != second_due {
         first_due != -1 and second_due != 1
       } else {
@@ -294,16 +292,15 @@ pub fn next_round<T: Key + Copy + Owned>(
   // Those who didn't get the side that they were due are listed, in order, and nobody else is.
   claim if succeeds {
     result.missed_out == result.round.pairs.flat_map(pair => {
-      miss_of(pair.first, 1, earlier, options.side_limits)
-        + miss_of(pair.second, -1, earlier, options.side_limits)
+      miss_of(pair.first, 1, earlier, limits) + miss_of(pair.second, -1, earlier, limits)
     })
   }
 
   // With clashes refused, an item that has always been within both limits still is.
-  claim if succeeds and options.side_limits is some(limits) and limits.clashes is :refused {
+  claim if succeeds and limits is some(given) and given.clashes is :refused {
     every item in ranking {
-      if has_stayed_within(item, pairs_in(earlier), limits) {
-        is_within(item, pairs_in(earlier) + result.round.pairs, limits)
+      if has_stayed_within(item, pairs_in(earlier), given) {
+        is_within(item, pairs_in(earlier) + result.round.pairs, given)
       }
     }
   }

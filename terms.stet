@@ -34,6 +34,21 @@ pub spec fn Round.is_allowed<T: Equal>(
   }
 }
 
+// What decides whether a round is allowed. The test for forbidden pairs is a closure, so it's
+// passed separately.
+pub spec data Rules<T: Equal> {
+  ranking: [T],
+  earlier: [Round<T>],
+  repeats: Repeats,
+  limits: SideLimits?,
+}
+
+pub spec fn Rules.allow(self, round: Round<T>, is_forbidden: pure fn(T, T) -> Bool) -> Bool {
+  round.is_allowed(@ranking, @earlier, is_forbidden, @repeats, @limits)
+}
+
+pub spec fn Rules.without_limits(self) -> Rules<T> { Rules { ..self, limits: none } }
+
 // The wait of the item that has a round's bye.
 pub spec fn Round.bye_wait<T: Equal>(self, earlier: [Round<T>]) -> Int {
   if @bye is some(item) { wait_of(item, earlier) } else { 0 }
