@@ -5,13 +5,14 @@ pub module
 
 must only panic explicitly
 
-part terms, src/proofs/limits
+part terms, src/verify, src/proofs/limits
 
 import ./src/check
 import ./src/detours
-import ./src/event { Event, none_is_better }
+import ./src/event { Event, are_ranks_of, has_ranks_of, none_is_better }
 import ./src/history { History }
 import ./src/lists { lookup }
+import ./src/prices { Prices }
 import ./src/seating { Choice, bench }
 import ./src/sides
 
@@ -308,38 +309,22 @@ pub fn next_round<T: Key + Copy + Owned>(
   event = Event.new(ranking, earlier, options.repeats, options.side_limits, spared)
   found = event.pair_up(is_forbidden, options.work_budget)
   choices = found.choices else {
-    if not event.is_impossible(found.prices, is_forbidden) { panic("the search gave up too soon") }
+    verify_impossible(event, found.prices, is_forbidden)
     fail :impossible
   }
 
-  round_of_ranks = with_sides(choices, event.history, options.side_limits)
-  round = with_items(round_of_ranks, ranking)
-  if not check.places_everyone(round, ranking) { panic("the search misplaced an item") }
-  if check.has_forbidden(round, is_forbidden) { panic("the search made a forbidden pair") }
-  if options.repeats is :refused and check.has_repeat(round, earlier) {
-    panic("the search repeated a pair")
-  }
+  ranks = with_sides(choices, event.history, options.side_limits)
+  round = with_items(ranks, ranking)
+  verify_allowed(round, ranks, event, is_forbidden)
+  verify_best(round, ranks, event, found.prices, is_forbidden)
 
-  if event.has_refused_clash(round_of_ranks) { panic("the search made a refused clash") }
-  prove if options.side_limits?.clashes == :refused {
-    every pair in round.pairs {
-      not is_clash(pair.first, pair.second, earlier, options.side_limits)
-    }
-  }
-
-  if not event.is_cheapest(round_of_ranks, found.prices, is_forbidden) {
-    panic("the search gave a needless repeat or clash, or the bye to the wrong item")
-  }
-
-  proof check.repeats_nothing(round, earlier)
-  proof none_is_better(event, round, round_of_ranks, found.prices, is_forbidden)
   proof all_stay_within(round, ranking, earlier, options.side_limits)
-  proof misses_go_by_item(round_of_ranks.pairs, round.pairs, event)
+  proof misses_go_by_item(ranks.pairs, round.pairs, event)
 
   Pairing {
     round,
     detours: detours.explain(choices, event, is_forbidden, options.near),
-    missed_out: misses_in(round_of_ranks, event),
+    missed_out: misses_in(ranks, event),
   }
 }
 

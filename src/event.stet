@@ -206,11 +206,9 @@ pub fn Event.is_cheapest(
 // round would cost 0, so none can exist if the floor is above that.
 pub fn Event.is_impossible(self, prices: Prices, is_forbidden: pure fn(T, T) -> Bool) -> Bool {
   claim every other: Round<T> {
-    if result {
-      not other.is_allowed(@ranking, @earlier, is_forbidden, @repeats, @limits)
-    }
+    if result { not @allows(other, is_forbidden) }
   } by {
-    if other.is_allowed(@ranking, @earlier, is_forbidden, @repeats, @limits) {
+    if @allows(other, is_forbidden) {
       costs_at_least_the_floor(self, other, prices, :as_if_free, is_forbidden)
     }
   }
@@ -253,6 +251,10 @@ fn Event.fit(
 }
 
 // The claims are written in these terms.
+
+pub spec fn Event.allows(self, round: Round<T>, is_forbidden: pure fn(T, T) -> Bool) -> Bool {
+  round.is_allowed(@ranking, @earlier, is_forbidden, @repeats, @limits)
+}
 
 spec fn Event.drawbacks_of_pair(self, a: Int, b: Int) -> Drawbacks {
   first = @ranking.get(a) else return Drawbacks {}

@@ -83,11 +83,7 @@ proof fn misses_go_by_item<T: Key + Copy + Owned>(
   items: [Pair<T>],
   event: Event<T>,
 ) {
-  require ranks.size == items.size and every at, pair in ranks {
-    event.ranking.get(pair.first) == items[at].first
-      and event.ranking.get(pair.second) == items[at].second
-  }
-
+  require are_ranks_of(ranks, items, event.ranking)
   claim ranks.flat_map(pair => miss_at(pair.first, 1, event) + miss_at(pair.second, -1, event))
     == items.flat_map(pair => {
       miss_of(pair.first, 1, event.earlier, event.limits)

@@ -11,38 +11,28 @@ pub proof fn none_is_better<T: Key + Copy + Owned>(
   prices: Prices,
   is_forbidden: pure fn(T, T) -> Bool,
 ) {
-  require round.places_exactly(event.ranking)
-    and are_ranks_of(ranks.pairs, round.pairs, event.ranking)
-  require if ranks.bye is some(rank) {
-    rank < event.ranking.size and round.bye == event.ranking[rank]
-  } else {
-    round.bye is none
-  }
-
+  require round.places_exactly(event.ranking) and has_ranks_of(ranks, round, event.ranking)
   require event.prices_fit(prices, :as_they_are, is_forbidden)
   require 2 * event.exact_cost(ranks) <= event.floor(prices)
   claim every other: Round<T> {
-    if other.is_allowed(event.ranking, event.earlier, is_forbidden, event.repeats, event.limits) {
-      is_no_worse(round, other, event.earlier)
-        and does_no_needless_harm(round, other, event.earlier)
-        and clashes_no_more(round, other, event.earlier, event.limits)
-        and spares_no_less(round, other, event.earlier, event.limits, event.spared)
-    }
+    if event.allows(other, is_forbidden) { event.is_as_good(round, other) }
   } by {
     back_to_back_basics(round, event.earlier)
     back_to_back_basics(other, event.earlier)
     costs_at_least_the_floor(event, other, prices, :as_they_are, is_forbidden)
-    has_no_more_than_the_most(event, other, is_forbidden)
-    cheaper_is_no_worse(
-      event.weights,
-      event.drawbacks_of_round(round),
-      event.drawbacks_of_round(other),
-    )
+    weights_rank_rounds(event, round, other, is_forbidden)
     drawbacks_decide(event, round, other)
   }
 
   costs_add_up(event, ranks.pairs, round.pairs)
   prove event.exact_cost(ranks) == event.weights.weigh(event.drawbacks_of_round(round))
+}
+
+pub spec fn Event.is_as_good(self, round: Round<T>, other: Round<T>) -> Bool {
+  is_no_worse(round, other, @earlier)
+    and does_no_needless_harm(round, other, @earlier)
+    and clashes_no_more(round, other, @earlier, @limits)
+    and spares_no_less(round, other, @earlier, @limits, @spared)
 }
 
 pub spec fn is_no_worse<T: Equal>(round: Round<T>, other: Round<T>, earlier: [Round<T>]) -> Bool {
@@ -115,6 +105,16 @@ spec fn Event.drawbacks_of_pairs(self, pairs: [Pair<T>]) -> Drawbacks {
   }
 }
 
+// Whether one round has the ranks of the other's items.
+pub spec fn has_ranks_of<T: Equal>(ranks: Round<Size>, round: Round<T>, ranking: [T]) -> Bool {
+  are_ranks_of(ranks.pairs, round.pairs, ranking)
+    and if ranks.bye is some(rank) {
+      rank < ranking.size and round.bye == ranking[rank]
+    } else {
+      round.bye is none
+    }
+}
+
 pub spec fn are_ranks_of<T: Equal>(ranks: [Pair<Size>], items: [Pair<T>], ranking: [T]) -> Bool {
   ranks.size == items.size and every at, pair in ranks {
     ranking.get(pair.first) == items[at].first and ranking.get(pair.second) == items[at].second
@@ -154,16 +154,24 @@ proof fn last_pair_adds_its_cost<T: Key + Copy + Owned>(
   weights_add_up(event.weights, others, event.drawbacks_of_pair(a, b))
 }
 
-proof fn has_no_more_than_the_most<T: Key + Copy + Owned>(
+// An allowed round has no more of any drawback than the weights were made for.
+proof fn weights_rank_rounds<T: Key + Copy + Owned>(
   event: Event<T>,
   round: Round<T>,
+  other: Round<T>,
   is_forbidden: pure fn(T, T) -> Bool,
 ) {
-  require round.is_allowed(event.ranking, event.earlier, is_forbidden, event.repeats, event.limits)
-  claim event.drawbacks_of_round(round).are_within(event.weights.most)
+  spec ours = event.drawbacks_of_round(round)
+  spec theirs = event.drawbacks_of_round(other)
 
-  has_each_rank_once(round, event.ranking)
-  each_meeting_counts_once(round, event.ranking, pairs_in(event.earlier))
+  require event.allows(other, is_forbidden)
+  require event.weights.weigh(ours) <= event.weights.weigh(theirs)
+
+  claim ours.are_no_worse_than(theirs)
+
+  has_each_rank_once(other, event.ranking)
+  each_meeting_counts_once(other, event.ranking, pairs_in(event.earlier))
+  cheaper_is_no_worse(event.weights, ours, theirs)
 }
 
 // The order of drawbacks is the one that next_round's claims give.
@@ -224,7 +232,7 @@ proof fn costs_at_least_the_floor<T: Key + Copy + Owned>(
   counting: Counting,
   is_forbidden: pure fn(T, T) -> Bool,
 ) {
-  require round.is_allowed(event.ranking, event.earlier, is_forbidden, event.repeats, event.limits)
+  require event.allows(round, is_forbidden)
   claim if event.prices_fit(prices, counting, is_forbidden) {
     event.floor(prices) <= counting.in_halves(event.weights.weigh(event.drawbacks_of_round(round)))
   }
