@@ -19,6 +19,8 @@ pub data Most { back_to_back: Size, meetings: Size, clashes: Size, spared_byes: 
 
 pub type ZeroOrOne = Int where 0 <= it <= 1
 
+const heaviest_back_to_back: i128 = i128(1) << 115
+
 // What one of each drawback costs. A spared item's bye costs 1. The ranges follow from those of
 // Most, and let the search's inner loop add up a pair's cost with no test for overflow.
 pub type Weights {
@@ -27,7 +29,7 @@ pub type Weights {
   back_to_back: Cost,
   meeting: Int,
   clash: Int,
-} where 0 < clash <= 2 and 0 < meeting <= 1 << 58 and 0 < back_to_back <= i128(1) << 115
+} where 0 < clash <= 2 and 0 < meeting <= 1 << 58 and 0 < back_to_back <= heaviest_back_to_back
   claim @clash == @most.spared_byes + 1
   claim @meeting == @clash * (@most.clashes + 1)
   claim @back_to_back == @meeting * (@most.meetings + 1)
