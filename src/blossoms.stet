@@ -1,16 +1,19 @@
 // Keeps the nodes of a matching in groups, which become blossoms as a tree closes rings, and are
 // broken up again when their prices fall to 0. matching.stet says how they're used.
+//
+// The names are `internal`, because a `proved require` on a `pub` function would have to be proved
+// again by the release of every program that imports the package.
 
 import ./amounts { Amount, checked }
 import ./budget { Budget }
 import ./lists { lookup }
 import ./prices { Prices }
 
-pub data Link { from: Size, to: Size }
+internal data Link { from: Size, to: Size }
 
 // A node, or a blossom: an odd ring of groups that acts as one node. Groups are numbered with the
 // nodes first.
-pub data Group {
+internal data Group {
   // The only node in the group that isn't matched inside it.
   base: Size,
   // A node's price includes those of the blossoms around it. In the tree, a node or an outermost
@@ -28,10 +31,10 @@ pub data Group {
 
 // Where a group is in the tree. Its link leads toward the root, by a matched edge if the group is
 // at an even depth.
-pub type Place = outside | root | even(Link) | odd(Link)
+internal type Place = outside | root | even(Link) | odd(Link)
 
-pub type Blossoms {
-  pub readonly groups: List<Group>,
+internal type Blossoms {
+  internal readonly groups: List<Group>,
   // Each node's leader, which stands for the outermost group that it's in.
   leaders: List<Size>,
   // Each leader's group.
@@ -47,11 +50,11 @@ pub type Blossoms {
   claim every group in @groups { group.is_within(@tops.size, @groups.size) }
   claim every method { @tops.size == (old self).tops.size }
 
-pub spec fn Link.is_within(self, node_count: Int) -> Bool {
+internal spec fn Link.is_within(self, node_count: Int) -> Bool {
   @from < node_count and @to < node_count
 }
 
-pub spec fn are_within(mates: [Size?]) -> Bool {
+internal spec fn are_within(mates: [Size?]) -> Bool {
   every mate in mates {
     if mate is some(node) { node < mates.size }
   }
@@ -67,7 +70,7 @@ spec fn Group.is_within(self, node_count: Int, group_count: Int) -> Bool {
 }
 
 // Makes a link's two nodes each other's mates.
-pub fn Link.join(self, edit mates: [Size?]) {
+internal fn Link.join(self, edit mates: [Size?]) {
   proved require @is_within(mates.size) and are_within(mates)
   claim are_within(mates)
 
@@ -75,7 +78,7 @@ pub fn Link.join(self, edit mates: [Size?]) {
   lookup(edit mates, @to) = @from
 }
 
-pub fn Link.reversed(self) -> Link { Link { from: @to, to: @from } }
+internal fn Link.reversed(self) -> Link { Link { from: @to, to: @from } }
 
 fn Place.link(self) -> Link? {
   match self {
@@ -94,7 +97,7 @@ fn Place.price_change(self, moved: Amount) -> Amount {
 }
 
 // Each node starts as a group of its own.
-pub fn Blossoms.new(node_count: Size) -> Blossoms {
+internal fn Blossoms.new(node_count: Size) -> Blossoms {
   Blossoms {
     groups: List.filled_by(node_count, node => Group { base: node, nodes: [node] }),
     leaders: List.filled_by(node_count, node => node),
@@ -102,24 +105,24 @@ pub fn Blossoms.new(node_count: Size) -> Blossoms {
   }
 }
 
-pub fn Blossoms.node_count(self) -> Size { @tops.size }
+internal fn Blossoms.node_count(self) -> Size { @tops.size }
 
 // The claims prove that these never panic. With a plain index in place of `lookup`, every
 // program that imports the package would have to prove those claims again for its release.
-pub fn Blossoms.group(self, id: Size) -> read Group {
+internal fn Blossoms.group(self, id: Size) -> read Group {
   proved require id < @groups.size
 
   lookup(@groups, id)
 }
 
 // The outermost group that a node is in.
-pub fn Blossoms.top(self, node: Size) -> Size {
+internal fn Blossoms.top(self, node: Size) -> Size {
   proved require node < @node_count()
 
   lookup(@tops, lookup(@leaders, node))
 }
 
-pub fn Blossoms.place(self, node: Size) -> Place {
+internal fn Blossoms.place(self, node: Size) -> Place {
   proved require node < @node_count()
 
   @group(@top(node)).place
@@ -148,7 +151,7 @@ fn Blossoms.nodes_in(self, group: Size) -> List<Size> {
 }
 
 // Puts an outermost group in a tree whose prices have moved this far, and keeps its price as it is.
-pub fn Blossoms.enter_tree(edit self, id: Size, place: Place, moved: Amount) {
+internal fn Blossoms.enter_tree(edit self, id: Size, place: Place, moved: Amount) {
   proved require id < @groups.size
   proved require if place is :even(link) | :odd(link) { link.is_within(@node_count()) }
   claim @groups.size == old @groups.size
@@ -159,7 +162,7 @@ pub fn Blossoms.enter_tree(edit self, id: Size, place: Place, moved: Amount) {
 
 // Takes an outermost group out of the tree, and stores the price that it has moved to. A blossom
 // whose price is 0 is broken up, since that price can't go any lower.
-pub fn Blossoms.leave_tree(edit self, id: Size, moved: Amount) {
+internal fn Blossoms.leave_tree(edit self, id: Size, moved: Amount) {
   proved require id < @groups.size
 
   @reprice(id, @group(id).place.price_change(moved))
@@ -199,7 +202,7 @@ fn Blossoms.add_to_price(edit self, id: Size, change: Amount) {
 }
 
 // The links from a node's group up to the root.
-pub fn Blossoms.path_to_root(self, node: Size) -> List<Link> {
+internal fn Blossoms.path_to_root(self, node: Size) -> List<Link> {
   proved require node < @node_count()
   claim result.all(link => link.is_within(@node_count()))
 
@@ -215,7 +218,12 @@ pub fn Blossoms.path_to_root(self, node: Size) -> List<Link> {
 
 // Makes a blossom of the ring that a link between two even groups closes. Returns the nodes that
 // were odd, and are now even.
-pub fn Blossoms.shrink(edit self, closing: Link, moved: Amount, edit budget: Budget) -> List<Size> {
+internal fn Blossoms.shrink(
+  edit self,
+  closing: Link,
+  moved: Amount,
+  edit budget: Budget,
+) -> List<Size> {
   proved require closing.is_within(@node_count())
   claim budget.left <= old budget.left
   claim if succeeds { result.all(node => node < @node_count()) }
@@ -290,7 +298,7 @@ fn Blossoms.add_blossom(
 }
 
 // Makes a node the base of a group, and matches the group's other nodes among themselves.
-pub fn Blossoms.rebase(edit self, group: Size, base: Size, edit mates: [Size?]) {
+internal fn Blossoms.rebase(edit self, group: Size, base: Size, edit mates: [Size?]) {
   proved require group < @groups.size and base < @node_count()
   proved require mates.size == @node_count() and are_within(mates)
   claim are_within(mates)
@@ -329,11 +337,11 @@ fn rotated<T: Copy>(items: [T], start: Size) -> List<T> {
   items[start..] + items[..start]
 }
 
-pub fn Blossoms.clear_prices(edit self) {
+internal fn Blossoms.clear_prices(edit self) {
   for edit group in @groups { group.price = 0 }
 }
 
-pub fn Blossoms.prices(self) -> Prices {
+internal fn Blossoms.prices(self) -> Prices {
   var found = Prices {}
   for id, group in @groups {
     if id < @node_count() {
