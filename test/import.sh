@@ -36,3 +36,8 @@ END
 
 stet release
 test "$(out/main)" = "p0-p2 p3-p1"
+
+# README.md's example has to run as shown, and print what it says.
+from_readme() { sed -n "/^\`\`\`$1\$/,/^\`\`\`\$/p" "$package/README.md" | sed '1d;$d'; }
+from_readme stet > src/main.stet
+test "$(stet run src/main.stet)" = "$(from_readme text)"
