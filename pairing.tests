@@ -447,11 +447,11 @@ test "the bye goes past a spared item at no cost, and the item is paired from it
   expect explained("abcde", options: Options { near: 1 }, spared: "e") == ["ce 2: 1 sitting out"]
 }
 
-test "a name that's given twice counts once, and one that isn't ranked is ignored" {
+test "a spared item that's given twice counts once, and one that isn't ranked is ignored" {
   expect paired("abcde", options: each(Options {}, no_budget), spared: "deex") == "ab ed c"
 }
 
-test "names change nothing, and cost nothing, if no other bye would do better" {
+test "sparing changes nothing, and costs nothing, if no other bye would do better" {
   options = each(Options {}, no_budget)
   expect paired("abcde", options: options, spared: each("a", "abcde", "x")) == "ab dc e"
   expect paired("abcd", options: options, spared: "d") == "ab dc"

@@ -36,8 +36,8 @@ pub fn pair_names(
   )
 }
 
-// Whoever is named, the round has as fair a bye, and as many back-to-back pairs, earlier meetings
-// and clashes, as it does with nobody named.
+// Whoever is spared, the round has as fair a bye, and as many back-to-back pairs, earlier meetings
+// and clashes, as it does with nobody spared.
 pub proof fn names_do_no_harm(
   ranking: [Int],
   earlier: [Round<Int>],
@@ -51,7 +51,7 @@ pub proof fn names_do_no_harm(
     }
   }
 
-  // And it's never impossible if there's a round with nobody named.
+  // And it's never impossible if there's a round with nobody spared.
   claim if pair_numbers(ranking, earlier, forbidden, options, []) returns _ {
     not (pair_numbers(ranking, earlier, forbidden, options, spared) fails :impossible)
   }

@@ -7,7 +7,7 @@ import random
 test "a round of repeats needs steps in proportion to the cube of its size" {
   size = each(20, 21, 50, 51, 100, 101)
   side_limits = each<SideLimits?>(none, SideLimits { clashes: :if_needed })
-  has_names = each(false, true)
+  is_sparing = each(false, true)
   var rng = random.new(u64(size))
   for _ in 0..6 {
     // Everyone has met for some laps, and some pairs have met in the next lap too.
@@ -24,7 +24,7 @@ test "a round of repeats needs steps in proportion to the cube of its size" {
     }
 
     ranking = List.filled_by(size, rank => rank)
-    spared = if has_names { ranking[size / 2..] } else { ranking[..0] }
+    spared = if is_sparing { ranking[size / 2..] } else { ranking[..0] }
     options = Options { repeats: :if_needed, work_budget: 8 * size.pow(3), side_limits }
 
     // At first every pair is back to back, then none is, and then those that were just chosen are.
