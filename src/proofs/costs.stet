@@ -13,10 +13,13 @@ pub proof fn cheaper_is_no_worse(weights: Weights, a: Drawbacks, b: Drawbacks) {
   (a2, b2) = (a.meetings * weights.meeting + a3, b.meetings * weights.meeting + b3)
   (a1, b1) =
     (a.back_to_back * weights.back_to_back + a2, b.back_to_back * weights.back_to_back + b2)
+
+  // All that b has below a weight comes to less than that weight.
   stays_below_the_next(weights.clash, (b.clashes, b4), weights.most.clashes)
   stays_below_the_next(weights.meeting, (b.meetings, b3), weights.most.meetings)
   stays_below_the_next(weights.back_to_back, (b.back_to_back, b2), weights.most.back_to_back)
 
+  // So each drawback decides, from the worst down, unless the two are equal in it.
   first_digit_decides(weights.earliness, (a.earliness, a1), (b.earliness, b1))
   if a.earliness < b.earliness { return }
   first_digit_decides(weights.back_to_back, (a.back_to_back, a2), (b.back_to_back, b2))

@@ -50,7 +50,6 @@ proof fn is_stuck_too<T: Key + Copy + Owned>(
       }
     } by {
       prove every rank in 0..ranking.size { ranks[rank] == rank }
-      prove every rank in bye + 1..ranking.size { not event.is_free_bye(rank) }
       lowest_free_bye_is_next(event, bye)
       runs_out_too(event, ranks.without(bye), cost, is_forbidden)
     }

@@ -150,7 +150,6 @@ proof fn last_pair_adds_its_cost<T: Key + Copy + Owned>(
   claim event.weights.weigh(event.drawbacks_of_pairs(pairs))
     == event.weights.weigh(others) + event.weights.weigh(event.drawbacks_of_pair(a, b))
 
-  prove event.drawbacks_of_pairs(pairs) == others.plus(event.drawbacks_of_pair(a, b))
   weights_add_up(event.weights, others, event.drawbacks_of_pair(a, b))
 }
 
