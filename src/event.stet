@@ -2,7 +2,6 @@
 
 part proofs/first_pass, proofs/rounds
 
-import hint
 import ../pairing {
   Pair, Problem, Repeats, Round, SideLimits, is_back_to_back, is_clash, is_distinct,
   is_next_to_sit_out, is_well_formed, may_meet_anew, needs_backing_up, pairs_in,
@@ -115,7 +114,6 @@ fn Event.cost_of_choice(self, choice: Choice, is_forbidden: pure fn(T, T) -> Boo
 fn Event.quick_cost_of_choice(self, choice: Choice, is_forbidden: pure fn(T, T) -> Bool) -> Cost? {
   claim if @limits is none { @is_cost_of(choice, result, is_forbidden) }
 
-  hint.no_inline()  // Inlined, it slows down the events in which most pairs are forbidden.
   Choice { chooser, partner } = choice
   if chooser == bench { return @cost_of_choice(choice, is_forbidden) }
   if @keeps_apart(chooser, partner, is_forbidden) { return none }

@@ -125,8 +125,9 @@ pub fn cheapest(count: Size, cost: fn(Size, Size) -> Cost?, edit budget: Budget)
 }
 
 // What an edge between two outermost groups costs beyond the prices that are stored for its nodes.
-// Costs are doubled, so that prices are always whole numbers.
-fn Matcher.slack(self, a: Size, b: Size, cost: fn(Size, Size) -> Cost?) -> i128? {
+// Costs are doubled, so that prices are always whole numbers. This is the search's inner loop, and
+// some events take a fifth longer if it isn't inlined.
+inline fn Matcher.slack(self, a: Size, b: Size, cost: fn(Size, Size) -> Cost?) -> i128? {
   proved require a < @mates.size and b < @mates.size
 
   2 * (try cost(a, b)) - @blossoms.group(a).price - @blossoms.group(b).price
