@@ -87,7 +87,7 @@ A round is *allowed* if it places everyone, with no forbidden pair and no refuse
 NOTES.md has the finer rules, such as how ties are broken.
 
 ## Large events
-The package makes a first pass from the top down, and backs up if the rest can't be paired. Most rounds need little or no backing up, and one of 100,001 entrants takes about 50 ms. Harder events can use up the default budget, which takes from ten seconds to over a minute. These sizes were measured once, and other events may run out sooner.
+The package makes a first pass from the top down, and backs up if the rest can't be paired. Most rounds need little or no backing up, and one of 100,001 entrants takes about 50 ms. Harder events can use up the default budget, which takes from a few seconds to over a minute. These sizes were measured once, and other events may run out sooner.
 
 | Event | Gets its rounds | Runs out |
 |-|-:|-:|
